@@ -1,0 +1,162 @@
+// Who reads what, and the rules that every deal keeps. The search for a balanced deal only makes
+// a proposal. `settle` decides, and its claims hold whatever was proposed.
+import ./round { Round }
+
+pub type Required = Int where it >= 1
+pub type Progress = unfinished | finished
+
+// The readers of one application. As they're a Map's keys, nobody can be on a panel twice.
+pub type Panel = Map<Text, Progress>
+
+pub data Deal {
+  required: Required = 3,  // readers for each application
+  withdrawn: List<Text> = [],
+  panels: Map<Text, Panel> = Map(),  // by application
+}
+
+// The readers that a search would like for each application.
+pub type Proposal = Map<Text, List<Text>>
+
+// An application has more finished reviews than the number of readers that's now required.
+pub data TooManyFinished { application: Text }
+
+pub fn Deal.holds(self, reader: Str, application: Str) -> Bool {
+  @panels.get(application) is some(panel) and panel.has(reader)
+}
+
+pub fn Deal.has_finished(self, reader: Str, application: Str) -> Bool {
+  @panels.get(application) is some(panel) and panel.get(reader) == :finished
+}
+
+pub fn Deal.reader_count(self, application: Str) -> Size {
+  if @panels.get(application) is some(panel) { panel.size } else { 0 }
+}
+
+// Whether this reader can be asked to review the application.
+pub fn Deal.may_ask(self, round: Round, reader: Str, application: Str) -> Bool {
+  round.allows(reader, application) and not @withdrawn.has(reader)
+}
+
+// A finished review stands even if its reader withdraws. Only a conflict voids it.
+pub fn Deal.review_stands(self, round: Round, reader: Str, application: Str) -> Bool {
+  @has_finished(reader, application) and round.allows(reader, application)
+}
+
+pub fn Deal.short_applications(self, round: Round) -> List<Text> {
+  claim every name, _ in round.applications {
+    result.has(name) == (@reader_count(name) < @required)
+  }
+
+  round.applications.keys().filter(name => @reader_count(name) < @required)
+}
+
+// Nobody holds an application that has a party to which they've declared a connection.
+pub spec fn is_free_of_conflicts(round: Round, deal: Deal) -> Bool {
+  every name, application in round.applications {
+    every reader, person in round.readers {
+      if deal.holds(reader, name) {
+        every connection in person.connections { not application.parties.has(connection) }
+      }
+    }
+  }
+}
+
+spec fn seats_only_the_eligible(round: Round, was: Deal, application: Str, panel: Panel) -> Bool {
+  every reader, progress in panel {
+    if progress is :finished {
+      was.review_stands(round, reader, application)
+    } else {
+      was.may_ask(round, reader, application)
+    }
+  }
+}
+
+spec fn keeps_finished(round: Round, was: Deal, application: Str, panel: Panel) -> Bool {
+  every reader, _ in round.readers {
+    if was.review_stands(round, reader, application) { panel.get(reader) == :finished }
+  }
+}
+
+spec fn is_fair_panel(round: Round, was: Deal, application: Str, panel: Panel) -> Bool {
+  panel.size <= was.required
+    and seats_only_the_eligible(round, was, application, panel)
+    and keeps_finished(round, was, application, panel)
+    and every reader, _ in round.readers {
+      panel.size == was.required or panel.has(reader) or not was.may_ask(round, reader, application)
+    }
+}
+
+// Seats those who have finished, then those who are proposed, and then anyone else.
+fn settle_panel(round: Round, was: Deal, application: Str, proposed: [Text]) -> Panel {
+  claim if succeeds { is_fair_panel(round, was, application, result) }
+
+  var panel: Panel = Map()
+  for reader, _ in round.readers {
+    invariant seats_only_the_eligible(round, was, application, panel)
+    invariant every seen, _ in round.readers {
+      if not _rest.has(seen) and was.review_stands(round, seen, application) {
+        panel.get(seen) == :finished
+      }
+    }
+
+    if was.review_stands(round, reader, application) { panel[reader] = :finished }
+  }
+
+  if panel.size > was.required { fail TooManyFinished { application } }
+
+  candidates = proposed + round.readers.keys()
+  for at, reader in candidates {
+    invariant seats_only_the_eligible(round, was, application, panel)
+    invariant keeps_finished(round, was, application, panel)
+    invariant every asked in candidates[..at] {
+      panel.size == was.required or panel.has(asked) or not was.may_ask(round, asked, application)
+    }
+
+    has_room = panel.size < was.required and not panel.has(reader)
+    if has_room and was.may_ask(round, reader, application) { panel[reader] = :unfinished }
+  }
+
+  panel
+}
+
+// Returns the deal that follows `was`, keeping to the proposal as far as the rules allow.
+pub fn settle(round: Round, was: Deal, proposal: Proposal) -> Deal {
+  claim if succeeds {
+    result.required == was.required and result.withdrawn == was.withdrawn
+  }
+
+  claim if succeeds { is_free_of_conflicts(round, result) }
+
+  // An application has the required number of readers, or fewer and everyone who may be asked.
+  claim if succeeds {
+    every name, _ in round.applications {
+      result.reader_count(name) == was.required
+        or (result.reader_count(name) < was.required and every reader, _ in round.readers {
+          if was.may_ask(round, reader, name) { result.holds(reader, name) }
+        })
+    }
+  }
+
+  // The finished reviews are the same as before, less any that a conflict voids. They're all that
+  // a withdrawn reader still holds.
+  claim if succeeds {
+    every name, application in round.applications {
+      every reader, person in round.readers {
+        result.has_finished(reader, name)
+            == (was.has_finished(reader, name) and not person.has_conflict(application))
+          and if was.withdrawn.has(reader) and result.holds(reader, name) {
+            was.has_finished(reader, name)
+          }
+      }
+    }
+  }
+
+  var panels = Map<Text, Panel>()
+  for name, _ in round.applications {
+    invariant every settled, panel in panels { is_fair_panel(round, was, settled, panel) }
+
+    panels[name] = settle_panel(round, was, name, proposal.get(name) else [])
+  }
+
+  Deal { required: was.required, withdrawn: was.withdrawn, panels }
+}

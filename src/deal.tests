@@ -1,0 +1,51 @@
+import ./round { Application, Reader }
+
+// Ada has a conflict with the only application.
+fn small_round() -> Round {
+  Round {
+    applications: Map.of_pairs([
+      ("choir", Application { pages: 10, parties: ["choir", "stmarks"] }),
+    ]),
+    readers: Map.of_pairs([
+      ("Ada", Reader { connections: ["rotary", "stmarks"] }),
+      ("Ben", Reader {}),
+      ("Cy", Reader {}),
+      ("Di", Reader {}),
+    ]),
+  }
+}
+
+fn finished_by(readers: [Text], required: Required) -> Deal {
+  panel: Panel = Map.of(readers, reader => (reader, Progress.finished))
+  Deal { required, panels: Map.of_pairs([("choir", panel)]) }
+}
+
+fn seated(was: Deal, proposed: List<Text>) -> List<Text> {
+  now = settle(small_round(), was, Map.of_pairs([("choir", proposed)]))
+  now.panels.values().flat_map(panel => panel.keys())
+}
+
+test "a fair proposal is followed" {
+  expect seated(Deal { required: 2 }, ["Di", "Cy"]) == ["Di", "Cy"]
+}
+
+test "a proposal can't seat a conflicted, repeated, unknown, withdrawn or extra reader" {
+  expect seated(Deal { required: 2 }, ["Ada", "Di", "Di", "Zed"]) == ["Di", "Ben"]
+  expect seated(Deal { required: 1, withdrawn: ["Di"] }, ["Di", "Cy", "Ben"]) == ["Cy"]
+}
+
+test "an application is short only when it runs out of readers" {
+  round = small_round()
+  expect settle(round, Deal { required: 3 }, Map()).short_applications(round).is_empty()
+  expect settle(round, Deal { required: 4 }, Map()).short_applications(round) == ["choir"]
+}
+
+test "a finished review outlasts a proposal and a withdrawal, but not a conflict" {
+  expect seated(finished_by(["Cy"], 1), ["Di"]) == ["Cy"]
+  expect seated(Deal { ..finished_by(["Cy"], 1), withdrawn: ["Cy"] }, ["Di"]) == ["Cy"]
+  expect seated(finished_by(["Ada"], 1), ["Di"]) == ["Di"]
+}
+
+test "the required number can't drop below the finished reviews" {
+  expect seated(finished_by(["Ben", "Cy"], 1), []) fails TooManyFinished { application: "choir" }
+}
