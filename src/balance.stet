@@ -1,0 +1,194 @@
+// The search for even loads. Readers are numbered here, and each application is a stack of copies
+// to hand out. The search lowers one cost: the sum of the squares of the loads, plus a price for
+// each copy that goes to someone who doesn't know its subject, or that changes hands.
+import ./round { Pages }
+
+pub type Fit = barred | generalist | expert
+
+pub data Stack {
+  pages: Pages,
+  copies: Size,
+  fits: List<Fit>,          // by reader
+  holders: List<Int> = [],  // who held a copy before this search
+  pinned: List<Int> = [],   // the holders who have to keep theirs
+  readers: List<Int> = [],  // who holds a copy now
+}
+
+pub type Board {
+  pub readonly stacks: List<Stack>,
+  pub readonly loads: List<Int>,  // pages, by reader
+  is_open: List<Bool>,            // whether each reader's packet may be given more
+}
+
+// Both are in squared pages, like the loads' part of the cost.
+data Prices { off_subject: Int, transfer: Int = 0 }
+
+// One copy of one stack.
+data Seat { stack: Int, position: Int }
+
+pub fn Board.new(take stacks: List<Stack>, take is_open: List<Bool>) -> Board {
+  var loads = List.filled(is_open.size, 0)
+  for stack in stacks {
+    for reader in stack.readers { loads[reader] += stack.pages }
+  }
+
+  Board { stacks, loads, is_open }
+}
+
+// Hands out each copy that an open packet can take, and evens out those that aren't pinned.
+pub fn Board.hand_out(edit self) {
+  // Subjects count for a lot at first, and less with each pass, so that the matches that are given
+  // up for balance are the ones that it needs. In the end a match is worth about half an
+  // application's difference between two packets.
+  typical = @typical_pages()
+  var prices = Prices { off_subject: 4 * typical * typical }
+  for index in @longest_first() { @fill(index, prices) }
+
+  loop {
+    @improve(prices)
+    if prices.off_subject == typical { return }
+    prices.off_subject = max(prices.off_subject / 4, typical)
+  }
+}
+
+fn Board.typical_pages(self) -> Int {
+  if @stacks.is_empty() { 1 } else { @stacks.sum(stack => stack.pages) / @stacks.size }
+}
+
+fn Board.longest_first(self) -> List<Int> {
+  List.filled_by(@stacks.size, index => index).sorted_by(index => -@stacks[index].pages)
+}
+
+fn Board.can_take(self, reader: Int, stack: Stack) -> Bool {
+  @is_open[reader] and stack.fits[reader] is not :barred and not stack.readers.has(reader)
+}
+
+// What it costs to have this reader at this position, apart from the load. Leaving an application
+// with no expert at all costs three times as much as any other mismatch.
+fn Stack.price(self, position: Int, reader: Int, prices: Prices) -> Int {
+  transfer = if @holders.has(reader) { 0 } else { prices.transfer }
+  if @fits[reader] is :expert { return transfer }
+
+  for at, other in @readers {
+    if at != position and @fits[other] is :expert { return transfer + prices.off_subject }
+  }
+
+  transfer + 3 * prices.off_subject
+}
+
+fn Board.fill(edit self, index: Int, prices: Prices) {
+  while @best_taker(@stacks[index], prices) is some(reader) {
+    @stacks[index].readers.push(reader)
+    @loads[reader] += @stacks[index].pages
+  }
+}
+
+fn Board.best_taker(self, stack: Stack, prices: Prices) -> Int? {
+  if stack.readers.size >= stack.copies { return none }
+
+  takers = List.filled_by(@loads.size, reader => reader).filter(reader => @can_take(reader, stack))
+  takers.min_by(reader => {
+    2 * stack.pages * @loads[reader] + stack.price(stack.readers.size, reader, prices)
+  })
+}
+
+// Moves and swaps copies until neither helps. Each one lowers the cost, so this ends.
+fn Board.improve(edit self, prices: Prices) {
+  seats = @movable_seats()
+  while @move_each(seats, prices) or @swap_each(seats, prices) {}
+}
+
+fn Board.movable_seats(self) -> List<Seat> {
+  var seats = List<Seat>()
+  for index in @longest_first() {
+    for position, reader in @stacks[index].readers {
+      if not @stacks[index].pinned.has(reader) { seats.push(Seat { stack: index, position }) }
+    }
+  }
+
+  seats
+}
+
+fn Board.reader_at(self, seat: Seat) -> Int { @stacks[seat.stack].readers[seat.position] }
+
+// How much the sum of the squares falls when these pages pass from one reader to the other.
+fn Board.load_gain(self, giver: Int, taker: Int, pages: Int) -> Int {
+  2 * pages * (@loads[giver] - @loads[taker] - pages)
+}
+
+fn Board.price_gain(self, seat: Seat, taker: Int, prices: Prices) -> Int {
+  stack = @stacks[seat.stack]
+  stack.price(seat.position, @reader_at(seat), prices) - stack.price(seat.position, taker, prices)
+}
+
+fn Board.give(edit self, seat: Seat, taker: Int) {
+  giver = @reader_at(seat)
+  pages = @stacks[seat.stack].pages
+  @loads[giver] -= pages
+  @loads[taker] += pages
+  @stacks[seat.stack].readers[seat.position] = taker
+}
+
+// Gives each seat to whoever lowers the cost most. Returns whether any moved.
+fn Board.move_each(edit self, seats: [Seat], prices: Prices) -> Bool {
+  var has_changed = false
+  for seat in seats {
+    taker = @best_move(seat, prices) else continue
+    @give(seat, taker)
+    has_changed = true
+  }
+
+  has_changed
+}
+
+fn Board.best_move(self, seat: Seat, prices: Prices) -> Int? {
+  stack = @stacks[seat.stack]
+  var best: Int? = none, best_gain = 0
+  for taker in 0..@loads.size {
+    if not @can_take(taker, stack) { continue }
+
+    gain = @load_gain(@reader_at(seat), taker, stack.pages) + @price_gain(seat, taker, prices)
+    if gain > best_gain {
+      best = taker
+      best_gain = gain
+    }
+  }
+
+  best
+}
+
+// Swaps each seat's reader with that of the seat that lowers the cost most. Returns whether any
+// were swapped.
+fn Board.swap_each(edit self, seats: [Seat], prices: Prices) -> Bool {
+  var has_changed = false
+  for seat in seats {
+    other = @best_swap(seat, seats, prices) else continue
+    giver = @reader_at(seat)
+    @give(seat, @reader_at(other))
+    @give(other, giver)
+    has_changed = true
+  }
+
+  has_changed
+}
+
+fn Board.best_swap(self, seat: Seat, seats: [Seat], prices: Prices) -> Seat? {
+  stack = @stacks[seat.stack]
+  giver = @reader_at(seat)
+  var best: Seat? = none, best_gain = 0
+  for other in seats {
+    taker = @reader_at(other)
+    other_stack = @stacks[other.stack]
+    if not (@can_take(taker, stack) and @can_take(giver, other_stack)) { continue }
+
+    gain = @load_gain(giver, taker, stack.pages - other_stack.pages)
+      + @price_gain(seat, taker, prices)
+      + @price_gain(other, giver, prices)
+    if gain > best_gain {
+      best = other
+      best_gain = gain
+    }
+  }
+
+  best
+}

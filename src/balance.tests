@@ -1,0 +1,58 @@
+import random
+
+fn handed_out(stacks: List<Stack>, readers: Size) -> Board {
+  var board = Board(stacks, List.filled(readers, true))
+  board.hand_out()
+  board
+}
+
+// Eighty applications of 5 to 60 pages in six subjects, and twelve readers who each know two.
+fn foundation_stacks(seed: u64) -> List<Stack> {
+  var rng = random.new(seed), stacks = List<Stack>()
+  for _ in 0..80 {
+    subject = rng.below(6)
+    var fits = List<Fit>()
+    for reader in 0..12 {
+      knows = subject == reader % 6 or subject == (reader + 1 + reader / 6) % 6
+      fits.push(if rng.below(20) == 0 { :barred } else if knows { :expert } else { :generalist })
+    }
+
+    stacks.push(Stack { pages: 5 + rng.below(56), copies: 3, fits })
+  }
+
+  stacks
+}
+
+test "pages are evened out, and not the number of applications" {
+  lengths: List<Pages> = [30, 30, 20, 20, 20]
+  stacks = lengths.map(pages => Stack { pages, copies: 1, fits: [:generalist, :generalist] })
+  expect handed_out(stacks, 2).loads == [60, 60]
+}
+
+test "between equal loads, an application goes to whoever knows its subject" {
+  first = Stack { pages: 10, copies: 1, fits: [:generalist, :expert] }
+  second = Stack { pages: 10, copies: 1, fits: [:expert, :generalist] }
+  expect handed_out([first, second], 2).stacks.flat_map(stack => stack.readers) == [1, 0]
+}
+
+test "the only expert isn't given everything" {
+  stacks = List.filled(10, Stack { pages: 10, copies: 1, fits: [:expert, :generalist] })
+  expect handed_out(stacks, 2).loads == [50, 50]
+}
+
+test "a barred reader gets nothing, even if a copy is left over" {
+  stack = Stack { pages: 10, copies: 2, fits: [:barred, :generalist] }
+  expect handed_out([stack], 2).loads == [0, 10]
+}
+
+test "an empty board is fine" { expect handed_out([], each(0, 2)).loads.sum() == 0 }
+
+test "at a foundation's size, loads are within 3% and most copies go to experts" {
+  board = handed_out(foundation_stacks(u64(each(0..10))), 12)
+  average = board.loads.sum() / 12
+  matches = board.stacks.sum(stack => stack.readers.count(reader => stack.fits[reader] is :expert))
+  expect board.stacks.all(stack => Set.of(stack.readers).size == 3)
+  expect board.loads.all(load => (load - average).abs() * 100 <= 3 * average)
+  expect board.stacks.all(stack => stack.readers.any(reader => stack.fits[reader] is :expert))
+  expect matches >= 200
+}
