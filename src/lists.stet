@@ -1,0 +1,134 @@
+// Reads the two lists that the staff keep, applications.csv and readers.csv.
+import csv
+import text_search
+import unicode
+import ./refusal { Refusal }
+import ./round { Application, Pages, Reader, Round }
+
+pub const applications_file = "applications.csv"
+pub const readers_file = "readers.csv"
+
+// `place` is the file and the line, for messages. `cells` are by column.
+data Row { place: Text, name: Text, cells: Map<Text, Text> }
+
+pub fn parse_round(applications_text: Str, readers_text: Str) -> Round {
+  applications = parse_applications(applications_text)
+  parties = Set.of(applications.values().flat_map(application => application.parties))
+  Round { applications, readers: parse_readers(readers_text, parties) }
+}
+
+// Names match whatever their case, accents, spacing and punctuation. A conflict that's missed does
+// more harm than one that's imagined.
+fn key(name: Str) -> Text {
+  var letters = ""
+  for c in text_search.fold(name.replace("&", "and")).chars {
+    is_noise =
+      c.is_space() or unicode.is_punctuation_or_symbol(c) or unicode.is_default_ignorable(c)
+    if not is_noise { letters.push_char(c) }
+  }
+
+  letters
+}
+
+fn parse_applications(text: Str) -> Map<Text, Application> {
+  var applications = Map<Text, Application>()
+  for row in parse_rows(applications_file, text, "application", ["pages", "subjects", "parties"]) {
+    pages = parse_pages(row.cells["pages"])
+      else fail row.refusal("pages must be a whole number from 1 to 1,000,000")
+    applications[row.name] = Application {
+      pages,
+      subjects: row.items("subjects").map(subject => key(subject)),
+      parties: (row.items("parties") + [row.name]).map(party => key(party)),
+    }
+  }
+
+  applications
+}
+
+fn parse_pages(cell: Str) -> Pages? { Pages.of(try cell.to_int()) }
+
+fn parse_readers(text: Str, parties: Set<Text>) -> Map<Text, Reader> {
+  var readers = Map<Text, Reader>()
+  for row in parse_rows(readers_file, text, "reader", ["subjects", "connections"]) {
+    // A misspelled connection would otherwise hide a conflict.
+    for connection in row.items("connections") {
+      if not parties.has(key(connection)) and not connection.ends_with("?") {
+        fail row.refusal(
+          "the connection \"{connection}\" matches no application or party. Check its spelling, "
+            + "or write \"{connection}?\" if it may have no part in this round"
+        )
+      }
+    }
+
+    readers[row.name] = Reader {
+      subjects: row.items("subjects").map(subject => key(subject)),
+      connections: row.items("connections").map(connection => key(connection)),
+    }
+  }
+
+  readers
+}
+
+fn Row.refusal(self, problem: Str) -> Refusal { Refusal("{@place}: {problem}") }
+
+// A cell's items are separated by semicolons, or are on lines of their own.
+fn Row.items(self, column: Str) -> List<Text> {
+  cell = @cells[column].replace("\n", ";")
+  var items = List<Text>()
+  for part in cell.split(';') {
+    item = unicode.trim(part)
+    if not item.is_empty() { items.push(item) }
+  }
+
+  items
+}
+
+fn is_folder_name(name: Str) -> Bool {
+  not name.is_empty()
+    and not name.starts_with(".")
+    and not name.char_list().any(c => c is '/' | '\\' or c.is_unsafe_to_print())
+}
+
+// Returns rows whose names are all different, and can be used for folders.
+fn parse_rows(file: Str, text: Str, name_column: Str, other_columns: [Str]) -> List<Row> {
+  rows = split_rows(file, text, name_column, other_columns) catch csv.ParseError(e) {
+    fail Refusal("{file}, line {e.line}: {e.kind.message()}")
+  }
+
+  var seen = Set<Text>()
+  for row in rows {
+    if not is_folder_name(row.name) { fail row.refusal("\"{row.name}\" can't be a folder's name") }
+    if not seen.add(unicode.name_key(row.name)) { fail row.refusal("{row.name} is listed twice") }
+  }
+
+  rows
+}
+
+fn split_rows(file: Str, text: Str, name_column: Str, other_columns: [Str]) -> List<Row> {
+  var reader = csv.named_reader(text, ',')
+  reader.rename_columns(heading => unicode.name_key(heading))
+  name_at = find_column(file, reader.names, name_column)
+  positions = other_columns.map(column => find_column(file, reader.names, column))
+
+  var rows = List<Row>()
+  while reader.next() {
+    if reader.row.all(cell => cell.is_blank()) { continue }
+
+    var cells = Map<Text, Text>()
+    for index, column in other_columns {
+      cells[column] = unicode.trim(reader.row[positions[index]])
+    }
+
+    rows.push(Row {
+      place: "{file}, line {reader.line}",
+      name: unicode.trim(reader.row[name_at]),
+      cells,
+    })
+  }
+
+  rows
+}
+
+fn find_column(file: Str, headings: [Text], column: Str) -> Size {
+  headings.find(column) else fail Refusal("{file} has no column \"{column}\"")
+}

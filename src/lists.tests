@@ -1,0 +1,69 @@
+const applications_header = "application,pages,subjects,parties\n"
+const readers_header = "reader,subjects,connections\n"
+
+fn parsed(applications: Str, readers: Str) -> Round {
+  parse_round(applications_header + applications, readers_header + readers)
+}
+
+fn complaint(applications: Str, readers: Str) -> Text {
+  _ = parsed(applications, readers) catch e { return e.message }
+  "accepted"
+}
+
+test "a spreadsheet's export is read, with its extra columns and empty rows" {
+  round = parse_round(
+    "\u{feff}Pages, Application ,Amount,Subjects,Parties\r\n12, choir ,500,Arts; Youth,\r\n,,,,\r\n",
+    "Reader,Email,Subjects,Connections\r\nAda Byrne,ada@example.org,ARTS,\r\n",
+  )
+  expect round.applications.size == 1
+  expect round.applications["choir"]
+    == Application { pages: 12, subjects: ["arts", "youth"], parties: ["choir"] }
+  expect round.readers["Ada Byrne"] == Reader { subjects: ["arts"] }
+}
+
+test "a connection is found however it's spelled" {
+  connection = each(
+    "Youth Choir",
+    "ST MARKS",
+    "St. Mark’s",
+    "St\u{a0}Mark\u{200b}s",
+    "jose nunez",
+    "Jose\u{301} Núñez",
+    "Song and Dance",
+    "St Marks?",
+    "Rotary?; St Marks;",
+    "\"Rotary?\nSt Marks\"",
+  )
+  round =
+    parsed("youth-choir,9,,St. Mark's; José Núñez; Song & Dance\npantry,9,,", "Ada,,{connection}")
+  expect not round.allows("Ada", "youth-choir")
+  expect round.allows("Ada", "pantry")
+}
+
+test "a connection that matches nothing is refused unless it's marked" {
+  expect complaint("choir,9,,St Marks", each("Ada,,St Marcs", "Ada,,\"choir, St Marks\""))
+    .contains("matches no application or party")
+  expect complaint("choir,9,,St Marks", "Ada,,Rotary?") == "accepted"
+}
+
+test "a missing column of connections isn't taken to mean that there are none" {
+  expect parse_round(applications_header, "reader,subjects,conections\n") fails Refusal {
+    message: "readers.csv has no column \"connections\"",
+  }
+}
+
+test "page counts are checked" {
+  pages = each("", "0", "-3", "ten", "2.5", "1000001", "99999999999999999999")
+  expect complaint("choir,{pages},,", "")
+    == "applications.csv, line 2: pages must be a whole number from 1 to 1,000,000"
+}
+
+test "names are different, and safe for folders" {
+  expect complaint("", "Ada,,\nADA,,") == "readers.csv, line 3: ADA is listed twice"
+  name = each("", "..", ".git", "a/b", "a\\b", "a\tb")
+  expect complaint("", "{name},arts,").ends_with("can't be a folder's name")
+}
+
+test "a row with a stray comma is refused" {
+  expect complaint("choir,9,,", "Ada,arts,youth,choir").starts_with("readers.csv, line 2: ")
+}
