@@ -28,6 +28,10 @@ pub fn Deal.has_finished(self, reader: Str, application: Str) -> Bool {
   @panels.get(application) is some(panel) and panel.get(reader) == :finished
 }
 
+pub fn Deal.packet(self, reader: Str) -> List<Text> {
+  @panels.keys().filter(application => @holds(reader, application))
+}
+
 pub fn Deal.reader_count(self, application: Str) -> Size {
   if @panels.get(application) is some(panel) { panel.size } else { 0 }
 }

@@ -1,0 +1,53 @@
+// Plans the next deal: lays the round out for the search, and has the rules settle what it finds.
+import ./balance { Board, Fit, Stack }
+import ./deal { Deal, Proposal, is_free_of_conflicts, settle }
+import ./round { Application, Reader, Round }
+
+// Fills every empty seat that someone may take, and leaves the other reviews where they are.
+pub fn fill_seats(round: Round, was: Deal) -> Deal {
+  claim if succeeds { is_free_of_conflicts(round, result) }
+
+  readers = active_readers(round, was)
+  stacks = round.applications.map((name, _) => stack_for(round, was, name, readers))
+  var board = Board(stacks, List.filled(readers.size, true))
+  board.hand_out()
+  settle(round, was, proposal_from(board, round, readers))
+}
+
+// The search numbers readers by their positions in this list.
+fn active_readers(round: Round, deal: Deal) -> List<Text> {
+  round.readers.keys().filter(reader => not deal.withdrawn.has(reader))
+}
+
+fn fit(reader: Reader, application: Application) -> Fit {
+  if reader.has_conflict(application) { return :barred }
+  if reader.knows_subject(application) { :expert } else { :generalist }
+}
+
+// Pins every reader who may keep the application.
+fn stack_for(round: Round, was: Deal, name: Str, readers: [Text]) -> Stack {
+  application = round.applications[name]
+  var holders = List<Int>()
+  for number, reader in readers {
+    if was.holds(reader, name) and round.allows(reader, name) { holders.push(number) }
+  }
+
+  finished_by_withdrawn = was.withdrawn.count(reader => was.review_stands(round, reader, name))
+  Stack {
+    pages: application.pages,
+    copies: max(was.required - finished_by_withdrawn, 0),
+    fits: readers.map(reader => fit(round.readers[reader], application)),
+    holders,
+    pinned: holders,
+    readers: holders,
+  }
+}
+
+fn proposal_from(board: Board, round: Round, readers: [Text]) -> Proposal {
+  var proposal: Proposal = Map()
+  for index, stack in board.stacks {
+    proposal[round.applications.key_at(index)] = stack.readers.map(number => readers[number])
+  }
+
+  proposal
+}

@@ -1,0 +1,79 @@
+// The sections of what the commands print. One that has nothing to say is empty.
+import unicode
+import ./deal { Deal }
+import ./round { Round }
+
+pub fn join(sections: [Text]) -> Text { sections.filter(text => not text.is_empty()).join("\n") }
+
+// The table also makes other people's names safe to show in a terminal.
+fn section(title: Str, rows: [List<Text>], alignments: [unicode.Align] = []) -> Text {
+  if rows.is_empty() { return "" }
+
+  body = unicode.format_table(rows, alignments)
+  "{title}\n" + body.lines().map(line => "  {line.trim_end()}\n").join("")
+}
+
+fn page_count(round: Round, application: Str) -> Text {
+  if round.applications.get(application) is some(listed) {
+    listed.pages.with_noun("page", "pages")
+  } else {
+    ""
+  }
+}
+
+// What enters and leaves each packet.
+pub fn changes(round: Round, was: Deal, now: Deal) -> Text {
+  var rows = List<List<Text>>()
+  for reader, _ in round.readers {
+    for name in was.packet(reader).filter(name => not now.holds(reader, name)) {
+      rows.push([reader, "- {name}", page_count(round, name)])
+    }
+
+    for name in now.packet(reader).filter(name => not was.holds(reader, name)) {
+      rows.push([reader, "+ {name}", page_count(round, name)])
+    }
+  }
+
+  if rows.is_empty() { return "No application changes hands.\n" }
+
+  packets = Set.of(rows.map(row => row[0])).size
+  section("Changes to {packets.with_noun("packet", "packets")}", rows, [:left, :left, :right])
+}
+
+pub fn loads(round: Round, deal: Deal) -> Text {
+  var rows: List<List<Text>> = [["Reader", "Pages", "Applications", "In their subjects"]]
+  for name, reader in round.readers {
+    held = round.applications.filter((application, _) => deal.holds(name, application)).values()
+    rows.push([
+      name,
+      "{held.sum(application => application.pages)}",
+      "{held.size}",
+      "{held.count(application => reader.knows_subject(application))}",
+    ])
+  }
+
+  section("Packets", rows, [:left, :right, :right, :right])
+}
+
+// Lets the staff check that each declared connection was understood.
+pub fn conflicts(round: Round) -> Text {
+  var rows = List<List<Text>>()
+  for reader, _ in round.readers {
+    barred = round.applications.keys().filter(name => not round.allows(reader, name))
+    if not barred.is_empty() { rows.push([reader, "may not read {barred.join(", ")}"]) }
+  }
+
+  section("Conflicts", rows)
+}
+
+pub fn shortages(round: Round, deal: Deal) -> Text {
+  var rows = List<List<Text>>()
+  for name in deal.short_applications(round) {
+    rows.push([
+      name,
+      "has {deal.reader_count(name)} of {deal.required.with_noun("reader", "readers")}",
+    ])
+  }
+
+  section("SHORT OF READERS", rows)
+}
