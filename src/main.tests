@@ -1,5 +1,5 @@
 // These tests run the real main on a simulated machine.
-import server/scenarios { CommandResult, run_command, start_command }
+import server/scenarios { CommandResult, run_command, start_command, write_file }
 
 const applications = """
   application,pages,subjects,parties
@@ -23,7 +23,16 @@ fn with_round(scene: fn()) {
   scenarios.run(
     main,
     autostart: false,
-    files: [("r/applications.csv", applications), ("r/readers.csv", readers)],
+    files: [
+      ("r/applications.csv", applications),
+      ("r/readers.csv", readers),
+      ("r/share.txt", "proposal.txt\nletters/*\n"),
+      ("r/applications/choir/proposal.txt", "Songs"),
+      ("r/applications/choir/bank.txt", "Account 1234"),
+      ("r/applications/garden/proposal.txt", "Beans"),
+      ("r/applications/garden/letters/mayor.txt", "I approve"),
+      ("r/applications/pantry/proposal.txt", "Shelves"),
+    ],
     scene,
   )
 }
@@ -43,6 +52,11 @@ test "a preview shows each packet, the conflicts and the loads" with scenarios {
           Ben  + pantry  20 pages
           Cy   + garden  10 pages
           Di   + pantry  20 pages
+
+        Documents
+          shared    letters/mayor.txt  in 1 application
+          shared    proposal.txt       in 3 applications
+          withheld  bank.txt           in 1 application
 
         Conflicts
           Cy  may not read choir, pantry
@@ -82,5 +96,18 @@ test "a reader that goes away ends the tool with 141" with scenarios {
     process = start_command("r deal")
     process.close_output()
     expect process.wait_for_exit(1m) == 141
+  })
+}
+
+test "the list and the folders have to agree, and each needs something to read" with scenarios {
+  with_round(() => {
+    write_file("r/applications.csv", applications + "zoo,5,,\n")
+    expect run_command("r deal") == refused("r/applications/zoo: no such file or folder")
+
+    write_file("r/applications/zoo/bank.txt", "Account 99")
+    expect run_command("r deal") == refused("applications/zoo has no document that share.txt lists")
+
+    write_file("r/applications.csv", applications)
+    expect run_command("r deal") == refused("applications/zoo isn't listed in applications.csv")
   })
 }

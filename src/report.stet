@@ -2,6 +2,7 @@
 import unicode
 import ./deal { Deal }
 import ./round { Round }
+import ./sharing { Library }
 
 pub fn join(sections: [Text]) -> Text { sections.filter(text => not text.is_empty()).join("\n") }
 
@@ -64,6 +65,21 @@ pub fn conflicts(round: Round) -> Text {
   }
 
   section("Conflicts", rows)
+}
+
+pub fn documents(library: Library) -> Text {
+  var counts = Map<(Text, Text), Int>()
+  for _, files in library {
+    for path, _ in files.shared { counts.increment(("shared", path)) }
+    for path in files.withheld { counts.increment(("withheld", path)) }
+  }
+
+  var rows = List<List<Text>>()
+  for (verdict, path), count in counts {
+    rows.push([verdict, path, "in {count.with_noun("application", "applications")}"])
+  }
+
+  section("Documents", rows.sorted())
 }
 
 pub fn shortages(round: Round, deal: Deal) -> Text {

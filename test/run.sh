@@ -18,12 +18,21 @@ expect_text() {
   grep -qF -- "$2" "$1" || { echo "expected '$2' in $1, but got: $(cat "$1")"; exit 1; }
 }
 
-mkdir round
+mkdir -p round/applications/choir
+echo Songs > round/applications/choir/proposal.txt
+echo 'Account 1234' > round/applications/choir/bank.txt
+printf 'proposal.txt\nbudget.txt\n' > round/share.txt
 printf 'application,pages,subjects,parties\nchoir,10,,\n' > round/applications.csv
 printf 'reader,subjects,connections\nAda,,\nBen,,\nCy,,choir\n' > round/readers.csv
 
 expect_exit 3 "$PROGRAM" round deal
 expect_text out 'choir  has 2 of 3 readers'
+
+# A link with a shared name can't smuggle a withheld document into a packet.
+ln -s bank.txt round/applications/choir/budget.txt
+expect_exit 1 "$PROGRAM" round deal
+expect_text err "budget.txt can't be shared"
+rm round/applications/choir/budget.txt
 
 expect_exit 1 "$PROGRAM" missing deal
 expect_text err 'no such file or folder'
