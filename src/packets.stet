@@ -1,0 +1,131 @@
+// Works out the filing that makes the packets on disk match a deal. It goes by what's really in
+// them, so a run that was interrupted is finished by the next.
+import ./deal { Deal }
+import ./sharing { Digest, Library }
+
+// One version of a document. A file in a packet that isn't a known edition is the reader's work.
+pub data Edition { application: Text, document: Text, digest: Digest }
+
+pub data Review { reader: Text, application: Text }
+pub data PacketFile { review: Review, document: Text }
+
+// The files in a review's folder, by path. A link or a special file has no digest.
+pub type Files = Map<Text, Digest?>
+
+// What the packets hold now, and every edition that may have been put in them.
+pub data Packets { folders: Map<Review, Files>, editions: Set<Edition> }
+
+pub data Filing { folders_out: List<Review>, files_out: List<PacketFile>, copies: List<PacketFile> }
+
+pub fn Filing.is_empty(self) -> Bool {
+  @folders_out.is_empty() and @files_out.is_empty() and @copies.is_empty()
+}
+
+pub fn current_editions(library: Library) -> Set<Edition> {
+  var editions = Set<Edition>()
+  for application, documents in library {
+    for document, digest in documents.shared {
+      editions.add(Edition { application, document, digest })
+    }
+  }
+
+  editions
+}
+
+// Whether the reader has added a file or written on a document. Hidden files don't count, since
+// file browsers leave them.
+pub fn Packets.has_notes(self, review: Review) -> Bool {
+  files = @folders.get(review) else return false
+  files.any((document, _) => {
+    not is_hidden(document) and @is_readers_work(PacketFile { review, document })
+  })
+}
+
+fn is_hidden(path: Str) -> Bool { path.starts_with(".") or path.contains("/.") }
+
+fn Packets.has_file(self, file: PacketFile) -> Bool {
+  @folders.get(file.review) is some(files) and files.has(file.document)
+}
+
+fn Packets.is_readers_work(self, file: PacketFile) -> Bool {
+  digest = @folders[file.review][file.document] else return true
+  not @editions.has(Edition {
+    application: file.review.application,
+    document: file.document,
+    digest,
+  })
+}
+
+// How many editions there are, by application and document.
+fn Packets.edition_counts(self) -> Map<(Text, Text), Int> {
+  var counts = Map<(Text, Text), Int>()
+  for edition in @editions { counts.increment((edition.application, edition.document)) }
+  counts
+}
+
+// The files, in the folders that stay, whose names have had at least this many editions.
+fn Packets.handed_out_files(self, deal: Deal, min_editions: Int) -> List<PacketFile> {
+  counts = @edition_counts()
+  var found = List<PacketFile>()
+  for review, files in @folders {
+    if not deal.holds(review.reader, review.application) { continue }
+
+    for document, _ in files {
+      if counts.get((review.application, document)) is some(count) and count >= min_editions {
+        found.push(PacketFile { review, document })
+      }
+    }
+  }
+
+  found
+}
+
+// A document leaves if it's no longer shared, or if it's an unmarked copy of an older edition.
+fn Packets.is_stale(self, file: PacketFile, library: Library) -> Bool {
+  documents = library.get(file.review.application) else return true
+  current = documents.shared.get(file.document) else return true
+  @folders[file.review][file.document] != current and not @is_readers_work(file)
+}
+
+// Documents that have been revised, but that a reader has written on, and so aren't replaced.
+pub fn Packets.marked_and_revised(self, deal: Deal, library: Library) -> List<PacketFile> {
+  @handed_out_files(deal, min_editions: 2)
+    .filter(file => @is_readers_work(file) and not @is_stale(file, library))
+}
+
+pub spec fn belongs_in_packet(file: PacketFile, deal: Deal, library: Library) -> Bool {
+  deal.holds(file.review.reader, file.review.application)
+    and library.get(file.review.application) is some(documents)
+    and documents.shared.has(file.document)
+}
+
+fn wanted_files(deal: Deal, library: Library) -> List<PacketFile> {
+  claim every file in result { belongs_in_packet(file, deal, library) }
+
+  var wanted = List<PacketFile>()
+  for application, documents in library {
+    panel = deal.panels.get(application) else continue
+    for reader, _ in panel {
+      for document, _ in documents.shared {
+        wanted.push(PacketFile { review: Review { reader, application }, document })
+      }
+    }
+  }
+
+  wanted
+}
+
+pub fn Packets.filing_for(self, deal: Deal, library: Library) -> Filing {
+  claim every file in result.copies { belongs_in_packet(file, deal, library) }
+  claim every review, _ in @folders {
+    result.folders_out.has(review) == not deal.holds(review.reader, review.application)
+  }
+
+  Filing {
+    folders_out: @folders.keys()
+      .filter(review => not deal.holds(review.reader, review.application)),
+    files_out: @handed_out_files(deal, min_editions: 1).filter(file => @is_stale(file, library)),
+    copies: wanted_files(deal, library)
+      .filter(file => not @has_file(file) or @is_stale(file, library)),
+  }
+}

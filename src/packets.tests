@@ -1,0 +1,61 @@
+import ./deal { Panel, Progress }
+import ./sharing { Documents }
+
+const adas_review = Review { reader: "Ada", application: "choir" }
+
+fn dealt_to(reader: Str) -> Deal {
+  var panel: Panel = Map()
+  panel[reader] = Progress.unfinished
+  Deal { panels: Map.of_pairs([("choir", panel)]) }
+}
+
+// The proposal has been revised, and the bank's letter was once shared by mistake.
+fn library() -> Library {
+  Map.of_pairs([
+    ("choir", Documents { shared: Map.of_pairs([("proposal", "new")]), withheld: ["bank"] }),
+  ])
+}
+
+fn ada_has(files: [(Str, Str)]) -> Packets {
+  var folder: Files = Map(), editions = current_editions(library())
+  for (name, digest) in files { folder[name] = digest }
+  editions.add(Edition { application: "choir", document: "proposal", digest: "old" })
+  editions.add(Edition { application: "choir", document: "bank", digest: "secret" })
+  Packets { folders: Map.of_pairs([(adas_review, folder)]), editions }
+}
+
+// Returns the documents that leave Ada's folder, and those that are copied in.
+fn refiled(files: [(Str, Str)]) -> (List<Text>, List<Text>) {
+  filing = ada_has(files).filing_for(dealt_to("Ada"), library())
+  (filing.files_out.map(file => file.document), filing.copies.map(file => file.document))
+}
+
+test "only a missing document is copied" {
+  expect refiled([]) == ([], ["proposal"])
+  expect refiled([("proposal", "new"), ("notes", "mine")]) == ([], [])
+}
+
+test "an old edition is replaced unless the reader has written on it" {
+  expect refiled([("proposal", "old")]) == (["proposal"], ["proposal"])
+  expect refiled([("proposal", "marked")]) == ([], [])
+  expect ada_has([("proposal", "marked")]).marked_and_revised(dealt_to("Ada"), library()).size == 1
+}
+
+test "a document that's no longer shared leaves, marked or not" {
+  expect refiled([("proposal", "new"), ("bank", each("secret", "marked"))]) == (["bank"], [])
+}
+
+test "a transfer takes out the whole folder, and the next reader gets clean copies" {
+  filing = ada_has([("proposal", "marked")]).filing_for(dealt_to("Ben"), library())
+  bens_review = Review { reader: "Ben", application: "choir" }
+  expect filing == Filing {
+    folders_out: [adas_review],
+    files_out: [],
+    copies: [PacketFile { review: bens_review, document: "proposal" }],
+  }
+}
+
+test "notes are added files and marked documents, but not hidden files or old editions" {
+  expect ada_has([each(("notes", "mine"), ("proposal", "marked"))]).has_notes(adas_review)
+  expect not ada_has([("proposal", "old"), ("letters/.DS_Store", "x")]).has_notes(adas_review)
+}
