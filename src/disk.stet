@@ -1,13 +1,24 @@
 // Reads and writes a round's folder.
 import codec
 import io
+import json { Json }
 import sha256
+import ./deal { Deal }
 import ./lists
+import ./packets { Edition, Files, Filing, PacketFile, Packets, Review, current_editions }
 import ./refusal { Refusal }
 import ./round { Round }
 import ./sharing { Digest, Documents, Library, ShareList, share_file }
 
 const applications_folder = "applications"
+const packets_folder = "packets"
+const ledger_file = "deal.json"
+pub const aside_folder = "set-aside"
+
+// All that's remembered from one run to the next.
+pub data Ledger { deal: Deal, editions: Set<Edition> }
+
+Ledger is Json { is_saved = true }
 
 pub fn read_round(folder: io.Folder) -> Round {
   lists.parse_round(folder.read_text(lists.applications_file), folder.read_text(lists.readers_file))
@@ -52,4 +63,116 @@ fn digest_of(folder: io.Folder, path: Str) -> Digest {
   var hash = sha256.Sha256.new()
   folder.open(path).read_with(chunk => hash.add(chunk))
   codec.hex(hash.digest())
+}
+
+pub fn read_ledger(folder: io.Folder, round: Round) -> Ledger {
+  saved = folder.read(ledger_file) catch io.Error { reason: :missing, .. } {
+    // Starting over unasked would forget which reviews are finished.
+    if folder.exists(packets_folder) and not folder.list_names(packets_folder).is_empty() {
+      fail Refusal(
+        "{ledger_file} is missing. Restore it, or move {packets_folder} away to start over"
+      )
+    }
+
+    return Ledger { deal: Deal {}, editions: Set() }
+  }
+
+  ledger = json.decode_saved<Ledger>(saved) catch e {
+    fail Refusal("{ledger_file} is damaged: {e}")
+  }
+
+  for _, panel in ledger.deal.panels {
+    for reader, _ in panel {
+      if not round.readers.has(reader) {
+        fail Refusal(
+          "{reader} has a packet, and so has to stay in {lists.readers_file}, even to withdraw"
+        )
+      }
+    }
+  }
+
+  ledger
+}
+
+pub fn save_ledger(folder: io.Folder, ledger: Ledger) {
+  folder.save(ledger_file, json.pretty(json.encode(ledger)) + "\n")
+}
+
+fn review_folder(review: Review) -> Text { "{packets_folder}/{review.reader}/{review.application}" }
+
+// Looks only in folders that are named for an application, past or present. The rest of a packet is
+// its reader's business.
+pub fn read_packets(folder: io.Folder, round: Round, ledger: Ledger, library: Library) -> Packets {
+  editions = ledger.editions.union(current_editions(library))
+  applications = Set.of(editions.map(edition => edition.application))
+  var folders = Map<Review, Files>()
+  for reader in Set.of(round.readers.keys() + ledger.deal.withdrawn) {
+    entries = folder.list("{packets_folder}/{reader}") catch io.Error { reason: :missing, .. } {
+      continue
+    }
+
+    for entry in entries {
+      if entry.stat.kind is :folder and applications.has(entry.name) {
+        review = Review { reader, application: entry.name }
+        folders[review] = read_files(folder, review_folder(review))
+      }
+    }
+  }
+
+  Packets { folders, editions }
+}
+
+fn read_files(folder: io.Folder, top: Str) -> Files {
+  var files: Files = Map()
+  for entry in folder.walk(top, _ => true) {
+    if entry.stat.kind is :folder { continue }
+
+    files[entry.name] = if entry.stat.kind is :file {
+      digest_of(folder, "{top}/{entry.name}")
+    } else {
+      none
+    }
+  }
+
+  files
+}
+
+// Takes out before it copies in, so that a full disk can't leave a conflict in a packet.
+pub fn carry_out(folder: io.Folder, filing: Filing, library: Library) {
+  for review in filing.folders_out {
+    folder.rename_new(review_folder(review), next_aside_name(folder, review))
+  }
+
+  for file in filing.files_out {
+    target = "{next_aside_name(folder, file.review)}/{file.document}"
+    make_parent(folder, target)
+    folder.rename_new("{review_folder(file.review)}/{file.document}", target)
+  }
+
+  for file in filing.copies { copy_in(folder, file, library) }
+}
+
+// Makes set-aside/READER/APPLICATION, and returns the path of the first number that's free in it.
+fn next_aside_name(folder: io.Folder, review: Review) -> Text {
+  parent = "{aside_folder}/{review.reader}/{review.application}"
+  folder.make_folders(parent)
+  var number = 1
+  while folder.exists("{parent}/{number}") { number += 1 }
+  "{parent}/{number}"
+}
+
+fn make_parent(folder: io.Folder, path: Str) { folder.make_folders(path.cut_last('/').0) }
+
+fn copy_in(folder: io.Folder, file: PacketFile, library: Library) {
+  source = "{applications_folder}/{file.review.application}/{file.document}"
+  contents = folder.read(source)
+
+  // A copy that isn't in the ledger would later be mistaken for the reader's work.
+  if codec.hex(sha256.sha256(contents)) != library[file.review.application].shared[file.document] {
+    fail folder.error(source, :changed)
+  }
+
+  target = "{review_folder(file.review)}/{file.document}"
+  make_parent(folder, target)
+  folder.save_new(target, contents)
 }

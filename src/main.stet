@@ -20,6 +20,7 @@ type Command =
 
 data DealOptions {
   readers: Required?,  // readers for each application: 3 at first, and then the last number applied
+  apply: Bool,         // change the packets. Without this, it only previews
 }
 
 Options is cli.Cli { round as "ROUND", command as "COMMAND" }
@@ -27,7 +28,7 @@ DealOptions is cli.Cli { readers as "--readers N" }
 
 fn run(path: Path, command: Command) -> Outcome {
   match command {
-    :deal(options) => commands.redeal(path, options.readers)
+    :deal(options) => commands.redeal(path, options.readers, options.apply)
   }
 }
 

@@ -1,5 +1,8 @@
 // These tests run the real main on a simulated machine.
-import server/scenarios { CommandResult, run_command, start_command, write_file }
+import server/scenarios {
+  CommandResult, count_files_containing, read_file, remove_file, run_command, start_command,
+  write_file,
+}
 
 const applications = """
   application,pages,subjects,parties
@@ -37,6 +40,21 @@ fn with_round(scene: fn()) {
   )
 }
 
+// Starts with this deal. Ada: choir, garden. Ben: choir, pantry. Cy: garden. Di: pantry.
+fn with_dealt_round(scene: fn()) {
+  with_round(() => {
+    _ = output_of("r deal --readers 2 --apply")
+    scene()
+  })
+}
+
+fn output_of(command: Str) -> Text {
+  ended = run_command(command)
+  expect ended.stderr == ""
+  expect ended.exit_code == 0
+  ended.stdout
+}
+
 fn refused(message: Str) -> CommandResult {
   CommandResult { exit_code: 1, stderr: "dealer: {message}\n" }
 }
@@ -67,6 +85,8 @@ test "a preview shows each packet, the conflicts and the loads" with scenarios {
           Ben        30             2                  1
           Cy         10             1                  1
           Di         20             1                  1
+
+        This is a preview, with 8 documents to copy. Add --apply to carry it out.
 
         """,
     }
@@ -109,5 +129,76 @@ test "the list and the folders have to agree, and each needs something to read" 
 
     write_file("r/applications.csv", applications)
     expect run_command("r deal") == refused("applications/zoo isn't listed in applications.csv")
+  })
+}
+
+test "a preview changes nothing, and applying it copies just the shared documents" with scenarios {
+  with_round(() => {
+    preview = output_of("r deal --readers 2")
+    expect read_file("r/deal.json") is none
+    expect count_files_containing("Songs") == 1
+
+    applied = output_of("r deal --readers 2 --apply")
+    expect applied == preview.cut_text("This is a preview").0 + "Applied. Copied 8 documents.\n"
+    expect read_file("r/packets/Ada/choir/proposal.txt") == "Songs"
+    expect read_file("r/packets/Cy/garden/letters/mayor.txt") == "I approve"
+    expect count_files_containing("Songs") == 3
+    expect count_files_containing("Account 1234") == 1
+
+    again = output_of("r deal --apply")
+    expect again.starts_with("No application changes hands.") and again.ends_with("0 documents.\n")
+  })
+}
+
+test "a late conflict takes the application out of the packet, and keeps the notes" with scenarios {
+  with_dealt_round(() => {
+    write_file("r/packets/Ada/choir/notes.txt", "My sister sings there")
+    write_file("r/readers.csv", readers.replace("Ada,arts,", "Ada,arts,choir"))
+    expect output_of("r deal --apply").contains("set-aside/\n  Ada  choir  has notes\n")
+    expect read_file("r/packets/Ada/choir/proposal.txt") is none
+    expect read_file("r/set-aside/Ada/choir/1/notes.txt") == "My sister sings there"
+    expect read_file("r/packets/Di/choir/proposal.txt") == "Songs"
+  })
+}
+
+test "a revised document replaces clean copies, but not one with notes on it" with scenarios {
+  with_dealt_round(() => {
+    write_file("r/packets/Ada/choir/proposal.txt", "Songs (which?)")
+    for revision in ["Hymns", "Carols"] {
+      write_file("r/applications/choir/proposal.txt", revision)
+      expect output_of("r deal --apply").contains("latest version\n  Ada  choir/proposal.txt\n")
+      expect read_file("r/packets/Ada/choir/proposal.txt") == "Songs (which?)"
+      expect read_file("r/packets/Ben/choir/proposal.txt") == revision
+    }
+
+    expect read_file("r/set-aside/Ben/choir/2/proposal.txt") == "Hymns"
+  })
+}
+
+test "a document that was shared by mistake can be taken back" with scenarios {
+  with_dealt_round(() => {
+    write_file("r/share.txt", "proposal.txt")
+    _ = output_of("r deal --apply")
+    expect read_file("r/packets/Cy/garden/letters/mayor.txt") is none
+    expect read_file("r/packets/Cy/garden/proposal.txt") == "Beans"
+  })
+}
+
+test "a lost or damaged record of the deal is never replaced by a new one" with scenarios {
+  with_dealt_round(() => {
+    write_file("r/deal.json", each("", `{}`, `{"deal":`))
+    expect run_command("r deal --apply").stderr.starts_with("dealer: deal.json is damaged")
+
+    remove_file("r/deal.json")
+    expect run_command("r deal --apply")
+      == refused("deal.json is missing. Restore it, or move packets away to start over")
+  })
+}
+
+test "a reader with a packet can't just vanish from the list" with scenarios {
+  with_dealt_round(() => {
+    write_file("r/readers.csv", readers.replace("Ada", "Adah"))
+    expect run_command("r deal --apply")
+      == refused("Ada has a packet, and so has to stay in readers.csv, even to withdraw")
   })
 }

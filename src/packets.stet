@@ -47,7 +47,7 @@ fn Packets.has_file(self, file: PacketFile) -> Bool {
   @folders.get(file.review) is some(files) and files.has(file.document)
 }
 
-fn Packets.is_readers_work(self, file: PacketFile) -> Bool {
+pub fn Packets.is_readers_work(self, file: PacketFile) -> Bool {
   digest = @folders[file.review][file.document] else return true
   not @editions.has(Edition {
     application: file.review.application,

@@ -1,6 +1,8 @@
 // The sections of what the commands print. One that has nothing to say is empty.
 import unicode
 import ./deal { Deal }
+import ./disk { aside_folder }
+import ./packets { Filing, PacketFile, Packets }
 import ./round { Round }
 import ./sharing { Library }
 
@@ -92,4 +94,34 @@ pub fn shortages(round: Round, deal: Deal) -> Text {
   }
 
   section("SHORT OF READERS", rows)
+}
+
+pub fn set_aside(filing: Filing, packets: Packets) -> Text {
+  var rows = List<List<Text>>()
+  for review in filing.folders_out {
+    remark = if packets.has_notes(review) { "has notes" } else { "" }
+    rows.push([review.reader, review.application, remark])
+  }
+
+  for file in filing.files_out {
+    remark = if packets.is_readers_work(file) { "has notes" } else { "" }
+    rows.push([file.review.reader, "{file.review.application}/{file.document}", remark])
+  }
+
+  section("From the packets to {aside_folder}/", rows)
+}
+
+pub fn marked_and_revised(files: [PacketFile]) -> Text {
+  var rows = List<List<Text>>()
+  for file in files {
+    rows.push([file.review.reader, "{file.review.application}/{file.document}"])
+  }
+
+  section("Marked by the reader and left in place, but maybe not the latest version", rows)
+}
+
+pub fn closing_line(filing: Filing, is_applied: Bool) -> Text {
+  copies = filing.copies.size.with_noun("document", "documents")
+  if is_applied { return "Applied. Copied {copies}.\n" }
+  "This is a preview, with {copies} to copy. Add --apply to carry it out.\n"
 }
