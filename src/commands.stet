@@ -1,10 +1,13 @@
 // What each command does.
 import io
-import ./deal { Deal, Required }
+import unicode
+import ./deal { Deal, Progress, Required }
 import ./disk { Ledger }
+import ./lists
 import ./plan
 import ./refusal { Refusal }
 import ./report
+import ./round { Round }
 
 pub data Outcome { text: Text, needs_attention: Bool = false }
 
@@ -38,4 +41,64 @@ pub fn redeal(path: Path, required: Required?, applies: Bool) -> Outcome {
     report.closing_line(filing, applies),
   ])
   Outcome { text, needs_attention: not now.short_applications(round).is_empty() }
+}
+
+pub fn status(path: Path) -> Outcome {
+  folder = io.Folder.open_to_read(path)
+  _lock = folder.lock(shared: true)
+  round = disk.read_round(folder)
+  library = disk.read_library(folder, round)
+  ledger = disk.read_ledger(folder, round)
+  packets = disk.read_packets(folder, round, ledger, library)
+
+  deal = ledger.deal
+  problems = report.join([
+    report.overdue_removals(round, deal),
+    report.shortages(round, deal),
+    report.overdue_filing(packets.filing_for(deal, library)),
+  ])
+  text = report.join([report.reviews(round, deal, packets), report.loads(round, deal), problems])
+  Outcome { text, needs_attention: not problems.is_empty() }
+}
+
+pub fn mark(
+  path: Path,
+  typed_reader: Str,
+  typed_applications: [Text],
+  progress: Progress,
+) -> Outcome {
+  change_record(path, (round, edit deal) => {
+    reader = find_reader(round, typed_reader)
+    for typed in typed_applications {
+      application = find_name(deal.packet(reader), typed)
+        else fail Refusal("{typed} isn't in {reader}'s packet")
+      if progress is :finished and not round.allows(reader, application) {
+        fail Refusal("{reader} may no longer review {application}. Run `deal` to see why")
+      }
+
+      deal.mark(reader, application, progress)
+    }
+
+    held = deal.packet(reader).size.with_noun("review", "reviews")
+    "{reader} has finished {deal.finished_count(reader)} of {held}.\n"
+  })
+}
+
+// Saves a change that moves no documents. `change` returns what to print.
+fn change_record(path: Path, change: fn(Round, edit Deal) -> Text fails Refusal) -> Outcome {
+  folder = io.Folder.open_to_edit(path)
+  _lock = folder.lock()
+  round = disk.read_round(folder)
+  var ledger = disk.read_ledger(folder, round)
+  text = change(round, edit ledger.deal)
+  disk.save_ledger(folder, ledger)
+  Outcome { text }
+}
+
+fn find_reader(round: Round, typed: Str) -> Text {
+  find_name(round.readers.keys(), typed) else fail Refusal("{typed} isn't in {lists.readers_file}")
+}
+
+fn find_name(names: [Text], typed: Str) -> Text? {
+  names.first_where(name => unicode.name_key(name) == unicode.name_key(typed))
 }

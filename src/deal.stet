@@ -32,6 +32,10 @@ pub fn Deal.packet(self, reader: Str) -> List<Text> {
   @panels.keys().filter(application => @holds(reader, application))
 }
 
+pub fn Deal.finished_count(self, reader: Str) -> Int {
+  @panels.count((_, panel) => panel.get(reader) == :finished)
+}
+
 pub fn Deal.reader_count(self, application: Str) -> Size {
   if @panels.get(application) is some(panel) { panel.size } else { 0 }
 }
@@ -44,6 +48,16 @@ pub fn Deal.may_ask(self, round: Round, reader: Str, application: Str) -> Bool {
 // A finished review stands even if its reader withdraws. Only a conflict voids it.
 pub fn Deal.review_stands(self, round: Round, reader: Str, application: Str) -> Bool {
   @has_finished(reader, application) and round.allows(reader, application)
+}
+
+pub fn Deal.mark(edit self, reader: Str, application: Str, progress: Progress) {
+  require @holds(reader, application)
+  claim @has_finished(reader, application) == (progress is :finished)
+  claim every who: Text {
+    every what: Text { @holds(who, what) == (old self).holds(who, what) }
+  }
+
+  @panels[application][reader] = progress
 }
 
 pub fn Deal.short_applications(self, round: Round) -> List<Text> {

@@ -17,6 +17,11 @@ data Options {
 
 type Command =
   | deal(DealOptions)  // find readers for each application that needs them
+  | finish(reader: Text, applications: Names)  // record that a reader has finished these reviews
+  | reopen(reader: Text, applications: Names)  // undo `finish`
+  | status  // list each packet, and anything that needs attention
+
+type Names = List<Text> where it.size > 0
 
 data DealOptions {
   readers: Required?,  // readers for each application: 3 at first, and then the last number applied
@@ -29,6 +34,9 @@ DealOptions is cli.Cli { readers as "--readers N" }
 fn run(path: Path, command: Command) -> Outcome {
   match command {
     :deal(options) => commands.redeal(path, options.readers, options.apply)
+    :finish(reader, applications) => commands.mark(path, reader, applications, :finished)
+    :reopen(reader, applications) => commands.mark(path, reader, applications, :unfinished)
+    :status => commands.status(path)
   }
 }
 

@@ -80,11 +80,11 @@ test "a preview shows each packet, the conflicts and the loads" with scenarios {
           Cy  may not read choir, pantry
 
         Packets
-          Reader  Pages  Applications  In their subjects
-          Ada        20             2                  1
-          Ben        30             2                  1
-          Cy         10             1                  1
-          Di         20             1                  1
+          Reader  Pages  Applications  In their subjects  Finished
+          Ada        20             2                  1         0
+          Ben        30             2                  1         0
+          Cy         10             1                  1         0
+          Di         20             1                  1         0
 
         This is a preview, with 8 documents to copy. Add --apply to carry it out.
 
@@ -200,5 +200,53 @@ test "a reader with a packet can't just vanish from the list" with scenarios {
     write_file("r/readers.csv", readers.replace("Ada", "Adah"))
     expect run_command("r deal --apply")
       == refused("Ada has a packet, and so has to stay in readers.csv, even to withdraw")
+  })
+}
+
+test "status shows which reviews are finished and which have notes" with scenarios {
+  with_dealt_round(() => {
+    write_file("r/packets/Ada/garden/notes.txt", "Promising")
+    expect output_of("r finish ada CHOIR garden") == "Ada has finished 2 of 2 reviews.\n"
+    expect output_of("r reopen Ada garden") == "Ada has finished 1 of 2 reviews.\n"
+    expect output_of("r status").starts_with("""
+      Reviews
+        Ada  choir   10 pages  finished
+        Ada  garden  10 pages  has notes
+        Ben  choir   10 pages
+
+      """)
+  })
+}
+
+test "a finish with any mistake in it records nothing" with scenarios {
+  with_dealt_round(() => {
+    saved = read_file("r/deal.json")
+    expect run_command("r finish Zed choir") == refused("Zed isn't in readers.csv")
+    expect run_command("r finish Ada choir pantry") == refused("pantry isn't in Ada's packet")
+
+    write_file("r/readers.csv", readers.replace("Ada,arts,", "Ada,arts,choir"))
+    expect run_command("r finish Ada choir")
+      == refused("Ada may no longer review choir. Run `deal` to see why")
+    expect read_file("r/deal.json") == saved
+  })
+}
+
+test "status asks for attention until a new conflict and a lost document are dealt with"
+    with scenarios {
+  with_dealt_round(() => {
+    write_file("r/readers.csv", readers.replace("Ada,arts,", "Ada,arts,choir"))
+    remove_file("r/packets/Di/pantry/proposal.txt")
+    status = run_command("r status")
+    expect status.exit_code == 3
+    expect status.stdout.ends_with("""
+      MUST LEAVE THE PACKETS: run `deal --apply`
+        Ada  choir  conflict
+
+      THE PACKETS' FILES ARE OUT OF DATE: run `deal --apply`
+
+      """)
+
+    _ = output_of("r deal --apply")
+    _ = output_of("r status")
   })
 }

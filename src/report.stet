@@ -2,7 +2,7 @@
 import unicode
 import ./deal { Deal }
 import ./disk { aside_folder }
-import ./packets { Filing, PacketFile, Packets }
+import ./packets { Filing, PacketFile, Packets, Review }
 import ./round { Round }
 import ./sharing { Library }
 
@@ -24,12 +24,24 @@ fn page_count(round: Round, application: Str) -> Text {
   }
 }
 
+// Why this reader can't keep the application, or none if they can.
+fn reason_to_leave(round: Round, reader: Str, application: Str) -> Text? {
+  if not round.applications.has(application) { return "no longer listed" }
+  if not round.allows(reader, application) { return "conflict" }
+  none
+}
+
 // What enters and leaves each packet.
 pub fn changes(round: Round, was: Deal, now: Deal) -> Text {
   var rows = List<List<Text>>()
   for reader, _ in round.readers {
     for name in was.packet(reader).filter(name => not now.holds(reader, name)) {
-      rows.push([reader, "- {name}", page_count(round, name)])
+      rows.push([
+        reader,
+        "- {name}",
+        page_count(round, name),
+        reason_to_leave(round, reader, name) else "",
+      ])
     }
 
     for name in now.packet(reader).filter(name => not was.holds(reader, name)) {
@@ -44,7 +56,9 @@ pub fn changes(round: Round, was: Deal, now: Deal) -> Text {
 }
 
 pub fn loads(round: Round, deal: Deal) -> Text {
-  var rows: List<List<Text>> = [["Reader", "Pages", "Applications", "In their subjects"]]
+  var rows: List<List<Text>> = [
+    ["Reader", "Pages", "Applications", "In their subjects", "Finished"],
+  ]
   for name, reader in round.readers {
     held = round.applications.filter((application, _) => deal.holds(name, application)).values()
     rows.push([
@@ -52,10 +66,11 @@ pub fn loads(round: Round, deal: Deal) -> Text {
       "{held.sum(application => application.pages)}",
       "{held.size}",
       "{held.count(application => reader.knows_subject(application))}",
+      "{deal.finished_count(name)}",
     ])
   }
 
-  section("Packets", rows, [:left, :right, :right, :right])
+  section("Packets", rows, [:left, :right, :right, :right, :right])
 }
 
 // Lets the staff check that each declared connection was understood.
@@ -124,4 +139,39 @@ pub fn closing_line(filing: Filing, is_applied: Bool) -> Text {
   copies = filing.copies.size.with_noun("document", "documents")
   if is_applied { return "Applied. Copied {copies}.\n" }
   "This is a preview, with {copies} to copy. Add --apply to carry it out.\n"
+}
+
+pub fn reviews(round: Round, deal: Deal, packets: Packets) -> Text {
+  var rows = List<List<Text>>()
+  for reader, _ in round.readers {
+    for application in deal.packet(reader) {
+      progress = if deal.has_finished(reader, application) {
+        "finished"
+      } else if packets.has_notes(Review { reader, application }) {
+        "has notes"
+      } else {
+        ""
+      }
+
+      rows.push([reader, application, page_count(round, application), progress])
+    }
+  }
+
+  section("Reviews", rows, [:left, :left, :right])
+}
+
+pub fn overdue_removals(round: Round, deal: Deal) -> Text {
+  var rows = List<List<Text>>()
+  for reader, _ in round.readers {
+    for application in deal.packet(reader) {
+      reason = reason_to_leave(round, reader, application) else continue
+      rows.push([reader, application, reason])
+    }
+  }
+
+  section("MUST LEAVE THE PACKETS: run `deal --apply`", rows)
+}
+
+pub fn overdue_filing(filing: Filing) -> Text {
+  if filing.is_empty() { "" } else { "THE PACKETS' FILES ARE OUT OF DATE: run `deal --apply`\n" }
 }
