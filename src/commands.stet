@@ -1,7 +1,7 @@
 // What each command does.
 import io
 import unicode
-import ./deal { Deal, Progress, Required }
+import ./deal { Deal, Progress, Required, is_free_of_conflicts }
 import ./disk { Ledger }
 import ./lists
 import ./plan
@@ -11,7 +11,23 @@ import ./round { Round }
 
 pub data Outcome { text: Text, needs_attention: Bool = false }
 
-pub fn redeal(path: Path, required: Required?, applies: Bool) -> Outcome {
+pub type Request = deal(required: Required?) | withdraw(readers: List<Text>)
+
+fn next_deal(round: Round, was: Deal, request: Request) -> Deal {
+  claim if succeeds { is_free_of_conflicts(round, result) }
+
+  match request {
+    :deal(required) => plan.fill_seats(round, Deal { ..was, required: required else was.required })
+    :withdraw(readers) => {
+      var withdrawn = copy was.withdrawn
+      for typed in readers { withdrawn.push_unique(find_reader(round, typed)) }
+      plan.fill_seats(round, Deal { ..was, withdrawn })
+    }
+  }
+}
+
+// Plans a change to the packets, and carries it out if `applies`.
+pub fn redeal(path: Path, request: Request, applies: Bool) -> Outcome {
   folder = if applies { io.Folder.open_to_edit(path) } else { io.Folder.open_to_read(path) }
   _lock = folder.lock(shared: not applies)
   round = disk.read_round(folder)
@@ -20,7 +36,7 @@ pub fn redeal(path: Path, required: Required?, applies: Bool) -> Outcome {
   packets = disk.read_packets(folder, round, ledger, library)
 
   was = ledger.deal
-  now = plan.fill_seats(round, Deal { ..was, required: required else was.required })
+  now = next_deal(round, was, request)
   filing = packets.filing_for(now, library)
   if applies {
     // The deal is saved first, so that after a crash the next run finishes the same one.
@@ -81,6 +97,14 @@ pub fn mark(
 
     held = deal.packet(reader).size.with_noun("review", "reviews")
     "{reader} has finished {deal.finished_count(reader)} of {held}.\n"
+  })
+}
+
+pub fn rejoin(path: Path, typed_reader: Str) -> Outcome {
+  change_record(path, (round, edit deal) => {
+    reader = find_reader(round, typed_reader)
+    deal.withdrawn.retain(name => name != reader)
+    "{reader} can be dealt applications again.\n"
   })
 }
 

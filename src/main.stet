@@ -17,6 +17,8 @@ data Options {
 
 type Command =
   | deal(DealOptions)  // find readers for each application that needs them
+  | withdraw(readers: Names, WithdrawOptions)  // pass readers' unfinished reviews to others
+  | rejoin(reader: Text)  // let a reader who withdrew be dealt applications again
   | finish(reader: Text, applications: Names)  // record that a reader has finished these reviews
   | reopen(reader: Text, applications: Names)  // undo `finish`
   | status  // list each packet, and anything that needs attention
@@ -28,12 +30,18 @@ data DealOptions {
   apply: Bool,         // change the packets. Without this, it only previews
 }
 
+data WithdrawOptions {
+  apply: Bool,  // change the packets. Without this, it only previews
+}
+
 Options is cli.Cli { round as "ROUND", command as "COMMAND" }
 DealOptions is cli.Cli { readers as "--readers N" }
 
 fn run(path: Path, command: Command) -> Outcome {
   match command {
-    :deal(options) => commands.redeal(path, options.readers, options.apply)
+    :deal(options) => commands.redeal(path, :deal(options.readers), options.apply)
+    :withdraw(readers, options) => commands.redeal(path, :withdraw(readers), options.apply)
+    :rejoin(reader) => commands.rejoin(path, reader)
     :finish(reader, applications) => commands.mark(path, reader, applications, :finished)
     :reopen(reader, applications) => commands.mark(path, reader, applications, :unfinished)
     :status => commands.status(path)

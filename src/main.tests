@@ -250,3 +250,43 @@ test "status asks for attention until a new conflict and a lost document are dea
     _ = output_of("r status")
   })
 }
+
+test "a withdrawal passes on unfinished reviews, and keeps finished ones and notes" with scenarios {
+  with_dealt_round(() => {
+    write_file("r/packets/Ada/choir/review.txt", "Fund it")
+    write_file("r/packets/Ada/garden/proposal.txt", "Beans (why beans?)")
+    write_file("r/packets/Ada/thoughts.txt", "A strong year")
+    _ = output_of("r finish Ada choir")
+
+    saved = read_file("r/deal.json")
+    expect output_of("r withdraw Ada").starts_with("""
+      Changes to 2 packets
+        Ada  - garden  10 pages  withdrew
+        Di   + garden  10 pages
+
+      """)
+    expect read_file("r/deal.json") == saved
+
+    _ = output_of("r withdraw Ada --apply")
+    expect read_file("r/packets/Ada/choir/review.txt") == "Fund it"
+    expect read_file("r/packets/Ada/thoughts.txt") == "A strong year"
+    expect read_file("r/packets/Ada/garden/proposal.txt") is none
+    expect read_file("r/set-aside/Ada/garden/1/proposal.txt") == "Beans (why beans?)"
+    expect read_file("r/packets/Di/garden/proposal.txt") == "Beans"
+    expect output_of("r withdraw Ada --apply").starts_with("No application changes hands.")
+  })
+}
+
+test "a withdrawal can leave an application short until someone rejoins" with scenarios {
+  with_dealt_round(() => {
+    ended = run_command("r withdraw Ben Di --apply")
+    expect ended.exit_code == 3
+    expect ended.stdout.contains("choir   has 1 of 2 readers\n  pantry  has 1 of 2 readers\n")
+    expect run_command("r status").exit_code == 3
+
+    _ = output_of("r rejoin Di")
+    _ = output_of("r deal --apply")
+    expect read_file("r/packets/Di/pantry/proposal.txt") == "Shelves"
+    expect read_file("r/packets/Ben/pantry/proposal.txt") is none
+  })
+}

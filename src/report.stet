@@ -25,9 +25,10 @@ fn page_count(round: Round, application: Str) -> Text {
 }
 
 // Why this reader can't keep the application, or none if they can.
-fn reason_to_leave(round: Round, reader: Str, application: Str) -> Text? {
+fn reason_to_leave(round: Round, deal: Deal, reader: Str, application: Str) -> Text? {
   if not round.applications.has(application) { return "no longer listed" }
   if not round.allows(reader, application) { return "conflict" }
+  if deal.withdrawn.has(reader) and not deal.has_finished(reader, application) { return "withdrew" }
   none
 }
 
@@ -40,7 +41,7 @@ pub fn changes(round: Round, was: Deal, now: Deal) -> Text {
         reader,
         "- {name}",
         page_count(round, name),
-        reason_to_leave(round, reader, name) else "",
+        reason_to_leave(round, now, reader, name) else "",
       ])
     }
 
@@ -67,6 +68,7 @@ pub fn loads(round: Round, deal: Deal) -> Text {
       "{held.size}",
       "{held.count(application => reader.knows_subject(application))}",
       "{deal.finished_count(name)}",
+      if deal.withdrawn.has(name) { "withdrew" } else { "" },
     ])
   }
 
@@ -164,7 +166,7 @@ pub fn overdue_removals(round: Round, deal: Deal) -> Text {
   var rows = List<List<Text>>()
   for reader, _ in round.readers {
     for application in deal.packet(reader) {
-      reason = reason_to_leave(round, reader, application) else continue
+      reason = reason_to_leave(round, deal, reader, application) else continue
       rows.push([reader, application, reason])
     }
   }
