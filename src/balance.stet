@@ -3,6 +3,9 @@
 // each copy that goes to someone who doesn't know its subject, or that changes hands.
 import ./round { Pages }
 
+// How far above the average load a repair may take a packet, in percent.
+pub type Slack = Int where it >= 0
+
 pub type Fit = barred | generalist | expert
 
 pub data Stack {
@@ -26,13 +29,13 @@ data Prices { off_subject: Int, transfer: Int = 0 }
 // One copy of one stack.
 data Seat { stack: Int, position: Int }
 
-pub fn Board.new(take stacks: List<Stack>, take is_open: List<Bool>) -> Board {
-  var loads = List.filled(is_open.size, 0)
+pub fn Board.new(take stacks: List<Stack>, reader_count: Size) -> Board {
+  var loads = List.filled(reader_count, 0)
   for stack in stacks {
     for reader in stack.readers { loads[reader] += stack.pages }
   }
 
-  Board { stacks, loads, is_open }
+  Board { stacks, loads, is_open: List.filled(reader_count, true) }
 }
 
 // Hands out each copy that an open packet can take, and evens out those that aren't pinned.
@@ -49,6 +52,41 @@ pub fn Board.hand_out(edit self) {
     if prices.off_subject == typical { return }
     prices.off_subject = max(prices.off_subject / 4, typical)
   }
+}
+
+// Like `hand_out`, but adds to as few of the `quiet` readers' packets as it can find a way to. It
+// starts by spreading the copies over everyone, and then closes each quiet packet, heaviest first,
+// that the others can cover for. A load may rise to `slack` above the average, or to what the
+// spreading made it if that's more.
+pub fn Board.hand_out_sparing(edit self, quiet: [Int], slack: Slack) {
+  var start = copy self
+  @hand_out()
+  spread = copy self
+  for reader in quiet.sorted_by(reader => -start.loads[reader]) {
+    if @count_changed(start, quiet) == 0 { return }
+
+    start.is_open[reader] = false
+    var trial = copy start
+    trial.hand_out()
+    if not trial.can_replace(spread, slack) {
+      start.is_open[reader] = true
+    } else if trial.count_changed(start, quiet) < @count_changed(start, quiet) {
+      @stacks = trial.stacks
+      @loads = trial.loads
+    }
+  }
+}
+
+fn Board.count_changed(self, start: Board, readers: [Int]) -> Int {
+  readers.count(reader => @loads[reader] != start.loads[reader])
+}
+
+// Whether this hands out as much as `spread` does, without overloading anyone.
+fn Board.can_replace(self, spread: Board, slack: Slack) -> Bool {
+  total = spread.loads.sum()
+  ceiling = i128(total) * (100 + i128(slack)) / (100 * i128(@loads.size))
+  @loads.sum() == total
+    and every reader, load in @loads { load <= spread.loads[reader] or i128(load) <= ceiling }
 }
 
 fn Board.typical_pages(self) -> Int {

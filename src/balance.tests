@@ -1,7 +1,7 @@
 import random
 
 fn handed_out(stacks: List<Stack>, readers: Size) -> Board {
-  var board = Board(stacks, List.filled(readers, true))
+  var board = Board(stacks, readers)
   board.hand_out()
   board
 }
@@ -55,4 +55,31 @@ test "at a foundation's size, loads are within 3% and most copies go to experts"
   expect board.loads.all(load => (load - average).abs() * 100 <= 3 * average)
   expect board.stacks.all(stack => stack.readers.any(reader => stack.fits[reader] is :expert))
   expect matches >= 200
+}
+
+// A full deal, from which the last reader has withdrawn.
+fn after_withdrawal(seed: u64) -> Board {
+  stacks = handed_out(foundation_stacks(seed), 12).stacks.map(stack => {
+    kept = stack.readers.filter(reader => reader != 11)
+    Stack { ..stack, holders: kept, pinned: kept, readers: kept }
+  })
+
+  Board(stacks, 11)
+}
+
+test "a repair spares more packets as the slack grows, and stays within it" {
+  (slack, most_packets) = each((10, 6), (25, 4), (100, 3))
+  start = after_withdrawal(u64(each(0..5)))
+  everyone = List.filled_by(11, reader => reader)
+  var board = copy start
+  board.hand_out_sparing(everyone, slack)
+  expect board.stacks.all(stack => Set.of(stack.readers).size == 3)
+  expect board.count_changed(start, everyone) <= most_packets
+  expect board.loads.all(load => load * 11 * 100 <= board.loads.sum() * (100 + slack))
+}
+
+test "sparing packets never leaves a copy over, even with no slack" {
+  var board = Board([Stack { pages: 10, copies: 2, fits: [:expert, :generalist, :barred] }], 3)
+  board.hand_out_sparing([0, 1, 2], 0)
+  expect board.loads == [10, 10, 0]
 }

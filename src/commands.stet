@@ -1,6 +1,7 @@
 // What each command does.
 import io
 import unicode
+import ./balance { Slack }
 import ./deal { Deal, Progress, Required, is_free_of_conflicts }
 import ./disk { Ledger }
 import ./lists
@@ -11,17 +12,20 @@ import ./round { Round }
 
 pub data Outcome { text: Text, needs_attention: Bool = false }
 
-pub type Request = deal(required: Required?) | withdraw(readers: List<Text>)
+pub type Request =
+  | deal(required: Required?, slack: Slack)
+  | withdraw(readers: List<Text>, slack: Slack)
 
 fn next_deal(round: Round, was: Deal, request: Request) -> Deal {
   claim if succeeds { is_free_of_conflicts(round, result) }
 
   match request {
-    :deal(required) => plan.fill_seats(round, Deal { ..was, required: required else was.required })
-    :withdraw(readers) => {
+    :deal(required, slack) =>
+      plan.fill_seats(round, Deal { ..was, required: required else was.required }, slack)
+    :withdraw(readers, slack) => {
       var withdrawn = copy was.withdrawn
       for typed in readers { withdrawn.push_unique(find_reader(round, typed)) }
-      plan.fill_seats(round, Deal { ..was, withdrawn })
+      plan.fill_seats(round, Deal { ..was, withdrawn }, slack)
     }
   }
 }

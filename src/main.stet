@@ -2,12 +2,14 @@
 import cli
 import io
 import system
+import ./balance { Slack }
 import ./commands { Outcome }
 import ./deal { Required, TooManyFinished }
 import ./refusal { Refusal }
 
 const exit_failed: u8 = 1
 const exit_needs_attention: u8 = 3
+const default_slack = 10
 
 // Deals grant applications into reviewers' packets.
 data Options {
@@ -26,21 +28,25 @@ type Command =
 type Names = List<Text> where it.size > 0
 
 data DealOptions {
-  readers: Required?,  // readers for each application: 3 at first, and then the last number applied
-  apply: Bool,         // change the packets. Without this, it only previews
+  readers: Required?,            // readers for each application: 3, or the number last applied
+  slack: Slack = default_slack,  // how far above the average a packet may go, to spare others
+  apply: Bool,                   // change the packets. Without this, it only previews
 }
 
 data WithdrawOptions {
-  apply: Bool,  // change the packets. Without this, it only previews
+  slack: Slack = default_slack,  // how far above the average a packet may go, to spare others
+  apply: Bool,                   // change the packets. Without this, it only previews
 }
 
 Options is cli.Cli { round as "ROUND", command as "COMMAND" }
-DealOptions is cli.Cli { readers as "--readers N" }
+DealOptions is cli.Cli { readers as "--readers N", slack as "--slack PERCENT" }
+WithdrawOptions is cli.Cli { slack as "--slack PERCENT" }
 
 fn run(path: Path, command: Command) -> Outcome {
   match command {
-    :deal(options) => commands.redeal(path, :deal(options.readers), options.apply)
-    :withdraw(readers, options) => commands.redeal(path, :withdraw(readers), options.apply)
+    :deal(options) => commands.redeal(path, :deal(options.readers, options.slack), options.apply)
+    :withdraw(readers, options) =>
+      commands.redeal(path, :withdraw(readers, options.slack), options.apply)
     :rejoin(reader) => commands.rejoin(path, reader)
     :finish(reader, applications) => commands.mark(path, reader, applications, :finished)
     :reopen(reader, applications) => commands.mark(path, reader, applications, :unfinished)

@@ -1,17 +1,24 @@
 // Plans the next deal: lays the round out for the search, and has the rules settle what it finds.
-import ./balance { Board, Fit, Stack }
+import ./balance { Board, Fit, Slack, Stack }
 import ./deal { Deal, Proposal, is_free_of_conflicts, settle }
 import ./round { Application, Reader, Round }
 
 // Fills every empty seat that someone may take, and leaves the other reviews where they are.
-pub fn fill_seats(round: Round, was: Deal) -> Deal {
+pub fn fill_seats(round: Round, was: Deal, slack: Slack) -> Deal {
   claim if succeeds { is_free_of_conflicts(round, result) }
 
   readers = active_readers(round, was)
   stacks = round.applications.map((name, _) => stack_for(round, was, name, readers))
-  var board = Board(stacks, List.filled(readers.size, true))
-  board.hand_out()
+  var board = Board(stacks, readers.size)
+  numbers = List.filled_by(readers.size, number => number)
+  board.hand_out_sparing(numbers.filter(number => is_quiet(round, was, readers[number])), slack)
   settle(round, was, proposal_from(board, round, readers))
+}
+
+// Whether this reader has a packet that nothing has to leave.
+fn is_quiet(round: Round, deal: Deal, reader: Str) -> Bool {
+  packet = deal.packet(reader)
+  not packet.is_empty() and packet.all(application => round.allows(reader, application))
 }
 
 // The search numbers readers by their positions in this list.
