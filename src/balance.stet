@@ -13,7 +13,7 @@ pub data Stack {
   copies: Size,
   fits: List<Fit>,          // by reader
   holders: List<Int> = [],  // who held a copy before this search
-  pinned: List<Int> = [],   // the holders who have to keep theirs
+  pinned: List<Int> = [],   // the holders who have finished, or have begun to write
   readers: List<Int> = [],  // who holds a copy now
 }
 
@@ -38,7 +38,7 @@ pub fn Board.new(take stacks: List<Stack>, reader_count: Size) -> Board {
   Board { stacks, loads, is_open: List.filled(reader_count, true) }
 }
 
-// Hands out each copy that an open packet can take, and evens out those that aren't pinned.
+// Hands out each copy that an open packet can take, as evenly as it can. Holders keep theirs.
 pub fn Board.hand_out(edit self) {
   // Subjects count for a lot at first, and less with each pass, so that the matches that are given
   // up for balance are the ones that it needs. In the end a match is worth about half an
@@ -47,8 +47,9 @@ pub fn Board.hand_out(edit self) {
   var prices = Prices { off_subject: 4 * typical * typical }
   for index in @longest_first() { @fill(index, prices) }
 
+  new_seats = @seats().filter(seat => not @stacks[seat.stack].holders.has(@reader_at(seat)))
   loop {
-    @improve(prices)
+    @improve(new_seats, prices)
     if prices.off_subject == typical { return }
     prices.off_subject = max(prices.off_subject / 4, typical)
   }
@@ -75,6 +76,14 @@ pub fn Board.hand_out_sparing(edit self, quiet: [Int], slack: Slack) {
       @loads = trial.loads
     }
   }
+}
+
+// Evens out the loads by moving copies that aren't pinned. A transfer is a nuisance, so it's priced
+// to be worthwhile only between packets that differ by more than about one application.
+pub fn Board.rebalance(edit self) {
+  typical = @typical_pages()
+  movable = @seats().filter(seat => not @stacks[seat.stack].pinned.has(@reader_at(seat)))
+  @improve(movable, Prices { off_subject: typical, transfer: typical * typical / 4 })
 }
 
 fn Board.count_changed(self, start: Board, readers: [Int]) -> Int {
@@ -131,17 +140,14 @@ fn Board.best_taker(self, stack: Stack, prices: Prices) -> Int? {
 }
 
 // Moves and swaps copies until neither helps. Each one lowers the cost, so this ends.
-fn Board.improve(edit self, prices: Prices) {
-  seats = @movable_seats()
+fn Board.improve(edit self, seats: [Seat], prices: Prices) {
   while @move_each(seats, prices) or @swap_each(seats, prices) {}
 }
 
-fn Board.movable_seats(self) -> List<Seat> {
+fn Board.seats(self) -> List<Seat> {
   var seats = List<Seat>()
   for index in @longest_first() {
-    for position, reader in @stacks[index].readers {
-      if not @stacks[index].pinned.has(reader) { seats.push(Seat { stack: index, position }) }
-    }
+    for position in 0..@stacks[index].readers.size { seats.push(Seat { stack: index, position }) }
   }
 
   seats

@@ -83,3 +83,20 @@ test "sparing packets never leaves a copy over, even with no slack" {
   board.hand_out_sparing([0, 1, 2], 0)
   expect board.loads == [10, 10, 0]
 }
+
+test "a rebalance catches a newcomer up with few transfers, and a second one does nothing" {
+  stacks = after_withdrawal(u64(each(0..5))).stacks
+  dealt = handed_out(stacks, 11).stacks
+    .map(stack => Stack { ..stack, holders: stack.readers, pinned: [] })
+  var board = Board(dealt, 12)
+  board.rebalance()
+  transfers =
+    board.stacks.sum(stack => stack.readers.count(reader => not stack.holders.has(reader)))
+  average = board.loads.sum() / 12
+  expect transfers <= 20
+  expect board.loads.all(load => (load - average).abs() <= 35)
+
+  var again = Board(board.stacks.map(stack => Stack { ..stack, holders: stack.readers }), 12)
+  again.rebalance()
+  expect again.stacks.all(stack => stack.readers == stack.holders)
+}

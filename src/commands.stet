@@ -5,6 +5,7 @@ import ./balance { Slack }
 import ./deal { Deal, Progress, Required, is_free_of_conflicts }
 import ./disk { Ledger }
 import ./lists
+import ./packets { Review }
 import ./plan
 import ./refusal { Refusal }
 import ./report
@@ -15,18 +16,26 @@ pub data Outcome { text: Text, needs_attention: Bool = false }
 pub type Request =
   | deal(required: Required?, slack: Slack)
   | withdraw(readers: List<Text>, slack: Slack)
+  | rebalance
 
-fn next_deal(round: Round, was: Deal, request: Request) -> Deal {
+fn plan_request(round: Round, was: Deal, started: Set<Review>, request: Request) -> Deal {
   claim if succeeds { is_free_of_conflicts(round, result) }
 
   match request {
-    :deal(required, slack) =>
-      plan.fill_seats(round, Deal { ..was, required: required else was.required }, slack)
+    :deal(required, slack) => {
+      plan.next_deal(
+        round,
+        Deal { ..was, required: required else was.required },
+        started,
+        :repair(slack),
+      )
+    }
     :withdraw(readers, slack) => {
       var withdrawn = copy was.withdrawn
       for typed in readers { withdrawn.push_unique(find_reader(round, typed)) }
-      plan.fill_seats(round, Deal { ..was, withdrawn }, slack)
+      plan.next_deal(round, Deal { ..was, withdrawn }, started, :repair(slack))
     }
+    :rebalance => plan.next_deal(round, was, started, :rebalance)
   }
 }
 
@@ -40,7 +49,7 @@ pub fn redeal(path: Path, request: Request, applies: Bool) -> Outcome {
   packets = disk.read_packets(folder, round, ledger, library)
 
   was = ledger.deal
-  now = next_deal(round, was, request)
+  now = plan_request(round, was, packets.started_reviews(), request)
   filing = packets.filing_for(now, library)
   if applies {
     // The deal is saved first, so that after a crash the next run finishes the same one.

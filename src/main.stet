@@ -21,6 +21,7 @@ type Command =
   | deal(DealOptions)  // find readers for each application that needs them
   | withdraw(readers: Names, WithdrawOptions)  // pass readers' unfinished reviews to others
   | rejoin(reader: Text)  // let a reader who withdrew be dealt applications again
+  | rebalance(RebalanceOptions)  // even out the loads, moving only reviews that aren't started
   | finish(reader: Text, applications: Names)  // record that a reader has finished these reviews
   | reopen(reader: Text, applications: Names)  // undo `finish`
   | status  // list each packet, and anything that needs attention
@@ -38,6 +39,10 @@ data WithdrawOptions {
   apply: Bool,                   // change the packets. Without this, it only previews
 }
 
+data RebalanceOptions {
+  apply: Bool,  // change the packets. Without this, it only previews
+}
+
 Options is cli.Cli { round as "ROUND", command as "COMMAND" }
 DealOptions is cli.Cli { readers as "--readers N", slack as "--slack PERCENT" }
 WithdrawOptions is cli.Cli { slack as "--slack PERCENT" }
@@ -48,6 +53,7 @@ fn run(path: Path, command: Command) -> Outcome {
     :withdraw(readers, options) =>
       commands.redeal(path, :withdraw(readers, options.slack), options.apply)
     :rejoin(reader) => commands.rejoin(path, reader)
+    :rebalance(options) => commands.redeal(path, :rebalance, options.apply)
     :finish(reader, applications) => commands.mark(path, reader, applications, :finished)
     :reopen(reader, applications) => commands.mark(path, reader, applications, :unfinished)
     :status => commands.status(path)

@@ -290,3 +290,21 @@ test "a withdrawal can leave an application short until someone rejoins" with sc
     expect read_file("r/packets/Ben/pantry/proposal.txt") is none
   })
 }
+
+test "a rebalance gives a new reader work, but none that's finished or has notes" with scenarios {
+  with_dealt_round(() => {
+    write_file("r/readers.csv", readers + "Eve,,\n")
+    expect output_of("r deal").starts_with("No application changes hands.")
+    expect output_of("r rebalance").starts_with("Changes to 2 packets\n  Ben  - ")
+
+    _ = output_of("r finish Ben pantry")
+    write_file("r/packets/Ben/choir/notes.txt", "Halfway")
+    expect output_of("r rebalance")
+      .starts_with("Changes to 2 packets\n  Ada  - garden  10 pages\n  Eve  + garden  10 pages\n\n")
+
+    remove_file("r/packets/Ben/choir/notes.txt")
+    _ = output_of("r rebalance --apply")
+    expect read_file("r/packets/Ben/choir/proposal.txt") is none
+    expect read_file("r/packets/Eve/choir/proposal.txt") == "Songs"
+  })
+}

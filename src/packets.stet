@@ -41,6 +41,10 @@ pub fn Packets.has_notes(self, review: Review) -> Bool {
   })
 }
 
+pub fn Packets.started_reviews(self) -> Set<Review> {
+  Set.of(@folders.keys().filter(review => @has_notes(review)))
+}
+
 fn is_hidden(path: Str) -> Bool { path.starts_with(".") or path.contains("/.") }
 
 fn Packets.has_file(self, file: PacketFile) -> Bool {

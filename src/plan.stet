@@ -1,17 +1,32 @@
 // Plans the next deal: lays the round out for the search, and has the rules settle what it finds.
 import ./balance { Board, Fit, Slack, Stack }
 import ./deal { Deal, Proposal, is_free_of_conflicts, settle }
+import ./packets { Review }
 import ./round { Application, Reader, Round }
 
-// Fills every empty seat that someone may take, and leaves the other reviews where they are.
-pub fn fill_seats(round: Round, was: Deal, slack: Slack) -> Deal {
+// Both fill every empty seat that someone may take.
+pub type Aim =
+  | repair(Slack)  // leave other reviews where they are, and add to few packets
+  | rebalance      // move reviews that haven't been started, too
+
+// `started` holds the reviews that have notes.
+pub fn next_deal(round: Round, was: Deal, started: Set<Review>, aim: Aim) -> Deal {
   claim if succeeds { is_free_of_conflicts(round, result) }
 
   readers = active_readers(round, was)
-  stacks = round.applications.map((name, _) => stack_for(round, was, name, readers))
+  stacks = round.applications.map((name, _) => stack_for(round, was, started, name, readers))
   var board = Board(stacks, readers.size)
-  numbers = List.filled_by(readers.size, number => number)
-  board.hand_out_sparing(numbers.filter(number => is_quiet(round, was, readers[number])), slack)
+  match aim {
+    :repair(slack) => {
+      numbers = List.filled_by(readers.size, number => number)
+      board.hand_out_sparing(numbers.filter(number => is_quiet(round, was, readers[number])), slack)
+    }
+    :rebalance => {
+      board.hand_out()
+      board.rebalance()
+    }
+  }
+
   settle(round, was, proposal_from(board, round, readers))
 }
 
@@ -31,12 +46,15 @@ fn fit(reader: Reader, application: Application) -> Fit {
   if reader.knows_subject(application) { :expert } else { :generalist }
 }
 
-// Pins every reader who may keep the application.
-fn stack_for(round: Round, was: Deal, name: Str, readers: [Text]) -> Stack {
+fn stack_for(round: Round, was: Deal, started: Set<Review>, name: Str, readers: [Text]) -> Stack {
   application = round.applications[name]
-  var holders = List<Int>()
+  var holders = List<Int>(), pinned = List<Int>()
   for number, reader in readers {
-    if was.holds(reader, name) and round.allows(reader, name) { holders.push(number) }
+    if not (was.holds(reader, name) and round.allows(reader, name)) { continue }
+
+    holders.push(number)
+    is_started = started.has(Review { reader, application: name })
+    if is_started or was.has_finished(reader, name) { pinned.push(number) }
   }
 
   finished_by_withdrawn = was.withdrawn.count(reader => was.review_stands(round, reader, name))
@@ -45,7 +63,7 @@ fn stack_for(round: Round, was: Deal, name: Str, readers: [Text]) -> Stack {
     copies: max(was.required - finished_by_withdrawn, 0),
     fits: readers.map(reader => fit(round.readers[reader], application)),
     holders,
-    pinned: holders,
+    pinned,
     readers: holders,
   }
 }
