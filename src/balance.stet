@@ -38,6 +38,19 @@ pub fn Board.new(take stacks: List<Stack>, reader_count: Size) -> Board {
   Board { stacks, loads, is_open: List.filled(reader_count, true) }
 }
 
+// Where a stack has more readers than copies, takes them from the heaviest that aren't pinned.
+pub fn Board.take_back_surplus(edit self) {
+  for index in @longest_first() {
+    edit stack = @stacks[index]
+    while stack.readers.size > stack.copies {
+      unpinned = stack.readers.filter(reader => not stack.pinned.has(reader))
+      heaviest = unpinned.max_by(reader => @loads[reader]) else break
+      stack.readers.retain(reader => reader != heaviest)
+      @loads[heaviest] -= stack.pages
+    }
+  }
+}
+
 // Hands out each copy that an open packet can take, as evenly as it can. Holders keep theirs.
 pub fn Board.hand_out(edit self) {
   // Subjects count for a lot at first, and less with each pass, so that the matches that are given

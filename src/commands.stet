@@ -22,14 +22,9 @@ fn plan_request(round: Round, was: Deal, started: Set<Review>, request: Request)
   claim if succeeds { is_free_of_conflicts(round, result) }
 
   match request {
-    :deal(required, slack) => {
-      plan.next_deal(
-        round,
-        Deal { ..was, required: required else was.required },
-        started,
-        :repair(slack),
-      )
-    }
+    :deal(some(required), _) if required != was.required =>
+      plan.next_deal(round, Deal { ..was, required }, started, :resize)
+    :deal(_, slack) => plan.next_deal(round, was, started, :repair(slack))
     :withdraw(readers, slack) => {
       var withdrawn = copy was.withdrawn
       for typed in readers { withdrawn.push_unique(find_reader(round, typed)) }

@@ -308,3 +308,25 @@ test "a rebalance gives a new reader work, but none that's finished or has notes
     expect read_file("r/packets/Eve/choir/proposal.txt") == "Songs"
   })
 }
+
+test "fewer readers are taken from those who haven't started, and never from the finished"
+    with scenarios {
+  with_dealt_round(() => {
+    _ = output_of("r finish Ben pantry")
+    _ = output_of("r finish Di pantry")
+    expect run_command("r deal --readers 1 --apply")
+      == refused("pantry has more finished reviews than --readers allows")
+
+    _ = output_of("r reopen Di pantry")
+    write_file("r/packets/Ben/choir/notes.txt", "Halfway")
+    _ = output_of("r deal --readers 1 --apply")
+    expect output_of("r status").starts_with("""
+      Reviews
+        Ben  choir   10 pages  has notes
+        Ben  pantry  20 pages  finished
+        Cy   garden  10 pages
+
+      Packets
+      """)
+  })
+}

@@ -4,9 +4,10 @@ import ./deal { Deal, Proposal, is_free_of_conflicts, settle }
 import ./packets { Review }
 import ./round { Application, Reader, Round }
 
-// Both fill every empty seat that someone may take.
+// Each fills every empty seat that someone may take.
 pub type Aim =
   | repair(Slack)  // leave other reviews where they are, and add to few packets
+  | resize         // share out a change in the required number among everyone
   | rebalance      // move reviews that haven't been started, too
 
 // `started` holds the reviews that have notes.
@@ -20,6 +21,10 @@ pub fn next_deal(round: Round, was: Deal, started: Set<Review>, aim: Aim) -> Dea
     :repair(slack) => {
       numbers = List.filled_by(readers.size, number => number)
       board.hand_out_sparing(numbers.filter(number => is_quiet(round, was, readers[number])), slack)
+    }
+    :resize => {
+      board.take_back_surplus()
+      board.hand_out()
     }
     :rebalance => {
       board.hand_out()
