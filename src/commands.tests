@@ -1,0 +1,95 @@
+// Plays out generated rounds, and checks each plan against the rules as the spec words them.
+import ./deal { TooManyFinished }
+import ./round { Application, Pages, Reader }
+
+type ReaderNumber = Int where 0 <= it < 5
+type ApplicationNumber = Int where 0 <= it < 8
+type Subject = Int where 0 <= it < 3
+type FewReaders = Int where 1 <= it <= 4
+
+type Event =
+  | submit(ApplicationNumber, Pages, Subject)
+  | retract(ApplicationNumber)
+  | declare(ReaderNumber, ApplicationNumber)
+  | write_notes(ReaderNumber, ApplicationNumber)
+  | finish(ReaderNumber, ApplicationNumber)
+  | rejoin(ReaderNumber)
+  | withdraw(ReaderNumber, Slack)
+  | deal(FewReaders?, Slack)
+  | rebalance
+
+data World { round: Round, deal: Deal = Deal {}, started: Set<Review> = Set() }
+
+fn World.new() -> World {
+  var world = World { round: Round { applications: Map(), readers: Map() } }
+  for number in 0..5 {
+    world.round.readers["r{number}"] = Reader { subjects: ["{number % 3}"] }
+  }
+
+  for number in 0..6 { world.play(:submit(number, 5 + 7 * number, number % 3)) }
+  world.play(:deal(2, 10))
+  world
+}
+
+fn World.play(edit self, event: Event) {
+  match event {
+    :submit(a, pages, subject) => @round.applications["a{a}"] = Application {
+      pages,
+      subjects: ["{subject}"],
+      parties: ["a{a}"],
+    }
+    :retract(a) => _ = @round.applications.swap_remove("a{a}")
+    :declare(r, a) => @round.readers["r{r}"].connections.push("a{a}")
+    :write_notes(r, a) => _ = @started.add(Review { reader: "r{r}", application: "a{a}" })
+    :finish(r, a) => if @deal.holds("r{r}", "a{a}") { @deal.mark("r{r}", "a{a}", :finished) }
+    :rejoin(r) => @deal.withdrawn.retain(name => name != "r{r}")
+    :withdraw(r, slack) => {
+      @carry_out(:withdraw(["r{r}"], slack))
+      expect @deal.withdrawn.has("r{r}")
+    }
+    :deal(some(required), slack) => @carry_out(:deal(required, slack))
+    :deal(none, slack) => @carry_out(:deal(none, slack))
+    :rebalance => @carry_out(:rebalance)
+  }
+}
+
+fn World.carry_out(edit self, request: Request) {
+  now = plan_request(@round, @deal, @started, request) catch TooManyFinished(e) {
+    finished = @deal.panels[e.application].count((_, progress) => progress is :finished)
+    expect request is :deal(some(required), _) and required < finished
+    return
+  }
+
+  for application, _ in @round.applications { @check_panel(now, application, request) }
+
+  // A command is run again after a crash, and then has to arrive at the same deal.
+  expect plan_request(@round, now, @started, request) == now
+  @deal = now
+}
+
+fn World.check_panel(self, now: Deal, application: Str, request: Request) {
+  var available = 0
+  for reader, person in @round.readers {
+    had_finished = @deal.has_finished(reader, application)
+    has_left = now.withdrawn.has(reader) and not had_finished
+    if person.connections.has(application) or has_left {
+      expect not now.holds(reader, application)
+      continue
+    }
+
+    available += 1
+    expect now.has_finished(reader, application) == had_finished
+    may_lose = now.required < @deal.required
+      or (request is :rebalance and not @started.has(Review { reader, application }))
+    if @deal.holds(reader, application) and not may_lose { expect now.holds(reader, application) }
+  }
+
+  expect now.panels[application].size == min(available, now.required)
+  expect report.shortages(@round, now).contains(application) == (available < now.required)
+}
+
+test "every plan keeps the rules, whatever has happened in the round" (events: List<Event>) {
+  var world = World()
+  for event in events { world.play(event) }
+  world.play(:rebalance)
+}
