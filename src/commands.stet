@@ -36,6 +36,29 @@ fn plan_request(round: Round, was: Deal, started: Set<Review>, request: Request)
 
 // Plans a change to the packets, and carries it out if `applies`.
 pub fn redeal(path: Path, request: Request, applies: Bool) -> Outcome {
+  // A preview changes nothing.
+  claim if not applies {
+    disk.save_ledger never called and disk.carry_out never called
+  }
+
+  claim never uses files except [
+    files.read,
+    io.Folder.open_to_edit,
+    io.Folder.lock,
+    disk.save_ledger,
+    disk.carry_out,
+  ]
+
+  // Neither the saved deal nor any copy breaks a conflict in the lists that were read.
+  claim before disk.save_ledger(_, saved) {
+    last disk.read_round returned listed and is_free_of_conflicts(listed, saved.deal)
+  }
+
+  claim before disk.copy_in(_, file, _) {
+    last disk.read_round returned listed
+      and listed.allows(file.review.reader, file.review.application)
+  }
+
   folder = if applies { io.Folder.open_to_edit(path) } else { io.Folder.open_to_read(path) }
   _lock = folder.lock(shared: not applies)
   round = disk.read_round(folder)

@@ -68,14 +68,9 @@ pub fn Deal.short_applications(self, round: Round) -> List<Text> {
   round.applications.keys().filter(name => @reader_count(name) < @required)
 }
 
-// Nobody holds an application that has a party to which they've declared a connection.
 pub spec fn is_free_of_conflicts(round: Round, deal: Deal) -> Bool {
-  every name, application in round.applications {
-    every reader, person in round.readers {
-      if deal.holds(reader, name) {
-        every connection in person.connections { not application.parties.has(connection) }
-      }
-    }
+  every application, panel in deal.panels {
+    every reader, _ in panel { round.allows(reader, application) }
   }
 }
 
@@ -144,6 +139,17 @@ pub fn settle(round: Round, was: Deal, proposal: Proposal) -> Deal {
   }
 
   claim if succeeds { is_free_of_conflicts(round, result) }
+
+  // In the users' terms: nobody holds an application that has a party they're connected to.
+  claim if succeeds {
+    every name, application in round.applications {
+      every reader, person in round.readers {
+        if result.holds(reader, name) {
+          every connection in person.connections { not application.parties.has(connection) }
+        }
+      }
+    }
+  }
 
   // An application has the required number of readers, or fewer and everyone who may be asked.
   claim if succeeds {

@@ -5,11 +5,23 @@ import system
 import ./balance { Slack }
 import ./commands { Outcome }
 import ./deal { Required, TooManyFinished }
+import ./disk
 import ./refusal { Refusal }
 
 const exit_failed: u8 = 1
 const exit_needs_attention: u8 = 3
 const default_slack = 10
+
+// Nothing is deleted, and nothing but the ledger is ever replaced.
+claim never uses files except [
+  files.read,
+  io.Folder.open_to_edit,
+  io.Folder.lock,
+  io.Folder.make_folders,
+  io.Folder.save_new,
+  io.Folder.rename_new,
+  disk.save_ledger,
+]
 
 // Deals grant applications into reviewers' packets.
 data Options {
