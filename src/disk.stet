@@ -150,6 +150,11 @@ pub fn carry_out(folder: io.Folder, filing: Filing, library: Library) {
   }
 
   for file in filing.copies { copy_in(folder, file, library) }
+
+  // An interrupted run may have left changes that show, but that a power cut could still undo.
+  for top in [aside_folder, packets_folder] {
+    if folder.exists(top) { folder.sync_tree(top) }
+  }
 }
 
 // Makes set-aside/READER/APPLICATION, and returns the path of the first number that's free in it.

@@ -20,6 +20,7 @@ claim never uses files except [
   io.Folder.make_folders,
   io.Folder.save_new,
   io.Folder.rename_new,
+  io.Folder.sync_tree,
   disk.save_ledger,
 ]
 

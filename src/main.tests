@@ -1,7 +1,7 @@
 // These tests run the real main on a simulated machine.
 import server/scenarios {
-  CommandResult, count_files_containing, read_file, remove_file, run_command, start_command,
-  write_file,
+  CommandResult, check_all_or_nothing, check_concurrent, main_host, count_files_containing,
+  read_file, remove_file, run_command, start_command, write_file,
 }
 
 const applications = """
@@ -329,4 +329,46 @@ test "fewer readers are taken from those who haven't started, and never from the
       Packets
       """)
   })
+}
+
+fn packet_files() -> List<Text> {
+  paths = main_host().edit_disk(fake => fake.files.keys())
+  var found = List<Text>()
+  for path in paths { found.push(path.strip_prefix("r/packets/") else continue) }
+  found.sorted()
+}
+
+test "whatever interrupts a withdrawal, no note is lost and a second run finishes it"
+    with scenarios {
+  with_dealt_round(() => {
+    write_file("r/packets/Ada/garden/notes.txt", "Promising")
+    write_file("r/packets/Ada/choir/proposal.txt", "Songs (which?)")
+    simulate(() => { _ = run_command("r withdraw Ada --apply") })
+
+    _ = output_of("r withdraw Ada --apply")
+    expect not output_of("r status").contains("has notes")
+    expect read_file("r/set-aside/Ada/garden/1/notes.txt") == "Promising"
+    expect read_file("r/set-aside/Ada/choir/1/proposal.txt") == "Songs (which?)"
+    expect packet_files() == [
+      "Ben/choir/proposal.txt",
+      "Ben/garden/letters/mayor.txt",
+      "Ben/garden/proposal.txt",
+      "Ben/pantry/proposal.txt",
+      "Cy/garden/letters/mayor.txt",
+      "Cy/garden/proposal.txt",
+      "Di/choir/proposal.txt",
+      "Di/pantry/proposal.txt",
+    ]
+  })
+}
+
+test "whatever fails, a finish is recorded whole or not at all" with scenarios {
+  with_dealt_round(() => check_all_or_nothing("r finish Ada choir garden", reads: ["r status"]))
+}
+
+test "two commands at once act as if one ran after the other" with scenarios {
+  set_time_limit(120s)
+  first = each("r withdraw Ada --apply", "r finish Ada garden", "r status")
+  second = each("r withdraw Cy --apply", "r finish Ada choir")
+  with_dealt_round(() => check_concurrent(first, second))
 }
