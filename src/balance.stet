@@ -10,7 +10,7 @@ pub type Fit = barred | generalist | expert
 
 pub data Stack {
   pages: Pages,
-  copies: Size,
+  copies: Int,
   fits: List<Fit>,          // by reader
   holders: List<Int> = [],  // who held a copy before this search
   pinned: List<Int> = [],   // the holders who have finished, or have begun to write

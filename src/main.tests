@@ -107,6 +107,7 @@ test "mistakes on the command line" with scenarios {
   with_round(() => {
     expect run_command("x deal") == refused("x: no such file or folder")
     expect run_command("r deal --readers 0").exit_code == 2
+    expect run_command("r deal --readers 92337203685477580").exit_code == 3
     expect run_command("--help").stdout.contains("usage")
   })
 }
