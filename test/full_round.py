@@ -1,0 +1,72 @@
+#!/usr/bin/env python3
+"""Takes a round of 80 applications and 12 readers through the built program, and checks the
+rules against the files that end up in the packets. Two arguments choose another size."""
+import os
+import random
+import subprocess
+import sys
+from pathlib import Path
+
+application_count, reader_count = map(int, sys.argv[1:] or (80, 12))
+rng = random.Random(1)
+top = Path("round")
+subjects = ["arts", "food", "health", "housing", "nature", "youth"]
+pages = {f"app-{n:03}": rng.randint(5, 60) for n in range(application_count)}
+conflicts = {f"Reader {n}": rng.sample(list(pages), 3) for n in range(reader_count)}
+
+
+def write(path, text):
+    (top / path).parent.mkdir(parents=True, exist_ok=True)
+    (top / path).write_text(text)
+
+
+def make_round():
+    write("share.txt", "proposal.txt\n")
+    write("applications.csv", "application,pages,subjects,parties\n" + "".join(
+        f"{name},{count},{rng.choice(subjects)},\n" for name, count in pages.items()))
+    write("readers.csv", "reader,subjects,connections\n" + "".join(
+        f"{name},{';'.join(rng.sample(subjects, 2))},{';'.join(barred)}\n"
+        for name, barred in conflicts.items()))
+    for name in pages:
+        write(f"applications/{name}/proposal.txt", f"Proposal of {name}")
+        write(f"applications/{name}/bank.txt", "Withheld")
+
+
+def dealer(*arguments):
+    """Runs a command, checks the rules that always hold, and returns each reader's packet."""
+    subprocess.run([os.environ["PROGRAM"], top, *arguments], check=True, stdout=subprocess.DEVNULL)
+    packets = {reader: set() for reader in conflicts}
+    for folder in top.glob("packets/*/*"):
+        assert folder.name not in conflicts[folder.parent.name], folder
+        assert (folder / "proposal.txt").read_text() == f"Proposal of {folder.name}", folder
+        assert not (folder / "bank.txt").exists(), folder
+        packets[folder.parent.name].add(folder.name)
+    for name in pages:
+        assert sum(name in packet for packet in packets.values()) == 3, name
+    return packets
+
+
+def loads(packets):
+    return [sum(pages[name] for name in packet) for packet in packets.values()]
+
+
+make_round()
+dealt = dealer("deal", "--apply")
+assert max(loads(dealt)) <= 1.03 * min(loads(dealt)), loads(dealt)
+
+leaver = "Reader 0"
+finished, started = sorted(dealt[leaver])[:2]
+write(f"packets/{leaver}/{started}/notes.txt", "Halfway")
+dealer("finish", leaver, finished)
+repaired = dealer("withdraw", leaver, "--apply")
+assert repaired.pop(leaver) == {finished}
+assert (top / f"set-aside/{leaver}/{started}/1/notes.txt").read_text() == "Halfway"
+assert all(dealt[reader] <= packet for reader, packet in repaired.items())
+assert sum(dealt[reader] != packet for reader, packet in repaired.items()) <= reader_count // 2
+assert max(loads(repaired)) <= 1.1 * sum(loads(repaired)) / len(repaired), loads(repaired)
+
+dealer("rejoin", leaver)
+rebalanced = dealer("rebalance", "--apply")
+assert finished in rebalanced[leaver]
+assert max(loads(rebalanced)) - min(loads(rebalanced)) <= 60, loads(rebalanced)
+dealer("status")
