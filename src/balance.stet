@@ -23,8 +23,8 @@ pub type Board {
   is_open: List<Bool>,            // whether each reader's packet may be given more
 }
 
-// Both are in squared pages, like the loads' part of the cost.
-data Prices { off_subject: Int, transfer: Int = 0 }
+// These are in squared pages, like the loads' part of the cost.
+data Prices { off_subject: Int, transfer: Int = 0, off_subject_transfer: Int = 0 }
 
 // One copy of one stack.
 data Seat { stack: Int, position: Int }
@@ -96,7 +96,11 @@ pub fn Board.hand_out_sparing(edit self, quiet: [Int], slack: Slack) {
 pub fn Board.rebalance(edit self) {
   typical = @typical_pages()
   movable = @seats().filter(seat => not @stacks[seat.stack].pinned.has(@reader_at(seat)))
-  @improve(movable, Prices { off_subject: typical, transfer: typical * typical / 4 })
+  prices = Prices { off_subject: typical, transfer: typical * typical / 4 }
+
+  // Experts get the first pick, through a surcharge on any other transfer that few can repay.
+  @improve(movable, Prices { ..prices, off_subject_transfer: typical * @loads.sum() })
+  @improve(movable, prices)
 }
 
 fn Board.count_changed(self, start: Board, readers: [Int]) -> Int {
@@ -126,9 +130,12 @@ fn Board.can_take(self, reader: Int, stack: Stack) -> Bool {
 // What it costs to have this reader at this position, apart from the load. Leaving an application
 // with no expert at all costs three times as much as any other mismatch.
 fn Stack.price(self, position: Int, reader: Int, prices: Prices) -> Int {
-  transfer = if @holders.has(reader) { 0 } else { prices.transfer }
-  if @fits[reader] is :expert { return transfer }
+  is_new = not @holders.has(reader)
+  if @fits[reader] is :expert {
+    return if is_new { prices.transfer } else { 0 }
+  }
 
+  transfer = if is_new { prices.transfer + prices.off_subject_transfer } else { 0 }
   for at, other in @readers {
     if at != position and @fits[other] is :expert { return transfer + prices.off_subject }
   }

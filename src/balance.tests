@@ -93,6 +93,8 @@ test "a rebalance catches a newcomer up with few transfers, and a second one doe
   transfers =
     board.stacks.sum(stack => stack.readers.count(reader => not stack.holders.has(reader)))
   average = board.loads.sum() / 12
+  newcomers_stacks = board.stacks.filter(stack => stack.readers.has(11))
+  expect 3 * newcomers_stacks.count(stack => stack.fits[11] is :expert) >= 2 * newcomers_stacks.size
   expect transfers <= 20
   expect board.loads.all(load => (load - average).abs() <= 35)
 
