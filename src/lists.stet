@@ -38,11 +38,18 @@ fn parse_applications(text: Str) -> Map<Text, Application> {
     applications[row.name] = Application {
       pages,
       subjects: row.items("subjects").map(subject => key(subject)),
-      parties: (row.items("parties") + [row.name]).map(party => key(party)),
+      parties: row.items("parties").flat_map(party => party_keys(party)) + [key(row.name)],
     }
   }
 
   applications
+}
+
+// A comma may be part of one name or separate two, so both readings count.
+fn party_keys(party: Str) -> List<Text> {
+  var keys: List<Text> = [key(party)]
+  for part in party.split(',') { keys.push_unique(key(part)) }
+  keys
 }
 
 fn parse_pages(cell: Str) -> Pages? { Pages.of(try cell.to_int()) }
@@ -55,7 +62,8 @@ fn parse_readers(text: Str, parties: Set<Text>) -> Map<Text, Reader> {
       if not parties.has(key(connection)) and not connection.ends_with("?") {
         fail row.refusal(
           "the connection \"{connection}\" matches no application or party. Check its spelling, "
-            + "or write \"{connection}?\" if it may have no part in this round"
+            + "and put semicolons between names. "
+            + "Write \"{connection}?\" if it may have no part in this round"
         )
       }
     }

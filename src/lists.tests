@@ -40,6 +40,11 @@ test "a connection is found however it's spelled" {
   expect round.allows("Ada", "pantry")
 }
 
+test "a comma among the parties can't hide a conflict" {
+  round = parsed("choir,9,,\"Ann Lee, Bob Ray\"\npantry,9,,Ann Lee", "Ada,,Ann Lee")
+  expect not round.allows("Ada", each("choir", "pantry"))
+}
+
 test "a connection that matches nothing is refused unless it's marked" {
   expect complaint("choir,9,,St Marks", each("Ada,,St Marcs", "Ada,,\"choir, St Marks\""))
     .contains("matches no application or party")
