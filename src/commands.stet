@@ -2,7 +2,7 @@
 import io
 import unicode
 import ./balance { Slack }
-import ./deal { Deal, Progress, Required, is_free_of_conflicts }
+import ./deal { Deal, Progress, Required, keeps_the_rules }
 import ./disk { Ledger }
 import ./lists
 import ./packets { Review }
@@ -19,7 +19,7 @@ pub type Request =
   | rebalance
 
 fn plan_request(round: Round, was: Deal, started: Set<Review>, request: Request) -> Deal {
-  claim if succeeds { is_free_of_conflicts(round, result) }
+  claim if succeeds { keeps_the_rules(round, was, result) }
 
   match request {
     :deal(some(required), _) if required != was.required =>
@@ -49,9 +49,11 @@ pub fn redeal(path: Path, request: Request, applies: Bool) -> Outcome {
     disk.carry_out,
   ]
 
-  // Neither the saved deal nor any copy breaks a conflict in the lists that were read.
+  // Judged by what was read, the saved deal keeps the rules, and no copy breaks a conflict.
   claim before disk.save_ledger(_, saved) {
-    last disk.read_round returned listed and is_free_of_conflicts(listed, saved.deal)
+    last disk.read_round returned listed
+      and last disk.read_ledger returned loaded
+      and keeps_the_rules(listed, loaded.deal, saved.deal)
   }
 
   claim before disk.copy_in(_, file, _) {

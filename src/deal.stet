@@ -68,10 +68,40 @@ pub fn Deal.short_applications(self, round: Round) -> List<Text> {
   round.applications.keys().filter(name => @reader_count(name) < @required)
 }
 
-pub spec fn is_free_of_conflicts(round: Round, deal: Deal) -> Bool {
+spec fn is_free_of_conflicts(round: Round, deal: Deal) -> Bool {
   every application, panel in deal.panels {
     every reader, _ in panel { round.allows(reader, application) }
   }
+}
+
+// An application has the required number of readers, or has fewer and everyone who may read it.
+spec fn has_enough_readers(round: Round, deal: Deal) -> Bool {
+  every name, application in round.applications {
+    deal.reader_count(name) == deal.required
+      or (deal.reader_count(name) < deal.required and every reader, person in round.readers {
+        deal.holds(reader, name) or deal.withdrawn.has(reader) or person.has_conflict(application)
+      })
+  }
+}
+
+// The finished reviews are the same as before, less any that a conflict voids. They're all that a
+// withdrawn reader still holds.
+spec fn has_same_finished_reviews(round: Round, was: Deal, now: Deal) -> Bool {
+  every name, application in round.applications {
+    every reader, person in round.readers {
+      now.has_finished(reader, name)
+          == (was.has_finished(reader, name) and not person.has_conflict(application))
+        and if now.withdrawn.has(reader) and now.holds(reader, name) {
+          was.has_finished(reader, name)
+        }
+    }
+  }
+}
+
+pub spec fn keeps_the_rules(round: Round, was: Deal, now: Deal) -> Bool {
+  is_free_of_conflicts(round, now)
+    and has_enough_readers(round, now)
+    and has_same_finished_reviews(round, was, now)
 }
 
 spec fn seats_only_the_eligible(round: Round, was: Deal, application: Str, panel: Panel) -> Bool {
@@ -138,7 +168,7 @@ pub fn settle(round: Round, was: Deal, proposal: Proposal) -> Deal {
     result.required == was.required and result.withdrawn == was.withdrawn
   }
 
-  claim if succeeds { is_free_of_conflicts(round, result) }
+  claim if succeeds { keeps_the_rules(round, was, result) }
 
   // In the users' terms: nobody holds an application that has a party they're connected to.
   claim if succeeds {
@@ -147,30 +177,6 @@ pub fn settle(round: Round, was: Deal, proposal: Proposal) -> Deal {
         if result.holds(reader, name) {
           every connection in person.connections { not application.parties.has(connection) }
         }
-      }
-    }
-  }
-
-  // An application has the required number of readers, or fewer and everyone who may be asked.
-  claim if succeeds {
-    every name, _ in round.applications {
-      result.reader_count(name) == was.required
-        or (result.reader_count(name) < was.required and every reader, _ in round.readers {
-          if was.may_ask(round, reader, name) { result.holds(reader, name) }
-        })
-    }
-  }
-
-  // The finished reviews are the same as before, less any that a conflict voids. They're all that
-  // a withdrawn reader still holds.
-  claim if succeeds {
-    every name, application in round.applications {
-      every reader, person in round.readers {
-        result.has_finished(reader, name)
-            == (was.has_finished(reader, name) and not person.has_conflict(application))
-          and if was.withdrawn.has(reader) and result.holds(reader, name) {
-            was.has_finished(reader, name)
-          }
       }
     }
   }

@@ -1,6 +1,6 @@
 // Plans the next deal: lays the round out for the search, and has the rules settle what it finds.
 import ./balance { Board, Fit, Slack, Stack }
-import ./deal { Deal, Proposal, is_free_of_conflicts, settle }
+import ./deal { Deal, Proposal, keeps_the_rules, settle }
 import ./packets { Review }
 import ./round { Application, Reader, Round }
 
@@ -12,7 +12,7 @@ pub type Aim =
 
 // `started` holds the reviews that have notes.
 pub fn next_deal(round: Round, was: Deal, started: Set<Review>, aim: Aim) -> Deal {
-  claim if succeeds { is_free_of_conflicts(round, result) }
+  claim if succeeds { keeps_the_rules(round, was, result) }
 
   readers = active_readers(round, was)
   stacks = round.applications.map((name, _) => stack_for(round, was, started, name, readers))
