@@ -19,3 +19,25 @@
 5. Only the documents meant for reviewers are copied into a packet.
 6. When someone withdraws, nobody else loses an application because of it.
 7. A preview changes nothing.
+
+## Other rules
+- A connection matches a whole name, whatever its case, accents, spacing and punctuation. So "St Marks"
+  is "St. Mark's", but not "St. Mark's Church". A party with a comma also counts as each of its parts.
+- Subjects are a preference. Even loads come first, so an application may get nobody who knows its subject.
+- A reader's load includes the reviews that they've finished.
+- The same files give the same plan, so `--apply` does what the preview showed unless they've changed.
+- A deal that leaves an application short is still applied, with the readers that it does have.
+- A repair goes above the slack only where spreading the work over everyone would too.
+- A review is finished only when `finish` says so. It has notes when its folder has an added or
+  changed file that isn't hidden.
+- The required number of readers is remembered. Lowering it drops reviews without notes first, and is
+  refused if it would drop a finished one.
+- Every application needs a row, a folder and at least one shared document, and 1 to 1,000,000 pages.
+  Once both its row and its folder are gone, its reviews are set aside, finished or not.
+- A reader who holds any review has to stay in readers.csv under the same name.
+- Patterns in share.txt ignore case and start at the application's folder. `*` doesn't enter
+  subfolders, `**` does, and neither matches a hidden file. A link that matches is refused.
+- A revised document replaces the clean copies. A copy that a reader has written on stays, and is
+  reported. A document that's no longer shared is set aside, and one that a reader lost is copied again.
+- In a packet, anything outside the applications' folders is left alone.
+- If deal.json is damaged, or is missing while there are packets, every command refuses to run.

@@ -1,0 +1,1 @@
+Boards, clocks and a coach for two afternoons a week.

@@ -1,0 +1,1 @@
+The town supports this application.

@@ -1,0 +1,1 @@
+A used van, to bring check-ups to three outlying towns.

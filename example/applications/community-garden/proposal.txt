@@ -1,0 +1,1 @@
+Twenty raised beds and a water line on a vacant lot.

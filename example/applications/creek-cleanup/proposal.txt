@@ -1,0 +1,1 @@
+Tools and native plants for a mile of the creek's bank.

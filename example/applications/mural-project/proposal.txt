@@ -1,0 +1,1 @@
+A mural of the town's history on the depot's wall.

@@ -1,0 +1,1 @@
+A walk-in freezer, so that the pantry can offer meat.

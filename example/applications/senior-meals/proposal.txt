@@ -1,0 +1,1 @@
+Weekend meals for sixty people who live alone.

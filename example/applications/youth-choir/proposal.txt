@@ -1,0 +1,1 @@
+Sheet music and an accompanist for a year.

@@ -1,0 +1,3 @@
+# The documents that reviewers may see. Everything else is withheld.
+proposal.txt
+letters/*
