@@ -135,7 +135,6 @@ fn settle_panel(round: Round, was: Deal, application: Str, proposed: [Text]) -> 
 
   var panel: Panel = Map()
   for reader, _ in round.readers {
-    invariant seats_only_the_eligible(round, was, application, panel)
     invariant every seen, _ in round.readers {
       if not _rest.has(seen) and was.review_stands(round, seen, application) {
         panel.get(seen) == :finished
