@@ -48,6 +48,22 @@ fn with_dealt_round(scene: fn()) {
   })
 }
 
+// Runs a test's commands on a round that has just these rows in its lists.
+fn with_lists(application_rows: [Str], reader_rows: [Str], scene: fn()) {
+  scenarios.run(main, autostart: false, files: [("r/share.txt", "proposal.txt\n")], () => {
+    write_file(
+      "r/applications.csv",
+      "application,pages,subjects,parties\n" + application_rows.join("\n"),
+    )
+    write_file("r/readers.csv", "reader,subjects,connections\n" + reader_rows.join("\n"))
+    for row in application_rows {
+      write_file("r/applications/{row.cut(',').0}/proposal.txt", "Please fund us")
+    }
+
+    scene()
+  })
+}
+
 fn output_of(command: Str) -> Text {
   ended = run_command(command)
   expect ended.stderr == ""
@@ -160,6 +176,84 @@ test "a late conflict takes the application out of the packet, and keeps the not
     expect read_file("r/set-aside/Ada/choir/1/notes.txt") == "My sister sings there"
     expect read_file("r/packets/Di/choir/proposal.txt") == "Songs"
   })
+}
+
+fn comma_refused(line: Int, connection: Str, application: Str) -> CommandResult {
+  refused(
+    "readers.csv, line {line}: the connection \"{connection}\" has a comma that may hide a "
+      + "conflict with {application}. "
+      + "Put semicolons between names, or leave out the comma if it's one name"
+  )
+}
+
+test "every command refuses a connection whose comma may hide a conflict" with scenarios {
+  connection = each("St Marks, Rotary Club?", "St Marks, garden", "St Marks, garden?")
+  with_dealt_round(() => {
+    write_file("r/readers.csv", readers.replace("Ben,food,", "Ben,food,\"{connection}\""))
+    files = main_host().edit_disk(fake => copy fake.files)
+    for command in [
+      "deal",
+      "deal --readers 3 --apply",
+      "withdraw Ada --apply",
+      "rebalance --apply",
+      "finish Ada choir",
+      "reopen Ada choir",
+      "rejoin Ada",
+      "status",
+    ] {
+      expect run_command("r {command}") == comma_refused(3, connection, "choir")
+      expect main_host().edit_disk(fake => fake.files == files)
+    }
+  })
+}
+
+test "the refusal of a comma names an application that only a part would bar" with scenarios {
+  people: [Str] = ["choir,10,arts,Tom Reyes", "clinic,10,health,Ruth Okafor"]
+  church: [Str] = [`choir,10,arts,"St Marks, Tom Reyes"`, "pantry,10,food,St Marks"]
+  firms: [Str] = [`choir,10,arts,"Songs, Inc."`, `clinic,10,health,"Acme, Inc."`]
+  (rows, connection, hidden) = each(
+    (people, "Ruth Okafor, Rotary Club?", "clinic"),
+    (people, "Ruth Okafor, Tom Reyes", "choir"),
+    (people, "Ruth Okafor, Tom Reyes?", "choir"),
+    (church, "St Marks, Tom Reyes", "pantry"),
+    (firms, "Acme, Inc.", "choir"),
+  )
+  with_lists(rows, ["Ada,arts,", "Carmen,health,\"{connection}\""], () => {
+    expect run_command("r deal --readers 1 --apply") == comma_refused(3, connection, hidden)
+  })
+}
+
+test "a connection that hides nothing is accepted, with its comma or without" with scenarios {
+  (choir_party, clinic_party, connections) = each(
+    ("Tom Reyes", "Ruth Okafor", "Ruth Okafor, Rotary Club?; clinic"),
+    ("Songs, Inc.", "Acme, Inc.", "Acme Inc."),
+    ("Tom Reyes", "Acme, Inc.", "Acme, Inc."),
+  )
+  with_lists(
+    ["choir,10,arts,\"{choir_party}\"", "clinic,10,health,\"{clinic_party}\""],
+    ["Ada,arts,", "Carmen,health,\"{connections}\""],
+    () => {
+      expect output_of("r deal --readers 1") == """
+        Changes to 2 packets
+          Ada     + clinic  10 pages
+          Carmen  + choir   10 pages
+
+        Documents
+          shared  proposal.txt  in 2 applications
+
+        Conflicts
+          Carmen  may not read clinic
+
+        Packets
+          Reader  Pages  Applications  In their subjects  Finished
+          Ada        10             1                  0         0
+          Carmen     10             1                  0         0
+
+        This is a preview, with 2 documents to copy. Add --apply to carry it out.
+
+        """
+    },
+  )
 }
 
 test "a revised document replaces clean copies, but not one with notes on it" with scenarios {
