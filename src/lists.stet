@@ -13,8 +13,7 @@ data Row { place: Text, name: Text, cells: Map<Text, Text> }
 
 pub fn parse_round(applications_text: Str, readers_text: Str) -> Round {
   applications = parse_applications(applications_text)
-  parties = Set.of(applications.values().flat_map(application => application.parties))
-  Round { applications, readers: parse_readers(readers_text, parties) }
+  Round { applications, readers: parse_readers(readers_text, applications) }
 }
 
 // Names match whatever their case, accents, spacing and punctuation. A conflict that's missed does
@@ -28,6 +27,11 @@ fn key(name: Str) -> Text {
   }
 
   letters
+}
+
+// The keys of what would be the items, if these commas were semicolons.
+fn part_keys(item: Str) -> List<Text> {
+  item.split(',').filter(part => not unicode.trim(part).is_empty()).map(part => key(part))
 }
 
 fn parse_applications(text: Str) -> Map<Text, Application> {
@@ -54,27 +58,46 @@ fn party_keys(party: Str) -> List<Text> {
 
 fn parse_pages(cell: Str) -> Pages? { Pages.of(try cell.to_int()) }
 
-fn parse_readers(text: Str, parties: Set<Text>) -> Map<Text, Reader> {
+fn parse_readers(text: Str, applications: Map<Text, Application>) -> Map<Text, Reader> {
+  parties = Set.of(applications.values().flat_map(application => application.parties))
   var readers = Map<Text, Reader>()
   for row in parse_rows(readers_file, text, "reader", ["subjects", "connections"]) {
-    // A misspelled connection would otherwise hide a conflict.
-    for connection in row.items("connections") {
-      if not parties.has(key(connection)) and not connection.ends_with("?") {
-        fail row.refusal(
-          "the connection \"{connection}\" matches no application or party. Check its spelling, "
-            + "and put semicolons between names. "
-            + "Write \"{connection}?\" if it may have no part in this round"
-        )
-      }
-    }
-
-    readers[row.name] = Reader {
-      subjects: row.items("subjects").map(subject => key(subject)),
-      connections: row.items("connections").map(connection => key(connection)),
-    }
+    readers[row.name] = parse_reader(row, applications, parties)
   }
 
   readers
+}
+
+fn parse_reader(row: Row, applications: Map<Text, Application>, parties: Set<Text>) -> Reader {
+  // Whichever way a comma was meant, the reader is barred from every application that they named.
+  claim if succeeds {
+    every connection in row.items("connections") {
+      every _, application in applications {
+        if may_name(connection, application) { result.has_conflict(application) }
+      }
+    }
+  }
+
+  // A misspelled connection would otherwise hide a conflict.
+  for connection in row.items("connections") {
+    if not parties.has(key(connection)) and not connection.ends_with("?") {
+      fail row.refusal(
+        "the connection \"{connection}\" matches no application or party. Check its spelling, "
+          + "and put semicolons between names. "
+          + "Write \"{connection}?\" if it may have no part in this round"
+      )
+    }
+  }
+
+  Reader {
+    subjects: row.items("subjects").map(subject => key(subject)),
+    connections: row.items("connections").map(connection => key(connection)),
+  }
+}
+
+spec fn may_name(connection: Text, application: Application) -> Bool {
+  application.parties.has(key(connection))
+    or any part in part_keys(connection) { application.parties.has(part) }
 }
 
 fn Row.refusal(self, problem: Str) -> Refusal { Refusal("{@place}: {problem}") }

@@ -72,3 +72,58 @@ test "names are different, and safe for folders" {
 test "a row with a stray comma is refused" {
   expect complaint("choir,9,,", "Ada,arts,youth,choir").starts_with("readers.csv, line 2: ")
 }
+
+// With so few names, drawn cells often share one. `nobody` is a blank, as after a stray comma.
+table Name | listed: Str | declared: Str {
+  ann      | "Ann Lee"   | "ann lee"
+  jose     | "José"      | "JOSE"
+  inc      | "Inc."      | "Inc"
+  choir    | "Choir"     | "choir"
+  nobody   | ""          | ""
+}
+
+type Names = List<Name> where 1 <= it.size <= 3  // They're written with commas between them.
+type Parties = List<Names> where it.size <= 2
+data Connection { names: Names, is_marked: Bool }
+type Connections = List<Connection> where 1 <= it.size <= 3
+
+fn Connection.written(self) -> Text {
+  @names.map(name => name.declared).join(", ") + if @is_marked { "?" } else { "" }
+}
+
+fn application_row(application: Str, parties: Parties) -> Text {
+  cell = parties.map(names => names.map(name => name.listed).join(", ")).join("; ")
+  "{application},9,,\"{cell}\"\n"
+}
+
+fn ada_row(connections: Str) -> Text { "Ada,,\"{connections}\"" }
+
+// What connections with no comma bar Ada from. Each gets a question mark, so none is refused.
+fn barred_by(connections: Str, applications: Str) -> List<Text> {
+  marked = connections.split(';').filter(item => not item.is_blank()).map(item => "{item}?")
+  round = parsed(applications, ada_row(marked.join(";")))
+  round.applications.keys().filter(application => not round.allows("Ada", application))
+}
+
+test "commas never hide a conflict that semicolons would show, and otherwise change nothing" (
+  choir: Parties,
+  pantry: Parties,
+  connections: Connections,
+) {
+  applications = application_row("choir", choir) + application_row("pantry", pantry)
+  cell = connections.map(connection => connection.written()).join("; ")
+  with_periods = cell.replace(",", ".")  // This reads each connection as one name.
+  shown = barred_by(with_periods, applications)
+  hidden = barred_by(cell.replace(",", ";"), applications).filter(name => not shown.has(name))
+
+  answer = complaint(applications, ada_row(cell))
+  if answer == "accepted" {
+    expect hidden.is_empty()
+    expect parsed(applications, ada_row(cell)) == parsed(applications, ada_row(with_periods))
+  } else if answer.contains("has a comma") {
+    expect hidden.any(name => answer.contains("a conflict with {name}."))
+  } else {
+    without_commas = complaint(applications, ada_row(with_periods))
+    expect answer.replace(",", ".") == without_commas.replace(",", ".")
+  }
+}
