@@ -19,6 +19,7 @@
 5. Only the documents meant for reviewers are copied into a packet.
 6. When someone withdraws, nobody else loses an application because of it.
 7. A preview changes nothing.
+8. Commas in a reader's connections never hide a conflict that would show if they were all semicolons.
 
 ## Other rules
 - A connection matches a whole name, whatever its case, accents, spacing and punctuation. So "St Marks"

@@ -43,6 +43,14 @@ You provide these. [example/](example) has each.
 
 Put semicolons between the items in a cell. A connection that matches nothing is refused as a likely
 typo, unless it ends in a question mark, as `Rotary Club?` does. That still counts if the club applies.
+But a connection that ends in a question mark and is worded differently from the party, such as
+`Ruth Okafor (sister)?`, bars nothing. So check the conflicts that the preview lists.
+
+A comma in a connection may separate two names or be part of one, and the program doesn't guess. If
+any of its comma-separated parts would bar the reader from an application that their connections as
+written don't, every command refuses to run, question mark or not. Put semicolons between names, or
+leave out the comma if it's one name. So the listed party `Acme, Inc.` is accepted as a connection
+unless another application's party also has the part `Inc.`, and `Acme Inc.` matches it either way.
 
 The program makes these.
 
@@ -61,12 +69,16 @@ For the lists and the saved deal as they were read, every plan keeps these rules
 - A finished review of a listed application stays with its reader, unless they have a conflict.
 - A reader who withdrew holds only reviews that they had finished.
 
+If a reader's row is accepted, they have a conflict with every application that's matched by one of
+their connections, or by a comma-separated part of one. Splitting a cell into those is only tested.
+
 Also, a preview saves, copies and moves nothing, and the program makes no call that deletes or
 replaces a file, other than to save `deal.json`.
 
 ## What's only tested
 
 - Reading the lists, matching the spellings of connections, and what's printed.
+- That a comma is refused only where it may hide a conflict.
 - Which documents `share.txt` selects, and that the files in the packets end up matching the plan,
   even after a crash, a power cut or two runs at once.
 - That notes are noticed and set aside, and that a withdrawal takes nothing from anyone else.

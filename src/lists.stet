@@ -78,8 +78,28 @@ fn parse_reader(row: Row, applications: Map<Text, Application>, parties: Set<Tex
     }
   }
 
-  // A misspelled connection would otherwise hide a conflict.
-  for connection in row.items("connections") {
+  connections = row.items("connections")
+  reader = Reader {
+    subjects: row.items("subjects").map(subject => key(subject)),
+    connections: connections.map(connection => key(connection)),
+  }
+
+  for at, connection in connections {
+    invariant every checked in connections[..at] {
+      every _, application in applications {
+        if may_name(checked, application) { reader.has_conflict(application) }
+      }
+    }
+
+    prove reader.connections[at] == key(connection)
+    if hidden_conflict(connection, reader, applications) is some(application) {
+      fail row.refusal(
+        "the connection \"{connection}\" has a comma that may hide a conflict with {application}. "
+          + "Put semicolons between names, or leave out the comma if it's one name"
+      )
+    }
+
+    // A misspelled connection would otherwise hide a conflict.
     if not parties.has(key(connection)) and not connection.ends_with("?") {
       fail row.refusal(
         "the connection \"{connection}\" matches no application or party. Check its spelling, "
@@ -89,15 +109,34 @@ fn parse_reader(row: Row, applications: Map<Text, Application>, parties: Set<Tex
     }
   }
 
-  Reader {
-    subjects: row.items("subjects").map(subject => key(subject)),
-    connections: row.items("connections").map(connection => key(connection)),
-  }
+  reader
 }
 
 spec fn may_name(connection: Text, application: Application) -> Bool {
   application.parties.has(key(connection))
     or any part in part_keys(connection) { application.parties.has(part) }
+}
+
+// Names an application that the reader may read, but couldn't if this connection's commas were
+// semicolons.
+fn hidden_conflict(connection: Str, reader: Reader, applications: Map<Text, Application>) -> Text? {
+  claim if result is none {
+    every _, application in applications {
+      every part in part_keys(connection) {
+        if application.parties.has(part) { reader.has_conflict(application) }
+      }
+    }
+  }
+
+  new_parts = part_keys(connection).filter(part => not reader.connections.has(part))
+  if new_parts.is_empty() { return none }
+
+  by_parts = Reader { connections: new_parts }
+  for name, application in applications {
+    if by_parts.has_conflict(application) and not reader.has_conflict(application) { return name }
+  }
+
+  none
 }
 
 fn Row.refusal(self, problem: Str) -> Refusal { Refusal("{@place}: {problem}") }

@@ -46,9 +46,20 @@ test "a comma among the parties can't hide a conflict" {
 }
 
 test "a connection that matches nothing is refused unless it's marked" {
-  expect complaint("choir,9,,St Marks", each("Ada,,St Marcs", "Ada,,\"choir, St Marks\""))
+  expect complaint("choir,9,,St Marks", each("Ada,,St Marcs", "Ada,,\"Rotary, St Marcs\""))
     .contains("matches no application or party")
   expect complaint("choir,9,,St Marks", "Ada,,Rotary?") == "accepted"
+}
+
+test "a comma that may hide a conflict is refused for that, and not as a typo" {
+  expect complaint("choir,9,,St Marks", "Ada,,\"choir, St Marks\"").contains("has a comma")
+  expect complaint("choir,9,,St Marks", "Ada,,\"Rotary, St Marks; choir\"")
+    .contains("matches no application or party")
+}
+
+test "the blank beside a stray comma isn't a name" {
+  expect complaint("choir,9,,\"Bob Ray,\"\npantry,9,,Ann Lee", "Ada,,\"Ann Lee,\u{a0},\"")
+    == "accepted"
 }
 
 test "a missing column of connections isn't taken to mean that there are none" {
