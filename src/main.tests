@@ -256,6 +256,31 @@ test "a connection that hides nothing is accepted, with its comma or without" wi
   )
 }
 
+test "commas separate subjects in both lists" with scenarios {
+  with_lists(
+    [`choir,10,"arts, youth",`, "clinic,10,health,"],
+    [`Ada,"health, food",`, "Carmen,youth,"],
+    () => {
+      expect output_of("r deal --readers 1") == """
+        Changes to 2 packets
+          Ada     + clinic  10 pages
+          Carmen  + choir   10 pages
+
+        Documents
+          shared  proposal.txt  in 2 applications
+
+        Packets
+          Reader  Pages  Applications  In their subjects  Finished
+          Ada        10             1                  1         0
+          Carmen     10             1                  1         0
+
+        This is a preview, with 2 documents to copy. Add --apply to carry it out.
+
+        """
+    },
+  )
+}
+
 test "a revised document replaces clean copies, but not one with notes on it" with scenarios {
   with_dealt_round(() => {
     write_file("r/packets/Ada/choir/proposal.txt", "Songs (which?)")
