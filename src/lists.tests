@@ -138,3 +138,14 @@ test "commas never hide a conflict that semicolons would show, and otherwise cha
     expect answer.replace(",", ".") == without_commas.replace(",", ".")
   }
 }
+
+test "both lists keep every subject, whatever separates them" (groups: List<Names>) {
+  comma = each(",", " ,\u{a0}")
+  cell = groups.map(names => names.map(name => name.listed).join(comma)).join(each(";", "\n"))
+  round = parsed("choir,9,\"{cell}\",", "Ada,\"{cell}\",")
+
+  subjects = groups.flat_map(names => names.filter(name => name != :nobody))
+  expected = subjects.map(subject => key(subject.listed))
+  expect round.applications["choir"].subjects == expected
+  expect round.readers["Ada"].subjects == expected
+}
