@@ -41,10 +41,13 @@ You provide these. [example/](example) has each.
 | `readers.csv` | The columns `reader`, `subjects` and `connections` (applications or parties). |
 | `share.txt` | The documents meant for reviewers, one pattern to a line, such as `proposal.pdf` or `letters/*`. |
 
-Put semicolons between the items in a cell. A connection that matches nothing is refused as a likely
-typo, unless it ends in a question mark, as `Rotary Club?` does. That still counts if the club applies.
-But a connection that ends in a question mark and is worded differently from the party, such as
-`Ruth Okafor (sister)?`, bars nothing. So check the conflicts that the preview lists.
+Put semicolons between the items in a cell. In both lists, a comma separates subjects just as a
+semicolon does.
+
+A connection that matches nothing is refused as a likely typo, unless it ends in a question mark, as
+`Rotary Club?` does. That still counts if the club applies. But a connection that ends in a question
+mark and is worded differently from the party, such as `Ruth Okafor (sister)?`, bars nothing. So check
+the conflicts that the preview lists.
 
 A comma in a connection may separate two names or be part of one, and the program doesn't guess. If
 any of its comma-separated parts would bar the reader from an application that their connections as

@@ -41,7 +41,7 @@ fn parse_applications(text: Str) -> Map<Text, Application> {
       else fail row.refusal("pages must be a whole number from 1 to 1,000,000")
     applications[row.name] = Application {
       pages,
-      subjects: row.items("subjects").map(subject => key(subject)),
+      subjects: row.subjects(),
       parties: row.items("parties").flat_map(party => party_keys(party)) + [key(row.name)],
     }
   }
@@ -80,7 +80,7 @@ fn parse_reader(row: Row, applications: Map<Text, Application>, parties: Set<Tex
 
   connections = row.items("connections")
   reader = Reader {
-    subjects: row.items("subjects").map(subject => key(subject)),
+    subjects: row.subjects(),
     connections: connections.map(connection => key(connection)),
   }
 
@@ -152,6 +152,8 @@ fn Row.items(self, column: Str) -> List<Text> {
 
   items
 }
+
+fn Row.subjects(self) -> List<Text> { @items("subjects").flat_map(item => part_keys(item)) }
 
 fn is_folder_name(name: Str) -> Bool {
   not name.is_empty()
