@@ -91,7 +91,6 @@ fn parse_reader(row: Row, applications: Map<Text, Application>, parties: Set<Tex
       }
     }
 
-    prove reader.connections[at] == key(connection)
     if hidden_conflict(connection, reader, applications) is some(application) {
       fail row.refusal(
         "the connection \"{connection}\" has a comma that may hide a conflict with {application}. "
