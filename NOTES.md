@@ -9,6 +9,9 @@
 - **How few is "few other packets"?** Fewer packets means heavier ones. A repair uses as few as it
   can find while keeping each within 10% above the average load. `--slack` changes that figure.
 - **Where do page counts come from?** The staff list them. They aren't counted from the documents.
+- **Should a party's commas be refused too, where they mean both things?** They aren't. The party
+  `Acme, Inc., Tom Reyes` is matched whole or by one part, so `Acme Inc.` is refused as a typo and
+  `Acme Inc.?` bars nothing. It has to be listed as `Acme, Inc.; Tom Reyes`.
 
 ## Rules that must always hold
 1. No packet holds an application with which its reader has a declared conflict.
@@ -24,6 +27,8 @@
 ## Other rules
 - A connection matches a whole name, whatever its case, accents, spacing and punctuation. So "St Marks"
   is "St. Mark's", but not "St. Mark's Church". A party with a comma also counts as each of its parts.
+- Only the plain comma and semicolon separate anything. Others, such as the full-width `，`, are
+  punctuation within a name. A blank beside a stray comma in a connection or a subject is ignored.
 - Subjects are a preference. Even loads come first, so an application may get nobody who knows its subject.
 - A reader's load includes the reviews that they've finished.
 - The same files give the same plan, so `--apply` does what the preview showed unless they've changed.
