@@ -18,16 +18,56 @@ pub type Request =
   | withdraw(readers: List<Text>, slack: Slack)
   | rebalance
 
+spec fn is_typed_as(name: Str, typed: Str) -> Bool {
+  unicode.name_key(name) == unicode.name_key(typed)
+}
+
+// Those who had withdrawn still have, and they're joined by just the readers who were named.
+spec fn adds_just(round: Round, was: [Text], named: [Text], now: [Text]) -> Bool {
+  (every reader in was { now.has(reader) })
+    and (every typed in named {
+      any reader in now { round.readers.has(reader) and is_typed_as(reader, typed) }
+    })
+    and every reader in now {
+      was.has(reader) or any typed in named { is_typed_as(reader, typed) }
+    }
+}
+
+fn add_withdrawals(round: Round, was: [Text], named: [Text]) -> List<Text> {
+  claim if succeeds { adds_just(round, was, named, result) }
+
+  var withdrawn = copy was
+  for at, typed in named {
+    invariant adds_just(round, was, named[..at], withdrawn)
+
+    withdrawn.push_unique(find_reader(round, typed))
+  }
+
+  withdrawn
+}
+
+// The rules judge a deal by its own required number and withdrawals, so a plan could dodge them by
+// changing either. This ties both to what was asked for.
+spec fn follows_request(round: Round, was: Deal, request: Request, now: Deal) -> Bool {
+  match request {
+    :deal(required, _) =>
+      now.required == (required else was.required) and now.withdrawn == was.withdrawn
+    :withdraw(named, _) =>
+      now.required == was.required and adds_just(round, was.withdrawn, named, now.withdrawn)
+    :rebalance => now.required == was.required and now.withdrawn == was.withdrawn
+  }
+}
+
 fn plan_request(round: Round, was: Deal, started: Set<Review>, request: Request) -> Deal {
   claim if succeeds { keeps_the_rules(round, was, result) }
+  claim if succeeds { follows_request(round, was, request, result) }
 
   match request {
     :deal(some(required), _) if required != was.required =>
       plan.next_deal(round, Deal { ..was, required }, started, :resize)
     :deal(_, slack) => plan.next_deal(round, was, started, :repair(slack))
     :withdraw(readers, slack) => {
-      var withdrawn = copy was.withdrawn
-      for typed in readers { withdrawn.push_unique(find_reader(round, typed)) }
+      withdrawn = add_withdrawals(round, was.withdrawn, readers)
       plan.next_deal(round, Deal { ..was, withdrawn }, started, :repair(slack))
     }
     :rebalance => plan.next_deal(round, was, started, :rebalance)
@@ -54,6 +94,7 @@ pub fn redeal(path: Path, request: Request, applies: Bool) -> Outcome {
     last disk.read_round returned listed
       and last disk.read_ledger returned loaded
       and keeps_the_rules(listed, loaded.deal, saved.deal)
+      and follows_request(listed, loaded.deal, request, saved.deal)
   }
 
   claim before disk.copy_in(_, file, _) {
@@ -153,6 +194,9 @@ fn change_record(path: Path, change: fn(Round, edit Deal) -> Text fails Refusal)
 }
 
 fn find_reader(round: Round, typed: Str) -> Text {
+  claim succeeds == any reader, _ in round.readers { is_typed_as(reader, typed) }
+  claim if succeeds { round.readers.has(result) and is_typed_as(result, typed) }
+
   find_name(round.readers.keys(), typed) else fail Refusal("{typed} isn't in {lists.readers_file}")
 }
 

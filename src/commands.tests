@@ -60,6 +60,9 @@ fn World.carry_out(edit self, request: Request) {
     return
   }
 
+  expect now.required == if request is :deal(some(required), _) { required } else { @deal.required }
+  leavers: List<Text> = if request is :withdraw(readers, _) { readers } else { [] }
+  expect Set.of(now.withdrawn) == Set.of(@deal.withdrawn + leavers)
   for application, _ in @round.applications { @check_panel(now, application, request) }
 
   // A command is run again after a crash, and then has to arrive at the same deal.

@@ -12,6 +12,10 @@ pub type Aim =
 
 // `started` holds the reviews that have notes.
 pub fn next_deal(round: Round, was: Deal, started: Set<Review>, aim: Aim) -> Deal {
+  claim if succeeds {
+    result.required == was.required and result.withdrawn == was.withdrawn
+  }
+
   claim if succeeds { keeps_the_rules(round, was, result) }
 
   readers = active_readers(round, was)
