@@ -102,3 +102,35 @@ test "a rebalance catches a newcomer up with few transfers, and a second one doe
   again.rebalance()
   expect again.stacks.all(stack => stack.readers == stack.holders)
 }
+
+type Standing = barred | free | holder | pinned
+data DrawnStack { pages: Pages, copies: Copies, standings: [Standing; 4] }
+type Copies = Int where 0 <= it <= 4
+
+fn DrawnStack.stack(self) -> Stack {
+  readers = List.filled_by(4, reader => reader)
+  holders = readers.filter(reader => @standings[reader] is :holder | :pinned)
+  Stack {
+    pages: @pages,
+    copies: @copies,
+    fits: @standings.map(standing => if standing is :barred { Fit.barred } else { Fit.generalist }),
+    holders,
+    pinned: readers.filter(reader => @standings[reader] is :pinned),
+    readers: holders,
+  }
+}
+
+// `settle` would overrule a search that got this wrong, and then only the balance would suffer.
+test "handing out takes from no holder, and no search takes from a pinned one" (
+  drawn: List<DrawnStack>,
+) {
+  start = Board(drawn.map(stack => stack.stack()), 4)
+  var repaired = copy start, reshuffled = copy start
+  repaired.hand_out_sparing([0, 1, 2, 3], 10)
+  expect repaired.stacks.all(stack => stack.holders.all(reader => stack.readers.has(reader)))
+
+  reshuffled.take_back_surplus()
+  reshuffled.hand_out()
+  reshuffled.rebalance()
+  expect reshuffled.stacks.all(stack => stack.pinned.all(reader => stack.readers.has(reader)))
+}

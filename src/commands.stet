@@ -2,11 +2,10 @@
 import io
 import unicode
 import ./balance { Slack }
-import ./deal { Deal, Progress, Required, keeps_the_rules }
+import ./deal { Deal, Progress, Required, Review, has_surplus, keeps_the_rules }
 import ./disk { Ledger }
 import ./lists
-import ./packets { Review }
-import ./plan
+import ./plan { keeps_started, takes_only_surplus }
 import ./refusal { Refusal }
 import ./report
 import ./round { Round }
@@ -22,6 +21,10 @@ spec fn is_typed_as(name: Str, typed: Str) -> Bool {
   unicode.name_key(name) == unicode.name_key(typed)
 }
 
+spec fn is_listed(round: Round, typed: Str) -> Bool {
+  any reader, _ in round.readers { is_typed_as(reader, typed) }
+}
+
 // Those who had withdrawn still have, and they're joined by just the readers who were named.
 spec fn adds_just(round: Round, was: [Text], named: [Text], now: [Text]) -> Bool {
   (every reader in was { now.has(reader) })
@@ -35,6 +38,9 @@ spec fn adds_just(round: Round, was: [Text], named: [Text], now: [Text]) -> Bool
 
 fn add_withdrawals(round: Round, was: [Text], named: [Text]) -> List<Text> {
   claim if succeeds { adds_just(round, was, named, result) }
+  claim if fails {
+    any typed in named { not is_listed(round, typed) }
+  }
 
   var withdrawn = copy was
   for at, typed in named {
@@ -61,6 +67,18 @@ spec fn follows_request(round: Round, was: Deal, request: Request, now: Deal) ->
 fn plan_request(round: Round, was: Deal, started: Set<Review>, request: Request) -> Deal {
   claim if succeeds { keeps_the_rules(round, was, result) }
   claim if succeeds { follows_request(round, was, request, result) }
+  claim if succeeds { keeps_started(round, was, started, result) }
+  claim if succeeds and request is not :rebalance { takes_only_surplus(round, was, result) }
+
+  // A request is only refused for a name that isn't listed, or where readers have to be dropped.
+  claim if fails {
+    match request {
+      :deal(required, _) => has_surplus(round, was, required else was.required)
+      :withdraw(named, _) => has_surplus(round, was, was.required)
+        or any typed in named { not is_listed(round, typed) }
+      :rebalance => has_surplus(round, was, was.required)
+    }
+  }
 
   match request {
     :deal(some(required), _) if required != was.required =>
@@ -95,6 +113,15 @@ pub fn redeal(path: Path, request: Request, applies: Bool) -> Outcome {
       and last disk.read_ledger returned loaded
       and keeps_the_rules(listed, loaded.deal, saved.deal)
       and follows_request(listed, loaded.deal, request, saved.deal)
+  }
+
+  // Reviews with notes stay, and only a rebalance takes any other from someone who could keep it.
+  claim before disk.save_ledger(_, saved) {
+    last disk.read_round returned listed
+      and last disk.read_ledger returned loaded
+      and last disk.read_packets returned found
+      and keeps_started(listed, loaded.deal, found.started_reviews(), saved.deal)
+      and (request is :rebalance or takes_only_surplus(listed, loaded.deal, saved.deal))
   }
 
   claim before disk.copy_in(_, file, _) {
@@ -194,7 +221,7 @@ fn change_record(path: Path, change: fn(Round, edit Deal) -> Text fails Refusal)
 }
 
 fn find_reader(round: Round, typed: Str) -> Text {
-  claim succeeds == any reader, _ in round.readers { is_typed_as(reader, typed) }
+  claim succeeds == is_listed(round, typed)
   claim if succeeds { round.readers.has(result) and is_typed_as(result, typed) }
 
   find_name(round.readers.keys(), typed) else fail Refusal("{typed} isn't in {lists.readers_file}")

@@ -1,5 +1,5 @@
 // Plays out generated rounds, and checks each plan against the rules as the spec words them.
-import ./deal { TooManyFinished }
+import ./deal { Review, TooManyFinished }
 import ./round { Application, Pages, Reader }
 
 type ReaderNumber = Int where 0 <= it < 5

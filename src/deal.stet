@@ -14,6 +14,8 @@ pub data Deal {
   panels: Map<Text, Panel> = Map(),  // by application
 }
 
+pub data Review { reader: Text, application: Text }
+
 // The readers that a search would like for each application.
 pub type Proposal = Map<Text, List<Text>>
 
@@ -104,6 +106,10 @@ pub spec fn keeps_the_rules(round: Round, was: Deal, now: Deal) -> Bool {
     and has_same_finished_reviews(round, was, now)
 }
 
+pub spec fn has_surplus(round: Round, deal: Deal, required: Int) -> Bool {
+  any name, _ in round.applications { deal.reader_count(name) > required }
+}
+
 spec fn seats_only_the_eligible(round: Round, was: Deal, application: Str, panel: Panel) -> Bool {
   every reader, progress in panel {
     if progress is :finished {
@@ -129,9 +135,33 @@ spec fn is_fair_panel(round: Round, was: Deal, application: Str, panel: Panel) -
     }
 }
 
-// Seats those who have finished, then those who are proposed, and then anyone else.
-fn settle_panel(round: Round, was: Deal, application: Str, proposed: [Text]) -> Panel {
-  claim if succeeds { is_fair_panel(round, was, application, result) }
+// Only a lack of room unseats a pinned reader. Those who are left are then pinned or finished.
+spec fn keeps_pinned(
+  round: Round,
+  was: Deal,
+  pinned: Set<Review>,
+  application: Text,
+  panel: Panel,
+) -> Bool {
+  every reader, _ in round.readers {
+    if was.is_pinned(pinned, reader, application)
+        and was.may_ask(round, reader, application)
+        and not panel.has(reader) {
+      was.reader_count(application) > was.required and every other, _ in panel {
+        was.is_pinned(pinned, other, application) or was.has_finished(other, application)
+      }
+    }
+  }
+}
+
+fn Deal.is_pinned(self, pinned: Set<Review>, reader: Str, application: Str) -> Bool {
+  @holds(reader, application) and pinned.has(Review { reader, application })
+}
+
+fn finished_panel(round: Round, was: Deal, application: Str) -> Panel {
+  claim seats_only_the_eligible(round, was, application, result)
+  claim keeps_finished(round, was, application, result)
+  claim every reader, _ in result { was.has_finished(reader, application) }
 
   var panel: Panel = Map()
   for reader, _ in round.readers {
@@ -144,9 +174,31 @@ fn settle_panel(round: Round, was: Deal, application: Str, proposed: [Text]) -> 
     if was.review_stands(round, reader, application) { panel[reader] = :finished }
   }
 
-  if panel.size > was.required { fail TooManyFinished { application } }
+  panel
+}
 
-  candidates = proposed + round.readers.keys()
+// Seats each candidate who may be asked, for as long as there's room.
+fn fill_panel(
+  round: Round,
+  was: Deal,
+  application: Str,
+  seated: Panel,
+  candidates: [Text],
+) -> Panel {
+  proved require seated.size <= was.required
+  proved require seats_only_the_eligible(round, was, application, seated)
+  proved require keeps_finished(round, was, application, seated)
+  claim result.size <= was.required
+  claim seats_only_the_eligible(round, was, application, result)
+  claim keeps_finished(round, was, application, result)
+  claim if seated.size == was.required { identical(result, seated) }
+  claim every reader, _ in seated { result.has(reader) }
+  claim every reader, _ in result { seated.has(reader) or candidates.has(reader) }
+  claim every asked in candidates {
+    result.size == was.required or result.has(asked) or not was.may_ask(round, asked, application)
+  }
+
+  var panel = copy seated
   for at, reader in candidates {
     invariant seats_only_the_eligible(round, was, application, panel)
     invariant keeps_finished(round, was, application, panel)
@@ -161,8 +213,51 @@ fn settle_panel(round: Round, was: Deal, application: Str, proposed: [Text]) -> 
   panel
 }
 
-// Returns the deal that follows `was`, keeping to the proposal as far as the rules allow.
-pub fn settle(round: Round, was: Deal, proposal: Proposal) -> Deal {
+// A panel of an application's earlier readers is no larger than theirs, and smaller if it lacks
+// one.
+proof fn count_earlier_readers(was: Deal, application: Str, panel: Panel) {
+  require every reader, _ in panel { was.holds(reader, application) }
+  claim panel.size <= was.reader_count(application)
+  claim every reader: Text {
+    if was.holds(reader, application) and not panel.has(reader) {
+      panel.size < was.reader_count(application)
+    }
+  }
+
+  if was.panels.get(application) is some(earlier) {
+    pigeonhole(panel.keys(), reader => reader, earlier.keys())
+  }
+}
+
+// Seats those who have finished, then those who are pinned, then those who are proposed, and then
+// anyone else.
+fn settle_panel(
+  round: Round,
+  was: Deal,
+  pinned: Set<Review>,
+  application: Text,
+  proposed: [Text],
+) -> Panel {
+  claim if succeeds { is_fair_panel(round, was, application, result) }
+  claim if succeeds { keeps_pinned(round, was, pinned, application, result) }
+  claim if fails { was.reader_count(application) > was.required }
+
+  finished = finished_panel(round, was, application)
+  proof count_earlier_readers(was, application, finished)
+  if finished.size > was.required { fail TooManyFinished { application } }
+
+  readers = round.readers.keys()
+  staying = readers.filter(reader => was.is_pinned(pinned, reader, application))
+  kept = fill_panel(round, was, application, finished, staying)
+  proof count_earlier_readers(was, application, kept)
+  fill_panel(round, was, application, kept, proposed + readers)
+}
+
+// Returns the deal that follows `was`, keeping to the proposal as far as the rules allow. The
+// proposal can't move the reviews in `pinned`.
+pub fn settle(round: Round, was: Deal, pinned: Set<Review>, proposal: Proposal) -> Deal {
+  claim if fails { has_surplus(round, was, was.required) }
+
   claim if succeeds {
     result.required == was.required and result.withdrawn == was.withdrawn
   }
@@ -180,11 +275,19 @@ pub fn settle(round: Round, was: Deal, proposal: Proposal) -> Deal {
     }
   }
 
+  claim if succeeds {
+    every application, _ in round.applications {
+      result.panels.get(application) is some(panel)
+        and keeps_pinned(round, was, pinned, application, panel)
+    }
+  }
+
   var panels = Map<Text, Panel>()
   for name, _ in round.applications {
     invariant every settled, panel in panels { is_fair_panel(round, was, settled, panel) }
+    invariant every settled, panel in panels { keeps_pinned(round, was, pinned, settled, panel) }
 
-    panels[name] = settle_panel(round, was, name, proposal.get(name) else [])
+    panels[name] = settle_panel(round, was, pinned, name, proposal.get(name) else [])
   }
 
   Deal { required: was.required, withdrawn: was.withdrawn, panels }

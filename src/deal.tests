@@ -20,8 +20,9 @@ fn finished_by(readers: [Text], required: Required) -> Deal {
   Deal { required, panels: Map.of_pairs([("choir", panel)]) }
 }
 
-fn seated(was: Deal, proposed: List<Text>) -> List<Text> {
-  now = settle(small_round(), was, Map.of_pairs([("choir", proposed)]))
+fn seated(was: Deal, proposed: List<Text>, pinned: [Text] = []) -> List<Text> {
+  reviews = Set.of(pinned.map(reader => Review { reader, application: "choir" }))
+  now = settle(small_round(), was, reviews, Map.of_pairs([("choir", proposed)]))
   now.panels.values().flat_map(panel => panel.keys())
 }
 
@@ -36,8 +37,8 @@ test "a proposal can't seat a conflicted, repeated, unknown, withdrawn or extra 
 
 test "an application is short only when it runs out of readers" {
   round = small_round()
-  expect settle(round, Deal { required: 3 }, Map()).short_applications(round).is_empty()
-  expect settle(round, Deal { required: 4 }, Map()).short_applications(round) == ["choir"]
+  expect settle(round, Deal { required: 3 }, Set(), Map()).short_applications(round).is_empty()
+  expect settle(round, Deal { required: 4 }, Set(), Map()).short_applications(round) == ["choir"]
 }
 
 test "a finished review outlasts a proposal and a withdrawal, but not a conflict" {
@@ -48,4 +49,20 @@ test "a finished review outlasts a proposal and a withdrawal, but not a conflict
 
 test "the required number can't drop below the finished reviews" {
   expect seated(finished_by(["Ben", "Cy"], 1), []) fails TooManyFinished { application: "choir" }
+}
+
+fn held_by(readers: [Text], required: Required) -> Deal {
+  panel: Panel = Map.of(readers, reader => (reader, Progress.unfinished))
+  Deal { required, panels: Map.of_pairs([("choir", panel)]) }
+}
+
+test "a pinned review outlasts a proposal, but not a conflict, a withdrawal or a lack of room" {
+  expect seated(held_by(["Ben", "Cy"], 2), ["Di", "Ben"], pinned: ["Cy"]) == ["Cy", "Di"]
+  expect seated(held_by(["Ada"], 1), ["Di"], pinned: ["Ada"]) == ["Di"]
+  expect seated(Deal { ..held_by(["Cy"], 1), withdrawn: ["Cy"] }, ["Di"], pinned: ["Cy"]) == ["Di"]
+  expect seated(held_by(["Ben", "Cy", "Di"], 1), ["Ben"], pinned: ["Cy", "Di"]) == ["Cy"]
+}
+
+test "notes on an application that a reader wasn't dealt don't earn them a seat" {
+  expect seated(held_by(["Ben"], 1), ["Ben"], pinned: ["Cy"]) == ["Ben"]
 }

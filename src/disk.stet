@@ -3,9 +3,9 @@ import codec
 import io
 import json { Json }
 import sha256
-import ./deal { Deal }
+import ./deal { Deal, Review }
 import ./lists
-import ./packets { Edition, Files, Filing, PacketFile, Packets, Review, current_editions }
+import ./packets { Edition, Files, Filing, PacketFile, Packets, current_editions }
 import ./refusal { Refusal }
 import ./round { Round }
 import ./sharing { Digest, Documents, Library, ShareList, share_file }

@@ -1,12 +1,11 @@
 // Works out the filing that makes the packets on disk match a deal. It goes by what's really in
 // them, so a run that was interrupted is finished by the next.
-import ./deal { Deal }
+import ./deal { Deal, Review }
 import ./sharing { Digest, Library }
 
 // One version of a document. A file in a packet that isn't a known edition is the reader's work.
 pub data Edition { application: Text, document: Text, digest: Digest }
 
-pub data Review { reader: Text, application: Text }
 pub data PacketFile { review: Review, document: Text }
 
 // The files in a review's folder, by path. A link or a special file has no digest.

@@ -1,8 +1,8 @@
 // The sections of what the commands print. One that has nothing to say is empty.
 import unicode
-import ./deal { Deal }
+import ./deal { Deal, Review }
 import ./disk { aside_folder }
-import ./packets { Filing, PacketFile, Packets, Review }
+import ./packets { Filing, PacketFile, Packets }
 import ./round { Round }
 import ./sharing { Library }
 
