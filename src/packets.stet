@@ -31,9 +31,29 @@ pub fn current_editions(library: Library) -> Set<Edition> {
   editions
 }
 
+spec fn Packets.is_clean_copy(self, file: PacketFile) -> Bool {
+  @folders.get(file.review) is some(files)
+    and files.get(file.document) is some(some(digest))
+    and @editions.has(Edition {
+      application: file.review.application,
+      document: file.document,
+      digest,
+    })
+}
+
+spec fn Packets.shows_writing(self, review: Review) -> Bool {
+  @folders.get(review) is some(files) and any document, _ in files {
+    not document.starts_with(".")
+      and not document.contains("/.")
+      and not @is_clean_copy(PacketFile { review, document })
+  }
+}
+
 // Whether the reader has added a file or written on a document. Hidden files don't count, since
 // file browsers leave them.
 pub fn Packets.has_notes(self, review: Review) -> Bool {
+  claim result == @shows_writing(review)
+
   files = @folders.get(review) else return false
   files.any((document, _) => {
     not is_hidden(document) and @is_readers_work(PacketFile { review, document })
@@ -41,6 +61,8 @@ pub fn Packets.has_notes(self, review: Review) -> Bool {
 }
 
 pub fn Packets.started_reviews(self) -> Set<Review> {
+  claim every review: Review { result.has(review) == @shows_writing(review) }
+
   Set.of(@folders.keys().filter(review => @has_notes(review)))
 }
 
@@ -122,6 +144,11 @@ pub fn Packets.filing_for(self, deal: Deal, library: Library) -> Filing {
   claim every file in result.copies { belongs_in_packet(file, deal, library) }
   claim every review, _ in @folders {
     result.folders_out.has(review) == not deal.holds(review.reader, review.application)
+  }
+
+  // A reader's work only leaves a folder that stays if it's under a name that isn't shared.
+  claim every file in result.files_out {
+    if belongs_in_packet(file, deal, library) { @is_clean_copy(file) }
   }
 
   Filing {
