@@ -129,6 +129,16 @@ pub fn redeal(path: Path, request: Request, applies: Bool) -> Outcome {
       and listed.allows(file.review.reader, file.review.application)
   }
 
+  // Each copy is of a document that share.txt lists, for a reader who holds it in the saved deal.
+  claim before disk.copy_in(_, file, _) {
+    last disk.read_share_list returned share_list and share_list.shares(file.document)
+  }
+
+  claim before disk.copy_in(_, file, _) {
+    last disk.save_ledger(_, saved) returned _
+      and saved.deal.holds(file.review.reader, file.review.application)
+  }
+
   folder = if applies { io.Folder.open_to_edit(path) } else { io.Folder.open_to_read(path) }
   _lock = folder.lock(shared: not applies)
   round = disk.read_round(folder)

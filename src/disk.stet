@@ -24,7 +24,15 @@ pub fn read_round(folder: io.Folder) -> Round {
   lists.parse_round(folder.read_text(lists.applications_file), folder.read_text(lists.readers_file))
 }
 
+fn read_share_list(folder: io.Folder) -> ShareList { ShareList.parse(folder.read_text(share_file)) }
+
 pub fn read_library(folder: io.Folder, round: Round) -> Library {
+  claim if succeeds {
+    last read_share_list returned list and every _, documents in result {
+      every document, _ in documents.shared { list.shares(document) }
+    }
+  }
+
   // An application that was left off the list would otherwise go unread, and nobody would be told.
   for entry in folder.list(applications_folder) {
     is_application = entry.stat.kind is :folder | :link and not entry.name.starts_with(".")
@@ -33,11 +41,15 @@ pub fn read_library(folder: io.Folder, round: Round) -> Library {
     }
   }
 
-  share_list = ShareList.parse(folder.read_text(share_file))
+  share_list = read_share_list(folder)
   Map.of(round.applications.keys(), name => (name, read_documents(folder, name, share_list)))
 }
 
 fn read_documents(folder: io.Folder, application: Str, share_list: ShareList) -> Documents {
+  claim if succeeds {
+    every document, _ in result.shared { share_list.shares(document) }
+  }
+
   top = "{applications_folder}/{application}"
   var documents = Documents {}
   for entry in folder.walk(top, _ => true) {
@@ -95,6 +107,9 @@ pub fn read_ledger(folder: io.Folder, round: Round) -> Ledger {
 }
 
 pub fn save_ledger(folder: io.Folder, ledger: Ledger) {
+  claim never uses files except [io.Folder.save]
+  claim before io.Folder.save(path: replaced) { replaced == "deal.json" }
+
   folder.save(ledger_file, json.pretty(json.encode(ledger)) + "\n")
 }
 
@@ -169,6 +184,14 @@ fn next_aside_name(folder: io.Folder, review: Review) -> Text {
 fn make_parent(folder: io.Folder, path: Str) { folder.make_folders(path.cut_last('/').0) }
 
 fn copy_in(folder: io.Folder, file: PacketFile, library: Library) {
+  // It writes just the bytes of that document, under the same name in that review's folder.
+  claim before io.Folder.save_new(path: to, data: written) {
+    to == "packets/{file.review.reader}/{file.review.application}/{file.document}"
+      and last io.Folder.read(path: from) returned original
+      and from == "applications/{file.review.application}/{file.document}"
+      and written == original
+  }
+
   source = "{applications_folder}/{file.review.application}/{file.document}"
   contents = folder.read(source)
 

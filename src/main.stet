@@ -24,6 +24,13 @@ claim never uses files except [
   disk.save_ledger,
 ]
 
+// A file can only enter a packet through `copy_in`, since whatever is moved goes to set-aside/.
+claim never uses io.Folder.save_new except [disk.copy_in]
+claim before io.Folder.rename_new(to: target) { target.starts_with("set-aside/") }
+
+// So `redeal`'s claims cover every copy that the program makes.
+claim never uses disk.copy_in except [commands.redeal]
+
 // Deals grant applications into reviewers' packets.
 data Options {
   round: cli.File,  // the folder that holds the lists and the applications
