@@ -17,6 +17,11 @@ pub type Request =
   | withdraw(readers: List<Text>, slack: Slack)
   | rebalance
 
+// A change to the record that moves no documents. The names are as they were typed.
+pub type Entry =
+  | mark(reader: Text, applications: List<Text>, progress: Progress)
+  | rejoin(reader: Text)
+
 spec fn is_typed_as(name: Str, typed: Str) -> Bool {
   unicode.name_key(name) == unicode.name_key(typed)
 }
@@ -188,46 +193,129 @@ pub fn status(path: Path) -> Outcome {
   Outcome { text, needs_attention: not problems.is_empty() }
 }
 
-pub fn mark(
-  path: Path,
-  typed_reader: Str,
-  typed_applications: [Text],
-  progress: Progress,
-) -> Outcome {
-  change_record(path, (round, edit deal) => {
-    reader = find_reader(round, typed_reader)
-    for typed in typed_applications {
-      application = find_name(deal.packet(reader), typed)
-        else fail Refusal("{typed} isn't in {reader}'s packet")
-      if progress is :finished and not round.allows(reader, application) {
-        fail Refusal("{reader} may no longer review {application}. Run `deal` to see why")
-      }
-
-      deal.mark(reader, application, progress)
+// The same people hold the same applications, and each needs as many readers as before.
+spec fn moves_nothing(was: Deal, now: Deal) -> Bool {
+  now.required == was.required and every reader: Text {
+    every application: Text {
+      now.holds(reader, application) == was.holds(reader, application)
     }
-
-    held = deal.packet(reader).size.with_noun("review", "reviews")
-    "{reader} has finished {deal.finished_count(reader)} of {held}.\n"
-  })
+  }
 }
 
-pub fn rejoin(path: Path, typed_reader: Str) -> Outcome {
-  change_record(path, (round, edit deal) => {
-    reader = find_reader(round, typed_reader)
-    deal.withdrawn.retain(name => name != reader)
-    "{reader} can be dealt applications again.\n"
-  })
+// A review's progress has only changed as asked, and none is newly finished despite a conflict.
+spec fn marks_only(
+  round: Round,
+  was: Deal,
+  typed_reader: Text,
+  named: [Text],
+  progress: Progress,
+  now: Deal,
+) -> Bool {
+  every reader: Text {
+    every application: Text {
+      if now.has_finished(reader, application) != was.has_finished(reader, application) {
+        is_typed_as(reader, typed_reader)
+          and (any typed in named { is_typed_as(application, typed) })
+          and now.has_finished(reader, application) == (progress is :finished)
+          and (progress is :unfinished or round.allows(reader, application))
+      }
+    }
+  }
 }
 
-// Saves a change that moves no documents. `change` returns what to print.
-fn change_record(path: Path, change: fn(Round, edit Deal) -> Text fails Refusal) -> Outcome {
+spec fn has_marked(deal: Deal, reader: Text, named: [Text], progress: Progress) -> Bool {
+  every typed in named {
+    any application, _ in deal.panels {
+      is_typed_as(application, typed)
+        and deal.holds(reader, application)
+        and deal.has_finished(reader, application) == (progress is :finished)
+    }
+  }
+}
+
+// The entry has been recorded, and nothing else has.
+spec fn follows_entry(round: Round, was: Deal, entry: Entry, now: Deal) -> Bool {
+  match entry {
+    :mark(typed, named, progress) => now.withdrawn == was.withdrawn
+      and marks_only(round, was, typed, named, progress, now)
+      and any reader, _ in round.readers {
+        is_typed_as(reader, typed) and has_marked(now, reader, named, progress)
+      }
+    :rejoin(typed) => identical(now.panels, was.panels)
+      and (any reader, _ in round.readers {
+        is_typed_as(reader, typed) and not now.withdrawn.has(reader)
+      })
+      and (every reader in now.withdrawn { was.withdrawn.has(reader) })
+      and every reader in was.withdrawn { now.withdrawn.has(reader) or is_typed_as(reader, typed) }
+  }
+}
+
+pub fn change_record(path: Path, entry: Entry) -> Outcome {
+  claim never uses files except [
+    files.read,
+    io.Folder.open_to_edit,
+    io.Folder.lock,
+    disk.save_ledger,
+  ]
+  claim if succeeds { disk.save_ledger returned _ }
+  claim before disk.save_ledger(_, saved) {
+    last disk.read_round returned listed
+      and last disk.read_ledger returned loaded
+      and identical(saved.editions, loaded.editions)
+      and moves_nothing(loaded.deal, saved.deal)
+      and follows_entry(listed, loaded.deal, entry, saved.deal)
+  }
+
   folder = io.Folder.open_to_edit(path)
   _lock = folder.lock()
   round = disk.read_round(folder)
   var ledger = disk.read_ledger(folder, round)
-  text = change(round, edit ledger.deal)
+  text = match entry {
+    :mark(reader, applications, progress) =>
+      mark(round, edit ledger.deal, reader, applications, progress)
+    :rejoin(reader) => rejoin(round, edit ledger.deal, reader)
+  }
+
   disk.save_ledger(folder, ledger)
   Outcome { text }
+}
+
+// This and `rejoin` return what to print.
+fn mark(
+  round: Round,
+  edit deal: Deal,
+  typed_reader: Text,
+  named: [Text],
+  progress: Progress,
+) -> Text {
+  claim moves_nothing(old deal, deal)
+  claim if succeeds {
+    follows_entry(round, old deal, :mark(typed_reader, named, progress), deal)
+  }
+
+  reader = find_reader(round, typed_reader)
+  for at, typed in named {
+    invariant has_marked(deal, reader, named[..at], progress)
+    invariant moves_nothing(old deal, deal) and deal.withdrawn == old deal.withdrawn
+    invariant marks_only(round, old deal, typed_reader, named, progress, deal)
+
+    application =
+      find_name(deal.packet(reader), typed) else fail Refusal("{typed} isn't in {reader}'s packet")
+    if progress is :finished and not round.allows(reader, application) {
+      fail Refusal("{reader} may no longer review {application}. Run `deal` to see why")
+    }
+
+    deal.mark(reader, application, progress)
+  }
+
+  held = deal.packet(reader).size.with_noun("review", "reviews")
+  "{reader} has finished {deal.finished_count(reader)} of {held}.\n"
+}
+
+fn rejoin(round: Round, edit deal: Deal, typed_reader: Str) -> Text {
+  reader = find_reader(round, typed_reader)
+  deal.withdrawn.retain(name => name != reader)
+  "{reader} can be dealt applications again.\n"
 }
 
 fn find_reader(round: Round, typed: Str) -> Text {

@@ -13,6 +13,7 @@ type Event =
   | declare(ReaderNumber, ApplicationNumber)
   | write_notes(ReaderNumber, ApplicationNumber)
   | finish(ReaderNumber, ApplicationNumber)
+  | reopen(ReaderNumber, ApplicationNumber)
   | rejoin(ReaderNumber)
   | withdraw(ReaderNumber, Slack)
   | deal(FewReaders?, Slack)
@@ -41,8 +42,12 @@ fn World.play(edit self, event: Event) {
     :retract(a) => _ = @round.applications.swap_remove("a{a}")
     :declare(r, a) => @round.readers["r{r}"].connections.push("a{a}")
     :write_notes(r, a) => _ = @started.add(Review { reader: "r{r}", application: "a{a}" })
-    :finish(r, a) => if @deal.holds("r{r}", "a{a}") { @deal.mark("r{r}", "a{a}", :finished) }
-    :rejoin(r) => @deal.withdrawn.retain(name => name != "r{r}")
+    :finish(r, a) => @record("r{r}", "a{a}", :finished)
+    :reopen(r, a) => @record("r{r}", "a{a}", :unfinished)
+    :rejoin(r) => {
+      _ = rejoin(@round, edit @deal, "R{r}")
+      expect not @deal.withdrawn.has("r{r}")
+    }
     :withdraw(r, slack) => {
       @carry_out(:withdraw(["r{r}"], slack))
       expect @deal.withdrawn.has("r{r}")
@@ -51,6 +56,17 @@ fn World.play(edit self, event: Event) {
     :deal(none, slack) => @carry_out(:deal(none, slack))
     :rebalance => @carry_out(:rebalance)
   }
+}
+
+fn World.record(edit self, reader: Str, application: Str, progress: Progress) {
+  is_valid = @deal.holds(reader, application)
+    and (progress is :unfinished or @round.allows(reader, application))
+  _ = mark(@round, edit @deal, reader, [application], progress) catch _ {
+    expect not is_valid
+    return
+  }
+
+  expect is_valid and @deal.panels[application][reader] == progress
 }
 
 fn World.carry_out(edit self, request: Request) {

@@ -59,6 +59,14 @@ pub fn Deal.mark(edit self, reader: Str, application: Str, progress: Progress) {
     every what: Text { @holds(who, what) == (old self).holds(who, what) }
   }
 
+  claim every who: Text {
+    every what: Text {
+      if who != reader or what != application {
+        @has_finished(who, what) == (old self).has_finished(who, what)
+      }
+    }
+  }
+
   @panels[application][reader] = progress
 }
 

@@ -28,8 +28,9 @@ claim never uses files except [
 claim never uses io.Folder.save_new except [disk.copy_in]
 claim before io.Folder.rename_new(to: target) { target.starts_with("set-aside/") }
 
-// So `redeal`'s claims cover every copy that the program makes.
+// The claims of these two commands cover all that the program copies and saves.
 claim never uses disk.copy_in except [commands.redeal]
+claim never uses disk.save_ledger except [commands.redeal, commands.change_record]
 
 // Deals grant applications into reviewers' packets.
 data Options {
@@ -72,10 +73,12 @@ fn run(path: Path, command: Command) -> Outcome {
     :deal(options) => commands.redeal(path, :deal(options.readers, options.slack), options.apply)
     :withdraw(readers, options) =>
       commands.redeal(path, :withdraw(readers, options.slack), options.apply)
-    :rejoin(reader) => commands.rejoin(path, reader)
+    :rejoin(reader) => commands.change_record(path, :rejoin(reader))
     :rebalance(options) => commands.redeal(path, :rebalance, options.apply)
-    :finish(reader, applications) => commands.mark(path, reader, applications, :finished)
-    :reopen(reader, applications) => commands.mark(path, reader, applications, :unfinished)
+    :finish(reader, applications) =>
+      commands.change_record(path, :mark(reader, applications, :finished))
+    :reopen(reader, applications) =>
+      commands.change_record(path, :mark(reader, applications, :unfinished))
     :status => commands.status(path)
   }
 }
