@@ -12,8 +12,26 @@ pub const readers_file = "readers.csv"
 data Row { place: Text, name: Text, cells: Map<Text, Text> }
 
 pub fn parse_round(applications_text: Str, readers_text: Str) -> Round {
-  applications = parse_applications(applications_text)
-  Round { applications, readers: parse_readers(readers_text, applications) }
+  // Every row's reader is in the round, and is barred from every application that the row may name.
+  claim if succeeds {
+    every row in reader_rows(readers_text) {
+      result.readers.has(row.name) and every connection in row.items("connections") {
+        every name, application in result.applications {
+          if may_name(connection, application) { not result.allows(row.name, name) }
+        }
+      }
+    }
+  }
+
+  // Every row's application is in the round, and can be named by its own name or by any party's.
+  claim if succeeds {
+    every row in application_rows(applications_text) {
+      result.applications.get(row.name) is some(application) and has_every_party(row, application)
+    }
+  }
+
+  applications = parse_applications(application_rows(applications_text))
+  Round { applications, readers: parse_readers(reader_rows(readers_text), applications) }
 }
 
 // Names match whatever their case, accents, spacing and punctuation. A conflict that's missed does
@@ -34,9 +52,30 @@ fn part_keys(item: Str) -> List<Text> {
   item.split(',').filter(part => not unicode.trim(part).is_empty()).map(part => key(part))
 }
 
-fn parse_applications(text: Str) -> Map<Text, Application> {
+fn application_rows(text: Str) -> List<Row> {
+  parse_rows(applications_file, text, "application", ["pages", "subjects", "parties"])
+}
+
+spec fn has_every_party(row: Row, application: Application) -> Bool {
+  application.parties.has(key(row.name)) and every party in row.items("parties") {
+    every spelling in party_keys(party) { application.parties.has(spelling) }
+  }
+}
+
+fn parse_applications(rows: [Row]) -> Map<Text, Application> {
+  proved require rows.all_distinct(row => row.name)
+  claim if succeeds {
+    every row in rows {
+      result.get(row.name) is some(application) and has_every_party(row, application)
+    }
+  }
+
   var applications = Map<Text, Application>()
-  for row in parse_rows(applications_file, text, "application", ["pages", "subjects", "parties"]) {
+  for at, row in rows {
+    invariant every done in rows[..at] {
+      applications.get(done.name) is some(application) and has_every_party(done, application)
+    }
+
     pages = parse_pages(row.cells["pages"])
       else fail row.refusal("pages must be a whole number from 1 to 1,000,000")
     applications[row.name] = Application {
@@ -58,10 +97,34 @@ fn party_keys(party: Str) -> List<Text> {
 
 fn parse_pages(cell: Str) -> Pages? { Pages.of(try cell.to_int()) }
 
-fn parse_readers(text: Str, applications: Map<Text, Application>) -> Map<Text, Reader> {
+fn reader_rows(text: Str) -> List<Row> {
+  parse_rows(readers_file, text, "reader", ["subjects", "connections"])
+}
+
+// Whichever way a comma was meant, the reader is barred from every application that the row names.
+spec fn bars_all_named(row: Row, applications: Map<Text, Application>, reader: Reader) -> Bool {
+  every connection in row.items("connections") {
+    every _, application in applications {
+      if may_name(connection, application) { reader.has_conflict(application) }
+    }
+  }
+}
+
+fn parse_readers(rows: [Row], applications: Map<Text, Application>) -> Map<Text, Reader> {
+  proved require rows.all_distinct(row => row.name)
+  claim if succeeds {
+    every row in rows {
+      result.get(row.name) is some(reader) and bars_all_named(row, applications, reader)
+    }
+  }
+
   parties = Set.of(applications.values().flat_map(application => application.parties))
   var readers = Map<Text, Reader>()
-  for row in parse_rows(readers_file, text, "reader", ["subjects", "connections"]) {
+  for at, row in rows {
+    invariant every done in rows[..at] {
+      readers.get(done.name) is some(reader) and bars_all_named(done, applications, reader)
+    }
+
     readers[row.name] = parse_reader(row, applications, parties)
   }
 
@@ -69,14 +132,7 @@ fn parse_readers(text: Str, applications: Map<Text, Application>) -> Map<Text, R
 }
 
 fn parse_reader(row: Row, applications: Map<Text, Application>, parties: Set<Text>) -> Reader {
-  // Whichever way a comma was meant, the reader is barred from every application that they named.
-  claim if succeeds {
-    every connection in row.items("connections") {
-      every _, application in applications {
-        if may_name(connection, application) { result.has_conflict(application) }
-      }
-    }
-  }
+  claim if succeeds { bars_all_named(row, applications, result) }
 
   connections = row.items("connections")
   reader = Reader {
@@ -162,12 +218,17 @@ fn is_folder_name(name: Str) -> Bool {
 
 // Returns rows whose names are all different, and can be used for folders.
 fn parse_rows(file: Str, text: Str, name_column: Str, other_columns: [Str]) -> List<Row> {
+  claim if succeeds { result.all_distinct(row => row.name) }
+
   rows = split_rows(file, text, name_column, other_columns) catch csv.ParseError(e) {
     fail Refusal("{file}, line {e.line}: {e.kind.message()}")
   }
 
   var seen = Set<Text>()
-  for row in rows {
+  for at, row in rows {
+    invariant every earlier in rows[..at] { seen.has(unicode.name_key(earlier.name)) }
+    invariant rows[..at].all_distinct(earlier => earlier.name)
+
     if not is_folder_name(row.name) { fail row.refusal("\"{row.name}\" can't be a folder's name") }
     if not seen.add(unicode.name_key(row.name)) { fail row.refusal("{row.name} is listed twice") }
   }

@@ -149,3 +149,23 @@ test "both lists keep every subject, whatever separates them" (groups: List<Name
   expect round.applications["choir"].subjects == expected
   expect round.readers["Ada"].subjects == expected
 }
+
+// The claims take the parser's word for what's in a cell. This goes by the names that were drawn.
+test "each reader is barred from an application that has any name they gave" (
+  parties: Parties,
+  declared: [Connections; 2],
+) {
+  separator = each("; ", "\n")
+  var rows = ""
+  for number, connections in declared {
+    rows.add("r{number},,\"{connections.map(one => one.written()).join(separator)}\"\n")
+  }
+
+  round = parsed(application_row("pantry", parties), rows) catch _ { return }
+  behind_it = parties.flat_map(names => names.filter(name => name != :nobody))
+  for number, connections in declared {
+    if connections.any(connection => connection.names.any(name => behind_it.has(name))) {
+      expect not round.allows("r{number}", "pantry")
+    }
+  }
+}
