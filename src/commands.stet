@@ -144,6 +144,25 @@ pub fn redeal(path: Path, request: Request, applies: Bool) -> Outcome {
       and saved.deal.holds(file.review.reader, file.review.application)
   }
 
+  // If it succeeds, each folder that was found in a packet where it's barred has been moved out.
+  claim if succeeds and applies { disk.save_ledger returned _ and disk.carry_out returned _ }
+  claim before disk.carry_out(_, planned, _) {
+    last disk.read_round returned listed
+      and last disk.read_packets returned found
+      and every review, _ in found.folders {
+        listed.allows(review.reader, review.application) or planned.folders_out.has(review)
+      }
+  }
+
+  // A deal that's saved with an application short never passes quietly.
+  claim if succeeds and applies and not result.needs_attention {
+    last disk.read_round returned listed
+      and last disk.save_ledger(_, saved) returned _
+      and every name, _ in listed.applications {
+        saved.deal.reader_count(name) == saved.deal.required
+      }
+  }
+
   folder = if applies { io.Folder.open_to_edit(path) } else { io.Folder.open_to_read(path) }
   _lock = folder.lock(shared: not applies)
   round = disk.read_round(folder)

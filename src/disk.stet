@@ -154,6 +154,12 @@ fn read_files(folder: io.Folder, top: Str) -> Files {
 
 // Takes out before it copies in, so that a full disk can't leave a conflict in a packet.
 pub fn carry_out(folder: io.Folder, filing: Filing, library: Library) {
+  claim if succeeds {
+    every review in filing.folders_out {
+      io.Folder.rename_new(from: review_folder(review)) returned _
+    }
+  }
+
   for review in filing.folders_out {
     folder.rename_new(review_folder(review), next_aside_name(folder, review))
   }

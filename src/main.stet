@@ -24,6 +24,15 @@ claim never uses files except [
   disk.save_ledger,
 ]
 
+// Every change is made by `save_ledger` or `carry_out`.
+claim never uses files except [
+  files.read,
+  io.Folder.open_to_edit,
+  io.Folder.lock,
+  disk.save_ledger,
+  disk.carry_out,
+]
+
 // A file can only enter a packet through `copy_in`, since whatever is moved goes to set-aside/.
 claim never uses io.Folder.save_new except [disk.copy_in]
 claim before io.Folder.rename_new(to: target) { target.starts_with("set-aside/") }
@@ -68,7 +77,30 @@ Options is cli.Cli { round as "ROUND", command as "COMMAND" }
 DealOptions is cli.Cli { readers as "--readers N", slack as "--slack PERCENT" }
 WithdrawOptions is cli.Cli { slack as "--slack PERCENT" }
 
+spec fn only_looks(command: Command) -> Bool {
+  match command {
+    :deal(options) => not options.apply
+    :withdraw(_, options) => not options.apply
+    :rebalance(options) => not options.apply
+    :status => true
+    :rejoin(_) | :finish(_, _) | :reopen(_, _) => false
+  }
+}
+
 fn run(path: Path, command: Command) -> Outcome {
+  claim if only_looks(command) {
+    disk.save_ledger never called and disk.carry_out never called
+  }
+
+  // A plan is judged by its request, so that has to be what the command line asked for.
+  claim before commands.redeal(_, request, _) {
+    match request {
+      :deal(required, _) => command is :deal(options) and required == options.readers
+      :withdraw(named, _) => command is :withdraw(readers, _) and named == readers
+      :rebalance => command is :rebalance(_)
+    }
+  }
+
   match command {
     :deal(options) => commands.redeal(path, :deal(options.readers, options.slack), options.apply)
     :withdraw(readers, options) =>
