@@ -1,0 +1,245 @@
+// Draws what readers do to the files in their packets, between the staff's commands, and judges
+// each command by the files before and after it.
+import system { FakeDisk }
+import ./commands { Request }
+import ./deal { TooManyFinished }
+
+with Fs, Disk, FileInfo, FileControl = FakeDisk.new()
+
+type Person = ada | ben | cy
+type Grant = choir | garden | pantry
+type FewReaders = Int where 1 <= it <= 3
+
+table Document | path: Str {
+  proposal     | "proposal.txt"
+  letter       | "letters/mayor.txt"
+  budget       | "budget.txt"
+}
+
+// What a reader may call a file in an application's folder.
+table Name | path: Str {
+  notes    | "notes.txt"
+  draft    | "drafts/first.txt"
+  hidden   | "letters/.DS_Store"
+  proposal | "proposal.txt"
+  letter   | "letters/mayor.txt"
+  budget   | "budget.txt"
+}
+
+type Step =
+  | write(Person, Grant, Name)
+  | delete(Person, Grant, Name)
+  | rename(Person, Grant, Name, Name)
+  | delete_folder(Person, Grant)
+  | write_outside(Person)
+  | revise(Grant, Document)
+  | share(letter: Bool, budget: Bool)
+  | declare(Person, Grant)
+  | rejoin(Person)
+  | withdraw(Person)
+  | deal(FewReaders)
+  | rebalance
+
+type Steps = List<Step> where it.size <= 16
+
+// The text of every file, by its path in the round's folder.
+type Snapshot = Map<Text, Text>
+
+fn snapshot() -> Snapshot {
+  var files: Snapshot = Map()
+  for path, contents in copy Fs.files { files[path.trim_prefix("r/")] = contents.utf8_lossy() }
+  files
+}
+
+fn put(path: Str, text: Str) {
+  top = io.Folder.open_or_create("r")
+  if path.has('/') { make_parent(top, path) }
+  top.save(path, text)
+}
+
+fn erase(path: Str) { io.Folder.open_to_edit("r").remove_tree(path) }
+
+fn saved_deal() -> Deal { json.decode_saved<Ledger>(io.read("r/deal.json")).deal }
+
+// A document's text starts with its own path, so any other text under that name is a reader's.
+fn is_writing(grant: Grant, name: Str, text: Str) -> Bool {
+  not text.starts_with("{grant.name}/{name}, edition ")
+}
+
+fn files_under(files: Snapshot, prefix: Str) -> Snapshot {
+  var found: Snapshot = Map()
+  for path, text in files { found[path.strip_prefix(prefix) else continue] = text }
+  found
+}
+
+fn folder_of(files: Snapshot, person: Person, grant: Grant) -> Snapshot {
+  files_under(files, "packets/{person.name}/{grant.name}/")
+}
+
+fn has_notes(files: Snapshot, person: Person, grant: Grant) -> Bool {
+  folder_of(files, person, grant)
+    .any((name, text) => name != Name.hidden.path and is_writing(grant, name, text))
+}
+
+data Office {
+  shared: List<Document> = [],
+  conflicts: List<(Person, Grant)> = [],
+  steps_taken: Int = 0,  // This makes each text different.
+}
+
+// One command, with the files and the deal before and after it.
+data Run { request: Request, before: Snapshot, after: Snapshot, was: Deal, now: Deal, status: Text }
+
+// Cy has just rejoined with nothing, so a rebalance has reviews to move.
+fn Office.new() -> Office {
+  var office = Office {}
+  put(
+    "applications.csv",
+    "application,pages,subjects,parties\nchoir,10,,\ngarden,10,,\npantry,10,,",
+  )
+  office.list_readers()
+  office.play(:share(letter: true, budget: false))
+  for grant in Grant.all {
+    for document in Document.all { office.play(:revise(grant, document)) }
+  }
+
+  _ = commands.redeal("r", :deal(2, 10), true)
+  _ = commands.redeal("r", :withdraw(["cy"], 10), true)
+  office.play(:rejoin(:cy))
+  office
+}
+
+fn Office.list_readers(self) {
+  rows = Person.all.map(person => {
+    barred = Grant.all.filter(grant => @conflicts.has((person, grant)))
+    "{person.name},,{barred.map(grant => grant.name).join(";")}\n"
+  })
+
+  put("readers.csv", "reader,subjects,connections\n" + rows.join(""))
+}
+
+fn Office.play(edit self, step: Step) {
+  @steps_taken += 1
+  note = "note {@steps_taken}"
+  match step {
+    :write(person, grant, name) => put("packets/{person.name}/{grant.name}/{name.path}", note)
+    :delete(person, grant, name) => erase("packets/{person.name}/{grant.name}/{name.path}")
+    :rename(person, grant, from, to) => {
+      files = folder_of(snapshot(), person, grant)
+      text = files.get(from.path) else return
+      erase("packets/{person.name}/{grant.name}/{from.path}")
+      put("packets/{person.name}/{grant.name}/{to.path}", text)
+    }
+    :delete_folder(person, grant) => erase("packets/{person.name}/{grant.name}")
+    :write_outside(person) => put("packets/{person.name}/thoughts/ranking.txt", note)
+    :revise(grant, document) => {
+      path = "{grant.name}/{document.path}"
+      put("applications/{path}", "{path}, edition {@steps_taken}")
+    }
+    :share(letter, budget) => {
+      @shared = [:proposal]
+      if letter { @shared.push(:letter) }
+      if budget { @shared.push(:budget) }
+      put("share.txt", @shared.map(document => document.path).join("\n"))
+    }
+    :declare(person, grant) => {
+      @conflicts.push((person, grant))
+      @list_readers()
+    }
+    :rejoin(person) => _ = commands.change_record("r", :rejoin(person.name))
+    :withdraw(person) => @apply(:withdraw([person.name], 10))
+    :deal(required) => @apply(:deal(required, 10))
+    :rebalance => @apply(:rebalance)
+  }
+}
+
+fn Office.apply(self, request: Request) {
+  before = snapshot()
+  was = saved_deal()
+  preview = commands.redeal("r", request, false).text
+  expect snapshot() == before
+
+  printed = commands.redeal("r", request, true).text
+  expect printed.starts_with(preview.cut_text("This is a preview").0)
+
+  status = commands.status("r").text
+  run = Run { request, before, after: snapshot(), was, now: saved_deal(), status }
+  expect not status.contains("OUT OF DATE")
+  check_other_files(run)
+  for person in Person.all {
+    for grant in Grant.all {
+      @check_seat(run, person, grant)
+      @check_writing(run, person, grant)
+      @check_documents(run, person, grant)
+    }
+  }
+}
+
+// That's the applications, the lists, what was set aside earlier, and the rest of each packet.
+fn check_other_files(run: Run) {
+  for path, text in run.before {
+    is_in_review =
+      path.starts_with("packets/") and Grant.all.any(grant => path.contains("/{grant.name}/"))
+    if not is_in_review and path != "deal.json" { expect run.after.get(path) == text }
+  }
+}
+
+fn Office.check_seat(self, run: Run, person: Person, grant: Grant) {
+  holds = run.now.holds(person.name, grant.name)
+  may_lose = run.now.required < run.was.required
+    or (run.request is :rebalance and not has_notes(run.before, person, grant))
+  if @conflicts.has((person, grant)) or run.now.withdrawn.has(person.name) {
+    expect not holds
+  } else if run.was.holds(person.name, grant.name) and not may_lose {
+    expect holds
+  }
+
+  rows = run.status.lines().map(line => line.words().list().join(" "))
+  expect rows.has("{person.name} {grant.name} 10 pages has notes")
+    == has_notes(run.after, person, grant)
+}
+
+// Writing stays where it is. It's only set aside with its review, or with a document that's
+// withheld.
+fn Office.check_writing(self, run: Run, person: Person, grant: Grant) {
+  kept = folder_of(run.after, person, grant)
+  aside = files_under(run.after, "set-aside/{person.name}/{grant.name}/")
+  for name, text in folder_of(run.before, person, grant) {
+    if not is_writing(grant, name, text) or kept.get(name) == text { continue }
+
+    is_withheld = Document.all.any(document => document.path == name and not @shared.has(document))
+    expect is_withheld or not run.now.holds(person.name, grant.name)
+    expect aside.any((path, moved) => path.cut('/').1 == name and moved == text)
+  }
+}
+
+// Apart from its reader's writing, a folder has the latest edition of just the shared documents.
+fn Office.check_documents(self, run: Run, person: Person, grant: Grant) {
+  files = folder_of(run.after, person, grant)
+  if not run.now.holds(person.name, grant.name) {
+    expect files.is_empty()
+    return
+  }
+
+  var expected = folder_of(run.before, person, grant)
+    .filter((name, text) => is_writing(grant, name, text) and files.has(name))
+  for document in @shared {
+    if not expected.has(document.path) {
+      expected[document.path] = run.before["applications/{grant.name}/{document.path}"]
+    }
+  }
+
+  expect files == expected
+}
+
+fn play_out(steps: [Step]) {
+  var office = Office()
+  for step in steps { office.play(step) }
+  office.play(:rebalance)
+}
+
+test "whatever readers do to their files, their writing is kept and the packets match the deal" (
+  steps: Steps,
+) {
+  play_out(steps)
+}
