@@ -28,7 +28,8 @@ The first three only preview, until you add `--apply`. To spare other packets, `
 spreads the work evenly. If a run is interrupted, run it again.
 
 The exit code is 1 for a failure and 2 for a wrong command line. It's 3 if the command worked but
-an application is short of readers, or `status` found something to do.
+an application is short of readers, something in a packet was in the way of a copy, or `status` found
+something to do.
 
 ## A round's folder
 

@@ -5,6 +5,7 @@ import ./balance { Slack }
 import ./deal { Deal, Progress, Required, Review, has_surplus, keeps_the_rules }
 import ./disk { Ledger }
 import ./lists
+import ./packets { PacketFile }
 import ./plan { keeps_started, takes_only_surplus }
 import ./refusal { Refusal }
 import ./report
@@ -173,10 +174,11 @@ pub fn redeal(path: Path, request: Request, applies: Bool) -> Outcome {
   was = ledger.deal
   now = plan_request(round, was, packets.started_reviews(), request)
   filing = packets.filing_for(now, library)
+  var blocked = List<PacketFile>()
   if applies {
     // The deal is saved first, so that after a crash the next run finishes the same one.
     disk.save_ledger(folder, Ledger { deal: now, editions: packets.editions })
-    disk.carry_out(folder, filing, library) catch e {
+    blocked = disk.carry_out(folder, filing, library) catch e {
       fail Refusal("{e.unquoted()}. The deal is saved: run `deal --apply` to finish the packets")
     }
   }
@@ -189,9 +191,11 @@ pub fn redeal(path: Path, request: Request, applies: Bool) -> Outcome {
     report.set_aside(filing, packets),
     report.marked_and_revised(packets.marked_and_revised(now, library)),
     report.shortages(round, now),
-    report.closing_line(filing, applies),
+    report.blocked_copies(blocked),
+    report.closing_line(filing.copies.size - blocked.size, applies),
   ])
-  Outcome { text, needs_attention: not now.short_applications(round).is_empty() }
+  is_short = not now.short_applications(round).is_empty()
+  Outcome { text, needs_attention: is_short or not blocked.is_empty() }
 }
 
 pub fn status(path: Path) -> Outcome {

@@ -152,8 +152,9 @@ fn read_files(folder: io.Folder, top: Str) -> Files {
   files
 }
 
-// Takes out before it copies in, so that a full disk can't leave a conflict in a packet.
-pub fn carry_out(folder: io.Folder, filing: Filing, library: Library) {
+// Takes out before it copies in, so that a full disk can't leave a conflict in a packet. Returns
+// the copies that something of a reader's was in the way of.
+pub fn carry_out(folder: io.Folder, filing: Filing, library: Library) -> List<PacketFile> {
   claim if succeeds {
     every review in filing.folders_out {
       io.Folder.rename_new(from: review_folder(review)) returned _
@@ -170,12 +171,17 @@ pub fn carry_out(folder: io.Folder, filing: Filing, library: Library) {
     folder.rename_new("{review_folder(file.review)}/{file.document}", target)
   }
 
-  for file in filing.copies { copy_in(folder, file, library) }
+  var blocked = List<PacketFile>()
+  for file in filing.copies {
+    if not copy_in(folder, file, library) { blocked.push(file) }
+  }
 
   // An interrupted run may have left changes that show, but that a power cut could still undo.
   for top in [aside_folder, packets_folder] {
     if folder.exists(top) { folder.sync_tree(top) }
   }
+
+  blocked
 }
 
 // Makes set-aside/READER/APPLICATION, and returns the path of the first number that's free in it.
@@ -189,7 +195,9 @@ fn next_aside_name(folder: io.Folder, review: Review) -> Text {
 
 fn make_parent(folder: io.Folder, path: Str) { folder.make_folders(path.cut_last('/').0) }
 
-fn copy_in(folder: io.Folder, file: PacketFile, library: Library) {
+// Returns false if something else has the document's name, or that of a folder above it. Running
+// again wouldn't help, so to fail would keep every later document from its reader.
+fn copy_in(folder: io.Folder, file: PacketFile, library: Library) -> Bool {
   // It writes just the bytes of that document, under the same name in that review's folder.
   claim before io.Folder.save_new(path: to, data: written) {
     to == "packets/{file.review.reader}/{file.review.application}/{file.document}"
@@ -207,6 +215,12 @@ fn copy_in(folder: io.Folder, file: PacketFile, library: Library) {
   }
 
   target = "{review_folder(file.review)}/{file.document}"
-  make_parent(folder, target)
-  folder.save_new(target, contents)
+  {
+    make_parent(folder, target)
+    folder.save_new(target, contents)
+  } catch io.Error { reason: :exists | :not_folder | :link, .. } {
+    return false
+  }
+
+  true
 }

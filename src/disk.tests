@@ -24,6 +24,8 @@ table Name | path: Str {
   proposal | "proposal.txt"
   letter   | "letters/mayor.txt"
   budget   | "budget.txt"
+  letters  | "letters"                 // a file in place of a folder
+  page     | "proposal.txt/page1.txt"  // a folder in place of a file
 }
 
 type Step =
@@ -31,6 +33,7 @@ type Step =
   | delete(Person, Grant, Name)
   | rename(Person, Grant, Name, Name)
   | delete_folder(Person, Grant)
+  | replace_folder(Person, Grant)
   | write_outside(Person)
   | revise(Grant, Document)
   | share(letter: Bool, budget: Bool)
@@ -51,13 +54,23 @@ fn snapshot() -> Snapshot {
   files
 }
 
+// The files that have the name of a folder above this path, or are inside a folder of its name.
+fn obstacles(files: Snapshot, path: Str) -> List<Text> {
+  files.keys().filter(other => path.starts_with("{other}/") or other.starts_with("{path}/"))
+}
+
+// Replaces whatever is in the way.
 fn put(path: Str, text: Str) {
   top = io.Folder.open_or_create("r")
+  for obstacle in obstacles(snapshot(), path) { top.remove(obstacle) }
+  top.remove_tree(path)
   if path.has('/') { make_parent(top, path) }
   top.save(path, text)
 }
 
-fn erase(path: Str) { io.Folder.open_to_edit("r").remove_tree(path) }
+fn erase(path: Str) {
+  io.Folder.open_to_edit("r").remove_tree(path) catch io.Error { reason: :not_folder, .. } {}
+}
 
 fn saved_deal() -> Deal { json.decode_saved<Ledger>(io.read("r/deal.json")).deal }
 
@@ -81,6 +94,11 @@ fn has_notes(files: Snapshot, person: Person, grant: Grant) -> Bool {
     .any((name, text) => name != Name.hidden.path and is_writing(grant, name, text))
 }
 
+fn has_row(report: Str, title: Str, row: Str) -> Bool {
+  rest = report.cut_text(title).1 else return false
+  rest.cut_text("\n\n").0.lines().any(line => line.words().list().join(" ") == row)
+}
+
 data Office {
   shared: List<Document> = [],
   conflicts: List<(Person, Grant)> = [],
@@ -88,7 +106,15 @@ data Office {
 }
 
 // One command, with the files and the deal before and after it.
-data Run { request: Request, before: Snapshot, after: Snapshot, was: Deal, now: Deal, status: Text }
+data Run {
+  request: Request,
+  before: Snapshot,
+  after: Snapshot,
+  was: Deal,
+  now: Deal,
+  printed: Text,
+  status: Text,
+}
 
 // Cy has just rejoined with nothing, so a rebalance has reviews to move.
 fn Office.new() -> Office {
@@ -131,6 +157,7 @@ fn Office.play(edit self, step: Step) {
       put("packets/{person.name}/{grant.name}/{to.path}", text)
     }
     :delete_folder(person, grant) => erase("packets/{person.name}/{grant.name}")
+    :replace_folder(person, grant) => put("packets/{person.name}/{grant.name}", note)
     :write_outside(person) => put("packets/{person.name}/thoughts/ranking.txt", note)
     :revise(grant, document) => {
       path = "{grant.name}/{document.path}"
@@ -163,8 +190,8 @@ fn Office.apply(self, request: Request) {
   expect printed.starts_with(preview.cut_text("This is a preview").0)
 
   status = commands.status("r").text
-  run = Run { request, before, after: snapshot(), was, now: saved_deal(), status }
-  expect not status.contains("OUT OF DATE")
+  run = Run { request, before, after: snapshot(), was, now: saved_deal(), printed, status }
+  expect status.contains("OUT OF DATE") == printed.contains("NOT COPIED")
   check_other_files(run)
   for person in Person.all {
     for grant in Grant.all {
@@ -194,8 +221,7 @@ fn Office.check_seat(self, run: Run, person: Person, grant: Grant) {
     expect holds
   }
 
-  rows = run.status.lines().map(line => line.words().list().join(" "))
-  expect rows.has("{person.name} {grant.name} 10 pages has notes")
+  expect has_row(run.status, "Reviews", "{person.name} {grant.name} 10 pages has notes")
     == has_notes(run.after, person, grant)
 }
 
@@ -224,8 +250,11 @@ fn Office.check_documents(self, run: Run, person: Person, grant: Grant) {
   var expected = folder_of(run.before, person, grant)
     .filter((name, text) => is_writing(grant, name, text) and files.has(name))
   for document in @shared {
-    if not expected.has(document.path) {
-      expected[document.path] = run.before["applications/{grant.name}/{document.path}"]
+    path = "{grant.name}/{document.path}"
+    is_blocked = not obstacles(run.after, "packets/{person.name}/{path}").is_empty()
+    expect has_row(run.printed, "NOT COPIED", "{person.name} {path}") == is_blocked
+    if not is_blocked and not expected.has(document.path) {
+      expected[document.path] = run.before["applications/{path}"]
     }
   }
 
@@ -242,4 +271,8 @@ test "whatever readers do to their files, their writing is kept and the packets 
   steps: Steps,
 ) {
   play_out(steps)
+}
+
+test "a note that's named for an application doesn't stop a run that deals it to that reader" {
+  play_out([:replace_folder(:cy, :choir)])
 }

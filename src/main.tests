@@ -295,6 +295,26 @@ test "a revised document replaces clean copies, but not one with notes on it" wi
   })
 }
 
+test "a reader's file in the way of a copy is kept and reported, and holds up no other"
+    with scenarios {
+  obstacle = each("r/packets/Ben/garden/letters", "r/packets/Ben/garden/letters/mayor.txt/mine.txt")
+  with_dealt_round(() => {
+    write_file(obstacle, "Mine")
+    ended = run_command("r withdraw Ada --apply")
+    expect ended.exit_code == 3
+    expect ended.stdout.ends_with("""
+      NOT COPIED: rename what's in the way in the packet, and run `deal --apply`
+        Ben  garden/letters/mayor.txt
+
+      Applied. Copied 2 documents.
+
+      """)
+    expect read_file(obstacle) == "Mine"
+    expect read_file("r/packets/Ben/garden/proposal.txt") == "Beans"
+    expect run_command("r status").exit_code == 3
+  })
+}
+
 test "a document that was shared by mistake can be taken back" with scenarios {
   with_dealt_round(() => {
     write_file("r/share.txt", "proposal.txt")

@@ -128,17 +128,25 @@ pub fn set_aside(filing: Filing, packets: Packets) -> Text {
   section("From the packets to {aside_folder}/", rows)
 }
 
-pub fn marked_and_revised(files: [PacketFile]) -> Text {
+fn file_section(title: Str, files: [PacketFile]) -> Text {
   var rows = List<List<Text>>()
   for file in files {
     rows.push([file.review.reader, "{file.review.application}/{file.document}"])
   }
 
-  section("Marked by the reader and left in place, but maybe not the latest version", rows)
+  section(title, rows)
 }
 
-pub fn closing_line(filing: Filing, is_applied: Bool) -> Text {
-  copies = filing.copies.size.with_noun("document", "documents")
+pub fn marked_and_revised(files: [PacketFile]) -> Text {
+  file_section("Marked by the reader and left in place, but maybe not the latest version", files)
+}
+
+pub fn blocked_copies(files: [PacketFile]) -> Text {
+  file_section("NOT COPIED: rename what's in the way in the packet, and run `deal --apply`", files)
+}
+
+pub fn closing_line(copy_count: Int, is_applied: Bool) -> Text {
+  copies = copy_count.with_noun("document", "documents")
   if is_applied { return "Applied. Copied {copies}.\n" }
   "This is a preview, with {copies} to copy. Add --apply to carry it out.\n"
 }

@@ -34,6 +34,24 @@ expect_exit 1 "$PROGRAM" round deal
 expect_text err "budget.txt can't be shared"
 rm round/applications/choir/budget.txt
 
+# A reader's link in place of a folder isn't followed, and doesn't hold up the next reader's copy.
+expect_exit 0 "$PROGRAM" round deal --readers 2 --apply
+rm -r round/packets/Ada/choir round/packets/Ben/choir
+mkdir -p round/packets/Cy/inbox
+ln -s ../Cy/inbox round/packets/Ada/choir
+expect_exit 3 "$PROGRAM" round deal --apply
+expect_text out 'Ada  choir/proposal.txt'
+expect_text round/packets/Ben/choir/proposal.txt Songs
+expect_exit 1 test -e round/packets/Cy/inbox/proposal.txt
+rm round/packets/Ada/choir
+expect_exit 0 "$PROGRAM" round deal --apply
+expect_text round/packets/Ada/choir/proposal.txt Songs
+
+# A link inside the folder counts as notes.
+ln -s elsewhere round/packets/Ada/choir/notes.txt
+expect_exit 0 "$PROGRAM" round status
+expect_text out 'Ada  choir  10 pages  has notes'
+
 expect_exit 1 "$PROGRAM" missing deal
 expect_text err 'no such file or folder'
 
