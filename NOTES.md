@@ -45,6 +45,8 @@
   subfolders, `**` does, and neither matches a hidden file. A link that matches is refused.
 - A revised document replaces the clean copies. A copy that a reader has written on stays, and is
   reported. A document that's no longer shared is set aside, and one that a reader lost is copied again.
+- If a reader's own file has the name of a document that's shared for the first time, it stays in the
+  document's place. That's reported until the run is applied, and then it counts as a marked copy.
 - If a file, folder or link in a packet is in the way of a copy, it stays. `--apply` makes every other
   copy, lists that one as not copied, and exits with 3. A preview doesn't foresee this.
 - In a packet, anything outside the applications' folders is left alone.

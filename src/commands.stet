@@ -189,7 +189,7 @@ pub fn redeal(path: Path, request: Request, applies: Bool) -> Outcome {
     report.conflicts(round),
     report.loads(round, now),
     report.set_aside(filing, packets),
-    report.marked_and_revised(packets.marked_and_revised(now, library)),
+    report.marked_and_revised(packets.marked_and_revised(now, library, ledger.editions)),
     report.shortages(round, now),
     report.blocked_copies(blocked),
     report.closing_line(filing.copies.size - blocked.size, applies),

@@ -102,7 +102,8 @@ fn has_row(report: Str, title: Str, row: Str) -> Bool {
 data Office {
   shared: List<Document> = [],
   conflicts: List<(Person, Grant)> = [],
-  steps_taken: Int = 0,  // This makes each text different.
+  handed_out: Set<Text> = Set(),  // the text of each edition that a run has shared
+  steps_taken: Int = 0,           // This makes each text different.
 }
 
 // One command, with the files and the deal before and after it.
@@ -130,7 +131,7 @@ fn Office.new() -> Office {
   }
 
   _ = commands.redeal("r", :deal(2, 10), true)
-  _ = commands.redeal("r", :withdraw(["cy"], 10), true)
+  office.play(:withdraw(:cy))
   office.play(:rejoin(:cy))
   office
 }
@@ -180,7 +181,7 @@ fn Office.play(edit self, step: Step) {
   }
 }
 
-fn Office.apply(self, request: Request) {
+fn Office.apply(edit self, request: Request) {
   before = snapshot()
   was = saved_deal()
   preview = commands.redeal("r", request, false).text
@@ -199,6 +200,22 @@ fn Office.apply(self, request: Request) {
       @check_writing(run, person, grant)
       @check_documents(run, person, grant)
     }
+  }
+
+  for grant in Grant.all {
+    for document in @shared {
+      path = "{grant.name}/{document.path}"
+      if @handed_out.add(before["applications/{path}"]) { check_new_edition(run, path) }
+    }
+  }
+}
+
+// The staff are told of each reader who doesn't get it because their own writing has its name.
+fn check_new_edition(run: Run, path: Str) {
+  for person in Person.all {
+    text = run.after.get("packets/{person.name}/{path}") else continue
+    is_reported = has_row(run.printed, "Marked by the reader", "{person.name} {path}")
+    expect is_reported == (text != run.before["applications/{path}"])
   }
 }
 
@@ -251,7 +268,8 @@ fn Office.check_documents(self, run: Run, person: Person, grant: Grant) {
     .filter((name, text) => is_writing(grant, name, text) and files.has(name))
   for document in @shared {
     path = "{grant.name}/{document.path}"
-    is_blocked = not obstacles(run.after, "packets/{person.name}/{path}").is_empty()
+    target = "packets/{person.name}/{path}"
+    is_blocked = Fs.is_folder("r/{target}") or not obstacles(run.after, target).is_empty()
     expect has_row(run.printed, "NOT COPIED", "{person.name} {path}") == is_blocked
     if not is_blocked and not expected.has(document.path) {
       expected[document.path] = run.before["applications/{path}"]
@@ -275,4 +293,8 @@ test "whatever readers do to their files, their writing is kept and the packets 
 
 test "a note that's named for an application doesn't stop a run that deals it to that reader" {
   play_out([:replace_folder(:cy, :choir)])
+}
+
+test "an empty folder that has a document's name is reported too" {
+  play_out([:write(:ben, :garden, :page), :delete(:ben, :garden, :page), :deal(2)])
 }

@@ -295,6 +295,18 @@ test "a revised document replaces clean copies, but not one with notes on it" wi
   })
 }
 
+test "a reader's file that has the name of a late document is reported" with scenarios {
+  with_dealt_round(() => {
+    write_file("r/packets/Ada/choir/letters/vicar.txt", "Ask for this")
+    write_file("r/packets/Ada/choir/proposal.txt", "Songs (which?)")
+    write_file("r/applications/choir/letters/vicar.txt", "They sing well")
+    expect output_of("r deal --apply")
+      .contains("latest version\n  Ada  choir/letters/vicar.txt\n\n")
+    expect read_file("r/packets/Ada/choir/letters/vicar.txt") == "Ask for this"
+    expect read_file("r/packets/Ben/choir/letters/vicar.txt") == "They sing well"
+  })
+}
+
 test "a reader's file in the way of a copy is kept and reported, and holds up no other"
     with scenarios {
   obstacle = each("r/packets/Ben/garden/letters", "r/packets/Ben/garden/letters/mayor.txt/mine.txt")

@@ -82,23 +82,21 @@ pub fn Packets.is_readers_work(self, file: PacketFile) -> Bool {
 }
 
 // How many editions there are, by application and document.
-fn Packets.edition_counts(self) -> Map<(Text, Text), Int> {
+fn edition_counts(editions: Set<Edition>) -> Map<(Text, Text), Int> {
   var counts = Map<(Text, Text), Int>()
-  for edition in @editions { counts.increment((edition.application, edition.document)) }
+  for edition in editions { counts.increment((edition.application, edition.document)) }
   counts
 }
 
-// The files, in the folders that stay, whose names have had at least this many editions.
-fn Packets.handed_out_files(self, deal: Deal, min_editions: Int) -> List<PacketFile> {
-  counts = @edition_counts()
+// The files, in the folders that stay, that have the name of a document, past or present.
+fn Packets.handed_out_files(self, deal: Deal) -> List<PacketFile> {
+  counts = edition_counts(@editions)
   var found = List<PacketFile>()
   for review, files in @folders {
     if not deal.holds(review.reader, review.application) { continue }
 
     for document, _ in files {
-      if counts.get((review.application, document)) is some(count) and count >= min_editions {
-        found.push(PacketFile { review, document })
-      }
+      if counts.has((review.application, document)) { found.push(PacketFile { review, document }) }
     }
   }
 
@@ -112,10 +110,21 @@ fn Packets.is_stale(self, file: PacketFile, library: Library) -> Bool {
   @folders[file.review][file.document] != current and not @is_readers_work(file)
 }
 
-// Documents that have been revised, but that a reader has written on, and so aren't replaced.
-pub fn Packets.marked_and_revised(self, deal: Deal, library: Library) -> List<PacketFile> {
-  @handed_out_files(deal, min_editions: 2)
-    .filter(file => @is_readers_work(file) and not @is_stale(file, library))
+// A reader's files that keep out a document which they may not have seen, as it has been revised or
+// is being shared for the first time. `earlier` holds the editions from before this run.
+pub fn Packets.marked_and_revised(
+  self,
+  deal: Deal,
+  library: Library,
+  earlier: Set<Edition>,
+) -> List<PacketFile> {
+  counts = edition_counts(@editions)
+  earlier_counts = edition_counts(earlier)
+  @handed_out_files(deal).filter(file => {
+    name = (file.review.application, file.document)
+    may_be_unseen = counts[name] > 1 or not earlier_counts.has(name)
+    may_be_unseen and @is_readers_work(file) and not @is_stale(file, library)
+  })
 }
 
 pub spec fn belongs_in_packet(file: PacketFile, deal: Deal, library: Library) -> Bool {
@@ -154,7 +163,7 @@ pub fn Packets.filing_for(self, deal: Deal, library: Library) -> Filing {
   Filing {
     folders_out: @folders.keys()
       .filter(review => not deal.holds(review.reader, review.application)),
-    files_out: @handed_out_files(deal, min_editions: 1).filter(file => @is_stale(file, library)),
+    files_out: @handed_out_files(deal).filter(file => @is_stale(file, library)),
     copies: wanted_files(deal, library)
       .filter(file => not @has_file(file) or @is_stale(file, library)),
   }

@@ -38,7 +38,8 @@ test "only a missing document is copied" {
 test "an old edition is replaced unless the reader has written on it" {
   expect refiled([("proposal", "old")]) == (["proposal"], ["proposal"])
   expect refiled([("proposal", "marked")]) == ([], [])
-  expect ada_has([("proposal", "marked")]).marked_and_revised(dealt_to("Ada"), library()).size == 1
+  packets = ada_has([("proposal", "marked")])
+  expect packets.marked_and_revised(dealt_to("Ada"), library(), packets.editions).size == 1
 }
 
 test "a document that's no longer shared leaves, marked or not" {
