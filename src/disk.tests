@@ -298,3 +298,17 @@ test "a note that's named for an application doesn't stop a run that deals it to
 test "an empty folder that has a document's name is reported too" {
   play_out([:write(:ben, :garden, :page), :delete(:ben, :garden, :page), :deal(2)])
 }
+
+test "a document that changes during a run isn't copied, as it would pass for a reader's notes" {
+  _ = Office()
+  top = io.Folder.open_to_edit("r")
+  library = read_library(top, read_round(top))
+  put("applications/choir/proposal.txt", "Hymns")
+  file = PacketFile {
+    review: Review { reader: "cy", application: "choir" },
+    document: "proposal.txt",
+  }
+
+  expect copy_in(top, file, library) fails io.Error { reason: :changed, .. }
+  expect folder_of(snapshot(), :cy, :choir).is_empty()
+}

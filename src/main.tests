@@ -336,6 +336,21 @@ test "a document that was shared by mistake can be taken back" with scenarios {
   })
 }
 
+test "an application that's taken off the list leaves the packets, with its notes" with scenarios {
+  with_dealt_round(() => {
+    write_file("r/packets/Di/pantry/notes.txt", "Fund it")
+    _ = output_of("r finish Di pantry")
+    write_file("r/applications.csv", applications.replace("pantry,20,food,St Marks\n", ""))
+    remove_file("r/applications/pantry/proposal.txt")
+    main_host().edit_disk((edit fake) => { _ = fake.folders.swap_remove("r/applications/pantry") })
+    expect run_command("r status").stdout.contains("Di   pantry  no longer listed\n")
+
+    _ = output_of("r deal --apply")
+    expect not packet_files().any(path => path.contains("pantry"))
+    expect read_file("r/set-aside/Di/pantry/1/notes.txt") == "Fund it"
+  })
+}
+
 test "a lost or damaged record of the deal is never replaced by a new one" with scenarios {
   with_dealt_round(() => {
     write_file("r/deal.json", each("", `{}`, `{"deal":`))
