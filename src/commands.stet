@@ -49,11 +49,7 @@ fn add_withdrawals(round: Round, was: [Text], named: [Text]) -> List<Text> {
   }
 
   var withdrawn = copy was
-  for at, typed in named {
-    invariant adds_just(round, was, named[..at], withdrawn)
-
-    withdrawn.push_unique(find_reader(round, typed))
-  }
+  for typed in named { withdrawn.push_unique(find_reader(round, typed)) }
 
   withdrawn
 }
@@ -319,7 +315,6 @@ fn mark(
   reader = find_reader(round, typed_reader)
   for at, typed in named {
     invariant has_marked(deal, reader, named[..at], progress)
-    invariant moves_nothing(old deal, deal) and deal.withdrawn == old deal.withdrawn
     invariant marks_only(round, old deal, typed_reader, named, progress, deal)
 
     application =

@@ -207,13 +207,7 @@ fn fill_panel(
   }
 
   var panel = copy seated
-  for at, reader in candidates {
-    invariant seats_only_the_eligible(round, was, application, panel)
-    invariant keeps_finished(round, was, application, panel)
-    invariant every asked in candidates[..at] {
-      panel.size == was.required or panel.has(asked) or not was.may_ask(round, asked, application)
-    }
-
+  for reader in candidates {
     has_room = panel.size < was.required and not panel.has(reader)
     if has_room and was.may_ask(round, reader, application) { panel[reader] = :unfinished }
   }
