@@ -12,6 +12,9 @@
 - **Should a party's commas be refused too, where they mean both things?** They aren't. The party
   `Acme, Inc., Tom Reyes` is matched whole or by one part, so `Acme Inc.` is refused as a typo and
   `Acme Inc.?` bars nothing. It has to be listed as `Acme, Inc.; Tom Reyes`.
+- **Should a folder or a document that a reader has renamed be traced?** It isn't. If Ada renames
+  `choir` to `choir done`, or swaps it for a link, that stays in her packet unreported after a late
+  conflict, despite rule 1. A renamed document counts as notes, and stays when it's no longer shared.
 
 ## Rules that must always hold
 1. No packet holds an application with which its reader has a declared conflict.

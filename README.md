@@ -64,30 +64,59 @@ The program makes these.
 | `set-aside/READER/APPLICATION/N/` | Whatever has left a packet, with its notes. It's for the staff. |
 | `deal.json` | Who reads what, and who has finished or withdrawn. |
 
+A conflict that's declared late leaves the packet at the next `--apply`. Until then `status` reports it.
+The program goes by names, so it can't take back a folder or a document that a reader has renamed.
+
 ## What's proved
 
-For the lists and the saved deal as they were read, every plan keeps these rules:
-- Nobody holds, or is copied a document of, an application with which they have a conflict.
+The proofs start from the lists, the saved deal and the packets' files as the program read them. They
+end at its calls to save, copy and move.
+
+**Every deal that `deal`, `withdraw` or `rebalance` saves** keeps these rules:
+- Nobody holds an application with which they have a conflict.
 - Each application has exactly the required number of different readers, or has fewer and is on the
   list of short ones. It only has fewer if everyone who may be asked already holds it.
+- The required number only changes to that of `--readers`. `withdraw` adds just the readers that it
+  names to those who have withdrawn, and the other two leave that list alone.
 - A finished review of a listed application stays with its reader, unless they have a conflict.
 - A reader who withdrew holds only reviews that they had finished.
+- `withdraw` and `deal` take no listed application from a reader who hasn't withdrawn and has no
+  conflict with it, and `rebalance` takes none that has their notes. The exception is an application
+  that had more readers than are now required. There, unfinished reviews without notes go first.
 
-If a reader's row is accepted, they have a conflict with every application that's matched by one of
-their connections, or by a comma-separated part of one. Splitting a cell into those is only tested.
+A review has notes exactly when a file that was found in its folder isn't hidden, and isn't a copy of
+a version that has been shared. Planning only refuses a request for a reader who isn't listed, or when
+an application has more readers than are required.
 
-Also, a preview saves, copies and moves nothing, and the program makes no call that deletes or
-replaces a file, other than to save `deal.json`.
+**`finish`, `reopen` and `rejoin`** save the change that they're given, and no other. They never change
+who holds what, or finish a review that has a conflict. No other command saves `deal.json`.
+
+**In the packets:**
+- Every file that's put in is a document that matches a pattern of `share.txt`, with the same name
+  and bytes. It goes to a reader who holds its application, and has no conflict with it.
+- When `--apply` runs to its end, each folder that was found with a reader who has a conflict with it
+  has been moved. Whatever is moved goes to `set-aside/`.
+- The program makes no call that deletes or replaces a file, other than to save `deal.json`.
+- A preview and `status` save, copy and move nothing.
+
+**If the lists are accepted,** the reader of each row is barred from every application that's matched by
+one of their connections, or by a comma-separated part of one.
 
 ## What's only tested
 
-- Reading the lists, matching the spellings of connections, and what's printed.
-- That a comma is refused only where it may hide a conflict.
-- Which documents `share.txt` selects, and that the files in the packets end up matching the plan,
-  even after a crash, a power cut or two runs at once.
-- That notes are noticed and set aside, and that a withdrawal takes nothing from anyone else.
+- Splitting the lists into rows, cells and names, and matching the spellings of names.
+- Reading the command line, and that `finish`, `reopen` and `rejoin` are given the change that it asks for.
+- What's printed, the exit codes, and that `deal.json` reads back as it was saved.
+- That a comma is refused only where it may hide a conflict, and that a valid `finish`, `reopen` or
+  `rejoin` is accepted.
+- Reading `share.txt`, and which paths its patterns match.
+- Finding the folders and files in the packets, that notes stay in place or are set aside with their
+  review, and that the files end up matching the plan. One test draws readers writing, renaming and
+  deleting files between the staff's commands. Others add a crash, a power cut or two runs at once.
 - How even the loads are, and how few packets a repair disturbs. The search doesn't promise the best
   answer. On test rounds of 80 applications and 12 readers, loads are within 3% of the average, and a
   withdrawal adds to at most 6 of the other 11 packets.
 
-A conflict that's declared late leaves the packet at the next `--apply`. Until then `status` reports it.
+## What's checked at run time
+
+Before each copy, the program checks that the document hasn't changed since the run began.
