@@ -45,6 +45,16 @@ test "a comma among the parties can't hide a conflict" {
   expect not round.allows("Ada", each("choir", "pantry"))
 }
 
+test "names on lines of their own are apart, even if a Mac broke the line" {
+  round = parsed("clinic,9,,Ruth Okafor", "Ada,,\"Ruth Okafor\rRotary Club?\"")
+  expect not round.allows("Ada", "clinic")
+}
+
+test "a full-width comma can't hide a conflict either" {
+  expect complaint("clinic,9,,Ruth Okafor", "Ada,,Ruth Okafor，Rotary Club?")
+    .contains("has a comma")
+}
+
 test "a connection that matches nothing is refused unless it's marked" {
   expect complaint("choir,9,,St Marks", each("Ada,,St Marcs", "Ada,,\"Rotary, St Marcs\""))
     .contains("matches no application or party")
