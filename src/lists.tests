@@ -179,3 +179,42 @@ test "each reader is barred from an application that has any name they gave" (
     }
   }
 }
+
+// Unicode's mandatory line breaks, and then the semicolons and commas of other scripts.
+const semicolons: List<Text> = [
+  "\n",
+  "\r",
+  "\r\n",
+  "\u{b}",
+  "\u{c}",
+  "\u{85}",
+  "\u{2028}",
+  "\u{2029}",
+  "；",
+  "﹔",
+  "؛",
+  "\u{37e}",
+]
+
+const commas: List<Text> = ["，", "、", "､", "﹐", "﹑", "،"]
+
+test "both lists mean the same, whichever line break, semicolon or comma was typed" (
+  parties: Parties,
+  connections: Connections,
+) {
+  (plain, typed) = each(semicolons.map(mark => (";", mark)) + commas.map(mark => (",", mark)))
+  applications = application_row("pantry", parties)
+  readers = ada_row(connections.map(connection => connection.written()).join("; "))
+  retyped = (retype(applications, plain, typed), retype(readers, plain, typed))
+  answer = complaint(applications, readers)
+  expect (complaint(retyped.0, retyped.1) == "accepted") == (answer == "accepted")
+  if answer == "accepted" {
+    expect parsed(retyped.0, retyped.1) == parsed(applications, readers)
+  }
+}
+
+// Changes only the quoted cell, which is the row's last.
+fn retype(row: Str, plain: Str, typed: Str) -> Text {
+  (start, cell) = row.cut('"')
+  "{start}\"{(cell else panic("the row has a quoted cell")).replace(plain, typed)}"
+}
