@@ -30,8 +30,8 @@
 ## Other rules
 - A connection matches a whole name, whatever its case, accents, spacing and punctuation. So "St Marks"
   is "St. Mark's", but not "St. Mark's Church". A party with a comma also counts as each of its parts.
-- Only the plain comma and semicolon separate anything. Others, such as the full-width `，`, are
-  punctuation within a name. A blank beside a stray comma in a connection or a subject is ignored.
+- Any line break in a cell counts as a semicolon. Full-width, ideographic and Arabic commas and
+  semicolons count as plain ones. A blank beside a stray comma in a connection or a subject is ignored.
 - Subjects are a preference. Even loads come first, so an application may get nobody who knows its subject.
 - A reader's load includes the reviews that they've finished.
 - The same files give the same plan, so `--apply` does what the preview showed unless they've changed.

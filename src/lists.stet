@@ -196,9 +196,21 @@ fn hidden_conflict(connection: Str, reader: Reader, applications: Map<Text, Appl
 
 fn Row.refusal(self, problem: Str) -> Refusal { Refusal("{@place}: {problem}") }
 
+// Any kind of line break is as good as a semicolon, and other scripts' marks as good as ours.
+fn plain_separator(c: Char) -> Char {
+  match c {
+    '\n'..='\r' | '\u{85}' | '\u{2028}' | '\u{2029}' => ';'
+    '；' | '﹔' | '؛' | '\u{37e}' => ';'
+    '，' | '、' | '､' | '﹐' | '﹑' | '،' => ','
+    else => c
+  }
+}
+
 // A cell's items are separated by semicolons, or are on lines of their own.
 fn Row.items(self, column: Str) -> List<Text> {
-  cell = @cells[column].replace("\n", ";")
+  var cell = ""
+  for c in @cells[column].chars { cell.push_char(plain_separator(c)) }
+
   var items = List<Text>()
   for part in cell.split(';') {
     item = unicode.trim(part)
