@@ -45,6 +45,11 @@ test "a comma among the parties can't hide a conflict" {
   expect not round.allows("Ada", each("choir", "pantry"))
 }
 
+test "a party whose name has a comma is found in a list that has commas too" {
+  round = parsed("choir,9,,\"Acme, Inc., Tom Reyes\"\npantry,9,,Acme Inc.", "Ada,,Acme Inc.")
+  expect not round.allows("Ada", each("choir", "pantry"))
+}
+
 test "names on lines of their own are apart, even if a Mac broke the line" {
   round = parsed("clinic,9,,Ruth Okafor", "Ada,,\"Ruth Okafor\rRotary Club?\"")
   expect not round.allows("Ada", "clinic")
