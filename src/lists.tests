@@ -223,3 +223,18 @@ fn retype(row: Str, plain: Str, typed: Str) -> Text {
   (start, cell) = row.cut('"')
   "{start}\"{(cell else panic("the row has a quoted cell")).replace(plain, typed)}"
 }
+
+// Here each group of names is one party, with commas of its own.
+test "a party is found whether a semicolon or a comma parts it from the others" (
+  earlier: Parties,
+  party: Names,
+  later: Parties,
+) {
+  cell = (earlier + [party] + later)
+    .map(names => names.map(name => name.listed).join(", "))
+    .join(each("; ", ", "))
+  connection = party.map(name => name.declared).join(" ")
+  if connection.is_blank() { return }
+
+  expect barred_by(connection, "pantry,9,,\"{cell}\"") == ["pantry"]
+}
