@@ -9,9 +9,6 @@
 - **How few is "few other packets"?** Fewer packets means heavier ones. A repair uses as few as it
   can find while keeping each within 10% above the average load. `--slack` changes that figure.
 - **Where do page counts come from?** The staff list them. They aren't counted from the documents.
-- **Should a party's commas be refused too, where they mean both things?** They aren't. The party
-  `Acme, Inc., Tom Reyes` is matched whole or by one part, so `Acme Inc.` is refused as a typo and
-  `Acme Inc.?` bars nothing. It has to be listed as `Acme, Inc.; Tom Reyes`.
 - **Should a folder or a document that a reader has renamed be traced?** It isn't. If Ada renames
   `choir` to `choir done`, or swaps it for a link, that stays in her packet unreported after a late
   conflict, despite rule 1. A renamed document counts as notes, and stays when it's no longer shared.
@@ -29,7 +26,8 @@
 
 ## Other rules
 - A connection matches a whole name, whatever its case, accents, spacing and punctuation. So "St Marks"
-  is "St. Mark's", but not "St. Mark's Church". A party with a comma also counts as each of its parts.
+  is "St. Mark's", but not "St. Mark's Church". A party with commas also counts as each of its parts,
+  and as any run of up to 8 of them. So `Acme Inc.` matches `Acme, Inc., Tom Reyes`.
 - Any line break in a cell counts as a semicolon. Full-width, ideographic and Arabic commas and
   semicolons count as plain ones. A blank beside a stray comma in a connection or a subject is ignored.
 - Subjects are a preference. Even loads come first, so an application may get nobody who knows its subject.

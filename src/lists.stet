@@ -8,6 +8,9 @@ import ./round { Application, Pages, Reader, Round }
 pub const applications_file = "applications.csv"
 pub const readers_file = "readers.csv"
 
+// Without a limit, the keys of a long list of names would grow with the cube of its length.
+const max_name_parts = 8
+
 // `place` is the file and the line, for messages. `cells` are by column.
 data Row { place: Text, name: Text, cells: Map<Text, Text> }
 
@@ -88,10 +91,16 @@ fn parse_applications(rows: [Row]) -> Map<Text, Application> {
   applications
 }
 
-// A comma may be part of one name or separate two, so both readings count.
+// Each comma may be part of one name or separate two, so any run of parts may be a name.
 fn party_keys(party: Str) -> List<Text> {
+  parts = party.split(',').list()
   var keys: List<Text> = [key(party)]
-  for part in party.split(',') { keys.push_unique(key(part)) }
+  for first in 0..parts.size {
+    for count in 1..=min(max_name_parts, parts.size - first) {
+      keys.push_unique(key(parts[first..first + count].join(",")))
+    }
+  }
+
   keys
 }
 
