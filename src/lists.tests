@@ -99,6 +99,17 @@ test "a row with a stray comma is refused" {
   expect complaint("choir,9,,", "Ada,arts,youth,choir").starts_with("readers.csv, line 2: ")
 }
 
+test "a connection that's typed in the next cell over isn't dropped" {
+  applications = applications_header + "choir,9,,Tom Reyes\nclinic,9,,Ruth Okafor"
+  expect parse_round(
+    applications,
+    "reader,subjects,connections,\nAda,,Tom Reyes,Ruth Okafor",
+  ) fails Refusal {
+    message: "readers.csv, line 2: \"Ruth Okafor\" is in a column that has no heading. "
+      + "Put semicolons between the items in a cell, or give the column a heading",
+  }
+}
+
 // With so few names, drawn cells often share one. `nobody` is a blank, as after a stray comma.
 table Name | listed: Str | declared: Str {
   ann      | "Ann Lee"   | "ann lee"
