@@ -249,3 +249,31 @@ test "a party is found whether a semicolon or a comma parts it from the others" 
 
   expect barred_by(connection, "pantry,9,,\"{cell}\"") == ["pantry"]
 }
+
+data ExtraColumn { has_heading: Bool, cell: Name, position: Position }
+type Position = Int where 0 <= it <= 3
+type ExtraColumns = List<ExtraColumn> where it.size <= 3
+
+fn with_columns(header: Str, row: Str, extras: [ExtraColumn]) -> Text {
+  var headings: List<Text> = header.trim().split(',').map(heading => "{heading}")
+  var cells: List<Text> = row.split(',').map(cell => "{cell}")
+  for number, extra in extras {
+    headings.insert(extra.position, if extra.has_heading { "Extra {number}" } else { " " })
+    cells.insert(extra.position, "{extra.cell.listed} ")
+  }
+
+  "{headings.join(",")}\n{cells.join(",")}\n"
+}
+
+test "in either list, text is only ignored if it's under a heading of its own" (
+  application_extras: ExtraColumns,
+  reader_extras: ExtraColumns,
+) {
+  applications = with_columns(applications_header, "choir,9,arts,Bob Ray", application_extras)
+  readers = with_columns(readers_header, "Ada,arts,Bob Ray", reader_extras)
+  if (application_extras + reader_extras).all(extra => extra.has_heading or extra.cell == :nobody) {
+    expect parse_round(applications, readers) == parsed("choir,9,arts,Bob Ray", "Ada,arts,Bob Ray")
+  } else {
+    expect parse_round(applications, readers) fails Refusal { .. }
+  }
+}
