@@ -30,6 +30,7 @@
   and as any run of up to 8 of them. So `Acme Inc.` matches `Acme, Inc., Tom Reyes`.
 - Any line break in a cell counts as a semicolon. Full-width, ideographic and Arabic commas and
   semicolons count as plain ones. A blank beside a stray comma in a connection or a subject is ignored.
+- A list's other columns are ignored, but text in a column that has no heading is refused.
 - Subjects are a preference. Even loads come first, so an application may get nobody who knows its subject.
 - A reader's load includes the reviews that they've finished.
 - The same files give the same plan, so `--apply` does what the preview showed unless they've changed.

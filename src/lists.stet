@@ -267,16 +267,23 @@ fn split_rows(file: Str, text: Str, name_column: Str, other_columns: [Str]) -> L
   while reader.next() {
     if reader.row.all(cell => cell.is_blank()) { continue }
 
+    // A spreadsheet pads the header to fit a name that strays into the next cell.
+    place = "{file}, line {reader.line}"
+    for at, cell in reader.row {
+      if reader.names[at].is_empty() and not unicode.trim(cell).is_empty() {
+        fail Refusal(
+          "{place}: \"{cell}\" is in a column that has no heading. "
+            + "Put semicolons between the items in a cell, or give the column a heading"
+        )
+      }
+    }
+
     var cells = Map<Text, Text>()
     for index, column in other_columns {
       cells[column] = unicode.trim(reader.row[positions[index]])
     }
 
-    rows.push(Row {
-      place: "{file}, line {reader.line}",
-      name: unicode.trim(reader.row[name_at]),
-      cells,
-    })
+    rows.push(Row { place, name: unicode.trim(reader.row[name_at]), cells })
   }
 
   rows

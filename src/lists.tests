@@ -258,7 +258,8 @@ fn with_columns(header: Str, row: Str, extras: [ExtraColumn]) -> Text {
   var headings: List<Text> = header.trim().split(',').map(heading => "{heading}")
   var cells: List<Text> = row.split(',').map(cell => "{cell}")
   for number, extra in extras {
-    headings.insert(extra.position, if extra.has_heading { "Extra {number}" } else { " " })
+    blank = " ".repeat(number)  // Two headings that are the same spaces are refused as repeats.
+    headings.insert(extra.position, if extra.has_heading { "Extra {number}" } else { blank })
     cells.insert(extra.position, "{extra.cell.listed} ")
   }
 
