@@ -370,6 +370,20 @@ test "a reader with a packet can't just vanish from the list" with scenarios {
   })
 }
 
+test "mending the spelling of a reader's name doesn't undo their withdrawal" with scenarios {
+  with_dealt_round(() => {
+    _ = output_of("r withdraw Ada --apply")
+    write_file("r/readers.csv", readers.replace("Ada", "ADA"))
+    expect run_command("r rebalance --apply") == refused(
+      "Ada withdrew, and has to keep that spelling in readers.csv, "
+        + "where ADA would count as a new reader"
+    )
+
+    write_file("r/readers.csv", readers.replace("Ada,arts,\n", ""))
+    _ = output_of("r status")
+  })
+}
+
 test "status shows which reviews are finished and which have notes" with scenarios {
   with_dealt_round(() => {
     write_file("r/packets/Ada/garden/notes.txt", "Promising")
