@@ -78,6 +78,21 @@ fn digest_of(folder: io.Folder, path: Str) -> Digest {
 }
 
 pub fn read_ledger(folder: io.Folder, round: Round) -> Ledger {
+  // The rules look readers up by their exact names, so the list has to spell them as the deal does.
+  claim if succeeds {
+    every _, panel in result.deal.panels {
+      every reader, _ in panel { round.readers.has(reader) }
+    }
+  }
+
+  claim if succeeds {
+    every withdrawn in result.deal.withdrawn {
+      every listed, _ in round.readers {
+        if lists.key(listed) == lists.key(withdrawn) { round.readers.has(withdrawn) }
+      }
+    }
+  }
+
   saved = folder.read(ledger_file) catch io.Error { reason: :missing, .. } {
     // Starting over unasked would forget which reviews are finished.
     if folder.exists(packets_folder) and not folder.list_names(packets_folder).is_empty() {

@@ -39,7 +39,7 @@ pub fn parse_round(applications_text: Str, readers_text: Str) -> Round {
 
 // Names match whatever their case, accents, spacing and punctuation. A conflict that's missed does
 // more harm than one that's imagined.
-fn key(name: Str) -> Text {
+pub fn key(name: Str) -> Text {
   var letters = ""
   for c in text_search.fold(name.replace("&", "and")).chars {
     is_noise =
