@@ -42,7 +42,9 @@
   refused if it would drop a finished one.
 - Every application needs a row, a folder and at least one shared document, and 1 to 1,000,000 pages.
   Once both its row and its folder are gone, its reviews are set aside, finished or not.
-- A reader who holds any review has to stay in readers.csv under the same name.
+- A reader who holds any review has to stay in readers.csv under the same name. One who withdrew
+  and holds none may be taken off it, but is refused if only their case, accents, spacing or
+  punctuation changes. Any other new name is a new reader.
 - Patterns in share.txt ignore case and start at the application's folder. `*` doesn't enter
   subfolders, `**` does, and neither matches a hidden file. A link that matches is refused.
 - A revised document replaces the clean copies. A copy that a reader has written on stays, and is

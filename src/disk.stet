@@ -77,21 +77,24 @@ fn digest_of(folder: io.Folder, path: Str) -> Digest {
   codec.hex(hash.digest())
 }
 
+spec fn lists_every_holder(round: Round, deal: Deal) -> Bool {
+  every _, panel in deal.panels {
+    every reader, _ in panel { round.readers.has(reader) }
+  }
+}
+
+spec fn respells_no_withdrawal(round: Round, deal: Deal) -> Bool {
+  every withdrawn in deal.withdrawn {
+    every listed, _ in round.readers {
+      if lists.key(listed) == lists.key(withdrawn) { round.readers.has(withdrawn) }
+    }
+  }
+}
+
 pub fn read_ledger(folder: io.Folder, round: Round) -> Ledger {
   // The rules look readers up by their exact names, so the list has to spell them as the deal does.
-  claim if succeeds {
-    every _, panel in result.deal.panels {
-      every reader, _ in panel { round.readers.has(reader) }
-    }
-  }
-
-  claim if succeeds {
-    every withdrawn in result.deal.withdrawn {
-      every listed, _ in round.readers {
-        if lists.key(listed) == lists.key(withdrawn) { round.readers.has(withdrawn) }
-      }
-    }
-  }
+  claim if succeeds { lists_every_holder(round, result.deal) }
+  claim if succeeds { respells_no_withdrawal(round, result.deal) }
 
   saved = folder.read(ledger_file) catch io.Error { reason: :missing, .. } {
     // Starting over unasked would forget which reviews are finished.
@@ -108,7 +111,15 @@ pub fn read_ledger(folder: io.Folder, round: Round) -> Ledger {
     fail Refusal("{ledger_file} is damaged: {e}")
   }
 
-  for _, panel in ledger.deal.panels {
+  check_holders(round, ledger.deal)
+  check_withdrawn(round, ledger.deal)
+  ledger
+}
+
+fn check_holders(round: Round, deal: Deal) {
+  claim succeeds == lists_every_holder(round, deal)
+
+  for _, panel in deal.panels {
     for reader, _ in panel {
       if not round.readers.has(reader) {
         fail Refusal(
@@ -117,8 +128,23 @@ pub fn read_ledger(folder: io.Folder, round: Round) -> Ledger {
       }
     }
   }
+}
 
-  ledger
+fn check_withdrawn(round: Round, deal: Deal) {
+  claim succeeds == respells_no_withdrawal(round, deal)
+
+  for withdrawn in deal.withdrawn {
+    if round.readers.has(withdrawn) { continue }
+
+    for listed, _ in round.readers {
+      if lists.key(listed) == lists.key(withdrawn) {
+        fail Refusal(
+          "{withdrawn} withdrew, and has to keep that spelling in {lists.readers_file}, "
+            + "where {listed} would count as a new reader"
+        )
+      }
+    }
+  }
 }
 
 pub fn save_ledger(folder: io.Folder, ledger: Ledger) {
