@@ -178,6 +178,19 @@ test "a late conflict takes the application out of the packet, and keeps the not
   })
 }
 
+test "a late conflict takes back a copy that the reader has renamed" with scenarios {
+  renamed =
+    each("choir done/proposal.txt", "done/choir/proposal.txt", "songs.txt", "garden/songs.txt")
+  with_dealt_round(() => {
+    remove_file("r/packets/Ada/choir/proposal.txt")
+    write_file("r/packets/Ada/{renamed}", "Songs")
+    write_file("r/readers.csv", readers.replace("Ada,arts,", "Ada,arts,choir"))
+    expect output_of("r deal --apply").contains("a copy of choir/proposal.txt\n")
+    expect read_file("r/packets/Ada/{renamed}") is none
+    expect count_files_containing("Songs") == 4  // the original, two readers' and Ada's
+  })
+}
+
 fn comma_refused(line: Int, connection: Str, application: Str) -> CommandResult {
   refused(
     "readers.csv, line {line}: the connection \"{connection}\" has a comma that may hide a "
@@ -333,6 +346,19 @@ test "a document that was shared by mistake can be taken back" with scenarios {
     _ = output_of("r deal --apply")
     expect read_file("r/packets/Cy/garden/letters/mayor.txt") is none
     expect read_file("r/packets/Cy/garden/proposal.txt") == "Beans"
+  })
+}
+
+test "a document that's taken back leaves no renamed or half-written copy" with scenarios {
+  (name, text) = each(
+    ("support.txt", "I approve"),
+    ("letters/.mayor.txt.00541119134fd259.saving~", "I app"),  // as a kill leaves it
+  )
+  with_dealt_round(() => {
+    write_file("r/packets/Cy/garden/{name}", text)
+    write_file("r/share.txt", "proposal.txt")
+    _ = output_of("r deal --apply")
+    expect packet_files().filter(path => path.starts_with("Cy/")) == ["Cy/garden/proposal.txt"]
   })
 }
 

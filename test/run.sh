@@ -52,6 +52,15 @@ ln -s elsewhere round/packets/Ada/choir/notes.txt
 expect_exit 0 "$PROGRAM" round status
 expect_text out 'Ada  choir  10 pages  has notes'
 
+# A link that stands in for an application's folder leaves with a conflict, as the folder would.
+mv round/packets/Ben/choir elsewhere
+ln -s ../../../elsewhere round/packets/Ben/choir
+printf 'reader,subjects,connections\nAda,,\nBen,,choir\nCy,,\n' > round/readers.csv
+expect_exit 0 "$PROGRAM" round deal --apply
+expect_exit 1 test -e round/packets/Ben/choir/proposal.txt
+expect_exit 0 test -L round/set-aside/Ben/choir/1
+expect_text elsewhere/proposal.txt Songs
+
 expect_exit 1 "$PROGRAM" missing deal
 expect_text err 'no such file or folder'
 
