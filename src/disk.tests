@@ -28,10 +28,23 @@ table Name | path: Str {
   page     | "proposal.txt/page1.txt"  // a folder in place of a file
 }
 
+// Where in their packet a reader may put a copy of a document.
+type Place = loose | in_renamed_folder | in_subfolder | in_folder_of(Grant, Name)
+
+fn Place.path(self, grant: Grant, document: Document) -> Text {
+  match self {
+    :loose => "to read.txt"
+    :in_renamed_folder => "{grant.name} done/{document.path}"
+    :in_subfolder => "done/{grant.name}/{document.path}"
+    :in_folder_of(other, name) => "{other.name}/{name.path}"
+  }
+}
+
 type Step =
   | write(Person, Grant, Name)
   | delete(Person, Grant, Name)
   | rename(Person, Grant, Name, Name)
+  | keep_copy(Person, Grant, Document, Place)
   | delete_folder(Person, Grant)
   | replace_folder(Person, Grant)
   | write_outside(Person)
@@ -157,6 +170,10 @@ fn Office.play(edit self, step: Step) {
       erase("packets/{person.name}/{grant.name}/{from.path}")
       put("packets/{person.name}/{grant.name}/{to.path}", text)
     }
+    :keep_copy(person, grant, document, place) => {
+      text = folder_of(snapshot(), person, grant).get(document.path) else return
+      put("packets/{person.name}/{place.path(grant, document)}", text)
+    }
     :delete_folder(person, grant) => erase("packets/{person.name}/{grant.name}")
     :replace_folder(person, grant) => put("packets/{person.name}/{grant.name}", note)
     :write_outside(person) => put("packets/{person.name}/thoughts/ranking.txt", note)
@@ -193,7 +210,8 @@ fn Office.apply(edit self, request: Request) {
   status = commands.status("r").text
   run = Run { request, before, after: snapshot(), was, now: saved_deal(), printed, status }
   expect status.contains("OUT OF DATE") == printed.contains("NOT COPIED")
-  check_other_files(run)
+  for person in Person.all { @check_off_limits(run, person) }
+  @check_other_files(run)
   for person in Person.all {
     for grant in Grant.all {
       @check_seat(run, person, grant)
@@ -219,12 +237,34 @@ fn check_new_edition(run: Run, path: Str) {
   }
 }
 
+// Whether this is the text of a document that's withheld, or that the reader has a conflict with.
+fn Office.is_off_limits(self, person: Person, text: Str) -> Bool {
+  Grant.all.any(grant => Document.all.any(document => {
+    not is_writing(grant, document.path, text)
+      and (@conflicts.has((person, grant)) or not @shared.has(document))
+  }))
+}
+
+// Under any name, anywhere in the packet, such a document goes to set-aside/.
+fn Office.check_off_limits(self, run: Run, person: Person) {
+  packet = "packets/{person.name}/"
+  expect not files_under(run.after, packet).any((_, text) => @is_off_limits(person, text))
+
+  aside = files_under(run.after, "set-aside/{person.name}/").values()
+  for _, text in files_under(run.before, packet) {
+    if @is_off_limits(person, text) { expect aside.has(text) }
+  }
+}
+
 // That's the applications, the lists, what was set aside earlier, and the rest of each packet.
-fn check_other_files(run: Run) {
+fn Office.check_other_files(self, run: Run) {
   for path, text in run.before {
-    is_in_review =
-      path.starts_with("packets/") and Grant.all.any(grant => path.contains("/{grant.name}/"))
-    if not is_in_review and path != "deal.json" { expect run.after.get(path) == text }
+    may_change = path == "deal.json" or Person.all.any(person => {
+      inside = path.strip_prefix("packets/{person.name}/") else return false
+      Grant.all.any(grant => inside.starts_with("{grant.name}/")) or @is_off_limits(person, text)
+    })
+
+    if not may_change { expect run.after.get(path) == text }
   }
 }
 
@@ -249,6 +289,7 @@ fn Office.check_writing(self, run: Run, person: Person, grant: Grant) {
   aside = files_under(run.after, "set-aside/{person.name}/{grant.name}/")
   for name, text in folder_of(run.before, person, grant) {
     if not is_writing(grant, name, text) or kept.get(name) == text { continue }
+    if @is_off_limits(person, text) { continue }
 
     is_withheld = Document.all.any(document => document.path == name and not @shared.has(document))
     expect is_withheld or not run.now.holds(person.name, grant.name)
@@ -266,6 +307,7 @@ fn Office.check_documents(self, run: Run, person: Person, grant: Grant) {
 
   var expected = folder_of(run.before, person, grant)
     .filter((name, text) => is_writing(grant, name, text) and files.has(name))
+    .filter((_, text) => not @is_off_limits(person, text))
   for document in @shared {
     path = "{grant.name}/{document.path}"
     target = "packets/{person.name}/{path}"
@@ -289,6 +331,19 @@ test "whatever readers do to their files, their writing is kept and the packets 
   steps: Steps,
 ) {
   play_out(steps)
+}
+
+// Drawn steps seldom come in this order.
+test "wherever a reader keeps a copy, it leaves just when they may no longer see it" (
+  place: Place,
+) {
+  change: Step = each(
+    :declare(:ada, :choir),
+    :share(letter: false, budget: false),
+    :withdraw(:ada),
+    :revise(:choir, :letter),
+  )
+  play_out([:keep_copy(:ada, :choir, :letter, place), change])
 }
 
 test "a note that's named for an application doesn't stop a run that deals it to that reader" {

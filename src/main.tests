@@ -569,6 +569,18 @@ test "whatever interrupts a withdrawal, no note is lost and a second run finishe
   })
 }
 
+test "whatever interrupts a copy, nothing of the document stays once it's taken back" with scenarios {
+  with_dealt_round(() => {
+    files = packet_files()
+    write_file("r/share.txt", "*.txt\nletters/*\n")
+    simulate(() => { _ = run_command("r deal --apply") })
+
+    write_file("r/share.txt", "proposal.txt\nletters/*\n")
+    _ = output_of("r deal --apply")
+    expect packet_files() == files
+  })
+}
+
 test "whatever fails, a finish is recorded whole or not at all" with scenarios {
   with_dealt_round(() => check_all_or_nothing("r finish Ada choir garden", reads: ["r status"]))
 }
