@@ -168,10 +168,11 @@ pub fn read_packets(folder: io.Folder, round: Round, ledger: Ledger, library: Li
     }
 
     for entry in entries {
-      if entry.stat.kind is :folder and applications.has(entry.name) {
-        review = Review { reader, application: entry.name }
-        folders[review] = read_files(folder, review_folder(review))
-      }
+      if not applications.has(entry.name) { continue }
+
+      review = Review { reader, application: entry.name }
+      if entry.stat.kind is :folder { folders[review] = read_files(folder, review_folder(review)) }
+      if entry.stat.kind is :link { folders[review] = Map.of_pairs([("", none)]) }
     }
   }
 

@@ -569,7 +569,8 @@ test "whatever interrupts a withdrawal, no note is lost and a second run finishe
   })
 }
 
-test "whatever interrupts a copy, nothing of the document stays once it's taken back" with scenarios {
+test "whatever interrupts a copy, nothing of the document stays once it's taken back"
+    with scenarios {
   with_dealt_round(() => {
     files = packet_files()
     write_file("r/share.txt", "*.txt\nletters/*\n")

@@ -8,7 +8,8 @@ pub data Edition { application: Text, document: Text, digest: Digest }
 
 pub data PacketFile { review: Review, document: Text }
 
-// The files in a review's folder, by path. A link or a special file has no digest.
+// The files in a review's folder, by path. A link or a special file has no digest. If the folder
+// itself is a link, that's its one file, with the path "".
 pub type Files = Map<Text, Digest?>
 
 // What the packets hold now, and every edition that may have been put in them.
