@@ -53,6 +53,7 @@
   document's place. That's reported until the run is applied, and then it counts as a marked copy.
 - If a file, folder or link in a packet is in the way of a copy, it stays. `--apply` makes every other
   copy, lists that one as not copied, and exits with 3. A preview doesn't foresee this.
+- The hidden, half-written copy that a killed run may leave is set aside by the next `--apply`.
 - A link in place of an application's folder counts as notes, and is set aside as the folder would be.
 - In a packet, anything outside the applications' folders is left alone.
 - If deal.json is damaged, or is missing while there are packets, every command refuses to run.

@@ -1,5 +1,6 @@
 // Works out the filing that makes the packets on disk match a deal. It goes by what's really in
 // them, so a run that was interrupted is finished by the next.
+import file_trees
 import ./deal { Deal, Review }
 import ./sharing { Digest, Library }
 
@@ -56,9 +57,11 @@ pub fn Packets.has_notes(self, review: Review) -> Bool {
   claim result == @shows_writing(review)
 
   files = @folders.get(review) else return false
-  files.any((document, _) => {
-    not is_hidden(document) and @is_readers_work(PacketFile { review, document })
-  })
+  files.any((document, _) => @is_note(PacketFile { review, document }))
+}
+
+pub fn Packets.is_note(self, file: PacketFile) -> Bool {
+  not is_hidden(file.document) and @is_readers_work(file)
 }
 
 pub fn Packets.started_reviews(self) -> Set<Review> {
@@ -73,7 +76,7 @@ fn Packets.has_file(self, file: PacketFile) -> Bool {
   @folders.get(file.review) is some(files) and files.has(file.document)
 }
 
-pub fn Packets.is_readers_work(self, file: PacketFile) -> Bool {
+fn Packets.is_readers_work(self, file: PacketFile) -> Bool {
   digest = @folders[file.review][file.document] else return true
   not @editions.has(Edition {
     application: file.review.application,
@@ -89,19 +92,31 @@ fn edition_counts(editions: Set<Edition>) -> Map<(Text, Text), Int> {
   counts
 }
 
-// The files, in the folders that stay, that have the name of a document, past or present.
-fn Packets.handed_out_files(self, deal: Deal) -> List<PacketFile> {
-  counts = edition_counts(@editions)
+fn Packets.files_in_held_folders(self, deal: Deal) -> List<PacketFile> {
   var found = List<PacketFile>()
   for review, files in @folders {
     if not deal.holds(review.reader, review.application) { continue }
 
-    for document, _ in files {
-      if counts.has((review.application, document)) { found.push(PacketFile { review, document }) }
-    }
+    for document, _ in files { found.push(PacketFile { review, document }) }
   }
 
   found
+}
+
+// The files, in the folders that stay, that have the name of a document, past or present.
+fn Packets.handed_out_files(self, deal: Deal) -> List<PacketFile> {
+  counts = edition_counts(@editions)
+  @files_in_held_folders(deal).filter(file => counts.has((file.review.application, file.document)))
+}
+
+// A run that's killed as it copies leaves a hidden file, with some or all of the document.
+fn is_half_written(file: PacketFile, library: Library) -> Bool {
+  name = file.document.cut_last('/').1 else file.document
+  file_trees.is_unfinished(name) and not is_shared(file.review.application, file.document, library)
+}
+
+fn is_shared(application: Str, document: Str, library: Library) -> Bool {
+  library.get(application) is some(documents) and documents.shared.has(document)
 }
 
 // A document leaves if it's no longer shared, or if it's an unmarked copy of an older edition.
@@ -161,10 +176,12 @@ pub fn Packets.filing_for(self, deal: Deal, library: Library) -> Filing {
     if belongs_in_packet(file, deal, library) { @is_clean_copy(file) }
   }
 
+  stale = Set.of(@handed_out_files(deal).filter(file => @is_stale(file, library)))
   Filing {
     folders_out: @folders.keys()
       .filter(review => not deal.holds(review.reader, review.application)),
-    files_out: @handed_out_files(deal).filter(file => @is_stale(file, library)),
+    files_out: @files_in_held_folders(deal)
+      .filter(file => stale.has(file) or is_half_written(file, library)),
     copies: wanted_files(deal, library)
       .filter(file => not @has_file(file) or @is_stale(file, library)),
   }

@@ -121,7 +121,7 @@ pub fn set_aside(filing: Filing, packets: Packets) -> Text {
   }
 
   for file in filing.files_out {
-    remark = if packets.is_readers_work(file) { "has notes" } else { "" }
+    remark = if packets.is_note(file) { "has notes" } else { "" }
     rows.push([file.review.reader, "{file.review.application}/{file.document}", remark])
   }
 
