@@ -9,9 +9,10 @@
 - **How few is "few other packets"?** Fewer packets means heavier ones. A repair uses as few as it
   can find while keeping each within 10% above the average load. `--slack` changes that figure.
 - **Where do page counts come from?** The staff list them. They aren't counted from the documents.
-- **Should a folder or a document that a reader has renamed be traced?** It isn't. If Ada renames
-  `choir` to `choir done`, or swaps it for a link, that stays in her packet unreported after a late
-  conflict, despite rule 1. A renamed document counts as notes, and stays when it's no longer shared.
+- **What about a barred document that a reader has both renamed and written on?** It stays, despite
+  rule 1, and so do notes in a renamed folder. Only exact copies can be traced. When one is found, the
+  staff are told to look beside it. The alternative is to set aside the reader's whole packet at a
+  late conflict, apart from the folders of the applications that they still hold.
 
 ## Rules that must always hold
 1. No packet holds an application with which its reader has a declared conflict.
@@ -55,5 +56,7 @@
   copy, lists that one as not copied, and exits with 3. A preview doesn't foresee this.
 - The hidden, half-written copy that a killed run may leave is set aside by the next `--apply`.
 - A link in place of an application's folder counts as notes, and is set aside as the folder would be.
-- In a packet, anything outside the applications' folders is left alone.
+- An exact copy of a document that's barred or no longer shared is set aside, under any name and from
+  anywhere in the packet. It stays if it's empty, can't be read, or is also a document that the reader
+  may see. Anything else outside the applications' folders is left alone.
 - If deal.json is damaged, or is missing while there are packets, every command refuses to run.

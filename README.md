@@ -65,7 +65,8 @@ The program makes these.
 | `deal.json` | Who reads what, and who has finished or withdrawn. |
 
 A conflict that's declared late leaves the packet at the next `--apply`. Until then `status` reports it.
-The program goes by names, so it can't take back a folder or a document that a reader has renamed.
+Copies that a reader has renamed or moved within their packet leave too, unless they've also changed
+them. Those can't be traced, so look in the packet of a reader who declares a conflict late.
 
 ## What's proved
 

@@ -169,7 +169,7 @@ pub fn redeal(path: Path, request: Request, applies: Bool) -> Outcome {
 
   was = ledger.deal
   now = plan_request(round, was, packets.started_reviews(), request)
-  filing = packets.filing_for(now, library)
+  filing = packets.filing_for(round, now, library)
   var blocked = List<PacketFile>()
   if applies {
     // The deal is saved first, so that after a crash the next run finishes the same one.
@@ -179,13 +179,17 @@ pub fn redeal(path: Path, request: Request, applies: Bool) -> Outcome {
     }
   }
 
+  // A stray that has a document's name isn't left in place, as a copy replaces it.
+  marked = packets.marked_and_revised(now, library, ledger.editions)
+    .filter(file => not filing.copies.has(file))
   text = report.join([
     report.changes(round, was, now),
     report.documents(library),
     report.conflicts(round),
     report.loads(round, now),
     report.set_aside(filing, packets),
-    report.marked_and_revised(packets.marked_and_revised(now, library, ledger.editions)),
+    report.strays(filing.strays_out),
+    report.marked_and_revised(marked),
     report.shortages(round, now),
     report.blocked_copies(blocked),
     report.closing_line(filing.copies.size - blocked.size, applies),
@@ -206,7 +210,7 @@ pub fn status(path: Path) -> Outcome {
   problems = report.join([
     report.overdue_removals(round, deal),
     report.shortages(round, deal),
-    report.overdue_filing(packets.filing_for(deal, library)),
+    report.overdue_filing(packets.filing_for(round, deal, library)),
   ])
   text = report.join([report.reviews(round, deal, packets), report.loads(round, deal), problems])
   Outcome { text, needs_attention: not problems.is_empty() }

@@ -5,7 +5,7 @@ import json { Json }
 import sha256
 import ./deal { Deal, Review }
 import ./lists
-import ./packets { Edition, Files, Filing, PacketFile, Packets, current_editions }
+import ./packets { Edition, Files, Filing, PacketFile, Packets, Place, current_editions }
 import ./refusal { Refusal }
 import ./round { Round }
 import ./sharing { Digest, Documents, Library, ShareList, share_file }
@@ -156,12 +156,11 @@ pub fn save_ledger(folder: io.Folder, ledger: Ledger) {
 
 fn review_folder(review: Review) -> Text { "{packets_folder}/{review.reader}/{review.application}" }
 
-// Looks only in folders that are named for an application, past or present. The rest of a packet is
-// its reader's business.
+// A review's folder is one that's named for an application, past or present.
 pub fn read_packets(folder: io.Folder, round: Round, ledger: Ledger, library: Library) -> Packets {
   editions = ledger.editions.union(current_editions(library))
   applications = Set.of(editions.map(edition => edition.application))
-  var folders = Map<Review, Files>()
+  var folders = Map<Review, Files>(), elsewhere = Map<Place, Digest>()
   for reader in Set.of(round.readers.keys() + ledger.deal.withdrawn) {
     entries = folder.list("{packets_folder}/{reader}") catch io.Error { reason: :missing, .. } {
       continue
@@ -174,9 +173,37 @@ pub fn read_packets(folder: io.Folder, round: Round, ledger: Ledger, library: Li
       if entry.stat.kind is :folder { folders[review] = read_files(folder, review_folder(review)) }
       if entry.stat.kind is :link { folders[review] = Map.of_pairs([("", none)]) }
     }
+
+    for path, digest in read_rest(folder, "{packets_folder}/{reader}", applications) {
+      elsewhere[Place { reader, path }] = digest
+    }
   }
 
-  Packets { folders, editions }
+  Packets { folders, elsewhere, editions }
+}
+
+// The rest of a packet is its reader's business, so what they keep private there, or remove as it's
+// read, doesn't stop a run.
+fn read_rest(folder: io.Folder, packet: Str, applications: Set<Text>) -> Map<Text, Digest> {
+  entries = folder.walk(packet, below => not applications.has(below), on_failure: (_, problem) => {
+    if problem.reason is not :denied { fail problem }
+  })
+
+  var files = Map<Text, Digest>()
+  for entry in entries {
+    if entry.stat.kind is not :file { continue }
+
+    digest = digest_of(folder, "{packet}/{entry.name}") catch io.Error {
+      reason: :denied | :missing,
+      ..,
+    } {
+      continue
+    }
+
+    files[entry.name] = digest
+  }
+
+  files
 }
 
 fn read_files(folder: io.Folder, top: Str) -> Files {
@@ -207,10 +234,13 @@ pub fn carry_out(folder: io.Folder, filing: Filing, library: Library) -> List<Pa
     folder.rename_new(review_folder(review), next_aside_name(folder, review))
   }
 
+  for stray in filing.strays_out {
+    review = Review { reader: stray.place.reader, application: stray.edition.application }
+    set_file_aside(folder, review, "{packets_folder}/{review.reader}", stray.place.path)
+  }
+
   for file in filing.files_out {
-    target = "{next_aside_name(folder, file.review)}/{file.document}"
-    make_parent(folder, target)
-    folder.rename_new("{review_folder(file.review)}/{file.document}", target)
+    set_file_aside(folder, file.review, review_folder(file.review), file.document)
   }
 
   var blocked = List<PacketFile>()
@@ -224,6 +254,12 @@ pub fn carry_out(folder: io.Folder, filing: Filing, library: Library) -> List<Pa
   }
 
   blocked
+}
+
+fn set_file_aside(folder: io.Folder, review: Review, top: Str, path: Str) {
+  target = "{next_aside_name(folder, review)}/{path}"
+  make_parent(folder, target)
+  folder.rename_new("{top}/{path}", target)
 }
 
 // Makes set-aside/READER/APPLICATION, and returns the path of the first number that's free in it.

@@ -1,5 +1,6 @@
 // Draws what readers do to the files in their packets, between the staff's commands, and judges
 // each command by the files before and after it.
+import file_details
 import system { FakeDisk }
 import ./commands { Request }
 import ./deal { TooManyFinished }
@@ -29,9 +30,9 @@ table Name | path: Str {
 }
 
 // Where in their packet a reader may put a copy of a document.
-type Place = loose | in_renamed_folder | in_subfolder | in_folder_of(Grant, Name)
+type Spot = loose | in_renamed_folder | in_subfolder | in_folder_of(Grant, Name)
 
-fn Place.path(self, grant: Grant, document: Document) -> Text {
+fn Spot.path(self, grant: Grant, document: Document) -> Text {
   match self {
     :loose => "to read.txt"
     :in_renamed_folder => "{grant.name} done/{document.path}"
@@ -44,7 +45,7 @@ type Step =
   | write(Person, Grant, Name)
   | delete(Person, Grant, Name)
   | rename(Person, Grant, Name, Name)
-  | keep_copy(Person, Grant, Document, Place)
+  | keep_copy(Person, Grant, Document, Spot)
   | delete_folder(Person, Grant)
   | replace_folder(Person, Grant)
   | write_outside(Person)
@@ -170,9 +171,9 @@ fn Office.play(edit self, step: Step) {
       erase("packets/{person.name}/{grant.name}/{from.path}")
       put("packets/{person.name}/{grant.name}/{to.path}", text)
     }
-    :keep_copy(person, grant, document, place) => {
+    :keep_copy(person, grant, document, spot) => {
       text = folder_of(snapshot(), person, grant).get(document.path) else return
-      put("packets/{person.name}/{place.path(grant, document)}", text)
+      put("packets/{person.name}/{spot.path(grant, document)}", text)
     }
     :delete_folder(person, grant) => erase("packets/{person.name}/{grant.name}")
     :replace_folder(person, grant) => put("packets/{person.name}/{grant.name}", note)
@@ -334,16 +335,14 @@ test "whatever readers do to their files, their writing is kept and the packets 
 }
 
 // Drawn steps seldom come in this order.
-test "wherever a reader keeps a copy, it leaves just when they may no longer see it" (
-  place: Place,
-) {
+test "wherever a reader keeps a copy, it leaves just when they may no longer see it" (spot: Spot) {
   change: Step = each(
     :declare(:ada, :choir),
     :share(letter: false, budget: false),
     :withdraw(:ada),
     :revise(:choir, :letter),
   )
-  play_out([:keep_copy(:ada, :choir, :letter, place), change])
+  play_out([:keep_copy(:ada, :choir, :letter, spot), change])
 }
 
 test "a note that's named for an application doesn't stop a run that deals it to that reader" {
@@ -366,4 +365,13 @@ test "a document that changes during a run isn't copied, as it would pass for a 
 
   expect copy_in(top, file, library) fails io.Error { reason: :changed, .. }
   expect folder_of(snapshot(), :cy, :choir).is_empty()
+}
+
+test "what a reader keeps private outside the applications' folders doesn't stop a run" {
+  var office = Office()
+  office.play(:write_outside(:ada))
+  office.play(:declare(:ada, :choir))
+  file_details.chmod(each("r/packets/ada/thoughts/ranking.txt", "r/packets/ada/thoughts"), 0)
+  _ = commands.redeal("r", :deal(none, 10), true)
+  expect folder_of(snapshot(), :ada, :choir).is_empty()
 }

@@ -191,6 +191,18 @@ test "a late conflict takes back a copy that the reader has renamed" with scenar
   })
 }
 
+test "status asks for attention while a packet has a barred document under any name"
+    with scenarios {
+  with_dealt_round(() => {
+    write_file("r/packets/Cy/from Ada.txt", "Songs")
+    expect run_command("r status").exit_code == 3
+
+    _ = output_of("r deal --apply")
+    expect read_file("r/set-aside/Cy/choir/1/from Ada.txt") == "Songs"
+    _ = output_of("r status")
+  })
+}
+
 fn comma_refused(line: Int, connection: Str, application: Str) -> CommandResult {
   refused(
     "readers.csv, line {line}: the connection \"{connection}\" has a comma that may hide a "

@@ -2,6 +2,7 @@
 // them, so a run that was interrupted is finished by the next.
 import file_trees
 import ./deal { Deal, Review }
+import ./round { Round }
 import ./sharing { Digest, Library }
 
 // One version of a document. A file in a packet that isn't a known edition is the reader's work.
@@ -13,13 +14,38 @@ pub data PacketFile { review: Review, document: Text }
 // itself is a link, that's its one file, with the path "".
 pub type Files = Map<Text, Digest?>
 
-// What the packets hold now, and every edition that may have been put in them.
-pub data Packets { folders: Map<Review, Files>, editions: Set<Edition> }
+// `path` starts at the top of the reader's packet.
+pub data Place { reader: Text, path: Text }
 
-pub data Filing { folders_out: List<Review>, files_out: List<PacketFile>, copies: List<PacketFile> }
+// What the packets hold now, and every edition that may have been put in them.
+pub data Packets {
+  folders: Map<Review, Files>,
+  elsewhere: Map<Place, Digest> = Map(),  // the files outside the applications' folders
+  editions: Set<Edition>,
+}
+
+// An exact copy, under another name, of a document that its reader may not see.
+pub data Stray { place: Place, edition: Edition }
+
+pub data Filing {
+  folders_out: List<Review>,
+  strays_out: List<Stray> = [],
+  files_out: List<PacketFile>,
+  copies: List<PacketFile>,
+}
+
+// All empty files are alike, so none shows where it came from.
+const empty_digest = "e3b0c44298fc1c149afbf4c8996fb92427ae41e4649b934ca495991b7852b855"
+
+fn PacketFile.place(self) -> Place {
+  Place { reader: @review.reader, path: "{@review.application}/{@document}" }
+}
 
 pub fn Filing.is_empty(self) -> Bool {
-  @folders_out.is_empty() and @files_out.is_empty() and @copies.is_empty()
+  @folders_out.is_empty()
+    and @strays_out.is_empty()
+    and @files_out.is_empty()
+    and @copies.is_empty()
 }
 
 pub fn current_editions(library: Library) -> Set<Edition> {
@@ -143,6 +169,53 @@ pub fn Packets.marked_and_revised(
   })
 }
 
+fn may_see(round: Round, library: Library, reader: Str, edition: Edition) -> Bool {
+  round.allows(reader, edition.application)
+    and is_shared(edition.application, edition.document, library)
+}
+
+// The edition that has these contents, unless the reader may see one that does, as they may when
+// every application has the same form.
+fn Packets.off_limits(
+  self,
+  round: Round,
+  library: Library,
+  reader: Str,
+  digest: Digest,
+) -> Edition? {
+  if digest == empty_digest { return none }
+
+  var found: Edition? = none
+  for edition in @editions {
+    if edition.digest != digest { continue }
+    if may_see(round, library, reader, edition) { return none }
+    found = edition
+  }
+
+  found
+}
+
+// The files that stay and aren't clean copies, so that only their contents can show what they are.
+fn Packets.readers_files(self, deal: Deal) -> Map<Place, Digest> {
+  var found = copy @elsewhere
+  for file in @files_in_held_folders(deal) {
+    digest = @folders[file.review][file.document] else continue
+    if @is_readers_work(file) { found[file.place()] = digest }
+  }
+
+  found
+}
+
+fn Packets.strays(self, round: Round, deal: Deal, library: Library) -> List<Stray> {
+  var found = List<Stray>()
+  for place, digest in @readers_files(deal) {
+    edition = @off_limits(round, library, place.reader, digest) else continue
+    found.push(Stray { place, edition })
+  }
+
+  found
+}
+
 pub spec fn belongs_in_packet(file: PacketFile, deal: Deal, library: Library) -> Bool {
   deal.holds(file.review.reader, file.review.application)
     and library.get(file.review.application) is some(documents)
@@ -165,7 +238,7 @@ fn wanted_files(deal: Deal, library: Library) -> List<PacketFile> {
   wanted
 }
 
-pub fn Packets.filing_for(self, deal: Deal, library: Library) -> Filing {
+pub fn Packets.filing_for(self, round: Round, deal: Deal, library: Library) -> Filing {
   claim every file in result.copies { belongs_in_packet(file, deal, library) }
   claim every review, _ in @folders {
     result.folders_out.has(review) == not deal.holds(review.reader, review.application)
@@ -176,13 +249,17 @@ pub fn Packets.filing_for(self, deal: Deal, library: Library) -> Filing {
     if belongs_in_packet(file, deal, library) { @is_clean_copy(file) }
   }
 
+  strays_out = @strays(round, deal, library)
+  vacated = Set.of(strays_out.map(stray => stray.place))
   stale = Set.of(@handed_out_files(deal).filter(file => @is_stale(file, library)))
   Filing {
     folders_out: @folders.keys()
       .filter(review => not deal.holds(review.reader, review.application)),
+    strays_out,
     files_out: @files_in_held_folders(deal)
-      .filter(file => stale.has(file) or is_half_written(file, library)),
+      .filter(file => stale.has(file) or is_half_written(file, library))
+      .filter(file => not vacated.has(file.place())),
     copies: wanted_files(deal, library)
-      .filter(file => not @has_file(file) or @is_stale(file, library)),
+      .filter(file => not @has_file(file) or @is_stale(file, library) or vacated.has(file.place())),
   }
 }

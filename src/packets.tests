@@ -1,7 +1,25 @@
+import codec
+import sha256
 import ./deal { Panel, Progress }
+import ./round { Application, Reader }
 import ./sharing { Documents }
 
 const adas_review = Review { reader: "Ada", application: "choir" }
+
+// Cy has a conflict with the choir.
+fn round() -> Round {
+  Round {
+    applications: Map.of(
+      ["choir", "pantry"],
+      name => ("{name}", Application { pages: 10, parties: [name] }),
+    ),
+    readers: Map.of_pairs([
+      ("Ada", Reader {}),
+      ("Ben", Reader {}),
+      ("Cy", Reader { connections: ["choir"] }),
+    ]),
+  }
+}
 
 fn dealt_to(reader: Str) -> Deal {
   var panel: Panel = Map()
@@ -26,7 +44,7 @@ fn ada_has(files: [(Str, Str)]) -> Packets {
 
 // Returns the documents that leave Ada's folder, and those that are copied in.
 fn refiled(files: [(Str, Str)]) -> (List<Text>, List<Text>) {
-  filing = ada_has(files).filing_for(dealt_to("Ada"), library())
+  filing = ada_has(files).filing_for(round(), dealt_to("Ada"), library())
   (filing.files_out.map(file => file.document), filing.copies.map(file => file.document))
 }
 
@@ -47,7 +65,7 @@ test "a document that's no longer shared leaves, marked or not" {
 }
 
 test "a transfer takes out the whole folder, and the next reader gets clean copies" {
-  filing = ada_has([("proposal", "marked")]).filing_for(dealt_to("Ben"), library())
+  filing = ada_has([("proposal", "marked")]).filing_for(round(), dealt_to("Ben"), library())
   bens_review = Review { reader: "Ben", application: "choir" }
   expect filing == Filing {
     folders_out: [adas_review],
@@ -59,4 +77,22 @@ test "a transfer takes out the whole folder, and the next reader gets clean copi
 test "notes are added files and marked documents, but not hidden files or old editions" {
   expect ada_has([each(("notes", "mine"), ("proposal", "marked"))]).has_notes(adas_review)
   expect not ada_has([("proposal", "old"), ("letters/.DS_Store", "x")]).has_notes(adas_review)
+}
+
+test "a form that's in every application, or an empty file, isn't taken for a barred document" {
+  empty = codec.hex(sha256.sha256(""))
+  documents: Library = Map.of_pairs([
+    (
+      "choir",
+      Documents {
+        shared: Map.of_pairs([("proposal", "songs"), ("form", "blank"), ("extra", empty)]),
+      },
+    ),
+    ("pantry", Documents { shared: Map.of_pairs([("form", "blank")]) }),
+  ])
+  files: List<(Text, Digest)> = [("a", "songs"), ("b", "blank"), ("c", empty), ("d", "mine")]
+  elsewhere = Map.of(files, ((path, digest)) => (Place { reader: "Cy", path }, digest))
+  packets = Packets { folders: Map(), elsewhere, editions: current_editions(documents) }
+  expect packets.filing_for(round(), Deal {}, documents).strays_out.map(stray => stray.place.path)
+    == ["a"]
 }

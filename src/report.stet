@@ -2,7 +2,7 @@
 import unicode
 import ./deal { Deal, Review }
 import ./disk { aside_folder }
-import ./packets { Filing, PacketFile, Packets }
+import ./packets { Filing, PacketFile, Packets, Stray }
 import ./round { Round }
 import ./sharing { Library }
 
@@ -126,6 +126,16 @@ pub fn set_aside(filing: Filing, packets: Packets) -> Text {
   }
 
   section("From the packets to {aside_folder}/", rows)
+}
+
+pub fn strays(found: [Stray]) -> Text {
+  var rows = List<List<Text>>()
+  for stray in found {
+    original = "{stray.edition.application}/{stray.edition.document}"
+    rows.push([stray.place.reader, stray.place.path, "a copy of {original}"])
+  }
+
+  section("Renamed copies, to {aside_folder}/. Look beside them for marked ones, which stay", rows)
 }
 
 fn file_section(title: Str, files: [PacketFile]) -> Text {
