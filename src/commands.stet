@@ -117,6 +117,12 @@ pub fn redeal(path: Path, request: Request, applies: Bool) -> Outcome {
       and follows_request(listed, loaded.deal, request, saved.deal)
   }
 
+  // An edition that was forgotten would pass for a reader's notes, and could never be taken back.
+  claim before disk.save_ledger(_, saved) {
+    last disk.read_ledger returned loaded
+      and every edition in loaded.editions { saved.editions.has(edition) }
+  }
+
   // Reviews with notes stay, and only a rebalance takes any other from someone who could keep it.
   claim before disk.save_ledger(_, saved) {
     last disk.read_round returned listed

@@ -174,6 +174,15 @@ fn may_see(round: Round, library: Library, reader: Str, edition: Edition) -> Boo
     and is_shared(edition.application, edition.document, library)
 }
 
+// These contents have been shared, and only from applications that the reader may not read.
+spec fn Packets.is_barred(self, round: Round, reader: Str, digest: Digest) -> Bool {
+  digest != empty_digest
+    and (any edition in @editions { edition.digest == digest })
+    and every edition in @editions {
+      if edition.digest == digest { not round.allows(reader, edition.application) }
+    }
+}
+
 // The edition that has these contents, unless the reader may see one that does, as they may when
 // every application has the same form.
 fn Packets.off_limits(
@@ -183,6 +192,13 @@ fn Packets.off_limits(
   reader: Str,
   digest: Digest,
 ) -> Edition? {
+  claim if @is_barred(round, reader, digest) { result is not none }
+  claim if result is some(edition) {
+    @editions.has(edition)
+      and edition.digest == digest
+      and not may_see(round, library, reader, edition)
+  }
+
   if digest == empty_digest { return none }
 
   var found: Edition? = none
@@ -206,9 +222,20 @@ fn Packets.readers_files(self, deal: Deal) -> Map<Place, Digest> {
   found
 }
 
-fn Packets.strays(self, round: Round, deal: Deal, library: Library) -> List<Stray> {
+fn Packets.strays(self, round: Round, library: Library, files: Map<Place, Digest>) -> List<Stray> {
+  claim every place, digest in files {
+    if @is_barred(round, place.reader, digest) {
+      any stray in result { stray.place == place }
+    }
+  }
+
+  // A stray is an unchanged copy, so it has none of its reader's writing.
+  claim every stray in result {
+    files.get(stray.place) == stray.edition.digest and @editions.has(stray.edition)
+  }
+
   var found = List<Stray>()
-  for place, digest in @readers_files(deal) {
+  for place, digest in files {
     edition = @off_limits(round, library, place.reader, digest) else continue
     found.push(Stray { place, edition })
   }
@@ -249,7 +276,7 @@ pub fn Packets.filing_for(self, round: Round, deal: Deal, library: Library) -> F
     if belongs_in_packet(file, deal, library) { @is_clean_copy(file) }
   }
 
-  strays_out = @strays(round, deal, library)
+  strays_out = @strays(round, library, @readers_files(deal))
   vacated = Set.of(strays_out.map(stray => stray.place))
   stale = Set.of(@handed_out_files(deal).filter(file => @is_stale(file, library)))
   Filing {
