@@ -1,6 +1,14 @@
 # Notes
 
 ## Open questions about the spec
+- **Should a name that's only partly matched be refused?** It isn't, so a conflict can be missed.
+  `Ann Lee` doesn't match the party `Ann Lee and Bob Ray`, and is accepted if another application lists
+  her alone. `Acme, Inc., Rotary Club?` doesn't match the party `Acme Inc.` The alternative is to refuse
+  whenever a connection and a party contain one another, which would also stop some innocent lists.
+- **Should a reader whose own file has a document's name get that document some other way?** They
+  don't get it. If it's newly shared, only the run that first applies it says so, and that's lost if the
+  run is interrupted. If it's revised, each plan says so. `status` says nothing in either case. The
+  alternative is to record which version each reader has, and copy a newer one in under a second name.
 - **What if a reader declares a conflict after finishing the review?** The conflict wins. The
   review stops counting, its folder leaves the packet, and someone else reads the application.
 - **Does a withdrawn reader's finished review still count?** Yes, and it stays in their packet.
@@ -31,8 +39,11 @@
   and as any run of up to 8 of them. So `Acme Inc.` matches `Acme, Inc., Tom Reyes`.
 - Any line break in a cell counts as a semicolon. Full-width, ideographic and Arabic commas and
   semicolons count as plain ones. A blank beside a stray comma in a connection or a subject is ignored.
+- A placeholder such as `none` or `-` is a name like any other, so it's a conflict if both lists have it.
 - A list's other columns are ignored, but text in a column that has no heading is refused.
 - Subjects are a preference. Even loads come first, so an application may get nobody who knows its subject.
+  But a difference that's small beside the average application is let stand. So one of 1,000 pages,
+  among eight of 5, can leave an expert with 35 pages and someone else with 5.
 - A reader's load includes the reviews that they've finished.
 - The same files give the same plan, so `--apply` does what the preview showed unless they've changed.
 - A deal that leaves an application short is still applied, with the readers that it does have.
@@ -46,8 +57,9 @@
 - A reader who holds any review has to stay in readers.csv under the same name. One who withdrew
   and holds none may be taken off it, but is refused if only their case, accents, spacing or
   punctuation changes. Any other new name is a new reader.
-- Patterns in share.txt ignore case and start at the application's folder. `*` doesn't enter
-  subfolders, `**` does, and neither matches a hidden file. A link that matches is refused.
+- Patterns in share.txt ignore the case of A to Z, and start at the application's folder. `*` doesn't
+  enter subfolders, `**` does, and neither matches a hidden file. A link that matches is refused, but a
+  pattern that matches nothing isn't.
 - A revised document replaces the clean copies. A copy that a reader has written on stays, and is
   reported. A document that's no longer shared is set aside, and one that a reader lost is copied again.
 - If a reader's own file has the name of a document that's shared for the first time, it stays in the
@@ -59,4 +71,6 @@
 - An exact copy of a document that's barred or no longer shared is set aside, under any name and from
   anywhere in the packet. It stays if it's empty, can't be read, or is also a document that the reader
   may see. Anything else outside the applications' folders is left alone.
+- A folder in packets/ is left alone unless it's named for a reader who is listed or has withdrawn.
+  So if a whole packet is renamed, a late conflict isn't taken out of it.
 - If deal.json is damaged, or is missing while there are packets, every command refuses to run.

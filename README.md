@@ -100,6 +100,13 @@ who holds what, or finish a review that has a conflict. No other command saves `
 - The program makes no call that deletes or replaces a file, other than to save `deal.json`.
 - A preview and `status` save, copy and move nothing.
 
+Of the files that are compared with the versions that have been shared, each that could only be a copy
+of a barred document is picked to be set aside, unless it's empty. Each that's picked is an exact copy.
+No version is ever dropped from `deal.json`.
+
+**`deal.json` is only accepted** if the list has everyone who holds a review, and hasn't respelled
+anyone who withdrew.
+
 **If the lists are accepted,** the reader of each row is barred from every application that's matched by
 one of their connections, or by a comma-separated part of one.
 
@@ -112,11 +119,15 @@ one of their connections, or by a comma-separated part of one.
   `rejoin` is accepted.
 - Reading `share.txt`, and which paths its patterns match.
 - Finding the folders and files in the packets, that notes stay in place or are set aside with their
-  review, and that the files end up matching the plan. One test draws readers writing, renaming and
-  deleting files between the staff's commands. Others add a crash, a power cut or two runs at once.
+  review, and that the files end up matching the plan. One test draws readers writing, renaming,
+  copying and deleting files between the staff's commands. Others add a crash, a power cut or two runs
+  at once.
+- That every file in a packet is compared, and that renamed copies, half-written ones and documents
+  that are no longer shared really leave.
 - How even the loads are, and how few packets a repair disturbs. The search doesn't promise the best
-  answer. On test rounds of 80 applications and 12 readers, loads are within 3% of the average, and a
-  withdrawal adds to at most 6 of the other 11 packets.
+  answer. On test rounds of 80 applications and 12 readers, a first deal's loads are within 3% of the
+  average, and a withdrawal adds to at most 6 of the other 11 packets. Lowering `--readers` only takes
+  reviews away, and leaves the loads less even.
 
 ## What's checked at run time
 

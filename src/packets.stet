@@ -271,7 +271,7 @@ pub fn Packets.filing_for(self, round: Round, deal: Deal, library: Library) -> F
     result.folders_out.has(review) == not deal.holds(review.reader, review.application)
   }
 
-  // A reader's work only leaves a folder that stays if it's under a name that isn't shared.
+  // Apart from strays, only a clean copy leaves a folder that stays from under a shared name.
   claim every file in result.files_out {
     if belongs_in_packet(file, deal, library) { @is_clean_copy(file) }
   }
