@@ -50,6 +50,11 @@ test "a party whose name has a comma is found in a list that has commas too" {
   expect not round.allows("Ada", each("choir", "pantry"))
 }
 
+test "a title before a party's name can't hide a conflict" {
+  round = parsed("clinic,9,,Ruth Okafor\nmeals,9,,Dr. Ruth Okafor", "Carmen,,Ruth Okafor")
+  expect not round.allows("Carmen", each("clinic", "meals"))
+}
+
 test "names on lines of their own are apart, even if a Mac broke the line" {
   round = parsed("clinic,9,,Ruth Okafor", "Ada,,\"Ruth Okafor\rRotary Club?\"")
   expect not round.allows("Ada", "clinic")
@@ -69,6 +74,16 @@ test "a connection that matches nothing is refused unless it's marked" {
 test "a comma that may hide a conflict is refused for that, and not as a typo" {
   expect complaint("choir,9,,St Marks", "Ada,,\"choir, St Marks\"").contains("has a comma")
   expect complaint("choir,9,,St Marks", "Ada,,\"Rotary, St Marks; choir\"")
+    .contains("matches no application or party")
+}
+
+test "a comma is refused if a part of the connection is some of a party's words" {
+  expect complaint("clinic,9,,Acme Inc.", "Ada,,\"Acme, Inc., Rotary Club?\"")
+    .contains("may hide a conflict with clinic")
+}
+
+test "a word of an application's own name, or more than a party's name, is taken for a typo" {
+  expect complaint("youth-choir,9,,Ruth Okafor", each("Ada,,choir", "Ada,,Dr. Ruth Okafor"))
     .contains("matches no application or party")
 }
 

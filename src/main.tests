@@ -281,6 +281,40 @@ test "a connection that hides nothing is accepted, with its comma or without" wi
   )
 }
 
+test "a title or a second name in a party hides no conflict" with scenarios {
+  with_lists(
+    [
+      "choir,30,arts,Ann Lee and Bob Ray",
+      "clinic,10,health,Ruth Okafor; Joann Lee",
+      "meals,20,food,Dr. Ruth Okafor (chair); Ann Leeson",
+    ],
+    ["Ada,,Ann Lee", "Carmen,,Ruth Okafor"],
+    () => {
+      expect output_of("r deal --readers 1") == """
+        Changes to 2 packets
+          Ada     + clinic  10 pages
+          Ada     + meals   20 pages
+          Carmen  + choir   30 pages
+
+        Documents
+          shared  proposal.txt  in 3 applications
+
+        Conflicts
+          Ada     may not read choir
+          Carmen  may not read clinic, meals
+
+        Packets
+          Reader  Pages  Applications  In their subjects  Finished
+          Ada        30             2                  0         0
+          Carmen     30             1                  0         0
+
+        This is a preview, with 3 documents to copy. Add --apply to carry it out.
+
+        """
+    },
+  )
+}
+
 test "commas separate subjects in both lists" with scenarios {
   with_lists(
     [`choir,10,"arts, youth",`, "clinic,10,health,"],
