@@ -265,6 +265,58 @@ test "a party is found whether a semicolon or a comma parts it from the others" 
   expect barred_by(connection, "pantry,9,,\"{cell}\"") == ["pantry"]
 }
 
+// Some of these start, end or spell others, and one is the name of an application.
+table Word | listed: Str | letters: Str {
+  jo       | "Jo"        | "jo"
+  ann      | "ANN"       | "ann"
+  joann    | "Joann"     | "joann"
+  lee      | "Lée"       | "lee"
+  leeson   | "Leeson"    | "leeson"
+}
+
+table Gap    | written: Str {
+  space      | " "
+  hard_space | "\u{a0}"
+  period     | ". "
+  comma      | ","
+  hyphen     | "-"
+  apostrophe | "’"
+  bracket    | " ("
+  slash      | "/"
+  plus       | "+"
+}
+
+type Phrase = List<(Word, Gap)> where 1 <= it.size <= 12
+type Phrases = List<Phrase> where it.size <= 3
+type Words = List<Word> where 1 <= it.size <= 3
+
+// The letters of every run of neighboring words.
+fn runs(phrase: Phrase) -> List<Text> {
+  var found = List<Text>()
+  for first in 0..phrase.size {
+    for end in first + 1..=phrase.size {
+      found.push(phrase[first..end].map(((word, _)) => word.letters).join(""))
+    }
+  }
+
+  found
+}
+
+test "a connection matches just an application's whole name, or neighboring words of one party" (
+  parties: Phrases,
+  declared: Words,
+) {
+  cell =
+    parties.map(phrase => phrase.map(((word, gap)) => word.listed + gap.written).join("")).join(";")
+  application = "jo-ann-lee,9,,\"{cell}\""
+  connection = declared.map(word => word.letters).join(" ")
+  letters = connection.replace(" ", "")
+  is_named = letters == "joannlee" or parties.any(phrase => runs(phrase).has(letters))
+
+  expect barred_by(connection, application).has("jo-ann-lee") == is_named
+  expect (complaint(application, ada_row(connection)) == "accepted") == is_named
+}
+
 data ExtraColumn { has_heading: Bool, cell: Name, position: Position }
 type Position = Int where 0 <= it <= 3
 type ExtraColumns = List<ExtraColumn> where it.size <= 3
