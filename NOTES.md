@@ -1,10 +1,6 @@
 # Notes
 
 ## Open questions about the spec
-- **Should a name that's only partly matched be refused?** It isn't, so a conflict can be missed.
-  `Ann Lee` doesn't match the party `Ann Lee and Bob Ray`, and is accepted if another application lists
-  her alone. `Acme, Inc., Rotary Club?` doesn't match the party `Acme Inc.` The alternative is to refuse
-  whenever a connection and a party contain one another, which would also stop some innocent lists.
 - **Should a reader whose own file has a document's name get that document some other way?** They
   don't get it. If it's newly shared, only the run that first applies it says so, and that's lost if the
   run is interrupted. If it's revised, each plan says so. `status` says nothing in either case. The
@@ -32,11 +28,13 @@
 6. When someone withdraws, nobody else loses an application because of it.
 7. A preview changes nothing.
 8. Commas in a reader's connections never hide a conflict that would show if they were all semicolons.
+9. No reader is dealt an application that has one of their connections as whole, neighboring words
+   of a party.
 
 ## Other rules
-- A connection matches a whole name, whatever its case, accents, spacing and punctuation. So "St Marks"
-  is "St. Mark's", but not "St. Mark's Church". A party with commas also counts as each of its parts,
-  and as any run of up to 8 of them. So `Acme Inc.` matches `Acme, Inc., Tom Reyes`.
+- Names are compared whatever their case, accents, spacing and punctuation, so `St Marks` matches the
+  party `St. Mark's Church`. A symbol ends a word as punctuation does, but an invisible mark such as a
+  soft hyphen doesn't. `&` is the word `and`.
 - Any line break in a cell counts as a semicolon. Full-width, ideographic and Arabic commas and
   semicolons count as plain ones. A blank beside a stray comma in a connection or a subject is ignored.
 - A placeholder such as `none` or `-` is a name like any other, so it's a conflict if both lists have it.

@@ -45,6 +45,11 @@ You provide these. [example/](example) has each.
 Put semicolons between the items in a cell. In both lists, a comma separates subjects just as a
 semicolon does.
 
+A connection matches an application's whole name, or any run of whole, neighboring words within one
+party. Words end at spaces and punctuation. So `Ann Lee` matches `Dr. Ann Lee` and `Ann Lee and Bob Ray`,
+but neither `Joann Lee` nor `Ann Leeson`. It doesn't work the other way around: the connection
+`Dr. Ruth Okafor` doesn't match the party `Ruth Okafor`, so declare the bare name.
+
 A connection that matches nothing is refused as a likely typo, unless it ends in a question mark, as
 `Rotary Club?` does. That still counts if the club applies. But a connection that ends in a question
 mark and is worded differently from the party, such as `Ruth Okafor (sister)?`, bars nothing. So check
@@ -54,7 +59,8 @@ A comma in a connection may separate two names or be part of one, and the progra
 any of its comma-separated parts would bar the reader from an application that their connections as
 written don't, every command refuses to run, question mark or not. Put semicolons between names, or
 leave out the comma if it's one name. So the listed party `Acme, Inc.` is accepted as a connection
-unless another application's party also has the part `Inc.`, and `Acme Inc.` matches it either way.
+unless another application's party also has the word `Acme` or `Inc`, and `Acme Inc.` matches it
+either way.
 
 The program makes these.
 
@@ -108,11 +114,12 @@ No version is ever dropped from `deal.json`.
 anyone who withdrew.
 
 **If the lists are accepted,** the reader of each row is barred from every application that's matched by
-one of their connections, or by a comma-separated part of one.
+one of their connections, or by a comma-separated part of one. That's so if it's the application's whole
+name, or any run of neighboring words of one party.
 
 ## What's only tested
 
-- Splitting the lists into rows, cells and names, and matching the spellings of names.
+- Splitting the lists into rows, cells, names and words, and matching the spellings of names.
 - Reading the command line, and that `finish`, `reopen` and `rejoin` are given the change that it asks for.
 - What's printed, the exit codes, and that `deal.json` reads back as it was saved.
 - That a comma is refused only where it may hide a conflict, and that a valid `finish`, `reopen` or

@@ -37,7 +37,7 @@ fn World.play(edit self, event: Event) {
     :submit(a, pages, subject) => @round.applications["a{a}"] = Application {
       pages,
       subjects: ["{subject}"],
-      parties: ["a{a}"],
+      parties: [["a{a}"]],
     }
     :retract(a) => _ = @round.applications.swap_remove("a{a}")
     :declare(r, a) => @round.readers["r{r}"].connections.push("a{a}")

@@ -271,7 +271,7 @@ pub fn settle(round: Round, was: Deal, pinned: Set<Review>, proposal: Proposal) 
     every name, application in round.applications {
       every reader, person in round.readers {
         if result.holds(reader, name) {
-          every connection in person.connections { not application.parties.has(connection) }
+          every connection in person.connections { not application.is_named_by(connection) }
         }
       }
     }

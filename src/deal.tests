@@ -4,7 +4,7 @@ import ./round { Application, Reader }
 fn small_round() -> Round {
   Round {
     applications: Map.of_pairs([
-      ("choir", Application { pages: 10, parties: ["choir", "stmarks"] }),
+      ("choir", Application { pages: 10, parties: [["choir"], ["st", "marks"]] }),
     ]),
     readers: Map.of_pairs([
       ("Ada", Reader { connections: ["rotary", "stmarks"] }),

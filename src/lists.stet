@@ -3,13 +3,10 @@ import csv
 import text_search
 import unicode
 import ./refusal { Refusal }
-import ./round { Application, Pages, Reader, Round }
+import ./round { Application, Pages, Party, Reader, Round }
 
 pub const applications_file = "applications.csv"
 pub const readers_file = "readers.csv"
-
-// Without a limit, the keys of a long list of names would grow with the cube of its length.
-const max_name_parts = 8
 
 // `place` is the file and the line, for messages. `cells` are by column.
 data Row { place: Text, name: Text, cells: Map<Text, Text> }
@@ -39,15 +36,18 @@ pub fn parse_round(applications_text: Str, readers_text: Str) -> Round {
 
 // Names match whatever their case, accents, spacing and punctuation. A conflict that's missed does
 // more harm than one that's imagined.
-pub fn key(name: Str) -> Text {
-  var letters = ""
-  for c in text_search.fold(name.replace("&", "and")).chars {
-    is_noise =
-      c.is_space() or unicode.is_punctuation_or_symbol(c) or unicode.is_default_ignorable(c)
-    if not is_noise { letters.push_char(c) }
+pub fn key(name: Str) -> Text { words(name).join("") }
+
+// A word ends at a space or at punctuation. An invisible mark, such as a soft hyphen, is skipped.
+fn words(name: Str) -> List<Text> {
+  var spaced = ""
+  for c in text_search.fold(name.replace("&", " and ")).chars {
+    if unicode.is_default_ignorable(c) { continue }
+
+    spaced.push_char(if c.is_space() or unicode.is_punctuation_or_symbol(c) { ' ' } else { c })
   }
 
-  letters
+  spaced.words().map(word => "{word}")
 }
 
 // The keys of what would be the items, if these commas were semicolons.
@@ -60,9 +60,8 @@ fn application_rows(text: Str) -> List<Row> {
 }
 
 spec fn has_every_party(row: Row, application: Application) -> Bool {
-  application.parties.has(key(row.name)) and every party in row.items("parties") {
-    every spelling in party_keys(party) { application.parties.has(spelling) }
-  }
+  application.parties.has([key(row.name)])
+    and every party in row.items("parties") { application.parties.has(parse_party(party)) }
 }
 
 fn parse_applications(rows: [Row]) -> Map<Text, Application> {
@@ -84,24 +83,19 @@ fn parse_applications(rows: [Row]) -> Map<Text, Application> {
     applications[row.name] = Application {
       pages,
       subjects: row.subjects(),
-      parties: row.items("parties").flat_map(party => party_keys(party)) + [key(row.name)],
+      parties: row.items("parties").map(party => parse_party(party)) + [[key(row.name)]],
     }
   }
 
   applications
 }
 
-// Each comma may be part of one name or separate two, so any run of parts may be a name.
-fn party_keys(party: Str) -> List<Text> {
-  parts = party.split(',').list()
-  var keys: List<Text> = [key(party)]
-  for first in 0..parts.size {
-    for count in 1..=min(max_name_parts, parts.size - first) {
-      keys.push_unique(key(parts[first..first + count].join(",")))
-    }
-  }
-
-  keys
+// A placeholder such as `-` is a name like any other, even among commas. Its one word is empty.
+fn parse_party(party: Str) -> Party {
+  party.split(',').list().flat_map(part => {
+    found = words(part)
+    if found.is_empty() { [""] } else { found }
+  })
 }
 
 fn parse_pages(cell: Str) -> Pages? { Pages.of(try cell.to_int()) }
@@ -127,20 +121,19 @@ fn parse_readers(rows: [Row], applications: Map<Text, Application>) -> Map<Text,
     }
   }
 
-  parties = Set.of(applications.values().flat_map(application => application.parties))
   var readers = Map<Text, Reader>()
   for at, row in rows {
     invariant every done in rows[..at] {
       readers.get(done.name) is some(reader) and bars_all_named(done, applications, reader)
     }
 
-    readers[row.name] = parse_reader(row, applications, parties)
+    readers[row.name] = parse_reader(row, applications)
   }
 
   readers
 }
 
-fn parse_reader(row: Row, applications: Map<Text, Application>, parties: Set<Text>) -> Reader {
+fn parse_reader(row: Row, applications: Map<Text, Application>) -> Reader {
   claim if succeeds { bars_all_named(row, applications, result) }
 
   connections = row.items("connections")
@@ -164,7 +157,7 @@ fn parse_reader(row: Row, applications: Map<Text, Application>, parties: Set<Tex
     }
 
     // A misspelled connection would otherwise hide a conflict.
-    if not parties.has(key(connection)) and not connection.ends_with("?") {
+    if not connection.ends_with("?") and not names_any(key(connection), applications) {
       fail row.refusal(
         "the connection \"{connection}\" matches no application or party. Check its spelling, "
           + "and put semicolons between names. "
@@ -176,9 +169,13 @@ fn parse_reader(row: Row, applications: Map<Text, Application>, parties: Set<Tex
   reader
 }
 
+fn names_any(connection: Str, applications: Map<Text, Application>) -> Bool {
+  applications.any((_, application) => application.is_named_by(connection))
+}
+
 spec fn may_name(connection: Text, application: Application) -> Bool {
-  application.parties.has(key(connection))
-    or any part in part_keys(connection) { application.parties.has(part) }
+  application.is_named_by(key(connection))
+    or any part in part_keys(connection) { application.is_named_by(part) }
 }
 
 // Names an application that the reader may read, but couldn't if this connection's commas were
@@ -187,7 +184,7 @@ fn hidden_conflict(connection: Str, reader: Reader, applications: Map<Text, Appl
   claim if result is none {
     every _, application in applications {
       every part in part_keys(connection) {
-        if application.parties.has(part) { reader.has_conflict(application) }
+        if application.is_named_by(part) { reader.has_conflict(application) }
       }
     }
   }

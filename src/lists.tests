@@ -17,7 +17,7 @@ test "a spreadsheet's export is read, with its extra columns and empty rows" {
   )
   expect round.applications.size == 1
   expect round.applications["choir"]
-    == Application { pages: 12, subjects: ["arts", "youth"], parties: ["choir"] }
+    == Application { pages: 12, subjects: ["arts", "youth"], parties: [["choir"]] }
   expect round.readers["Ada Byrne"] == Reader { subjects: ["arts"] }
 }
 
@@ -53,6 +53,25 @@ test "a party whose name has a comma is found in a list that has commas too" {
 test "a title before a party's name can't hide a conflict" {
   round = parsed("clinic,9,,Ruth Okafor\nmeals,9,,Dr. Ruth Okafor", "Carmen,,Ruth Okafor")
   expect not round.allows("Carmen", each("clinic", "meals"))
+}
+
+test "an ampersand is a word of its own, and a soft hyphen ends none" {
+  round = parsed(
+    "choir,9,,Ann Lee&Bob Ray\npantry,9,,Ann Lee\u{ad}son",
+    each("Ada,,Ann Lee", "Ada,,Lee and Bob"),
+  )
+  expect not round.allows("Ada", "choir") and round.allows("Ada", "pantry")
+}
+
+test "a run of words may be any length" {
+  name = List.filled_by(300, number => "word{number}").join(" ")
+  expect barred_by(name, "choir,9,,The {name} Trust") == ["choir"]
+}
+
+test "a placeholder only matches where a party has it too" {
+  placeholder = each("-", "none")
+  cell = each(placeholder, "\"Bob Ray, {placeholder}\"")
+  expect barred_by(placeholder, "choir,9,,{cell}\npantry,9,,Ann Lee - (chair)") == ["choir"]
 }
 
 test "names on lines of their own are apart, even if a Mac broke the line" {

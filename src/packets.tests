@@ -11,7 +11,7 @@ fn round() -> Round {
   Round {
     applications: Map.of(
       ["choir", "pantry"],
-      name => ("{name}", Application { pages: 10, parties: [name] }),
+      name => ("{name}", Application { pages: 10, parties: [[name]] }),
     ),
     readers: Map.of_pairs([
       ("Ada", Reader {}),

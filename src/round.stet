@@ -2,11 +2,14 @@
 
 pub type Pages = Int where 1 <= it <= 1_000_000
 
-// Subjects, parties and connections are held as keys, so two spellings of a name are equal.
+// The words of a group's or a person's name.
+pub type Party = List<Text>
+
+// Subjects, words and connections are held as keys, so two spellings of a name are equal.
 pub data Application {
   pages: Pages,
   subjects: List<Text> = [],
-  parties: List<Text> = [],  // the application's own name, and the groups and people behind it
+  parties: List<Party> = [],  // those behind it, and its own name as a single word
 }
 
 pub data Reader { subjects: List<Text> = [], connections: List<Text> = [] }
@@ -14,10 +17,63 @@ pub data Reader { subjects: List<Text> = [], connections: List<Text> = [] }
 // Both are listed by name.
 pub data Round { applications: Map<Text, Application>, readers: Map<Text, Reader> }
 
-pub fn Reader.has_conflict(self, application: Application) -> Bool {
-  claim result == any party in application.parties { @connections.has(party) }
+// Whether some whole, neighboring words spell the name.
+spec fn has_run(words: [Text], name: Str) -> Bool {
+  any first in 0..words.size { has_run_at(words, first, name) }
+}
 
-  @connections.any(connection => application.parties.has(connection))
+spec fn has_run_at(words: [Text], first: Size, name: Str) -> Bool {
+  any last in first..words.size { words[first..last + 1].join("") == name }
+}
+
+// A longer run starts with a shorter one, so a search can stop at the first word that doesn't fit.
+proof fn run_grows(words: [Text], first: Int, at: Int, last: Int) {
+  require 0 <= first <= at <= last < words.size
+  claim words[first..last + 1].join("").starts_with(words[first..at].join("") + words[at])
+
+  if last > at { run_grows(words, first, at, last - 1) }
+}
+
+fn is_spelled_at(words: [Text], first: Size, name: Str) -> Bool {
+  proved require first < words.size
+  claim result == has_run_at(words, first, name)
+
+  var rest = name
+  for at in first..words.size {
+    invariant words[first..at].join("") + rest == name
+    invariant every last in first..at { words[first..last + 1].join("") != name }
+
+    prove every last in at..words.size {
+      words[first..last + 1].join("").starts_with(words[first..at].join("") + words[at])
+    } by {
+      run_grows(words, first, at, last)
+    }
+
+    rest = rest.strip_prefix(words[at]) else return false
+    if rest.is_empty() { return true }
+  }
+
+  false
+}
+
+pub fn Application.is_named_by(self, connection: Str) -> Bool {
+  claim result == any party in @parties { has_run(party, connection) }
+
+  for party in @parties {
+    for first in 0..party.size {
+      if is_spelled_at(party, first, connection) { return true }
+    }
+  }
+
+  false
+}
+
+pub fn Reader.has_conflict(self, application: Application) -> Bool {
+  claim result == any party in application.parties {
+    any connection in @connections { has_run(party, connection) }
+  }
+
+  @connections.any(connection => application.is_named_by(connection))
 }
 
 pub fn Reader.knows_subject(self, application: Application) -> Bool {
