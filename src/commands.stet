@@ -139,7 +139,7 @@ pub fn redeal(path: Path, request: Request, applies: Bool) -> Outcome {
 
   // Each copy is of a document that share.txt lists, for a reader who holds it in the saved deal.
   claim before disk.copy_in(_, file, _) {
-    last disk.read_share_list returned share_list and share_list.shares(file.document)
+    last disk.read_share_list returned share_list and share_list.shares(file.path)
   }
 
   claim before disk.copy_in(_, file, _) {

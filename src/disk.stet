@@ -240,7 +240,7 @@ pub fn carry_out(folder: io.Folder, filing: Filing, library: Library) -> List<Pa
   }
 
   for file in filing.files_out {
-    set_file_aside(folder, file.review, review_folder(file.review), file.document)
+    set_file_aside(folder, file.review, review_folder(file.review), file.path)
   }
 
   var blocked = List<PacketFile>()
@@ -278,21 +278,21 @@ fn make_parent(folder: io.Folder, path: Str) { folder.make_folders(path.cut_last
 fn copy_in(folder: io.Folder, file: PacketFile, library: Library) -> Bool {
   // It writes just the bytes of that document, under the same name in that review's folder.
   claim before io.Folder.save_new(path: to, data: written) {
-    to == "packets/{file.review.reader}/{file.review.application}/{file.document}"
+    to == "packets/{file.review.reader}/{file.review.application}/{file.path}"
       and last io.Folder.read(path: from) returned original
-      and from == "applications/{file.review.application}/{file.document}"
+      and from == "applications/{file.review.application}/{file.path}"
       and written == original
   }
 
-  source = "{applications_folder}/{file.review.application}/{file.document}"
+  source = "{applications_folder}/{file.review.application}/{file.path}"
   contents = folder.read(source)
 
   // A copy that isn't in the ledger would later be mistaken for the reader's work.
-  if codec.hex(sha256.sha256(contents)) != library[file.review.application].shared[file.document] {
+  if codec.hex(sha256.sha256(contents)) != library[file.review.application].shared[file.path] {
     fail folder.error(source, :changed)
   }
 
-  target = "{review_folder(file.review)}/{file.document}"
+  target = "{review_folder(file.review)}/{file.path}"
   {
     make_parent(folder, target)
     folder.save_new(target, contents)

@@ -358,10 +358,7 @@ test "a document that changes during a run isn't copied, as it would pass for a 
   top = io.Folder.open_to_edit("r")
   library = read_library(top, read_round(top))
   put("applications/choir/proposal.txt", "Hymns")
-  file = PacketFile {
-    review: Review { reader: "cy", application: "choir" },
-    document: "proposal.txt",
-  }
+  file = PacketFile { review: Review { reader: "cy", application: "choir" }, path: "proposal.txt" }
 
   expect copy_in(top, file, library) fails io.Error { reason: :changed, .. }
   expect folder_of(snapshot(), :cy, :choir).is_empty()

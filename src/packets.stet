@@ -8,7 +8,8 @@ import ./sharing { Digest, Library }
 // One version of a document. A file in a packet that isn't a known edition is the reader's work.
 pub data Edition { application: Text, document: Text, digest: Digest }
 
-pub data PacketFile { review: Review, document: Text }
+// `path` starts at the review's folder.
+pub data PacketFile { review: Review, path: Text }
 
 // The files in a review's folder, by path. A link or a special file has no digest. If the folder
 // itself is a link, that's its one file, with the path "".
@@ -38,7 +39,7 @@ pub data Filing {
 const empty_digest = "e3b0c44298fc1c149afbf4c8996fb92427ae41e4649b934ca495991b7852b855"
 
 fn PacketFile.place(self) -> Place {
-  Place { reader: @review.reader, path: "{@review.application}/{@document}" }
+  Place { reader: @review.reader, path: "{@review.application}/{@path}" }
 }
 
 pub fn Filing.is_empty(self) -> Bool {
@@ -61,19 +62,15 @@ pub fn current_editions(library: Library) -> Set<Edition> {
 
 spec fn Packets.is_clean_copy(self, file: PacketFile) -> Bool {
   @folders.get(file.review) is some(files)
-    and files.get(file.document) is some(some(digest))
-    and @editions.has(Edition {
-      application: file.review.application,
-      document: file.document,
-      digest,
-    })
+    and files.get(file.path) is some(some(digest))
+    and @editions.has(Edition { application: file.review.application, document: file.path, digest })
 }
 
 spec fn Packets.shows_writing(self, review: Review) -> Bool {
-  @folders.get(review) is some(files) and any document, _ in files {
-    not document.starts_with(".")
-      and not document.contains("/.")
-      and not @is_clean_copy(PacketFile { review, document })
+  @folders.get(review) is some(files) and any path, _ in files {
+    not path.starts_with(".")
+      and not path.contains("/.")
+      and not @is_clean_copy(PacketFile { review, path })
   }
 }
 
@@ -83,11 +80,11 @@ pub fn Packets.has_notes(self, review: Review) -> Bool {
   claim result == @shows_writing(review)
 
   files = @folders.get(review) else return false
-  files.any((document, _) => @is_note(PacketFile { review, document }))
+  files.any((path, _) => @is_note(PacketFile { review, path }))
 }
 
 pub fn Packets.is_note(self, file: PacketFile) -> Bool {
-  not is_hidden(file.document) and @is_readers_work(file)
+  not is_hidden(file.path) and @is_readers_work(file)
 }
 
 pub fn Packets.started_reviews(self) -> Set<Review> {
@@ -99,16 +96,12 @@ pub fn Packets.started_reviews(self) -> Set<Review> {
 fn is_hidden(path: Str) -> Bool { path.starts_with(".") or path.contains("/.") }
 
 fn Packets.has_file(self, file: PacketFile) -> Bool {
-  @folders.get(file.review) is some(files) and files.has(file.document)
+  @folders.get(file.review) is some(files) and files.has(file.path)
 }
 
 fn Packets.is_readers_work(self, file: PacketFile) -> Bool {
-  digest = @folders[file.review][file.document] else return true
-  not @editions.has(Edition {
-    application: file.review.application,
-    document: file.document,
-    digest,
-  })
+  digest = @folders[file.review][file.path] else return true
+  not @editions.has(Edition { application: file.review.application, document: file.path, digest })
 }
 
 // How many editions there are, by application and document.
@@ -123,7 +116,7 @@ fn Packets.files_in_held_folders(self, deal: Deal) -> List<PacketFile> {
   for review, files in @folders {
     if not deal.holds(review.reader, review.application) { continue }
 
-    for document, _ in files { found.push(PacketFile { review, document }) }
+    for path, _ in files { found.push(PacketFile { review, path }) }
   }
 
   found
@@ -132,13 +125,13 @@ fn Packets.files_in_held_folders(self, deal: Deal) -> List<PacketFile> {
 // The files, in the folders that stay, that have the name of a document, past or present.
 fn Packets.handed_out_files(self, deal: Deal) -> List<PacketFile> {
   counts = edition_counts(@editions)
-  @files_in_held_folders(deal).filter(file => counts.has((file.review.application, file.document)))
+  @files_in_held_folders(deal).filter(file => counts.has((file.review.application, file.path)))
 }
 
 // A run that's killed as it copies leaves a hidden file, with some or all of the document.
 fn is_half_written(file: PacketFile, library: Library) -> Bool {
-  name = file.document.cut_last('/').1 else file.document
-  file_trees.is_unfinished(name) and not is_shared(file.review.application, file.document, library)
+  name = file.path.cut_last('/').1 else file.path
+  file_trees.is_unfinished(name) and not is_shared(file.review.application, file.path, library)
 }
 
 fn is_shared(application: Str, document: Str, library: Library) -> Bool {
@@ -148,8 +141,8 @@ fn is_shared(application: Str, document: Str, library: Library) -> Bool {
 // A document leaves if it's no longer shared, or if it's an unmarked copy of an older edition.
 fn Packets.is_stale(self, file: PacketFile, library: Library) -> Bool {
   documents = library.get(file.review.application) else return true
-  current = documents.shared.get(file.document) else return true
-  @folders[file.review][file.document] != current and not @is_readers_work(file)
+  current = documents.shared.get(file.path) else return true
+  @folders[file.review][file.path] != current and not @is_readers_work(file)
 }
 
 // A reader's files that keep out a document which they may not have seen, as it has been revised or
@@ -163,7 +156,7 @@ pub fn Packets.marked_and_revised(
   counts = edition_counts(@editions)
   earlier_counts = edition_counts(earlier)
   @handed_out_files(deal).filter(file => {
-    name = (file.review.application, file.document)
+    name = (file.review.application, file.path)
     may_be_unseen = counts[name] > 1 or not earlier_counts.has(name)
     may_be_unseen and @is_readers_work(file) and not @is_stale(file, library)
   })
@@ -215,7 +208,7 @@ fn Packets.off_limits(
 fn Packets.readers_files(self, deal: Deal) -> Map<Place, Digest> {
   var found = copy @elsewhere
   for file in @files_in_held_folders(deal) {
-    digest = @folders[file.review][file.document] else continue
+    digest = @folders[file.review][file.path] else continue
     if @is_readers_work(file) { found[file.place()] = digest }
   }
 
@@ -246,7 +239,7 @@ fn Packets.strays(self, round: Round, library: Library, files: Map<Place, Digest
 pub spec fn belongs_in_packet(file: PacketFile, deal: Deal, library: Library) -> Bool {
   deal.holds(file.review.reader, file.review.application)
     and library.get(file.review.application) is some(documents)
-    and documents.shared.has(file.document)
+    and documents.shared.has(file.path)
 }
 
 fn wanted_files(deal: Deal, library: Library) -> List<PacketFile> {
@@ -257,7 +250,7 @@ fn wanted_files(deal: Deal, library: Library) -> List<PacketFile> {
     panel = deal.panels.get(application) else continue
     for reader, _ in panel {
       for document, _ in documents.shared {
-        wanted.push(PacketFile { review: Review { reader, application }, document })
+        wanted.push(PacketFile { review: Review { reader, application }, path: document })
       }
     }
   }

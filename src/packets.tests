@@ -45,7 +45,7 @@ fn ada_has(files: [(Str, Str)]) -> Packets {
 // Returns the documents that leave Ada's folder, and those that are copied in.
 fn refiled(files: [(Str, Str)]) -> (List<Text>, List<Text>) {
   filing = ada_has(files).filing_for(round(), dealt_to("Ada"), library())
-  (filing.files_out.map(file => file.document), filing.copies.map(file => file.document))
+  (filing.files_out.map(file => file.path), filing.copies.map(file => file.path))
 }
 
 test "only a missing document is copied" {
@@ -70,7 +70,7 @@ test "a transfer takes out the whole folder, and the next reader gets clean copi
   expect filing == Filing {
     folders_out: [adas_review],
     files_out: [],
-    copies: [PacketFile { review: bens_review, document: "proposal" }],
+    copies: [PacketFile { review: bens_review, path: "proposal" }],
   }
 }
 

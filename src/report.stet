@@ -122,7 +122,7 @@ pub fn set_aside(filing: Filing, packets: Packets) -> Text {
 
   for file in filing.files_out {
     remark = if packets.is_note(file) { "has notes" } else { "" }
-    rows.push([file.review.reader, "{file.review.application}/{file.document}", remark])
+    rows.push([file.review.reader, "{file.review.application}/{file.path}", remark])
   }
 
   section("From the packets to {aside_folder}/", rows)
@@ -141,7 +141,7 @@ pub fn strays(found: [Stray]) -> Text {
 fn file_section(title: Str, files: [PacketFile]) -> Text {
   var rows = List<List<Text>>()
   for file in files {
-    rows.push([file.review.reader, "{file.review.application}/{file.document}"])
+    rows.push([file.review.reader, "{file.review.application}/{file.path}"])
   }
 
   section(title, rows)
