@@ -340,6 +340,69 @@ test "commas separate subjects in both lists" with scenarios {
   )
 }
 
+// Starts with one application, which Ada and Ben both hold.
+fn with_clinic(scene: fn()) {
+  with_lists(["clinic,10,health,Ruth Okafor"], ["Ada,,", "Ben,,"], () => {
+    write_file("r/share.txt", "proposal.txt\nbudget.txt\n")
+    expect output_of("r deal --readers 2 --apply").ends_with("Applied. Copied 2 documents.\n")
+    scene()
+  })
+}
+
+test "a revision is copied beside the version that a reader wrote on" with scenarios {
+  with_clinic(() => {
+    write_file("r/packets/Ben/clinic/proposal.txt", "Who drives?")
+    write_file("r/applications/clinic/proposal.txt", "Revised")
+    expect output_of("r deal --apply") == """
+      No application changes hands.
+
+      Documents
+        shared  proposal.txt  in 1 application
+
+      Packets
+        Reader  Pages  Applications  In their subjects  Finished
+        Ada        10             1                  0         0
+        Ben        10             1                  0         0
+
+      From the packets to set-aside/
+        Ada  clinic/proposal.txt
+
+      New versions, beside the readers' own files
+        Ben  clinic/proposal (new).txt
+
+      Applied. Copied 2 documents.
+
+      """
+    expect read_file("r/packets/Ben/clinic/proposal.txt") == "Who drives?"
+    expect read_file("r/packets/Ben/clinic/proposal (new).txt") == "Revised"
+  })
+}
+
+test "a late document is copied beside a reader's own files, under the first name that's free"
+    with scenarios {
+  with_clinic(() => {
+    write_file("r/packets/Ada/clinic/proposal.txt", "Good")
+    write_file("r/packets/Ben/clinic/budget.txt", "Ben's own sums")
+    write_file("r/packets/Ben/clinic/budget (new).txt", "More of Ben's sums")
+    write_file("r/applications/clinic/budget.txt", "The clinic's budget")
+    expect output_of("r deal --apply").ends_with("""
+      0
+
+      New versions, beside the readers' own files
+        Ben  clinic/budget (new 2).txt
+
+      Applied. Copied 2 documents.
+
+      """)
+    expect read_file("r/packets/Ben/clinic/budget.txt") == "Ben's own sums"
+    expect read_file("r/packets/Ben/clinic/budget (new).txt") == "More of Ben's sums"
+    expect read_file("r/packets/Ben/clinic/budget (new 2).txt") == "The clinic's budget"
+    expect output_of("r status").starts_with(
+      "Reviews\n  Ada  clinic  10 pages  has notes\n  Ben  clinic  10 pages  has notes\n"
+    )
+  })
+}
+
 test "a revised document replaces clean copies, but not one with notes on it" with scenarios {
   with_dealt_round(() => {
     write_file("r/packets/Ada/choir/proposal.txt", "Songs (which?)")
