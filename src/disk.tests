@@ -116,8 +116,9 @@ fn has_row(report: Str, title: Str, row: Str) -> Bool {
 data Office {
   shared: List<Document> = [],
   conflicts: List<(Person, Grant)> = [],
-  handed_out: Set<Text> = Set(),  // the text of each edition that a run has shared
-  steps_taken: Int = 0,           // This makes each text different.
+  handed_out: Set<Text> = Set(),       // the text of each edition that a run has shared
+  given: Set<(Person, Text)> = Set(),  // the text of each file that a run has put in their packet
+  steps_taken: Int = 0,                // This makes each text different.
 }
 
 // One command, with the files and the deal before and after it.
@@ -145,6 +146,7 @@ fn Office.new() -> Office {
   }
 
   _ = commands.redeal("r", :deal(2, 10), true)
+  office.note_copies(Map(), snapshot())
   office.play(:withdraw(:cy))
   office.play(:rejoin(:cy))
   office
@@ -202,13 +204,15 @@ fn Office.play(edit self, step: Step) {
 fn Office.apply(edit self, request: Request) {
   before = snapshot()
   was = saved_deal()
+  _ = @checked_status()
   preview = commands.redeal("r", request, false).text
   expect snapshot() == before
 
   printed = commands.redeal("r", request, true).text
   expect printed.starts_with(preview.cut_text("This is a preview").0)
 
-  status = commands.status("r").text
+  @note_copies(before, snapshot())
+  status = @checked_status()
   run = Run { request, before, after: snapshot(), was, now: saved_deal(), printed, status }
   expect status.contains("OUT OF DATE") == printed.contains("NOT COPIED")
   for person in Person.all { @check_off_limits(run, person) }
@@ -227,6 +231,34 @@ fn Office.apply(edit self, request: Request) {
       if @handed_out.add(before["applications/{path}"]) { check_new_edition(run, path) }
     }
   }
+}
+
+fn Office.note_copies(edit self, before: Snapshot, after: Snapshot) {
+  for person in Person.all {
+    for path, text in after {
+      if path.starts_with("packets/{person.name}/") and before.get(path) != text {
+        @given.add((person, text))
+      }
+    }
+  }
+}
+
+// Returns what `status` prints. It may only pass if everyone has been given the latest papers.
+fn Office.checked_status(self) -> Text {
+  status = commands.status("r")
+  if status.needs_attention { return status.text }
+
+  files = snapshot()
+  deal = saved_deal()
+  for person in Person.all {
+    for grant in deal.packet(person.name) {
+      for document in @shared {
+        expect @given.has((person, files["applications/{grant}/{document.path}"]))
+      }
+    }
+  }
+
+  status.text
 }
 
 // The staff are told of each reader who doesn't get it because their own writing has its name.
@@ -332,6 +364,30 @@ test "whatever readers do to their files, their writing is kept and the packets 
   steps: Steps,
 ) {
   play_out(steps)
+}
+
+// What may happen to one document in one reader's folder.
+type Turn = write(Name) | delete(Name) | mark_all | revise | share(Bool) | apply
+type Turns = List<Turn> where it.size <= 12
+
+test "whatever a reader writes and whenever a document changes, they get the latest version" (
+  turns: Turns,
+) {
+  var office = Office()
+  for turn in turns + [:apply] {
+    steps: List<Step> = match turn {
+      :write(name) => [:write(:ada, :choir, name)]
+      :delete(name) => [:delete(:ada, :choir, name)]
+      :mark_all => Name.all
+        .filter(name => Fs.files.has("r/packets/ada/choir/{name.path}"))
+        .map(name => Step.write(:ada, :choir, name))
+      :revise => [:revise(:choir, :letter), :deal(2)]
+      :share(letter) => [:share(letter, false), :deal(2)]
+      :apply => [:deal(2)]
+    }
+
+    for step in steps { office.play(step) }
+  }
 }
 
 // Drawn steps seldom come in this order.

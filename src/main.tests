@@ -691,6 +691,27 @@ test "whatever interrupts a copy, nothing of the document stays once it's taken 
   })
 }
 
+test "whatever interrupts a revision, status only passes once each reader has it, and they get it once"
+    with scenarios {
+  with_clinic(() => {
+    write_file("r/packets/Ben/clinic/proposal.txt", "Who drives?")
+    write_file("r/applications/clinic/proposal.txt", "Revised")
+    simulate(() => { _ = run_command("r deal --apply") })
+
+    revised: List<Text> = ["Ada/clinic/proposal.txt", "Ben/clinic/proposal (new).txt"]
+    if not revised.all(path => read_file("r/packets/{path}") == "Revised") {
+      status = run_command("r status")
+      expect status.exit_code == 3 and status.stdout.contains("FILES ARE OUT OF DATE")
+    }
+
+    _ = output_of("r deal --apply")
+    _ = output_of("r status")
+    expect packet_files() == revised + ["Ben/clinic/proposal.txt"]
+    expect revised.all(path => read_file("r/packets/{path}") == "Revised")
+    expect read_file("r/packets/Ben/clinic/proposal.txt") == "Who drives?"
+  })
+}
+
 test "whatever fails, a finish is recorded whole or not at all" with scenarios {
   with_dealt_round(() => check_all_or_nothing("r finish Ada choir garden", reads: ["r status"]))
 }
