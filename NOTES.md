@@ -1,10 +1,10 @@
 # Notes
 
 ## Open questions about the spec
-- **Should a reader whose own file has a document's name get that document some other way?** They
-  don't get it. If it's newly shared, only the run that first applies it says so, and that's lost if the
-  run is interrupted. If it's revised, each plan says so. `status` says nothing in either case. The
-  alternative is to record which version each reader has, and copy a newer one in under a second name.
+- **In a round that an earlier release saved, is a changed file with a document's name a marked copy?**
+  If the document has had only one version, it's taken for one, and brings no second copy. But it may be
+  the reader's own file that kept the document out, and then rule 10 isn't kept. Nothing that was saved
+  tells the two apart. The alternative is to give every such file a second copy, once.
 - **What if a reader declares a conflict after finishing the review?** The conflict wins. The
   review stops counting, its folder leaves the packet, and someone else reads the application.
 - **Does a withdrawn reader's finished review still count?** Yes, and it stays in their packet.
@@ -24,12 +24,14 @@
    It's only short when nobody else may read it.
 3. A finished review is never reassigned to improve the balance.
 4. Nothing that a reader has written is ever deleted or overwritten.
-5. Only the documents meant for reviewers are copied into a packet.
+5. Only the documents meant for reviewers are copied into a packet, under whatever name.
 6. When someone withdraws, nobody else loses an application because of it.
 7. A preview changes nothing.
 8. Commas in a reader's connections never hide a conflict that would show if they were all semicolons.
 9. No reader is dealt an application that has one of their connections as whole, neighboring words
    of a party.
+10. When `status` exits with 0, each reader has been given the current version of every shared document
+    of every application that they hold.
 
 ## Other rules
 - Names are compared whatever their case, accents, spacing and punctuation, so `St Marks` matches the
@@ -58,10 +60,16 @@
 - Patterns in share.txt ignore the case of A to Z, and start at the application's folder. `*` doesn't
   enter subfolders, `**` does, and neither matches a hidden file. A link that matches is refused, but a
   pattern that matches nothing isn't.
-- A revised document replaces the clean copies. A copy that a reader has written on stays, and is
-  reported. A document that's no longer shared is set aside, and one that a reader lost is copied again.
-- If a reader's own file has the name of a document that's shared for the first time, it stays in the
-  document's place. That's reported until the run is applied, and then it counts as a marked copy.
+- A revised document replaces the clean copies. A document that's no longer shared is set aside, marked
+  or not, and so is a reader's own file of that name. One that a reader lost is copied again.
+- A document takes its own name again once that's free. Its second copy stays until the next revision,
+  which sets it aside if it's clean.
+- If a document goes back to a version that the reader still has, with their writing on it, they get no
+  copy. A clean second copy of the other version is set aside.
+- A reader who writes on a copy that an interrupted run made, before the next `--apply`, gets a second
+  copy, since nothing shows which version they wrote on.
+- A second copy's label goes before the name's last extension. A file, folder, link or shared document
+  can take its name. If the name would be too long, it's listed as not copied.
 - If a file, folder or link in a packet is in the way of a copy, it stays. `--apply` makes every other
   copy, lists that one as not copied, and exits with 3. A preview doesn't foresee this.
 - The hidden, half-written copy that a killed run may leave is set aside by the next `--apply`.

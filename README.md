@@ -68,7 +68,14 @@ The program makes these.
 |-|-|
 | `packets/READER/APPLICATION/` | The copies. Readers can add notes here, or write on the documents. |
 | `set-aside/READER/APPLICATION/N/` | Whatever has left a packet, with its notes. It's for the staff. |
-| `deal.json` | Who reads what, and who has finished or withdrawn. |
+| `deal.json` | Who reads what, who has finished or withdrawn, and which versions each reader was given. |
+
+A revision replaces the clean copies at the next `--apply`. If a reader wrote on an earlier version, or
+has a file of their own with a document's name, their file stays. The document is copied beside it as
+`proposal (new).txt`, or `proposal (new 2).txt` if that's taken, and the plan lists it under
+`New versions, beside the readers' own files`. From then on it's a copy like any other. Writing on the
+current version brings no second copy. In a round that an earlier release saved, a marked document that
+has had several versions gets one, once.
 
 A conflict that's declared late leaves the packet at the next `--apply`. Until then `status` reports it.
 Copies that a reader has renamed or moved within their packet leave too, unless they've also changed
@@ -99,8 +106,8 @@ an application has more readers than are required.
 who holds what, or finish a review that has a conflict. No other command saves `deal.json`.
 
 **In the packets:**
-- Every file that's put in is a document that matches a pattern of `share.txt`, with the same name
-  and bytes. It goes to a reader who holds its application, and has no conflict with it.
+- Every file that's put in is a document that matches a pattern of `share.txt`, with the same
+  bytes. It goes to a reader who holds its application, and has no conflict with it.
 - When `--apply` runs to its end, each folder that was found with a reader who has a conflict with it
   has been moved. Whatever is moved goes to `set-aside/`.
 - The program makes no call that deletes or replaces a file, other than to save `deal.json`.
@@ -109,6 +116,11 @@ who holds what, or finish a review that has a conflict. No other command saves `
 Of the files that are compared with the versions that have been shared, each that could only be a copy
 of a barred document is picked to be set aside, unless it's empty. Each that's picked is an exact copy.
 No version is ever dropped from `deal.json`.
+
+**`status` only finds nothing to do** if each review's folder has the current version of every shared
+document, as a clean copy or as a file that's recorded as having been one. A run only adds to that record
+what it found clean or has copied. For a round that an earlier release saved, the record starts as a
+guess, which NOTES.md describes.
 
 **`deal.json` is only accepted** if the list has everyone who holds a review, and hasn't respelled
 anyone who withdrew.
@@ -129,6 +141,8 @@ name, or any run of neighboring words of one party.
   review, and that the files end up matching the plan. One test draws readers writing, renaming,
   copying and deleting files between the staff's commands. Others add a crash, a power cut or two runs
   at once.
+- What a second copy is called, that it's only made when it's needed, and that an earlier release's
+  round opens.
 - That every file in a packet is compared, and that renamed copies, half-written ones and documents
   that are no longer shared really leave.
 - How even the loads are, and how few packets a repair disturbs. The search doesn't promise the best

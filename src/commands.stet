@@ -5,7 +5,7 @@ import ./balance { Slack }
 import ./deal { Deal, Progress, Required, Review, has_surplus, keeps_the_rules }
 import ./disk { Ledger }
 import ./lists
-import ./packets { PacketFile }
+import ./packets { Delivery }
 import ./plan { keeps_started, takes_only_surplus }
 import ./refusal { Refusal }
 import ./report
@@ -123,6 +123,17 @@ pub fn redeal(path: Path, request: Request, applies: Bool) -> Outcome {
       and every edition in loaded.editions { saved.editions.has(edition) }
   }
 
+  // A file is only recorded as given if it was found that way, or once it has been copied.
+  claim before disk.save_ledger(_, saved) {
+    last disk.read_packets returned found
+      and saved.handouts is some(handouts)
+      and every given, handout in handouts {
+        handout.digest is none
+          or found.handout(given) == handout
+          or disk.copy_in(document: handout.document, file: given) returned true
+      }
+  }
+
   // Reviews with notes stay, and only a rebalance takes any other from someone who could keep it.
   claim before disk.save_ledger(_, saved) {
     last disk.read_round returned listed
@@ -132,17 +143,17 @@ pub fn redeal(path: Path, request: Request, applies: Bool) -> Outcome {
       and (request is :rebalance or takes_only_surplus(listed, loaded.deal, saved.deal))
   }
 
-  claim before disk.copy_in(_, file, _) {
+  claim before disk.copy_in(_, _, file, _) {
     last disk.read_round returned listed
       and listed.allows(file.review.reader, file.review.application)
   }
 
   // Each copy is of a document that share.txt lists, for a reader who holds it in the saved deal.
-  claim before disk.copy_in(_, file, _) {
-    last disk.read_share_list returned share_list and share_list.shares(file.path)
+  claim before disk.copy_in(_, document, _, _) {
+    last disk.read_share_list returned share_list and share_list.shares(document)
   }
 
-  claim before disk.copy_in(_, file, _) {
+  claim before disk.copy_in(_, _, file, _) {
     last disk.save_ledger(_, saved) returned _
       and saved.deal.holds(file.review.reader, file.review.application)
   }
@@ -176,18 +187,25 @@ pub fn redeal(path: Path, request: Request, applies: Bool) -> Outcome {
   was = ledger.deal
   now = plan_request(round, was, packets.started_reviews(), request)
   filing = packets.filing_for(round, now, library)
-  var blocked = List<PacketFile>()
+  var blocked = Set<Delivery>()
   if applies {
     // The deal is saved first, so that after a crash the next run finishes the same one.
-    disk.save_ledger(folder, Ledger { deal: now, editions: packets.editions })
-    blocked = disk.carry_out(folder, filing, library) catch e {
+    begun = Ledger {
+      deal: now,
+      editions: packets.editions,
+      handouts: packets.handouts_during(filing),
+    }
+
+    disk.save_ledger(folder, begun)
+    {
+      blocked = disk.carry_out(folder, filing, library)
+      done = Ledger { ..begun, handouts: packets.handouts_after(filing, blocked, library) }
+      if done != begun { disk.save_ledger(folder, done) }
+    } catch e {
       fail Refusal("{e.unquoted()}. The deal is saved: run `deal --apply` to finish the packets")
     }
   }
 
-  // A stray that has a document's name isn't left in place, as a copy replaces it.
-  marked = packets.marked_and_revised(now, library, ledger.editions)
-    .filter(file => not filing.copies.has(file))
   text = report.join([
     report.changes(round, was, now),
     report.documents(library),
@@ -195,7 +213,7 @@ pub fn redeal(path: Path, request: Request, applies: Bool) -> Outcome {
     report.loads(round, now),
     report.set_aside(filing, packets),
     report.strays(filing.strays_out),
-    report.marked_and_revised(marked),
+    report.second_copies(round, filing.copies),
     report.shortages(round, now),
     report.blocked_copies(blocked),
     report.closing_line(filing.copies.size - blocked.size, applies),
@@ -205,6 +223,14 @@ pub fn redeal(path: Path, request: Request, applies: Bool) -> Outcome {
 }
 
 pub fn status(path: Path) -> Outcome {
+  // It only passes if each reader has been given the current version of all that they're to read.
+  claim if succeeds and not result.needs_attention {
+    last disk.read_library returned documents
+      and last disk.read_ledger returned loaded
+      and last disk.read_packets returned found
+      and found.are_up_to_date(loaded.deal, documents)
+  }
+
   folder = io.Folder.open_to_read(path)
   _lock = folder.lock(shared: true)
   round = disk.read_round(folder)
@@ -291,6 +317,7 @@ pub fn change_record(path: Path, entry: Entry) -> Outcome {
     last disk.read_round returned listed
       and last disk.read_ledger returned loaded
       and identical(saved.editions, loaded.editions)
+      and identical(saved.handouts, loaded.handouts)
       and moves_nothing(loaded.deal, saved.deal)
       and follows_entry(listed, loaded.deal, entry, saved.deal)
   }

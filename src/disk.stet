@@ -5,7 +5,10 @@ import json { Json }
 import sha256
 import ./deal { Deal, Review }
 import ./lists
-import ./packets { Edition, Files, Filing, PacketFile, Packets, Place, current_editions }
+import ./packets {
+  Delivery, Edition, Files, Filing, Handouts, PacketFile, Packets, Place, current_editions,
+  presumed_handouts,
+}
 import ./refusal { Refusal }
 import ./round { Round }
 import ./sharing { Digest, Documents, Library, ShareList, share_file }
@@ -16,7 +19,11 @@ const ledger_file = "deal.json"
 pub const aside_folder = "set-aside"
 
 // All that's remembered from one run to the next.
-pub data Ledger { deal: Deal, editions: Set<Edition> }
+pub data Ledger {
+  deal: Deal,
+  editions: Set<Edition>,
+  handouts: Handouts? = none,  // Earlier releases didn't record them.
+}
 
 Ledger is Json { is_saved = true }
 
@@ -160,7 +167,8 @@ fn review_folder(review: Review) -> Text { "{packets_folder}/{review.reader}/{re
 pub fn read_packets(folder: io.Folder, round: Round, ledger: Ledger, library: Library) -> Packets {
   editions = ledger.editions.union(current_editions(library))
   applications = Set.of(editions.map(edition => edition.application))
-  var folders = Map<Review, Files>(), elsewhere = Map<Place, Digest>()
+  var folders = Map<Review, Files>(), subfolders = Set<PacketFile>()
+  var elsewhere = Map<Place, Digest>()
   for reader in Set.of(round.readers.keys() + ledger.deal.withdrawn) {
     entries = folder.list("{packets_folder}/{reader}") catch io.Error { reason: :missing, .. } {
       continue
@@ -170,7 +178,10 @@ pub fn read_packets(folder: io.Folder, round: Round, ledger: Ledger, library: Li
       if not applications.has(entry.name) { continue }
 
       review = Review { reader, application: entry.name }
-      if entry.stat.kind is :folder { folders[review] = read_files(folder, review_folder(review)) }
+      if entry.stat.kind is :folder {
+        folders[review] = read_files(folder, review, edit subfolders)
+      }
+
       if entry.stat.kind is :link { folders[review] = Map.of_pairs([("", none)]) }
     }
 
@@ -179,7 +190,8 @@ pub fn read_packets(folder: io.Folder, round: Round, ledger: Ledger, library: Li
     }
   }
 
-  Packets { folders, elsewhere, editions }
+  handouts = ledger.handouts else presumed_handouts(ledger.deal, ledger.editions)
+  Packets { folders, subfolders, elsewhere, editions, handouts }
 }
 
 // The rest of a packet is its reader's business, so what they keep private there, or remove as it's
@@ -206,10 +218,14 @@ fn read_rest(folder: io.Folder, packet: Str, applications: Set<Text>) -> Map<Tex
   files
 }
 
-fn read_files(folder: io.Folder, top: Str) -> Files {
+fn read_files(folder: io.Folder, review: Review, edit subfolders: Set<PacketFile>) -> Files {
+  top = review_folder(review)
   var files: Files = Map()
   for entry in folder.walk(top, _ => true) {
-    if entry.stat.kind is :folder { continue }
+    if entry.stat.kind is :folder {
+      subfolders.add(PacketFile { review, path: entry.name })
+      continue
+    }
 
     files[entry.name] = if entry.stat.kind is :file {
       digest_of(folder, "{top}/{entry.name}")
@@ -223,10 +239,17 @@ fn read_files(folder: io.Folder, top: Str) -> Files {
 
 // Takes out before it copies in, so that a full disk can't leave a conflict in a packet. Returns
 // the copies that something of a reader's was in the way of.
-pub fn carry_out(folder: io.Folder, filing: Filing, library: Library) -> List<PacketFile> {
+pub fn carry_out(folder: io.Folder, filing: Filing, library: Library) -> Set<Delivery> {
   claim if succeeds {
     every review in filing.folders_out {
       io.Folder.rename_new(from: review_folder(review)) returned _
+    }
+  }
+
+  claim if succeeds {
+    every delivery in filing.copies {
+      result.has(delivery)
+        or copy_in(document: delivery.document, file: delivery.file) returned true
     }
   }
 
@@ -243,9 +266,9 @@ pub fn carry_out(folder: io.Folder, filing: Filing, library: Library) -> List<Pa
     set_file_aside(folder, file.review, review_folder(file.review), file.path)
   }
 
-  var blocked = List<PacketFile>()
-  for file in filing.copies {
-    if not copy_in(folder, file, library) { blocked.push(file) }
+  var blocked = Set<Delivery>()
+  for delivery in filing.copies {
+    if not copy_in(folder, delivery.document, delivery.file, library) { blocked.add(delivery) }
   }
 
   // An interrupted run may have left changes that show, but that a power cut could still undo.
@@ -273,22 +296,22 @@ fn next_aside_name(folder: io.Folder, review: Review) -> Text {
 
 fn make_parent(folder: io.Folder, path: Str) { folder.make_folders(path.cut_last('/').0) }
 
-// Returns false if something else has the document's name, or that of a folder above it. Running
-// again wouldn't help, so to fail would keep every later document from its reader.
-fn copy_in(folder: io.Folder, file: PacketFile, library: Library) -> Bool {
-  // It writes just the bytes of that document, under the same name in that review's folder.
+// Returns false if the file's name is too long, or something else has it or that of a folder above
+// it. Running again wouldn't help, so to fail would keep every later document from its reader.
+fn copy_in(folder: io.Folder, document: Text, file: PacketFile, library: Library) -> Bool {
+  // It writes just the bytes of that document, to that file in a folder of the same application.
   claim before io.Folder.save_new(path: to, data: written) {
     to == "packets/{file.review.reader}/{file.review.application}/{file.path}"
       and last io.Folder.read(path: from) returned original
-      and from == "applications/{file.review.application}/{file.path}"
+      and from == "applications/{file.review.application}/{document}"
       and written == original
   }
 
-  source = "{applications_folder}/{file.review.application}/{file.path}"
+  source = "{applications_folder}/{file.review.application}/{document}"
   contents = folder.read(source)
 
   // A copy that isn't in the ledger would later be mistaken for the reader's work.
-  if codec.hex(sha256.sha256(contents)) != library[file.review.application].shared[file.path] {
+  if codec.hex(sha256.sha256(contents)) != library[file.review.application].shared[document] {
     fail folder.error(source, :changed)
   }
 
@@ -296,7 +319,7 @@ fn copy_in(folder: io.Folder, file: PacketFile, library: Library) -> Bool {
   {
     make_parent(folder, target)
     folder.save_new(target, contents)
-  } catch io.Error { reason: :exists | :not_folder | :link, .. } {
+  } catch io.Error { reason: :exists | :not_folder | :link | :invalid, .. } {
     return false
   }
 

@@ -25,6 +25,7 @@ table Name | path: Str {
   proposal | "proposal.txt"
   letter   | "letters/mayor.txt"
   budget   | "budget.txt"
+  second   | "letters/mayor (new).txt"
   letters  | "letters"                 // a file in place of a folder
   page     | "proposal.txt/page1.txt"  // a folder in place of a file
 }
@@ -103,9 +104,19 @@ fn folder_of(files: Snapshot, person: Person, grant: Grant) -> Snapshot {
   files_under(files, "packets/{person.name}/{grant.name}/")
 }
 
-fn has_notes(files: Snapshot, person: Person, grant: Grant) -> Bool {
+// The document that a run put under this name, or else the name itself.
+fn Office.document_at(self, person: Person, grant: Grant, name: Str) -> Text {
+  text = folder_of(@originals, person, grant).get(name) else return name
+  text.trim_prefix("{grant.name}/").cut(',').0
+}
+
+fn Office.writing_in(self, files: Snapshot, person: Person, grant: Grant) -> Snapshot {
   folder_of(files, person, grant)
-    .any((name, text) => name != Name.hidden.path and is_writing(grant, name, text))
+    .filter((name, text) => is_writing(grant, @document_at(person, grant, name), text))
+}
+
+fn Office.has_notes(self, files: Snapshot, person: Person, grant: Grant) -> Bool {
+  @writing_in(files, person, grant).any((name, _) => name != Name.hidden.path)
 }
 
 fn has_row(report: Str, title: Str, row: Str) -> Bool {
@@ -116,9 +127,9 @@ fn has_row(report: Str, title: Str, row: Str) -> Bool {
 data Office {
   shared: List<Document> = [],
   conflicts: List<(Person, Grant)> = [],
-  handed_out: Set<Text> = Set(),       // the text of each edition that a run has shared
+  originals: Snapshot = Map(),  // each copy in the packets, as it was when a run last saw it clean
   given: Set<(Person, Text)> = Set(),  // the text of each file that a run has put in their packet
-  steps_taken: Int = 0,                // This makes each text different.
+  steps_taken: Int = 0,  // This makes each text different.
 }
 
 // One command, with the files and the deal before and after it.
@@ -225,12 +236,7 @@ fn Office.apply(edit self, request: Request) {
     }
   }
 
-  for grant in Grant.all {
-    for document in @shared {
-      path = "{grant.name}/{document.path}"
-      if @handed_out.add(before["applications/{path}"]) { check_new_edition(run, path) }
-    }
-  }
+  @originals.retain((path, _) => run.after.has(path))
 }
 
 fn Office.note_copies(edit self, before: Snapshot, after: Snapshot) {
@@ -238,6 +244,17 @@ fn Office.note_copies(edit self, before: Snapshot, after: Snapshot) {
     for path, text in after {
       if path.starts_with("packets/{person.name}/") and before.get(path) != text {
         @given.add((person, text))
+        @originals[path] = text
+      }
+    }
+
+    // A reader may also have put back a clean copy.
+    for grant in Grant.all {
+      writing = @writing_in(after, person, grant)
+      for name, text in folder_of(after, person, grant) {
+        if not writing.has(name) {
+          @originals["packets/{person.name}/{grant.name}/{name}"] = text
+        }
       }
     }
   }
@@ -259,15 +276,6 @@ fn Office.checked_status(self) -> Text {
   }
 
   status.text
-}
-
-// The staff are told of each reader who doesn't get it because their own writing has its name.
-fn check_new_edition(run: Run, path: Str) {
-  for person in Person.all {
-    text = run.after.get("packets/{person.name}/{path}") else continue
-    is_reported = has_row(run.printed, "Marked by the reader", "{person.name} {path}")
-    expect is_reported == (text != run.before["applications/{path}"])
-  }
 }
 
 // Whether this is the text of a document that's withheld, or that the reader has a conflict with.
@@ -304,7 +312,7 @@ fn Office.check_other_files(self, run: Run) {
 fn Office.check_seat(self, run: Run, person: Person, grant: Grant) {
   holds = run.now.holds(person.name, grant.name)
   may_lose = run.now.required < run.was.required
-    or (run.request is :rebalance and not has_notes(run.before, person, grant))
+    or (run.request is :rebalance and not @has_notes(run.before, person, grant))
   if @conflicts.has((person, grant)) or run.now.withdrawn.has(person.name) {
     expect not holds
   } else if run.was.holds(person.name, grant.name) and not may_lose {
@@ -312,7 +320,7 @@ fn Office.check_seat(self, run: Run, person: Person, grant: Grant) {
   }
 
   expect has_row(run.status, "Reviews", "{person.name} {grant.name} 10 pages has notes")
-    == has_notes(run.after, person, grant)
+    == @has_notes(run.after, person, grant)
 }
 
 // Writing stays where it is. It's only set aside with its review, or with a document that's
@@ -320,11 +328,13 @@ fn Office.check_seat(self, run: Run, person: Person, grant: Grant) {
 fn Office.check_writing(self, run: Run, person: Person, grant: Grant) {
   kept = folder_of(run.after, person, grant)
   aside = files_under(run.after, "set-aside/{person.name}/{grant.name}/")
-  for name, text in folder_of(run.before, person, grant) {
-    if not is_writing(grant, name, text) or kept.get(name) == text { continue }
+  for name, text in @writing_in(run.before, person, grant) {
+    if kept.get(name) == text { continue }
     if @is_off_limits(person, text) { continue }
 
-    is_withheld = Document.all.any(document => document.path == name and not @shared.has(document))
+    original = @document_at(person, grant, name)
+    is_withheld =
+      Document.all.any(document => document.path == original and not @shared.has(document))
     expect is_withheld or not run.now.holds(person.name, grant.name)
     expect aside.any((path, moved) => path.cut('/').1 == name and moved == text)
   }
@@ -338,20 +348,51 @@ fn Office.check_documents(self, run: Run, person: Person, grant: Grant) {
     return
   }
 
-  var expected = folder_of(run.before, person, grant)
-    .filter((name, text) => is_writing(grant, name, text) and files.has(name))
-    .filter((_, text) => not @is_off_limits(person, text))
-  for document in @shared {
-    path = "{grant.name}/{document.path}"
+  latest = files_under(run.before, "applications/{grant.name}/")
+    .filter((name, _) => @shared.any(document => document.path == name))
+  writing = @writing_in(run.before, person, grant)
+  staying = folder_of(run.before, person, grant).filter((name, text) => {
+    if writing.has(name) { return files.has(name) and not @is_off_limits(person, text) }
+    latest.get(@document_at(person, grant, name)) == text
+  })
+
+  originals = folder_of(@originals, person, grant)
+  var expected = copy staying
+  for document, text in latest {
+    path = "{grant.name}/{document}"
     target = "packets/{person.name}/{path}"
     is_blocked = Fs.is_folder("r/{target}") or not obstacles(run.after, target).is_empty()
     expect has_row(run.printed, "NOT COPIED", "{person.name} {path}") == is_blocked
-    if not is_blocked and not expected.has(document.path) {
-      expected[document.path] = run.before["applications/{path}"]
+    if is_blocked { continue }
+
+    if not staying.has(document) {
+      expected[document] = text
+    } else if not staying.any((name, _) => originals.get(name) == text) {
+      name = @second_name(run, person, grant, document, staying)
+      expect has_row(run.printed, "New versions", "{person.name} {grant.name}/{name}")
+      expected[name] = text
     }
   }
 
   expect files == expected
+}
+
+// That of the second copy that it replaces, or else the first that's free.
+fn Office.second_name(
+  self,
+  run: Run,
+  person: Person,
+  grant: Grant,
+  document: Str,
+  staying: Snapshot,
+) -> Text {
+  found = folder_of(run.before, person, grant)
+  names = ["new", "new 2", "new 3"].map(label => document.replace(".txt", " ({label}).txt"))
+  replaced = names.last_where(name => {
+    found.has(name) and not staying.has(name) and @document_at(person, grant, name) == document
+  })
+
+  replaced else names.first_where(name => not found.has(name)) else panic("no step takes them all")
 }
 
 fn play_out(steps: [Step]) {
@@ -416,7 +457,7 @@ test "a document that changes during a run isn't copied, as it would pass for a 
   put("applications/choir/proposal.txt", "Hymns")
   file = PacketFile { review: Review { reader: "cy", application: "choir" }, path: "proposal.txt" }
 
-  expect copy_in(top, file, library) fails io.Error { reason: :changed, .. }
+  expect copy_in(top, file.path, file, library) fails io.Error { reason: :changed, .. }
   expect folder_of(snapshot(), :cy, :choir).is_empty()
 }
 

@@ -1,4 +1,6 @@
 // These tests run the real main on a simulated machine.
+import codec
+import sha256
 import server/scenarios {
   CommandResult, check_all_or_nothing, check_concurrent, main_host, count_files_containing,
   read_file, remove_file, run_command, start_command, write_file,
@@ -403,12 +405,130 @@ test "a late document is copied beside a reader's own files, under the first nam
   })
 }
 
+const second_copy = "r/packets/Ben/clinic/proposal (new).txt"
+
+// Ben wrote on the clinic's proposal, and has been given its revision as well.
+fn with_second_copy(scene: fn()) {
+  with_clinic(() => {
+    write_file("r/packets/Ben/clinic/proposal.txt", "Who drives?")
+    write_file("r/applications/clinic/proposal.txt", "Revised")
+    _ = output_of("r deal --apply")
+    scene()
+  })
+}
+
+test "a second copy isn't notes until it's written on" with scenarios {
+  with_second_copy(() => {
+    remove_file("r/packets/Ben/clinic/proposal.txt")
+    _ = output_of("r deal --apply")
+    expect not output_of("r status").contains("has notes")
+
+    write_file(second_copy, "Better")
+    expect output_of("r status").contains("Ben  clinic  10 pages  has notes")
+  })
+}
+
+test "a second copy that's written on stays, and only a revision brings another" with scenarios {
+  with_second_copy(() => {
+    write_file(second_copy, "Better")
+    _ = output_of("r finish Ben clinic")
+    expect output_of("r deal --apply").ends_with("Copied 0 documents.\n")
+
+    for revision in ["Third", "Fourth"] {
+      write_file("r/applications/clinic/proposal.txt", revision)
+      _ = output_of("r deal --apply")
+      expect read_file("r/packets/Ben/clinic/proposal (new 2).txt") == revision
+      expect read_file(second_copy) == "Better" and packet_files().size == 4
+    }
+  })
+}
+
+test "a second copy leaves when it's barred or no longer shared, marked or not" with scenarios {
+  text = each("Revised", "Better")
+  (list, changed) = each(
+    ("r/share.txt", "budget.txt"),
+    ("r/readers.csv", "reader,subjects,connections\nAda,,\nBen,,clinic\nDev,,\n"),
+  )
+  with_second_copy(() => {
+    write_file(second_copy, text)
+    write_file("r/applications/clinic/budget.txt", "Sums")
+    write_file(list, changed)
+    _ = output_of("r deal --apply")
+    expect not packet_files().any(path => path.starts_with("Ben/clinic/proposal"))
+    expect read_file("r/set-aside/Ben/clinic/1/proposal (new).txt") == text
+  })
+}
+
+test "an empty folder or another document can take a second copy's name" with scenarios {
+  is_folder = each(true, false)
+  with_clinic(() => {
+    if is_folder {
+      main_host().edit_disk((edit fake) => { fake.folders[second_copy] = true })
+    } else {
+      write_file("r/share.txt", "*.txt")
+      write_file("r/applications/clinic/proposal (new).txt", "Another")
+    }
+
+    write_file("r/packets/Ben/clinic/proposal.txt", "Who drives?")
+    write_file("r/applications/clinic/proposal.txt", "Revised")
+    _ = output_of("r deal --apply")
+    expect read_file("r/packets/Ben/clinic/proposal (new 2).txt") == "Revised"
+    _ = output_of("r status")
+  })
+}
+
+test "a second copy doesn't keep out a later document that has its name" with scenarios {
+  with_second_copy(() => {
+    write_file("r/share.txt", "*.txt")
+    write_file("r/applications/clinic/proposal (new).txt", "Another")
+    _ = output_of("r deal --apply")
+    expect read_file(second_copy) == "Revised"
+    expect read_file("r/packets/Ben/clinic/proposal (new) (new).txt") == "Another"
+    _ = output_of("r status")
+  })
+}
+
+fn saved_edition(document: Str, text: Str) -> Text {
+  digest = codec.hex(sha256.sha256(text))
+  "\{\"application\": \"clinic\", \"document\": \"{document}\", \"digest\": \"{digest}\"}"
+}
+
+test "in an earlier release's round, a marked document with several versions is copied once"
+    with scenarios {
+  editions = [
+    saved_edition("proposal.txt", "A draft"),
+    saved_edition("proposal.txt", "Please fund us"),
+    saved_edition("budget.txt", "Sums"),
+  ]
+  with_clinic(() => {
+    write_file("r/applications/clinic/budget.txt", "Sums")
+    _ = output_of("r deal --apply")
+    write_file(
+      "r/deal.json",
+      `{"deal": {"required": 2, "withdrawn": [], `
+        + `"panels": {"clinic": {"Ada": "unfinished", "Ben": "unfinished"}}}, `
+        + "\"editions\": [{editions.join(", ")}]}",
+    )
+    write_file("r/packets/Ben/clinic/proposal.txt", "Who drives?")
+    write_file("r/packets/Ben/clinic/budget.txt", "Too much")
+    _ = output_of("r finish Ada clinic")
+    expect run_command("r status").exit_code == 3
+
+    expect output_of("r deal --apply")
+      .ends_with("own files\n  Ben  clinic/proposal (new).txt\n\nApplied. Copied 1 document.\n")
+    write_file(second_copy, "The same")
+    write_file("r/packets/Ada/clinic/proposal.txt", "Good")
+    expect output_of("r deal --apply").ends_with("Copied 0 documents.\n")
+  })
+}
+
 test "a revised document replaces clean copies, but not one with notes on it" with scenarios {
   with_dealt_round(() => {
     write_file("r/packets/Ada/choir/proposal.txt", "Songs (which?)")
     for revision in ["Hymns", "Carols"] {
       write_file("r/applications/choir/proposal.txt", revision)
-      expect output_of("r deal --apply").contains("latest version\n  Ada  choir/proposal.txt\n")
+      expect output_of("r deal --apply").contains("own files\n  Ada  choir/proposal (new).txt\n\n")
+      expect read_file("r/packets/Ada/choir/proposal (new).txt") == revision
       expect read_file("r/packets/Ada/choir/proposal.txt") == "Songs (which?)"
       expect read_file("r/packets/Ben/choir/proposal.txt") == revision
     }
@@ -423,7 +543,7 @@ test "a reader's file that has the name of a late document is reported" with sce
     write_file("r/packets/Ada/choir/proposal.txt", "Songs (which?)")
     write_file("r/applications/choir/letters/vicar.txt", "They sing well")
     expect output_of("r deal --apply")
-      .contains("latest version\n  Ada  choir/letters/vicar.txt\n\n")
+      .contains("own files\n  Ada  choir/letters/vicar (new).txt\n\n")
     expect read_file("r/packets/Ada/choir/letters/vicar.txt") == "Ask for this"
     expect read_file("r/packets/Ben/choir/letters/vicar.txt") == "They sing well"
   })
@@ -709,6 +829,23 @@ test "whatever interrupts a revision, status only passes once each reader has it
     expect packet_files() == revised + ["Ben/clinic/proposal.txt"]
     expect revised.all(path => read_file("r/packets/{path}") == "Revised")
     expect read_file("r/packets/Ben/clinic/proposal.txt") == "Who drives?"
+  })
+}
+
+test "whatever interrupts a second copy, it can be taken back after it's written on"
+    with scenarios {
+  with_clinic(() => {
+    write_file("r/packets/Ben/clinic/budget.txt", "Ben's own sums")
+    write_file("r/applications/clinic/budget.txt", "Salaries")
+    simulate(() => { _ = run_command("r deal --apply") })
+
+    copied = "r/packets/Ben/clinic/budget (new).txt"
+    if read_file(copied) is not none { write_file(copied, "Salaries (high!)") }
+    write_file("r/share.txt", "proposal.txt")
+    _ = output_of("r deal --apply")
+    expect count_files_containing("Ben's own sums") == 1
+    expect packet_files().filter(path => path != "Ben/clinic/budget.txt")
+      == ["Ada/clinic/proposal.txt", "Ben/clinic/proposal.txt"]
   })
 }
 

@@ -18,21 +18,32 @@ pub type Files = Map<Text, Digest?>
 // `path` starts at the top of the reader's packet.
 pub data Place { reader: Text, path: Text }
 
+// What a file was when its reader was given it, which it no longer shows once they write on it. It
+// has no digest if the copy may not have been made.
+pub data Handout { document: Text, digest: Digest? = none }
+
+pub type Handouts = Map<PacketFile, Handout>
+
 // What the packets hold now, and every edition that may have been put in them.
 pub data Packets {
   folders: Map<Review, Files>,
+  subfolders: Set<PacketFile> = Set(),    // the folders inside those
   elsewhere: Map<Place, Digest> = Map(),  // the files outside the applications' folders
   editions: Set<Edition>,
+  handouts: Handouts = Map(),  // as the last run recorded them
 }
 
 // An exact copy, under another name, of a document that its reader may not see.
 pub data Stray { place: Place, edition: Edition }
 
+// A copy to make. The file has the document's name, unless another file keeps that.
+pub data Delivery { document: Text, file: PacketFile }
+
 pub data Filing {
   folders_out: List<Review>,
   strays_out: List<Stray> = [],
   files_out: List<PacketFile>,
-  copies: List<PacketFile>,
+  copies: List<Delivery>,
 }
 
 // All empty files are alike, so none shows where it came from.
@@ -60,10 +71,19 @@ pub fn current_editions(library: Library) -> Set<Edition> {
   editions
 }
 
+// The document that a file stands for. It's the one that has its name, unless it's a second copy.
+fn Packets.document_of(self, file: PacketFile) -> Text {
+  @handouts.get(file)?.document else file.path
+}
+
 spec fn Packets.is_clean_copy(self, file: PacketFile) -> Bool {
   @folders.get(file.review) is some(files)
     and files.get(file.path) is some(some(digest))
-    and @editions.has(Edition { application: file.review.application, document: file.path, digest })
+    and @editions.has(Edition {
+      application: file.review.application,
+      document: @document_of(file),
+      digest,
+    })
 }
 
 spec fn Packets.shows_writing(self, review: Review) -> Bool {
@@ -101,7 +121,37 @@ fn Packets.has_file(self, file: PacketFile) -> Bool {
 
 fn Packets.is_readers_work(self, file: PacketFile) -> Bool {
   digest = @folders[file.review][file.path] else return true
-  not @editions.has(Edition { application: file.review.application, document: file.path, digest })
+  not @editions.has(Edition {
+    application: file.review.application,
+    document: @document_of(file),
+    digest,
+  })
+}
+
+// A clean copy shows what its reader was given. For any other file, there's only the record.
+pub fn Packets.handout(self, file: PacketFile) -> Handout? {
+  files = try @folders.get(file.review)
+  digest = try files.get(file.path)
+  if @is_readers_work(file) { return @handouts.get(file) }
+  Handout { document: @document_of(file), digest }
+}
+
+fn current_digest(usual: PacketFile, library: Library) -> Digest? {
+  documents = try library.get(usual.review.application)
+  documents.shared.get(usual.path)
+}
+
+// Some file in the same folder is this document's current version, or was until it was written on.
+spec fn Packets.has_current(self, usual: PacketFile, library: Library) -> Bool {
+  current_digest(usual, library) is some(digest) and any file: PacketFile {
+    file.review == usual.review and @handout(file) == Handout { document: usual.path, digest }
+  }
+}
+
+pub spec fn Packets.are_up_to_date(self, deal: Deal, library: Library) -> Bool {
+  every usual: PacketFile {
+    if belongs_in_packet(usual.review, usual.path, deal, library) { @has_current(usual, library) }
+  }
 }
 
 // How many editions there are, by application and document.
@@ -109,6 +159,25 @@ fn edition_counts(editions: Set<Edition>) -> Map<(Text, Text), Int> {
   var counts = Map<(Text, Text), Int>()
   for edition in editions { counts.increment((edition.application, edition.document)) }
   counts
+}
+
+// For a round that was saved with no handouts. If a document has had several editions, nobody can
+// tell which one a reader wrote on.
+pub fn presumed_handouts(deal: Deal, editions: Set<Edition>) -> Handouts {
+  counts = edition_counts(editions)
+  var handouts: Handouts = Map()
+  for edition in editions {
+    Edition { application, document, digest } = edition
+    panel = deal.panels.get(application) else continue
+    if counts[(application, document)] > 1 { continue }
+
+    for reader, _ in panel {
+      file = PacketFile { review: Review { reader, application }, path: document }
+      handouts[file] = Handout { document, digest }
+    }
+  }
+
+  handouts
 }
 
 fn Packets.files_in_held_folders(self, deal: Deal) -> List<PacketFile> {
@@ -122,16 +191,18 @@ fn Packets.files_in_held_folders(self, deal: Deal) -> List<PacketFile> {
   found
 }
 
-// The files, in the folders that stay, that have the name of a document, past or present.
+// The files, in the folders that stay, that stand for a document, past or present.
 fn Packets.handed_out_files(self, deal: Deal) -> List<PacketFile> {
   counts = edition_counts(@editions)
-  @files_in_held_folders(deal).filter(file => counts.has((file.review.application, file.path)))
+  @files_in_held_folders(deal)
+    .filter(file => counts.has((file.review.application, @document_of(file))))
 }
 
 // A run that's killed as it copies leaves a hidden file, with some or all of the document.
-fn is_half_written(file: PacketFile, library: Library) -> Bool {
+fn Packets.is_half_written(self, file: PacketFile, library: Library) -> Bool {
   name = file.path.cut_last('/').1 else file.path
-  file_trees.is_unfinished(name) and not is_shared(file.review.application, file.path, library)
+  file_trees.is_unfinished(name)
+    and not is_shared(file.review.application, @document_of(file), library)
 }
 
 fn is_shared(application: Str, document: Str, library: Library) -> Bool {
@@ -141,25 +212,8 @@ fn is_shared(application: Str, document: Str, library: Library) -> Bool {
 // A document leaves if it's no longer shared, or if it's an unmarked copy of an older edition.
 fn Packets.is_stale(self, file: PacketFile, library: Library) -> Bool {
   documents = library.get(file.review.application) else return true
-  current = documents.shared.get(file.path) else return true
+  current = documents.shared.get(@document_of(file)) else return true
   @folders[file.review][file.path] != current and not @is_readers_work(file)
-}
-
-// A reader's files that keep out a document which they may not have seen, as it has been revised or
-// is being shared for the first time. `earlier` holds the editions from before this run.
-pub fn Packets.marked_and_revised(
-  self,
-  deal: Deal,
-  library: Library,
-  earlier: Set<Edition>,
-) -> List<PacketFile> {
-  counts = edition_counts(@editions)
-  earlier_counts = edition_counts(earlier)
-  @handed_out_files(deal).filter(file => {
-    name = (file.review.application, file.path)
-    may_be_unseen = counts[name] > 1 or not earlier_counts.has(name)
-    may_be_unseen and @is_readers_work(file) and not @is_stale(file, library)
-  })
 }
 
 fn may_see(round: Round, library: Library, reader: Str, edition: Edition) -> Bool {
@@ -236,50 +290,206 @@ fn Packets.strays(self, round: Round, library: Library, files: Map<Place, Digest
   found
 }
 
-pub spec fn belongs_in_packet(file: PacketFile, deal: Deal, library: Library) -> Bool {
-  deal.holds(file.review.reader, file.review.application)
-    and library.get(file.review.application) is some(documents)
-    and documents.shared.has(file.path)
+spec fn belongs_in_packet(review: Review, document: Str, deal: Deal, library: Library) -> Bool {
+  deal.holds(review.reader, review.application)
+    and library.get(review.application) is some(documents)
+    and documents.shared.has(document)
 }
 
 fn wanted_files(deal: Deal, library: Library) -> List<PacketFile> {
-  claim every file in result { belongs_in_packet(file, deal, library) }
+  claim every file: PacketFile {
+    result.has(file) == belongs_in_packet(file.review, file.path, deal, library)
+  }
 
   var wanted = List<PacketFile>()
   for application, documents in library {
-    panel = deal.panels.get(application) else continue
-    for reader, _ in panel {
-      for document, _ in documents.shared {
-        wanted.push(PacketFile { review: Review { reader, application }, path: document })
-      }
+    invariant every file: PacketFile {
+      wanted.has(file)
+        == (belongs_in_packet(file.review, file.path, deal, library)
+          and not _rest.has(file.review.application))
     }
+
+    panel = deal.panels.get(application) else continue
+    paths = documents.shared.keys()
+    wanted += panel.keys().flat_map(reader => paths.map(path => PacketFile {
+      review: Review { reader, application },
+      path,
+    }))
   }
 
   wanted
 }
 
+// The first is `letters/mayor (new).txt`, and the next `letters/mayor (new 2).txt`.
+fn second_name(document: Str, number: Int) -> Text {
+  label = if number == 1 { "(new)" } else { "(new {number})" }
+  (stem, some(extension)) = document.cut_last('.') else return "{document} {label}"
+  is_extension = not (stem.is_empty() or stem.ends_with("/") or extension.has('/'))
+  if is_extension { "{stem} {label}.{extension}" } else { "{document} {label}" }
+}
+
+fn Packets.free_place_beside(self, taken: PacketFile, library: Library) -> PacketFile {
+  claim result.review == taken.review and not @has_file(result)
+
+  var number = 1
+  loop {
+    file = PacketFile { review: taken.review, path: second_name(taken.path, number) }
+    if not (@has_file(file) or @subfolders.has(file) or has_shared_name(file, library)) {
+      return file
+    }
+
+    number += 1
+  }
+}
+
+fn has_shared_name(file: PacketFile, library: Library) -> Bool {
+  is_shared(file.review.application, file.path, library)
+}
+
+// Where this file would be if it had its document's name.
+fn Packets.usual_place(self, file: PacketFile) -> PacketFile {
+  PacketFile { review: file.review, path: @document_of(file) }
+}
+
+// The usual places of the documents whose current version stays in the folder, clean or marked.
+fn Packets.already_given(
+  self,
+  deal: Deal,
+  library: Library,
+  leaving: Set<PacketFile>,
+) -> Set<PacketFile> {
+  claim every usual in result { @has_current(usual, library) }
+
+  var given = Set<PacketFile>()
+  for file in @files_in_held_folders(deal) {
+    usual = @usual_place(file)
+    digest = current_digest(usual, library) else continue
+    if @handout(file) == Handout { document: usual.path, digest } and not leaving.has(file) {
+      given.add(usual)
+    }
+  }
+
+  given
+}
+
+// A document takes its own name whenever that's free. Otherwise it goes beside the file that has
+// it, unless the reader already has the current version, clean or marked.
+fn Packets.deliveries(
+  self,
+  deal: Deal,
+  library: Library,
+  leaving: Set<PacketFile>,
+) -> List<Delivery> {
+  claim every delivery in result {
+    belongs_in_packet(delivery.file.review, delivery.document, deal, library)
+  }
+
+  claim if result.is_empty() { @are_up_to_date(deal, library) }
+
+  given = @already_given(deal, library, leaving)
+  old_second_copies = leaving.filter(file => not has_shared_name(file, library)).keys()
+  reusable = Map.of(old_second_copies, file => (@usual_place(file), file))
+
+  files = wanted_files(deal, library)
+  var deliveries = List<Delivery>()
+  for at, wanted in files {
+    invariant if deliveries.is_empty() {
+      every done in files[..at] { given.has(done) }
+    }
+
+    if not @has_file(wanted) or leaving.has(wanted) {
+      deliveries.push(Delivery { document: wanted.path, file: wanted })
+    } else if not given.has(wanted) {
+      file = reusable.get(wanted) else @free_place_beside(wanted, library)
+      deliveries.push(Delivery { document: wanted.path, file })
+    }
+  }
+
+  deliveries
+}
+
 pub fn Packets.filing_for(self, round: Round, deal: Deal, library: Library) -> Filing {
-  claim every file in result.copies { belongs_in_packet(file, deal, library) }
+  claim every delivery in result.copies {
+    belongs_in_packet(delivery.file.review, delivery.document, deal, library)
+  }
+
+  claim if result.is_empty() { @are_up_to_date(deal, library) }
   claim every review, _ in @folders {
     result.folders_out.has(review) == not deal.holds(review.reader, review.application)
   }
 
-  // Apart from strays, only a clean copy leaves a folder that stays from under a shared name.
+  // Apart from strays, a shared document only leaves a folder that stays if it's a clean copy.
   claim every file in result.files_out {
-    if belongs_in_packet(file, deal, library) { @is_clean_copy(file) }
+    if belongs_in_packet(file.review, @document_of(file), deal, library) { @is_clean_copy(file) }
   }
 
   strays_out = @strays(round, library, @readers_files(deal))
   vacated = Set.of(strays_out.map(stray => stray.place))
   stale = Set.of(@handed_out_files(deal).filter(file => @is_stale(file, library)))
+  leaving = @files_in_held_folders(deal)
+    .filter(file => stale.has(file) or @is_half_written(file, library) or vacated.has(file.place()))
   Filing {
     folders_out: @folders.keys()
       .filter(review => not deal.holds(review.reader, review.application)),
     strays_out,
-    files_out: @files_in_held_folders(deal)
-      .filter(file => stale.has(file) or is_half_written(file, library))
-      .filter(file => not vacated.has(file.place())),
-    copies: wanted_files(deal, library)
-      .filter(file => not @has_file(file) or @is_stale(file, library) or vacated.has(file.place())),
+    files_out: leaving.filter(file => not vacated.has(file.place())),
+    copies: @deliveries(deal, library, Set.of(leaving)),
   }
+}
+
+fn Packets.found_handouts(self) -> Handouts {
+  claim every file, handout in result { @handout(file) == handout }
+
+  var handouts: Handouts = Map()
+  for review, files in @folders {
+    for path, _ in files {
+      file = PacketFile { review, path }
+      handouts[file] = @handout(file) else continue
+    }
+  }
+
+  handouts
+}
+
+// The record to save before the filing, which may stop anywhere. It already knows each second copy
+// by name, but doesn't say that any copy has been made.
+pub fn Packets.handouts_during(self, filing: Filing) -> Handouts {
+  claim every file, handout in result { handout.digest is none or @handout(file) == handout }
+
+  var handouts = @found_handouts()
+  for delivery in filing.copies {
+    // A file that has yet to leave goes on standing for its own document.
+    document = @handout(delivery.file)?.document else delivery.document
+    handouts[delivery.file] = Handout { document }
+  }
+
+  handouts
+}
+
+// The record once the filing is done, apart from the copies that were `blocked`.
+pub fn Packets.handouts_after(
+  self,
+  filing: Filing,
+  blocked: Set<Delivery>,
+  library: Library,
+) -> Handouts {
+  claim every file, handout in result {
+    @handout(file) == handout or any delivery in filing.copies {
+      delivery == Delivery { document: handout.document, file } and not blocked.has(delivery)
+    }
+  }
+
+  folders_out = Set.of(filing.folders_out)
+  vacated =
+    Set.of(filing.strays_out.map(stray => stray.place) + filing.files_out.map(file => file.place()))
+  var handouts = @found_handouts()
+  handouts.retain((file, _) => not folders_out.has(file.review) and not vacated.has(file.place()))
+  for delivery in filing.copies {
+    if blocked.has(delivery) { continue }
+
+    digest = library[delivery.file.review.application].shared[delivery.document]
+    handouts[delivery.file] = Handout { document: delivery.document, digest }
+  }
+
+  handouts
 }

@@ -45,7 +45,7 @@ fn ada_has(files: [(Str, Str)]) -> Packets {
 // Returns the documents that leave Ada's folder, and those that are copied in.
 fn refiled(files: [(Str, Str)]) -> (List<Text>, List<Text>) {
   filing = ada_has(files).filing_for(round(), dealt_to("Ada"), library())
-  (filing.files_out.map(file => file.path), filing.copies.map(file => file.path))
+  (filing.files_out.map(file => file.path), filing.copies.map(delivery => delivery.file.path))
 }
 
 test "only a missing document is copied" {
@@ -55,9 +55,14 @@ test "only a missing document is copied" {
 
 test "an old edition is replaced unless the reader has written on it" {
   expect refiled([("proposal", "old")]) == (["proposal"], ["proposal"])
-  expect refiled([("proposal", "marked")]) == ([], [])
-  packets = ada_has([("proposal", "marked")])
-  expect packets.marked_and_revised(dealt_to("Ada"), library(), packets.editions).size == 1
+  expect refiled([("proposal", "marked")]) == ([], ["proposal (new)"])
+}
+
+test "a second copy keeps its document's folder and extension" {
+  expect second_name("letters/mayor.v2.txt", 1) == "letters/mayor.v2 (new).txt"
+  expect second_name("part.1/README", 2) == "part.1/README (new 2)"
+  expect second_name(".form", 1) == ".form (new)"
+  expect second_name("letters/.form", 10) == "letters/.form (new 10)"
 }
 
 test "a document that's no longer shared leaves, marked or not" {
@@ -70,7 +75,9 @@ test "a transfer takes out the whole folder, and the next reader gets clean copi
   expect filing == Filing {
     folders_out: [adas_review],
     files_out: [],
-    copies: [PacketFile { review: bens_review, path: "proposal" }],
+    copies: [
+      Delivery { document: "proposal", file: PacketFile { review: bens_review, path: "proposal" } },
+    ],
   }
 }
 

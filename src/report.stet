@@ -2,7 +2,7 @@
 import unicode
 import ./deal { Deal, Review }
 import ./disk { aside_folder }
-import ./packets { Filing, PacketFile, Packets, Stray }
+import ./packets { Delivery, Filing, PacketFile, Packets, Stray }
 import ./round { Round }
 import ./sharing { Library }
 
@@ -147,11 +147,18 @@ fn file_section(title: Str, files: [PacketFile]) -> Text {
   section(title, rows)
 }
 
-pub fn marked_and_revised(files: [PacketFile]) -> Text {
-  file_section("Marked by the reader and left in place, but maybe not the latest version", files)
+pub fn second_copies(round: Round, copies: [Delivery]) -> Text {
+  readers = round.readers.keys()
+  files = copies
+    .filter(delivery => delivery.file.path != delivery.document)
+    .map(delivery => delivery.file)
+    .sorted_by(file => (file.review.application[..], file.path[..]))
+  by_reader = readers.flat_map(reader => files.filter(file => file.review.reader == reader))
+  file_section("New versions, beside the readers' own files", by_reader)
 }
 
-pub fn blocked_copies(files: [PacketFile]) -> Text {
+pub fn blocked_copies(blocked: Set<Delivery>) -> Text {
+  files = blocked.map(delivery => delivery.file)
   file_section("NOT COPIED: rename what's in the way in the packet, and run `deal --apply`", files)
 }
 

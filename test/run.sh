@@ -52,6 +52,17 @@ ln -s elsewhere round/packets/Ada/choir/notes.txt
 expect_exit 0 "$PROGRAM" round status
 expect_text out 'Ada  choir  10 pages  has notes'
 
+# A second copy whose name would be too long is reported, and doesn't hold up the next reader's.
+long=$(printf '%0250d' 0).txt
+echo "$long" >> round/share.txt
+echo Hymns > "round/applications/choir/$long"
+echo Mine > "round/packets/Ada/choir/$long"
+expect_exit 3 "$PROGRAM" round deal --apply
+expect_text out 'NOT COPIED'
+expect_text "round/packets/Ben/choir/$long" Hymns
+mv "round/packets/Ada/choir/$long" round/packets/Ada/choir/mine.txt
+expect_exit 0 "$PROGRAM" round deal --apply
+
 # A link that stands in for an application's folder leaves with a conflict, as the folder would.
 mv round/packets/Ben/choir elsewhere
 ln -s ../../../elsewhere round/packets/Ben/choir
