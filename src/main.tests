@@ -445,10 +445,7 @@ test "a second copy that's written on stays, and only a revision brings another"
 
 test "a second copy leaves when it's barred or no longer shared, marked or not" with scenarios {
   text = each("Revised", "Better")
-  (list, changed) = each(
-    ("r/share.txt", "budget.txt"),
-    ("r/readers.csv", "reader,subjects,connections\nAda,,\nBen,,clinic\nDev,,\n"),
-  )
+  (list, changed) = each(("r/share.txt", "budget.txt"), ("r/readers.csv", ben_barred))
   with_second_copy(() => {
     write_file(second_copy, text)
     write_file("r/applications/clinic/budget.txt", "Sums")
@@ -485,6 +482,60 @@ test "a second copy doesn't keep out a later document that has its name" with sc
     expect read_file(second_copy) == "Revised"
     expect read_file("r/packets/Ben/clinic/proposal (new) (new).txt") == "Another"
     _ = output_of("r status")
+  })
+}
+
+const ben_barred = "reader,subjects,connections\nAda,,\nBen,,Ruth Okafor\nDev,,\n"
+
+test "a late conflict tells the staff where an untraceable copy may be" with scenarios {
+  with_clinic(() => {
+    write_file("r/applications/clinic/budget.txt", "Sums")
+    _ = output_of("r deal --apply")
+    write_file("r/readers.csv", ben_barred)
+    write_file("r/packets/Ben/clinic/proposal.txt", "Who drives?")
+    write_file("r/packets/Ben/clinic DONE/proposal.txt", "Fund it")
+    write_file("r/packets/Ben/.DS_Store", "x")
+    write_file("r/packets/Ben (sent)/clinic/proposal.txt", "Please fund us")
+    write_file("r/packets/Ada/todo.txt", "Read by Friday")
+    plan = """
+      Changes to 2 packets
+        Ben  - clinic  10 pages  conflict
+        Dev  + clinic  10 pages
+
+      Documents
+        shared  budget.txt    in 1 application
+        shared  proposal.txt  in 1 application
+
+      Conflicts
+        Ben  may not read clinic
+
+      Packets
+        Reader  Pages  Applications  In their subjects  Finished
+        Ada        10             1                  0         0
+        Ben         0             0                  0         0
+        Dev        10             1                  0         0
+
+      From the packets to set-aside/
+        Ben  clinic  has notes
+
+      CHECK BY HAND: these may hold a barred application
+        packets/Ben (sent)
+        packets/Ben/clinic DONE
+
+
+      """
+    expect run_command("r deal") == CommandResult {
+      exit_code: 3,
+      stdout: plan + "This is a preview, with 2 documents to copy. Add --apply to carry it out.\n",
+    }
+
+    expect run_command("r deal --apply")
+      == CommandResult { exit_code: 3, stdout: plan + "Applied. Copied 2 documents.\n" }
+    expect read_file("r/packets/Ben/clinic DONE/proposal.txt") == "Fund it"
+    expect read_file("r/packets/Ben (sent)/clinic/proposal.txt") == "Please fund us"
+    for command in ["r status", "r deal"] {
+      expect not output_of(command).contains("CHECK BY HAND")
+    }
   })
 }
 
