@@ -50,6 +50,8 @@ type Step =
   | delete_folder(Person, Grant)
   | replace_folder(Person, Grant)
   | write_outside(Person)
+  | rename_folder(Person, Grant)
+  | rename_packet(Person)
   | revise(Grant, Document)
   | share(letter: Bool, budget: Bool)
   | declare(Person, Grant)
@@ -87,6 +89,11 @@ fn erase(path: Str) {
   io.Folder.open_to_edit("r").remove_tree(path) catch io.Error { reason: :not_folder, .. } {}
 }
 
+fn add_to_name(folder: Str, ending: Str) {
+  for path, text in files_under(snapshot(), "{folder}/") { put("{folder}{ending}/{path}", text) }
+  erase(folder)
+}
+
 fn saved_deal() -> Deal { json.decode_saved<Ledger>(io.read("r/deal.json")).deal }
 
 // A document's text starts with its own path, so any other text under that name is a reader's.
@@ -122,6 +129,13 @@ fn Office.has_notes(self, files: Snapshot, person: Person, grant: Grant) -> Bool
 fn has_row(report: Str, title: Str, row: Str) -> Bool {
   rest = report.cut_text(title).1 else return false
   rest.cut_text("\n\n").0.lines().any(line => line.words().list().join(" ") == row)
+}
+
+// Returns what comes before the paths to check by hand, and those paths.
+fn plan_and_warning(report: Str) -> (Text, List<Text>) {
+  (plan, some(paths)) =
+    report.cut_text("CHECK BY HAND: these may hold a barred application\n") else return (report, [])
+  (plan, paths.trim().lines().map(line => "{line.trim()}"))
 }
 
 data Office {
@@ -191,6 +205,8 @@ fn Office.play(edit self, step: Step) {
     :delete_folder(person, grant) => erase("packets/{person.name}/{grant.name}")
     :replace_folder(person, grant) => put("packets/{person.name}/{grant.name}", note)
     :write_outside(person) => put("packets/{person.name}/thoughts/ranking.txt", note)
+    :rename_folder(person, grant) => add_to_name("packets/{person.name}/{grant.name}", " done")
+    :rename_packet(person) => add_to_name("packets/{person.name}", " (sent)")
     :revise(grant, document) => {
       path = "{grant.name}/{document.path}"
       put("applications/{path}", "{path}, edition {@steps_taken}")
@@ -216,11 +232,14 @@ fn Office.apply(edit self, request: Request) {
   before = snapshot()
   was = saved_deal()
   _ = @checked_status()
-  preview = commands.redeal("r", request, false).text
+  preview = commands.redeal("r", request, false)
   expect snapshot() == before
 
-  printed = commands.redeal("r", request, true).text
-  expect printed.starts_with(preview.cut_text("This is a preview").0)
+  applied = commands.redeal("r", request, true)
+  printed = applied.text
+  (plan, warning) = plan_and_warning(preview.text.cut_text("This is a preview").0)
+  expect printed.starts_with(plan) and plan_and_warning(printed.cut_text("Applied.").0).1 == warning
+  if not warning.is_empty() { expect preview.needs_attention and applied.needs_attention }
 
   @note_copies(before, snapshot())
   status = @checked_status()
@@ -228,6 +247,7 @@ fn Office.apply(edit self, request: Request) {
   expect status.contains("OUT OF DATE") == printed.contains("NOT COPIED")
   for person in Person.all { @check_off_limits(run, person) }
   @check_other_files(run)
+  expect warning == @hiding_places(run)
   for person in Person.all {
     for grant in Grant.all {
       @check_seat(run, person, grant)
@@ -295,6 +315,28 @@ fn Office.check_off_limits(self, run: Run, person: Person) {
   for _, text in files_under(run.before, packet) {
     if @is_off_limits(person, text) { expect aside.has(text) }
   }
+}
+
+// Once someone has lost a review to a conflict, that's all that is left in their packet outside
+// the folders that they hold, and every packet that has been renamed.
+fn Office.hiding_places(self, run: Run) -> List<Text> {
+  top = io.Folder.open_to_read("r")
+  var places = Set<Text>()
+  for (person, grant) in @conflicts {
+    if not run.was.holds(person.name, grant.name) { continue }
+
+    for packet in top.list_names("packets") {
+      if Person.from_name(packet) is none { places.add("packets/{packet}") }
+      if packet != person.name { continue }
+
+      for entry in top.list("packets/{packet}") {
+        is_held = entry.stat.kind is :folder and run.now.holds(packet, entry.name)
+        if not is_held { places.add("packets/{packet}/{entry.name}") }
+      }
+    }
+  }
+
+  places.keys().sorted()
 }
 
 // That's the applications, the lists, what was set aside earlier, and the rest of each packet.
@@ -440,6 +482,19 @@ test "wherever a reader keeps a copy, it leaves just when they may no longer see
     :revise(:choir, :letter),
   )
   play_out([:keep_copy(:ada, :choir, :letter, spot), change])
+}
+
+test "whatever came before a late conflict, the staff are told of all that can't be vouched for" (
+  first: Step,
+  second: Step,
+) {
+  habit: Step = each(
+    :rename_folder(:ada, :choir),
+    :rename_packet(:ada),
+    :replace_folder(:ada, :choir),
+    :keep_copy(:ada, :choir, :proposal, :loose),
+  )
+  play_out([first, habit, second, :declare(:ada, :choir)])
 }
 
 test "a note that's named for an application doesn't stop a run that deals it to that reader" {

@@ -900,6 +900,23 @@ test "whatever interrupts a second copy, it can be taken back after it's written
   })
 }
 
+test "whatever interrupts a late conflict's filing, the run that finishes it says where to look"
+    with scenarios {
+  with_clinic(() => {
+    write_file("r/packets/Ben/clinic DONE/proposal.txt", "Fund it")
+    write_file("r/readers.csv", ben_barred)
+    simulate(() => { _ = run_command("r deal --apply") })
+
+    is_unfinished = run_command("r status").exit_code == 3
+    again = run_command("r deal --apply")
+    if is_unfinished {
+      expect again.exit_code == 3 and again.stdout.contains("\n  packets/Ben/clinic DONE\n")
+    }
+
+    _ = output_of("r deal")
+  })
+}
+
 test "whatever fails, a finish is recorded whole or not at all" with scenarios {
   with_dealt_round(() => check_all_or_nothing("r finish Ada choir garden", reads: ["r status"]))
 }

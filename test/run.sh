@@ -72,6 +72,13 @@ expect_exit 1 test -e round/packets/Ben/choir/proposal.txt
 expect_exit 0 test -L round/set-aside/Ben/choir/1
 expect_text elsewhere/proposal.txt Songs
 
+# Any other link may lead to a barred application, so it's listed, and left where it is.
+ln -s ../../../elsewhere round/packets/Cy/shortcut
+printf 'reader,subjects,connections\nAda,,\nBen,,\nCy,,choir\n' > round/readers.csv
+expect_exit 3 "$PROGRAM" round deal --apply
+expect_text out '  packets/Cy/shortcut'
+expect_exit 0 test -L round/packets/Cy/shortcut
+
 expect_exit 1 "$PROGRAM" missing deal
 expect_text err 'no such file or folder'
 
