@@ -5,21 +5,10 @@
   If the document has had only one version, it's taken for one, and brings no second copy. But it may be
   the reader's own file that kept the document out, and then rule 10 isn't kept. Nothing that was saved
   tells the two apart. The alternative is to give every such file a second copy, once.
-- **What if a reader declares a conflict after finishing the review?** The conflict wins. The
-  review stops counting, its folder leaves the packet, and someone else reads the application.
-- **Does a withdrawn reader's finished review still count?** Yes, and it stays in their packet.
-- **Should the next reader see the notes of one who withdrew?** No, so that reviews stay
-  independent. The notes are kept for the staff, who can pass them on.
-- **How few is "few other packets"?** Fewer packets means heavier ones. A repair uses as few as it
-  can find while keeping each within 10% above the average load. `--slack` changes that figure.
-- **Where do page counts come from?** The staff list them. They aren't counted from the documents.
-- **What about a barred document that a reader has both renamed and written on?** It stays, despite
-  rule 1, and so do notes in a renamed folder. Only exact copies can be traced. When one is found, the
-  staff are told to look beside it. The alternative is to set aside the reader's whole packet at a
-  late conflict, apart from the folders of the applications that they still hold.
 
 ## Rules that must always hold
-1. No packet holds an application with which its reader has a declared conflict.
+1. No packet holds an application with which its reader has a declared conflict. What can't be traced
+   is left where it is, and the staff are told where to look.
 2. Each application gets exactly the required number of different readers, or is reported short.
    It's only short when nobody else may read it.
 3. A finished review is never reassigned to improve the balance.
@@ -34,6 +23,11 @@
     of every application that they hold.
 
 ## Other rules
+- A conflict that's declared after a review is finished still wins. The review stops counting, its
+  folder leaves the packet, and someone else reads the application.
+- A withdrawn reader's finished review still counts, and stays in their packet.
+- The next reader doesn't see the notes of one who withdrew. They're kept for the staff.
+- Page counts are as the staff list them, and aren't counted from the documents.
 - Names are compared whatever their case, accents, spacing and punctuation, so `St Marks` matches the
   party `St. Mark's Church`. A symbol ends a word as punctuation does, but an invisible mark such as a
   soft hyphen doesn't. `&` is the word `and`.
@@ -78,5 +72,6 @@
   anywhere in the packet. It stays if it's empty, can't be read, or is also a document that the reader
   may see. Anything else outside the applications' folders is left alone.
 - A folder in packets/ is left alone unless it's named for a reader who is listed or has withdrawn.
-  So if a whole packet is renamed, a late conflict isn't taken out of it.
+- `CHECK BY HAND` lists a file or a link that has an application's name, unless it's set aside. In
+  packets/ itself it lists only folders.
 - If deal.json is damaged, or is missing while there are packets, every command refuses to run.

@@ -28,8 +28,8 @@ The first three only preview, until you add `--apply`. To spare other packets, `
 spreads the work evenly. If a run is interrupted, run it again.
 
 The exit code is 1 for a failure and 2 for a wrong command line. It's 3 if the command worked but
-an application is short of readers, something in a packet was in the way of a copy, or `status` found
-something to do.
+an application is short of readers, something in a packet was in the way of a copy, there's
+something to check by hand, or `status` found something to do.
 
 ## A round's folder
 
@@ -79,7 +79,13 @@ has had several versions gets one, once.
 
 A conflict that's declared late leaves the packet at the next `--apply`. Until then `status` reports it.
 Copies that a reader has renamed or moved within their packet leave too, unless they've also changed
-them. Those can't be traced, so look in the packet of a reader who declares a conflict late.
+them. Those can't be traced, and nor can a packet that has been renamed.
+
+So a plan that takes a review away for a conflict says where to look, under `CHECK BY HAND`. It lists
+whatever is at the top of that reader's packet and isn't an application's folder, and each folder in
+`packets/` that is no reader's. It leaves out hidden names, and what it sets aside. **Once that plan is
+applied, nothing repeats the warning,** so keep the list. If the run is interrupted before its filing is
+done, the one that finishes it gives the warning.
 
 ## What's proved
 
@@ -145,6 +151,7 @@ name, or any run of neighboring words of one party.
   round opens.
 - That every file in a packet is compared, and that renamed copies, half-written ones and documents
   that are no longer shared really leave.
+- What's listed under `CHECK BY HAND`, and when.
 - How even the loads are, and how few packets a repair disturbs. The search doesn't promise the best
   answer. On test rounds of 80 applications and 12 readers, a first deal's loads are within 3% of the
   average, and a withdrawal adds to at most 6 of the other 11 packets. Lowering `--readers` only takes

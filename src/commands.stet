@@ -187,6 +187,9 @@ pub fn redeal(path: Path, request: Request, applies: Bool) -> Outcome {
   was = ledger.deal
   now = plan_request(round, was, packets.started_reviews(), request)
   filing = packets.filing_for(round, now, library)
+
+  // A run that was interrupted printed nothing, so its warning falls to this one.
+  newly_barred = Set.of(ledger.newly_barred + was.barred_holders(round)).keys()
   var blocked = Set<Delivery>()
   if applies {
     // The deal is saved first, so that after a crash the next run finishes the same one.
@@ -194,18 +197,25 @@ pub fn redeal(path: Path, request: Request, applies: Bool) -> Outcome {
       deal: now,
       editions: packets.editions,
       handouts: packets.handouts_during(filing),
+      newly_barred,
     }
 
     disk.save_ledger(folder, begun)
     {
       blocked = disk.carry_out(folder, filing, library)
-      done = Ledger { ..begun, handouts: packets.handouts_after(filing, blocked, library) }
+      done = Ledger {
+        ..begun,
+        handouts: packets.handouts_after(filing, blocked, library),
+        newly_barred: [],
+      }
+
       if done != begun { disk.save_ledger(folder, done) }
     } catch e {
       fail Refusal("{e.unquoted()}. The deal is saved: run `deal --apply` to finish the packets")
     }
   }
 
+  to_check = packets.hiding_places(newly_barred, filing)
   text = report.join([
     report.changes(round, was, now),
     report.documents(library),
@@ -216,10 +226,11 @@ pub fn redeal(path: Path, request: Request, applies: Bool) -> Outcome {
     report.second_copies(round, filing.copies),
     report.shortages(round, now),
     report.blocked_copies(blocked),
+    report.check_by_hand(to_check),
     report.closing_line(filing.copies.size - blocked.size, applies),
   ])
   is_short = not now.short_applications(round).is_empty()
-  Outcome { text, needs_attention: is_short or not blocked.is_empty() }
+  Outcome { text, needs_attention: is_short or not blocked.is_empty() or not to_check.is_empty() }
 }
 
 pub fn status(path: Path) -> Outcome {

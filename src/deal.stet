@@ -52,6 +52,13 @@ pub fn Deal.review_stands(self, round: Round, reader: Str, application: Str) -> 
   @has_finished(reader, application) and round.allows(reader, application)
 }
 
+// The readers who hold a listed application with which they have a conflict.
+pub fn Deal.barred_holders(self, round: Round) -> List<Text> {
+  round.readers.keys().filter(reader => {
+    @packet(reader).any(name => round.applications.has(name) and not round.allows(reader, name))
+  })
+}
+
 pub fn Deal.mark(edit self, reader: Str, application: Str, progress: Progress) {
   require @holds(reader, application)
   claim @has_finished(reader, application) == (progress is :finished)

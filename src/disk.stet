@@ -14,7 +14,7 @@ import ./round { Round }
 import ./sharing { Digest, Documents, Library, ShareList, share_file }
 
 const applications_folder = "applications"
-const packets_folder = "packets"
+pub const packets_folder = "packets"
 const ledger_file = "deal.json"
 pub const aside_folder = "set-aside"
 
@@ -22,7 +22,8 @@ pub const aside_folder = "set-aside"
 pub data Ledger {
   deal: Deal,
   editions: Set<Edition>,
-  handouts: Handouts? = none,  // Earlier releases didn't record them.
+  handouts: Handouts? = none,     // Earlier releases didn't record them.
+  newly_barred: List<Text> = [],  // those who lost a review to a conflict, until it's filed
 }
 
 Ledger is Json { is_saved = true }
@@ -168,14 +169,20 @@ pub fn read_packets(folder: io.Folder, round: Round, ledger: Ledger, library: Li
   editions = ledger.editions.union(current_editions(library))
   applications = Set.of(editions.map(edition => edition.application))
   var folders = Map<Review, Files>(), subfolders = Set<PacketFile>()
-  var elsewhere = Map<Place, Digest>()
-  for reader in Set.of(round.readers.keys() + ledger.deal.withdrawn) {
+  var elsewhere = Map<Place, Digest>(), extras = List<Place>()
+  readers = Set.of(round.readers.keys() + ledger.deal.withdrawn)
+  for reader in readers {
     entries = folder.list("{packets_folder}/{reader}") catch io.Error { reason: :missing, .. } {
       continue
     }
 
     for entry in entries {
-      if not applications.has(entry.name) { continue }
+      is_application = applications.has(entry.name)
+      if not is_application or entry.stat.kind is not :folder {
+        extras.push(Place { reader, path: entry.name })
+      }
+
+      if not is_application { continue }
 
       review = Review { reader, application: entry.name }
       if entry.stat.kind is :folder {
@@ -191,7 +198,13 @@ pub fn read_packets(folder: io.Folder, round: Round, ledger: Ledger, library: Li
   }
 
   handouts = ledger.handouts else presumed_handouts(ledger.deal, ledger.editions)
-  Packets { folders, subfolders, elsewhere, editions, handouts }
+  unknown_packets = packet_names(folder).filter(name => not readers.has(name))
+  Packets { folders, subfolders, elsewhere, extras, unknown_packets, editions, handouts }
+}
+
+fn packet_names(folder: io.Folder) -> List<Text> {
+  entries = folder.list(packets_folder) catch io.Error { reason: :missing, .. } { return [] }
+  entries.filter(entry => entry.stat.kind is :folder).map(entry => entry.name)
 }
 
 // The rest of a packet is its reader's business, so what they keep private there, or remove as it's

@@ -181,13 +181,20 @@ test "a late conflict takes the application out of the packet, and keeps the not
 }
 
 test "a late conflict takes back a copy that the reader has renamed" with scenarios {
-  renamed =
-    each("choir done/proposal.txt", "done/choir/proposal.txt", "songs.txt", "garden/songs.txt")
+  heading = "CHECK BY HAND: these may hold a barred application"
+  (renamed, warning) = each(
+    ("choir done/proposal.txt", "{heading}\n  packets/Ada/choir done\n\n"),
+    ("done/choir/proposal.txt", "{heading}\n  packets/Ada/done\n\n"),
+    ("songs.txt", ""),
+    ("garden/songs.txt", ""),
+  )
   with_dealt_round(() => {
     remove_file("r/packets/Ada/choir/proposal.txt")
     write_file("r/packets/Ada/{renamed}", "Songs")
     write_file("r/readers.csv", readers.replace("Ada,arts,", "Ada,arts,choir"))
-    expect output_of("r deal --apply").contains("a copy of choir/proposal.txt\n")
+    ended = run_command("r deal --apply")
+    expect ended.stderr == "" and ended.exit_code == if warning.is_empty() { 0 } else { 3 }
+    expect ended.stdout.contains("a copy of choir/proposal.txt\n\n{warning}Applied.")
     expect read_file("r/packets/Ada/{renamed}") is none
     expect count_files_containing("Songs") == 4  // the original, two readers' and Ada's
   })
@@ -536,6 +543,19 @@ test "a late conflict tells the staff where an untraceable copy may be" with sce
     for command in ["r status", "r deal"] {
       expect not output_of(command).contains("CHECK BY HAND")
     }
+  })
+}
+
+test "hidden names, what's set aside and a withdrawn reader's packet need no checking"
+    with scenarios {
+  with_clinic(() => {
+    write_file("r/readers.csv", ben_barred + "Eve,,\n")
+    for path in ["Ben/.trash/a.txt", ".sync/a.txt", "index.txt", "Ada/todo.txt"] {
+      write_file("r/packets/{path}", "x")
+    }
+
+    write_file("r/packets/Ben/to read.txt", "Please fund us")
+    expect not output_of("r withdraw Ada --apply").contains("CHECK BY HAND")
   })
 }
 

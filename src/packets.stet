@@ -29,6 +29,8 @@ pub data Packets {
   folders: Map<Review, Files>,
   subfolders: Set<PacketFile> = Set(),    // the folders inside those
   elsewhere: Map<Place, Digest> = Map(),  // the files outside the applications' folders
+  extras: List<Place> = [],               // all at the top of a packet but applications' folders
+  unknown_packets: List<Text> = [],       // the folders in packets/ that are no reader's
   editions: Set<Edition>,
   handouts: Handouts = Map(),  // as the last run recorded them
 }
@@ -435,6 +437,19 @@ pub fn Packets.filing_for(self, round: Round, deal: Deal, library: Library) -> F
     files_out: leaving.filter(file => not vacated.has(file.place())),
     copies: @deliveries(deal, library, Set.of(leaving)),
   }
+}
+
+// Where these readers may have kept an application that can't be traced, as paths in packets/.
+pub fn Packets.hiding_places(self, readers: [Text], filing: Filing) -> List<Text> {
+  if readers.is_empty() { return [] }
+
+  leaving = Set.of(
+    filing.strays_out.map(stray => stray.place)
+      + filing.folders_out.map(review => Place { reader: review.reader, path: review.application })
+  )
+  staying = @extras.filter(place => readers.has(place.reader) and not leaving.has(place))
+  paths = staying.map(place => "{place.reader}/{place.path}") + @unknown_packets
+  paths.filter(path => not is_hidden(path)).sorted()
 }
 
 fn Packets.found_handouts(self) -> Handouts {

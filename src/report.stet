@@ -1,7 +1,7 @@
 // The sections of what the commands print. One that has nothing to say is empty.
 import unicode
 import ./deal { Deal, Review }
-import ./disk { aside_folder }
+import ./disk { aside_folder, packets_folder }
 import ./packets { Delivery, Filing, PacketFile, Packets, Stray }
 import ./round { Round }
 import ./sharing { Library }
@@ -160,6 +160,12 @@ pub fn second_copies(round: Round, copies: [Delivery]) -> Text {
 pub fn blocked_copies(blocked: Set<Delivery>) -> Text {
   files = blocked.map(delivery => delivery.file)
   file_section("NOT COPIED: rename what's in the way in the packet, and run `deal --apply`", files)
+}
+
+pub fn check_by_hand(paths: [Text]) -> Text {
+  var rows = List<List<Text>>()
+  for path in paths { rows.push(["{packets_folder}/{path}"]) }
+  section("CHECK BY HAND: these may hold a barred application", rows)
 }
 
 pub fn closing_line(copy_count: Int, is_applied: Bool) -> Text {
