@@ -5,7 +5,7 @@ import ./balance { Slack }
 import ./deal { Deal, Progress, Required, Review, has_surplus, keeps_the_rules }
 import ./disk { Ledger }
 import ./lists
-import ./packets { Delivery }
+import ./packets { Delivery, PacketFile, current_digest }
 import ./plan { keeps_started, takes_only_surplus }
 import ./refusal { Refusal }
 import ./report
@@ -123,14 +123,18 @@ pub fn redeal(path: Path, request: Request, applies: Bool) -> Outcome {
       and every edition in loaded.editions { saved.editions.has(edition) }
   }
 
-  // A file is only recorded as given if it was found that way, or once it has been copied.
+  // A file is only recorded as given if it was found that way, or once that version has been
+  // copied.
   claim before disk.save_ledger(_, saved) {
-    last disk.read_packets returned found
+    last disk.read_library returned documents
+      and last disk.read_packets returned found
       and saved.handouts is some(handouts)
       and every given, handout in handouts {
         handout.digest is none
           or found.handout(given) == handout
-          or disk.copy_in(document: handout.document, file: given) returned true
+          or (disk.copy_in(document: handout.document, file: given) returned true
+            and handout.digest
+              == current_digest(PacketFile { ..given, path: handout.document }, documents))
       }
   }
 

@@ -320,6 +320,8 @@ fn copy_in(folder: io.Folder, document: Text, file: PacketFile, library: Library
       and written == original
   }
 
+  claim if succeeds and result { io.Folder.save_new returned _ }
+
   source = "{applications_folder}/{file.review.application}/{document}"
   contents = folder.read(source)
 

@@ -132,13 +132,21 @@ fn Packets.is_readers_work(self, file: PacketFile) -> Bool {
 
 // A clean copy shows what its reader was given. For any other file, there's only the record.
 pub fn Packets.handout(self, file: PacketFile) -> Handout? {
+  claim if result is some(found) {
+    @has_file(file)
+      and (@handouts.get(file) == found
+        or (@is_clean_copy(file)
+          and found
+            == Handout { document: @document_of(file), digest: @folders[file.review][file.path] }))
+  }
+
   files = try @folders.get(file.review)
   digest = try files.get(file.path)
   if @is_readers_work(file) { return @handouts.get(file) }
   Handout { document: @document_of(file), digest }
 }
 
-fn current_digest(usual: PacketFile, library: Library) -> Digest? {
+pub fn current_digest(usual: PacketFile, library: Library) -> Digest? {
   documents = try library.get(usual.review.application)
   documents.shared.get(usual.path)
 }
@@ -490,7 +498,9 @@ pub fn Packets.handouts_after(
 ) -> Handouts {
   claim every file, handout in result {
     @handout(file) == handout or any delivery in filing.copies {
-      delivery == Delivery { document: handout.document, file } and not blocked.has(delivery)
+      delivery == Delivery { document: handout.document, file }
+        and not blocked.has(delivery)
+        and handout.digest == current_digest(PacketFile { ..file, path: handout.document }, library)
     }
   }
 
