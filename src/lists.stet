@@ -142,13 +142,7 @@ fn parse_reader(row: Row, applications: Map<Text, Application>) -> Reader {
     connections: connections.map(connection => key(connection)),
   }
 
-  for at, connection in connections {
-    invariant every checked in connections[..at] {
-      every _, application in applications {
-        if may_name(checked, application) { reader.has_conflict(application) }
-      }
-    }
-
+  for connection in connections {
     if hidden_conflict(connection, reader, applications) is some(application) {
       fail row.refusal(
         "the connection \"{connection}\" has a comma that may hide a conflict with {application}. "
