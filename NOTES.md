@@ -1,16 +1,13 @@
 # Notes
 
 ## Open questions about the spec
-- **In a round that an earlier release saved, is a changed file with a document's name a marked copy?**
-  If the document has had only one version, it's taken for one, and brings no second copy. But it may be
-  the reader's own file that kept the document out, and then rule 10 isn't kept. Nothing that was saved
-  tells the two apart. The alternative is to give every such file a second copy, once.
+None.
 
 ## Rules that must always hold
 1. No packet holds an application with which its reader has a declared conflict. What can't be traced
    is left where it is, and the staff are told where to look.
 2. Each application gets exactly the required number of different readers, or is reported short.
-   It's only short when nobody else may read it.
+   It's only short when every other reader has a conflict with it, has withdrawn or has no room for it.
 3. A finished review is never reassigned to improve the balance.
 4. Nothing that a reader has written is ever deleted or overwritten.
 5. Only the documents meant for reviewers are copied into a packet, under whatever name.
@@ -20,7 +17,9 @@
 9. No reader is dealt an application that has one of their connections as whole, neighboring words
    of a party.
 10. When `status` exits with 0, each reader has been given the current version of every shared document
-    of every application that they hold.
+    of every application that they hold. The one exception is an earlier release's round, as below.
+11. Once a plan is applied, a reader who is above their limit holds only finished reviews.
+12. A limit never costs a reader a finished review, or one that fits beside those that they keep.
 
 ## Other rules
 - A conflict that's declared after a review is finished still wins. The review stops counting, its
@@ -39,6 +38,16 @@
   But a difference that's small beside the average application is let stand. So one of 1,000 pages,
   among eight of 5, can leave an expert with 35 pages and someone else with 5.
 - A reader's load includes the reviews that they've finished.
+- A reader who is above their limit first gives up reviews that someone else has room for. Among those,
+  the shortest that's enough goes, or the longest if none is.
+- Lowering `--readers` takes reviews from those above their limit first. Such a review isn't marked
+  `over limit`, and nor is one that `rebalance` moves though it fits beside those that its reader keeps.
+- `rebalance`, and a `deal` that changes `--readers`, spread what a limit takes back over everyone.
+- `rebalance` may move a review that has no notes to make room for a short application.
+- If there isn't room for everything, the longest applications are served first, and nothing is left
+  short to make room for another.
+- A reader whose finished reviews alone reach the average counts toward it, whatever their limit.
+- `status` counts all the listed applications in a packet against a limit, even those that must leave.
 - The same files give the same plan, so `--apply` does what the preview showed unless they've changed.
 - A deal that leaves an application short is still applied, with the readers that it does have.
 - A repair goes above the slack only where spreading the work over everyone would too.
@@ -62,6 +71,9 @@
   copy. A clean second copy of the other version is set aside.
 - A reader who writes on a copy that an interrupted run made, before the next `--apply`, gets a second
   copy, since nothing shows which version they wrote on.
+- In a round that an earlier release saved, a changed file with a document's name is taken for a marked
+  copy if the document has had only one version. It gets no second copy, though it may be the reader's
+  own file that kept the document out.
 - A second copy's label goes before the name's last extension. A file, folder, link or shared document
   can take its name. If the name would be too long, it's listed as not copied.
 - If a file, folder or link in a packet is in the way of a copy, it stays. `--apply` makes every other
