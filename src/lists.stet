@@ -3,7 +3,7 @@ import csv
 import text_search
 import unicode
 import ./refusal { Refusal }
-import ./round { Application, Pages, Party, Reader, Round }
+import ./round { Application, Limit, Pages, Party, Reader, Round }
 
 pub const applications_file = "applications.csv"
 pub const readers_file = "readers.csv"
@@ -101,7 +101,7 @@ fn parse_party(party: Str) -> Party {
 fn parse_pages(cell: Str) -> Pages? { Pages.of(try cell.to_int()) }
 
 fn reader_rows(text: Str) -> List<Row> {
-  parse_rows(readers_file, text, "reader", ["subjects", "connections"])
+  parse_rows(readers_file, text, "reader", ["subjects", "connections"], ["limit"])
 }
 
 // Whichever way a comma was meant, the reader is barred from every application that the row names.
@@ -140,6 +140,7 @@ fn parse_reader(row: Row, applications: Map<Text, Application>) -> Reader {
   reader = Reader {
     subjects: row.subjects(),
     connections: connections.map(connection => key(connection)),
+    limit: row.limit(),
   }
 
   for connection in connections {
@@ -222,6 +223,15 @@ fn Row.items(self, column: Str) -> List<Text> {
 
 fn Row.subjects(self) -> List<Text> { @items("subjects").flat_map(item => part_keys(item)) }
 
+fn Row.limit(self) -> Limit? {
+  cell = @cells["limit"]
+  if cell.is_empty() { return none }
+
+  parse_limit(cell) else fail @refusal("limit must be blank, or a whole number from 0 to 1,000,000")
+}
+
+fn parse_limit(cell: Str) -> Limit? { Limit.of(try cell.to_int()) }
+
 fn is_folder_name(name: Str) -> Bool {
   not name.is_empty()
     and not name.starts_with(".")
@@ -229,10 +239,18 @@ fn is_folder_name(name: Str) -> Bool {
 }
 
 // Returns rows whose names are all different, and can be used for folders.
-fn parse_rows(file: Str, text: Str, name_column: Str, other_columns: [Str]) -> List<Row> {
+fn parse_rows(
+  file: Str,
+  text: Str,
+  name_column: Str,
+  other_columns: [Str],
+  optional_columns: [Str] = [],
+) -> List<Row> {
   claim if succeeds { result.all_distinct(row => row.name) }
 
-  rows = split_rows(file, text, name_column, other_columns) catch csv.ParseError(e) {
+  rows = split_rows(
+    file, text, name_column, other_columns, optional_columns,
+  ) catch csv.ParseError(e) {
     fail Refusal("{file}, line {e.line}: {e.kind.message()}")
   }
 
@@ -248,7 +266,14 @@ fn parse_rows(file: Str, text: Str, name_column: Str, other_columns: [Str]) -> L
   rows
 }
 
-fn split_rows(file: Str, text: Str, name_column: Str, other_columns: [Str]) -> List<Row> {
+// An optional column that's missing is read as blank.
+fn split_rows(
+  file: Str,
+  text: Str,
+  name_column: Str,
+  other_columns: [Str],
+  optional_columns: [Str],
+) -> List<Row> {
   var reader = csv.named_reader(text, ',')
   reader.rename_columns(heading => unicode.name_key(heading))
   name_at = find_column(file, reader.names, name_column)
@@ -272,6 +297,14 @@ fn split_rows(file: Str, text: Str, name_column: Str, other_columns: [Str]) -> L
     var cells = Map<Text, Text>()
     for index, column in other_columns {
       cells[column] = unicode.trim(reader.row[positions[index]])
+    }
+
+    for column in optional_columns {
+      cells[column] = if reader.names.find(column) is some(at) {
+        unicode.trim(reader.row[at])
+      } else {
+        ""
+      }
     }
 
     rows.push(Row { place, name: unicode.trim(reader.row[name_at]), cells })

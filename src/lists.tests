@@ -123,6 +123,26 @@ test "page counts are checked" {
     == "applications.csv, line 2: pages must be a whole number from 1 to 1,000,000"
 }
 
+fn limit_in(cell: Str) -> Limit? {
+  parse_round(
+    applications_header,
+    "reader, Limit,subjects,connections\nAda,{cell},,",
+  ).readers["Ada"].limit
+}
+
+test "a limit is a whole number, and a blank or a missing column means none" {
+  expect limit_in("0") == 0 and limit_in(" 40 ") == 40 and limit_in("1000000") == 1_000_000
+  expect limit_in(each("", " ", "\u{a0}")) is none
+  expect parsed("", "Ada,,").readers["Ada"].limit is none
+}
+
+test "any other limit is refused" {
+  cell = each("half", "-", "-1", "2.5", "40 pages", "\"1,000\"", "1000001", "99999999999999999999")
+  expect limit_in(cell) fails Refusal {
+    message: "readers.csv, line 2: limit must be blank, or a whole number from 0 to 1,000,000",
+  }
+}
+
 test "names are different, and safe for folders" {
   expect complaint("", "Ada,,\nADA,,") == "readers.csv, line 3: ADA is listed twice"
   name = each("", "..", ".git", "a/b", "a\\b", "a\tb")

@@ -220,24 +220,29 @@ fn comma_refused(line: Int, connection: Str, application: Str) -> CommandResult 
   )
 }
 
+// Each command ends this way, and changes no file.
+fn expect_every_command(ending: CommandResult) {
+  files = main_host().edit_disk(fake => copy fake.files)
+  for command in [
+    "deal",
+    "deal --readers 3 --apply",
+    "withdraw Ada --apply",
+    "rebalance --apply",
+    "finish Ada choir",
+    "reopen Ada choir",
+    "rejoin Ada",
+    "status",
+  ] {
+    expect run_command("r {command}") == ending
+    expect main_host().edit_disk(fake => fake.files == files)
+  }
+}
+
 test "every command refuses a connection whose comma may hide a conflict" with scenarios {
   connection = each("St Marks, Rotary Club?", "St Marks, garden", "St Marks, garden?")
   with_dealt_round(() => {
     write_file("r/readers.csv", readers.replace("Ben,food,", "Ben,food,\"{connection}\""))
-    files = main_host().edit_disk(fake => copy fake.files)
-    for command in [
-      "deal",
-      "deal --readers 3 --apply",
-      "withdraw Ada --apply",
-      "rebalance --apply",
-      "finish Ada choir",
-      "reopen Ada choir",
-      "rejoin Ada",
-      "status",
-    ] {
-      expect run_command("r {command}") == comma_refused(3, connection, "choir")
-      expect main_host().edit_disk(fake => fake.files == files)
-    }
+    expect_every_command(comma_refused(3, connection, "choir"))
   })
 }
 
@@ -835,6 +840,63 @@ test "fewer readers are taken from those who haven't started, and never from the
 
       Packets
       """)
+  })
+}
+
+fn write_limits(reader_rows: [Str]) {
+  write_file("r/readers.csv", "reader,subjects,connections,limit\n" + reader_rows.join("\n"))
+}
+
+test "every command refuses a limit that isn't a number" with scenarios {
+  with_dealt_round(() => {
+    write_limits(["Ada,,,", "Ben,,,half", "Cy,,,", "Di,,,"])
+    expect_every_command(
+      refused("readers.csv, line 3: limit must be blank, or a whole number from 0 to 1,000,000")
+    )
+  })
+}
+
+// Starts with four applications of 75 pages in all, which Ben holds. That's just his limit.
+fn with_full_packet(scene: fn()) {
+  with_lists(
+    ["choir,30,arts,", "clinic,20,health,", "garden,15,nature,", "meals,10,food,"],
+    [],
+    () => {
+      write_limits(["Ben,,,75"])
+      expect output_of("r deal --readers 1 --apply") == """
+        Changes to 1 packet
+          Ben  + choir   30 pages
+          Ben  + clinic  20 pages
+          Ben  + garden  15 pages
+          Ben  + meals   10 pages
+
+        Documents
+          shared  proposal.txt  in 4 applications
+
+        Packets
+          Reader  Pages  Limit  Applications  In their subjects  Finished
+          Ben        75     75             4                  0         0
+
+        Applied. Copied 4 documents.
+
+        """
+      scene()
+    },
+  )
+}
+
+test "limits are only shown if someone has one" with scenarios {
+  with_full_packet(() => {
+    write_limits(["Ben,,,", "Dev,,,0"])
+    expect output_of("r status").ends_with("""
+        Reader  Pages  Limit  Applications  In their subjects  Finished
+        Ben        75      -             4                  0         0
+        Dev         0      0             0                  0         0
+
+      """)
+
+    write_limits(["Ben,,,", "Dev,,,"])
+    expect output_of("r status").contains("  Reader  Pages  Applications  In their subjects")
   })
 }
 

@@ -57,14 +57,16 @@ pub fn changes(round: Round, was: Deal, now: Deal) -> Text {
 }
 
 pub fn loads(round: Round, deal: Deal) -> Text {
+  limit_column = 2
   var rows: List<List<Text>> = [
-    ["Reader", "Pages", "Applications", "In their subjects", "Finished"],
+    ["Reader", "Pages", "Limit", "Applications", "In their subjects", "Finished"],
   ]
   for name, reader in round.readers {
     held = round.applications.filter((application, _) => deal.holds(name, application)).values()
     rows.push([
       name,
       "{held.sum(application => application.pages)}",
+      if reader.limit is some(limit) { "{limit}" } else { "-" },
       "{held.size}",
       "{held.count(application => reader.knows_subject(application))}",
       "{deal.finished_count(name)}",
@@ -72,6 +74,11 @@ pub fn loads(round: Round, deal: Deal) -> Text {
     ])
   }
 
+  if round.readers.any((_, reader) => reader.limit is not none) {
+    return section("Packets", rows, [:left, :right, :right, :right, :right, :right])
+  }
+
+  for edit row in rows { _ = row.remove(limit_column) }
   section("Packets", rows, [:left, :right, :right, :right, :right])
 }
 

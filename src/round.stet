@@ -2,6 +2,9 @@
 
 pub type Pages = Int where 1 <= it <= 1_000_000
 
+// The most pages that a reader will take, finished reviews included.
+pub type Limit = Int where 0 <= it <= 1_000_000
+
 // The words of a group's or a person's name.
 pub type Party = List<Text>
 
@@ -12,7 +15,7 @@ pub data Application {
   parties: List<Party> = [],  // those behind it, and its own name as a single word
 }
 
-pub data Reader { subjects: List<Text> = [], connections: List<Text> = [] }
+pub data Reader { subjects: List<Text> = [], connections: List<Text> = [], limit: Limit? = none }
 
 // Both are listed by name.
 pub data Round { applications: Map<Text, Application>, readers: Map<Text, Reader> }
