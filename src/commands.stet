@@ -256,6 +256,7 @@ pub fn status(path: Path) -> Outcome {
   deal = ledger.deal
   problems = report.join([
     report.overdue_removals(round, deal),
+    report.overloads(round, deal),
     report.shortages(round, deal),
     report.overdue_filing(packets.filing_for(round, deal, library)),
   ])

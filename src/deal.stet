@@ -42,6 +42,32 @@ pub fn Deal.reader_count(self, application: Str) -> Size {
   if @panels.get(application) is some(panel) { panel.size } else { 0 }
 }
 
+pub spec fn Deal.pages_held(self, round: Round, reader: Str) -> Int {
+  round.applications.keys().sum(name => @pages_of(round, reader, name))
+}
+
+spec fn Deal.pages_of(self, round: Round, reader: Str, name: Str) -> Int {
+  if @holds(reader, name) and round.applications.get(name) is some(listed) {
+    listed.pages
+  } else {
+    0
+  }
+}
+
+// The pages of the listed applications in this reader's packet, finished or not.
+pub fn Deal.load(self, round: Round, reader: Str) -> Int {
+  claim result == @pages_held(round, reader)
+
+  round.applications.keys()
+    .sum(name => if @holds(reader, name) { Int(round.applications[name].pages) } else { 0 })
+}
+
+// Whether this reader is above their limit, and has a review that they haven't finished.
+pub fn Deal.overloads(self, round: Round, reader: Str) -> Bool {
+  not round.readers[reader].accepts(@load(round, reader))
+    and @panels.any((_, panel) => panel.get(reader) == :unfinished)
+}
+
 // Whether this reader can be asked to review the application.
 pub fn Deal.may_ask(self, round: Round, reader: Str, application: Str) -> Bool {
   round.allows(reader, application) and not @withdrawn.has(reader)

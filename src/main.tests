@@ -900,6 +900,61 @@ test "limits are only shown if someone has one" with scenarios {
   })
 }
 
+// Ben has finished one review and written on another, and his limit has dropped to 55.
+fn with_lowered_limit(scene: fn()) {
+  with_full_packet(() => {
+    write_limits(["Ben,,,55", "Dev,,,"])
+    expect output_of("r finish Ben choir") == "Ben has finished 1 of 4 reviews.\n"
+    write_file("r/packets/Ben/garden/notes.txt", "Who waters it?")
+    scene()
+  })
+}
+
+test "status lists a reader who is above their limit" with scenarios {
+  with_lowered_limit(() => {
+    expect run_command("r status") == CommandResult {
+      exit_code: 3,
+      stdout: """
+        Reviews
+          Ben  choir   30 pages  finished
+          Ben  clinic  20 pages
+          Ben  garden  15 pages  has notes
+          Ben  meals   10 pages
+
+        Packets
+          Reader  Pages  Limit  Applications  In their subjects  Finished
+          Ben        75     55             4                  0         1
+          Dev         0      -             0                  0         0
+
+        OVER THEIR LIMIT: run `deal --apply`
+          Ben  has 75 pages, limit 55
+
+        """,
+    }
+  })
+}
+
+test "finished reviews may be above the limit, and can be reopened there" with scenarios {
+  with_lowered_limit(() => {
+    _ = output_of("r finish Ben clinic garden meals")
+    _ = output_of("r status")
+
+    _ = output_of("r reopen Ben meals")
+    write_limits(["Ben,,meals,55"])
+    listed = read_file("r/applications.csv") else panic("the round has its list")
+    write_file("r/applications.csv", "{listed}\nzoo,5,,")
+    write_file("r/applications/zoo/proposal.txt", "Goats")
+    expect run_command("r status").stdout.contains("""
+        Ben  meals  conflict
+
+      OVER THEIR LIMIT: run `deal --apply`
+        Ben  has 75 pages, limit 55
+
+      SHORT OF READERS
+      """)
+  })
+}
+
 fn packet_files() -> List<Text> {
   paths = main_host().edit_disk(fake => fake.files.keys())
   var found = List<Text>()

@@ -65,7 +65,7 @@ pub fn loads(round: Round, deal: Deal) -> Text {
     held = round.applications.filter((application, _) => deal.holds(name, application)).values()
     rows.push([
       name,
-      "{held.sum(application => application.pages)}",
+      "{deal.load(round, name)}",
       if reader.limit is some(limit) { "{limit}" } else { "-" },
       "{held.size}",
       "{held.count(application => reader.knows_subject(application))}",
@@ -210,6 +210,17 @@ pub fn overdue_removals(round: Round, deal: Deal) -> Text {
   }
 
   section("MUST LEAVE THE PACKETS: run `deal --apply`", rows)
+}
+
+pub fn overloads(round: Round, deal: Deal) -> Text {
+  var rows = List<List<Text>>()
+  for name, reader in round.readers {
+    if reader.limit is some(limit) and deal.overloads(round, name) {
+      rows.push([name, "has {deal.load(round, name).with_noun("page", "pages")}, limit {limit}"])
+    }
+  }
+
+  section("OVER THEIR LIMIT: run `deal --apply`", rows)
 }
 
 pub fn overdue_filing(filing: Filing) -> Text {

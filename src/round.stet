@@ -83,6 +83,17 @@ pub fn Reader.knows_subject(self, application: Application) -> Bool {
   @subjects.any(subject => application.subjects.has(subject))
 }
 
+pub spec fn Reader.is_within_limit(self, pages: Int) -> Bool {
+  if @limit is some(limit) { pages <= limit }
+}
+
+pub fn Reader.accepts(self, pages: Int) -> Bool {
+  claim result == @is_within_limit(pages)
+
+  limit = @limit else return true
+  pages <= limit
+}
+
 // Whether both are listed, and the reader has no conflict with the application.
 pub fn Round.allows(self, reader: Str, application: Str) -> Bool {
   @readers.get(reader) is some(person)
