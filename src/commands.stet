@@ -2,11 +2,13 @@
 import io
 import unicode
 import ./balance { Slack }
-import ./deal { Deal, Progress, Required, Review, has_surplus, keeps_the_rules }
+import ./deal {
+  Deal, Progress, Required, Review, has_surplus, keeps_started, keeps_the_rules, takes_only_surplus,
+}
 import ./disk { Ledger }
 import ./lists
 import ./packets { Delivery, PacketFile, current_digest }
-import ./plan { keeps_started, takes_only_surplus }
+import ./plan
 import ./refusal { Refusal }
 import ./report
 import ./round { Round }

@@ -16,9 +16,6 @@ pub data Deal {
 
 pub data Review { reader: Text, application: Text }
 
-// The readers that a search would like for each application.
-pub type Proposal = Map<Text, List<Text>>
-
 // An application has more finished reviews than the number of readers that's now required.
 pub data TooManyFinished { application: Text }
 
@@ -32,6 +29,15 @@ pub fn Deal.has_finished(self, reader: Str, application: Str) -> Bool {
 
 pub fn Deal.packet(self, reader: Str) -> List<Text> {
   @panels.keys().filter(application => @holds(reader, application))
+}
+
+fn Deal.reviews(self) -> List<Review> {
+  var reviews = List<Review>()
+  for application, panel in @panels {
+    for reader, _ in panel { reviews.push(Review { reader, application }) }
+  }
+
+  reviews
 }
 
 pub fn Deal.finished_count(self, reader: Str) -> Int {
@@ -60,6 +66,12 @@ pub fn Deal.load(self, round: Round, reader: Str) -> Int {
 
   round.applications.keys()
     .sum(name => if @holds(reader, name) { Int(round.applications[name].pages) } else { 0 })
+}
+
+pub fn Deal.loads(self, round: Round) -> Map<Text, Int> {
+  claim every reader, _ in round.readers { result.get(reader) == @pages_held(round, reader) }
+
+  Map.of(round.readers.keys(), reader => (reader, @load(round, reader)))
 }
 
 // Whether this reader is above their limit, and has a review that they haven't finished.
@@ -117,12 +129,17 @@ spec fn is_free_of_conflicts(round: Round, deal: Deal) -> Bool {
   }
 }
 
-// An application has the required number of readers, or has fewer and everyone who may read it.
+// An application has the required number of readers, or has fewer and everyone who may read it
+// and has room for it.
 spec fn has_enough_readers(round: Round, deal: Deal) -> Bool {
   every name, application in round.applications {
     deal.reader_count(name) == deal.required
       or (deal.reader_count(name) < deal.required and every reader, person in round.readers {
-        deal.holds(reader, name) or deal.withdrawn.has(reader) or person.has_conflict(application)
+        deal.holds(reader, name)
+          or deal.withdrawn.has(reader)
+          or person.has_conflict(application)
+          or (person.limit is some(limit)
+            and deal.pages_held(round, reader) + application.pages > limit)
       })
   }
 }
@@ -141,14 +158,84 @@ spec fn has_same_finished_reviews(round: Round, was: Deal, now: Deal) -> Bool {
   }
 }
 
+// A reader who is above their limit holds only finished reviews.
+spec fn keeps_limits(round: Round, deal: Deal) -> Bool {
+  every reader, person in round.readers {
+    if person.limit is some(limit) and deal.pages_held(round, reader) > limit {
+      every _, panel in deal.panels { panel.get(reader) != :unfinished }
+    }
+  }
+}
+
 pub spec fn keeps_the_rules(round: Round, was: Deal, now: Deal) -> Bool {
   is_free_of_conflicts(round, now)
     and has_enough_readers(round, now)
     and has_same_finished_reviews(round, was, now)
+    and keeps_limits(round, now)
 }
 
 pub spec fn has_surplus(round: Round, deal: Deal, required: Int) -> Bool {
   any name, _ in round.applications { deal.reader_count(name) > required }
+}
+
+// Whether this reader held the application and may still be asked to read it, but no longer has it.
+spec fn is_taken_away(round: Round, was: Deal, now: Deal, reader: Str, application: Str) -> Bool {
+  was.holds(reader, application)
+    and now.may_ask(round, reader, application)
+    and not now.holds(reader, application)
+}
+
+// The pages of the reviews that stay with this reader.
+spec fn pages_kept(round: Round, was: Deal, now: Deal, reader: Text) -> Int {
+  round.applications.keys().sum(name => {
+    if was.holds(reader, name) { now.pages_of(round, reader, name) } else { 0 }
+  })
+}
+
+// The pages of those among them that are finished or have notes.
+spec fn pages_begun(round: Round, was: Deal, started: Set<Review>, now: Deal, reader: Text) -> Int {
+  round.applications.keys().sum(name => {
+    if has_begun(was, started, reader, name) { now.pages_of(round, reader, name) } else { 0 }
+  })
+}
+
+spec fn has_begun(deal: Deal, started: Set<Review>, reader: Text, application: Text) -> Bool {
+  deal.holds(reader, application)
+    and (started.has(Review { reader, application }) or deal.has_finished(reader, application))
+}
+
+// Nobody loses an application, unless it had more readers than are now required, or doesn't fit
+// beside those that they keep.
+pub spec fn takes_only_surplus(round: Round, was: Deal, now: Deal) -> Bool {
+  every application, _ in round.applications {
+    every reader, _ in round.readers {
+      if is_taken_away(round, was, now, reader, application) {
+        was.reader_count(application) > now.required
+          or not round.fits_beside(pages_kept(round, was, now, reader), reader, application)
+      }
+    }
+  }
+}
+
+// A review with notes stays, unless it doesn't fit beside the finished ones and those with notes
+// that stay. It may also go if its application had more readers than are now required, and all who
+// still have it have notes too, or have finished.
+pub spec fn keeps_started(round: Round, was: Deal, started: Set<Review>, now: Deal) -> Bool {
+  every application, _ in round.applications {
+    every reader, _ in round.readers {
+      if started.has(Review { reader, application })
+          and is_taken_away(round, was, now, reader, application)
+          and round.fits_beside(
+            pages_begun(round, was, started, now, reader),
+            reader,
+            application,
+          ) {
+        was.reader_count(application) > now.required and every other, _ in round.readers {
+          if now.holds(other, application) { has_begun(was, started, other, application) }
+        }
+      }
+    }
+  }
 }
 
 spec fn seats_only_the_eligible(round: Round, was: Deal, application: Str, panel: Panel) -> Bool {
@@ -165,38 +252,6 @@ spec fn keeps_finished(round: Round, was: Deal, application: Str, panel: Panel) 
   every reader, _ in round.readers {
     if was.review_stands(round, reader, application) { panel.get(reader) == :finished }
   }
-}
-
-spec fn is_fair_panel(round: Round, was: Deal, application: Str, panel: Panel) -> Bool {
-  panel.size <= was.required
-    and seats_only_the_eligible(round, was, application, panel)
-    and keeps_finished(round, was, application, panel)
-    and every reader, _ in round.readers {
-      panel.size == was.required or panel.has(reader) or not was.may_ask(round, reader, application)
-    }
-}
-
-// Only a lack of room unseats a pinned reader. Those who are left are then pinned or finished.
-spec fn keeps_pinned(
-  round: Round,
-  was: Deal,
-  pinned: Set<Review>,
-  application: Text,
-  panel: Panel,
-) -> Bool {
-  every reader, _ in round.readers {
-    if was.is_pinned(pinned, reader, application)
-        and was.may_ask(round, reader, application)
-        and not panel.has(reader) {
-      was.reader_count(application) > was.required and every other, _ in panel {
-        was.is_pinned(pinned, other, application) or was.has_finished(other, application)
-      }
-    }
-  }
-}
-
-fn Deal.is_pinned(self, pinned: Set<Review>, reader: Str, application: Str) -> Bool {
-  @holds(reader, application) and pinned.has(Review { reader, application })
 }
 
 fn finished_panel(round: Round, was: Deal, application: Str) -> Panel {
@@ -218,36 +273,6 @@ fn finished_panel(round: Round, was: Deal, application: Str) -> Panel {
   panel
 }
 
-// Seats each candidate who may be asked, for as long as there's room.
-fn fill_panel(
-  round: Round,
-  was: Deal,
-  application: Str,
-  seated: Panel,
-  candidates: [Text],
-) -> Panel {
-  proved require seated.size <= was.required
-  proved require seats_only_the_eligible(round, was, application, seated)
-  proved require keeps_finished(round, was, application, seated)
-  claim result.size <= was.required
-  claim seats_only_the_eligible(round, was, application, result)
-  claim keeps_finished(round, was, application, result)
-  claim if seated.size == was.required { identical(result, seated) }
-  claim every reader, _ in seated { result.has(reader) }
-  claim every reader, _ in result { seated.has(reader) or candidates.has(reader) }
-  claim every asked in candidates {
-    result.size == was.required or result.has(asked) or not was.may_ask(round, asked, application)
-  }
-
-  var panel = copy seated
-  for reader in candidates {
-    has_room = panel.size < was.required and not panel.has(reader)
-    if has_room and was.may_ask(round, reader, application) { panel[reader] = :unfinished }
-  }
-
-  panel
-}
-
 // A panel of an application's earlier readers is no larger than theirs, and smaller if it lacks
 // one.
 proof fn count_earlier_readers(was: Deal, application: Str, panel: Panel) {
@@ -264,33 +289,57 @@ proof fn count_earlier_readers(was: Deal, application: Str, panel: Panel) {
   }
 }
 
-// Seats those who have finished, then those who are pinned, then those who are proposed, and then
-// anyone else.
-fn settle_panel(
-  round: Round,
-  was: Deal,
-  pinned: Set<Review>,
-  application: Text,
-  proposed: [Text],
-) -> Panel {
-  claim if succeeds { is_fair_panel(round, was, application, result) }
-  claim if succeeds { keeps_pinned(round, was, pinned, application, result) }
-  claim if fails { was.reader_count(application) > was.required }
+// The next deal while its seats are being filled, with each reader's pages so far.
+data Draft { deal: Deal, loads: Map<Text, Int> }
 
-  finished = finished_panel(round, was, application)
-  proof count_earlier_readers(was, application, finished)
-  if finished.size > was.required { fail TooManyFinished { application } }
+// Starts with just the finished reviews, whatever the limits.
+fn Draft.new(round: Round, was: Deal) -> Draft {
+  var panels = Map<Text, Panel>()
+  for application, _ in round.applications {
+    finished = finished_panel(round, was, application)
+    proof count_earlier_readers(was, application, finished)
+    if finished.size > was.required { fail TooManyFinished { application } }
 
-  readers = round.readers.keys()
-  staying = readers.filter(reader => was.is_pinned(pinned, reader, application))
-  kept = fill_panel(round, was, application, finished, staying)
-  proof count_earlier_readers(was, application, kept)
-  fill_panel(round, was, application, kept, proposed + readers)
+    panels[application] = finished
+  }
+
+  deal = Deal { required: was.required, withdrawn: was.withdrawn, panels }
+  Draft { deal, loads: deal.loads(round) }
 }
 
-// Returns the deal that follows `was`, keeping to the proposal as far as the rules allow. The
-// proposal can't move the reviews in `pinned`.
-pub fn settle(round: Round, was: Deal, pinned: Set<Review>, proposal: Proposal) -> Deal {
+// Seats the reader if the application needs them, and they may be asked and have room.
+fn Draft.offer(edit self, round: Round, was: Deal, review: Review) {
+  Review { reader, application } = review
+  if @deal.reader_count(application) < was.required
+      and not @deal.holds(reader, application)
+      and was.may_ask(round, reader, application)
+      and round.has_room(@loads[reader], reader, application) {
+    @deal.panels[application][reader] = :unfinished
+    @loads[reader] += round.applications[application].pages
+  }
+}
+
+fn Draft.offer_each(edit self, round: Round, was: Deal, reviews: [Review]) {
+  for review in reviews { @offer(round, was, review) }
+}
+
+// Whether neither a limit nor a surplus of readers could take this review away.
+fn Deal.is_secure(self, round: Round, review: Review) -> Bool {
+  round.readers.get(review.reader) is some(person)
+    and person.limit is none
+    and @reader_count(review.application) <= @required
+}
+
+// Returns the deal that follows `was`, keeping to the proposal as far as the rules allow. It seats
+// those who have finished, then those who have `started`, then the other holders unless it
+// `may_move` them, then those who are proposed, and then anyone else.
+pub fn settle(
+  round: Round,
+  was: Deal,
+  started: Set<Review>,
+  may_move: Bool,
+  proposal: [Review],
+) -> Deal {
   claim if fails { has_surplus(round, was, was.required) }
 
   claim if succeeds {
@@ -298,6 +347,8 @@ pub fn settle(round: Round, was: Deal, pinned: Set<Review>, proposal: Proposal) 
   }
 
   claim if succeeds { keeps_the_rules(round, was, result) }
+  claim if succeeds { keeps_started(round, was, started, result) }
+  claim if succeeds and not may_move { takes_only_surplus(round, was, result) }
 
   // In the users' terms: nobody holds an application that has a party they're connected to.
   claim if succeeds {
@@ -310,20 +361,26 @@ pub fn settle(round: Round, was: Deal, pinned: Set<Review>, proposal: Proposal) 
     }
   }
 
-  claim if succeeds {
-    every application, _ in round.applications {
-      result.panels.get(application) is some(panel)
-        and keeps_pinned(round, was, pinned, application, panel)
-    }
-  }
+  // Where not all of these can stay, the proposal's come first.
+  held = proposal.filter(review => was.holds(review.reader, review.application)) + was.reviews()
 
-  var panels = Map<Text, Panel>()
-  for name, _ in round.applications {
-    invariant every settled, panel in panels { is_fair_panel(round, was, settled, panel) }
-    invariant every settled, panel in panels { keeps_pinned(round, was, pinned, settled, panel) }
+  // The secure ones needn't wait, and so a panel stays in the list's order, as its copies do.
+  first =
+    held.filter(review => started.has(review) or (not may_move and was.is_secure(round, review)))
 
-    panels[name] = settle_panel(round, was, pinned, name, proposal.get(name) else [])
-  }
+  var draft = Draft(round, was)
+  draft.offer_each(round, was, first)
+  if not may_move { draft.offer_each(round, was, held) }
 
-  Deal { required: was.required, withdrawn: was.withdrawn, panels }
+  draft.offer_each(round, was, proposal)
+  draft.offer_each(
+    round,
+    was,
+    all_pairings(round.readers.keys(), draft.deal.short_applications(round)),
+  )
+  draft.deal
+}
+
+fn all_pairings(readers: [Text], applications: [Text]) -> List<Review> {
+  applications.flat_map(application => readers.map(reader => Review { reader, application }))
 }

@@ -1,4 +1,4 @@
-import ./round { Application, Reader }
+import ./round { Application, Limit, Pages, Reader }
 
 // Ada has a conflict with the only application.
 fn small_round() -> Round {
@@ -22,7 +22,7 @@ fn finished_by(readers: [Text], required: Required) -> Deal {
 
 fn seated(was: Deal, proposed: List<Text>, pinned: [Text] = []) -> List<Text> {
   reviews = Set.of(pinned.map(reader => Review { reader, application: "choir" }))
-  now = settle(small_round(), was, reviews, Map.of_pairs([("choir", proposed)]))
+  now = settle(small_round(), was, reviews, true, all_pairings(proposed, ["choir"]))
   now.panels.values().flat_map(panel => panel.keys())
 }
 
@@ -37,8 +37,8 @@ test "a proposal can't seat a conflicted, repeated, unknown, withdrawn or extra 
 
 test "an application is short only when it runs out of readers" {
   round = small_round()
-  expect settle(round, Deal { required: 3 }, Set(), Map()).short_applications(round).is_empty()
-  expect settle(round, Deal { required: 4 }, Set(), Map()).short_applications(round) == ["choir"]
+  expect settle(round, Deal { required: 3 }, Set(), true, []).short_applications(round).is_empty()
+  expect settle(round, Deal { required: 4 }, Set(), true, []).short_applications(round) == ["choir"]
 }
 
 test "a finished review outlasts a proposal and a withdrawal, but not a conflict" {
@@ -65,4 +65,49 @@ test "a pinned review outlasts a proposal, but not a conflict, a withdrawal or a
 
 test "notes on an application that a reader wasn't dealt don't earn them a seat" {
   expect seated(held_by(["Ben"], 1), ["Ben"], pinned: ["Cy"]) == ["Ben"]
+}
+
+// Ben held all three applications, which have 10, 20 and 30 pages. Cy has no limit.
+fn kept_by_ben(
+  limit: Limit,
+  proposed: [Text],
+  noted: [Text] = [],
+  finished: [Text] = [],
+) -> List<Text> {
+  pages: List<(Text, Pages)> = [("a", 10), ("b", 20), ("c", 30)]
+  round = Round {
+    applications: Map.of(pages, ((name, count)) => (name, Application { pages: count })),
+    readers: Map.of_pairs([("Ben", Reader { limit }), ("Cy", Reader {})]),
+  }
+
+  var was = Deal { required: 1 }
+  for name, _ in round.applications {
+    was.panels[name] = Map.of_pairs([("Ben", Progress.unfinished)])
+  }
+
+  for name in finished { was.mark("Ben", name, :finished) }
+
+  now = settle(
+    round,
+    was,
+    Set.of(all_pairings(["Ben"], noted)),
+    false,
+    all_pairings(["Ben"], proposed),
+  )
+  expect now.short_applications(round).is_empty()
+  now.packet("Ben")
+}
+
+test "a proposal chooses what stays within a limit, but can't exceed it or drop what fits" {
+  expect kept_by_ben(30, ["c"]) == ["c"]
+  expect kept_by_ben(30, ["b", "c", "a"]) == ["a", "b"]
+  expect kept_by_ben(40, ["c"]) == ["a", "c"]
+  expect kept_by_ben(60, []) == ["a", "b", "c"]
+}
+
+test "within a limit, notes come before a proposal, and a finished review stays even above it" {
+  expect kept_by_ben(30, ["c"], noted: ["b"]) == ["a", "b"]
+  expect kept_by_ben(25, ["c"], noted: ["c"]) == ["a"]
+  expect kept_by_ben(45, ["b"], noted: ["b"], finished: ["c"]) == ["a", "c"]
+  expect kept_by_ben(0, ["a"], finished: ["c"]) == ["c"]
 }

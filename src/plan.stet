@@ -1,6 +1,8 @@
 // Plans the next deal: lays the round out for the search, and has the rules settle what it finds.
 import ./balance { Board, Fit, Slack, Stack }
-import ./deal { Deal, Proposal, Review, has_surplus, keeps_the_rules, settle }
+import ./deal {
+  Deal, Review, has_surplus, keeps_started, keeps_the_rules, settle, takes_only_surplus,
+}
 import ./round { Application, Reader, Round }
 
 // Each fills every empty seat that someone may take.
@@ -8,42 +10,6 @@ pub type Aim =
   | repair(Slack)  // leave other reviews where they are, and add to few packets
   | resize         // share out a change in the required number among everyone
   | rebalance      // move reviews that haven't been started, too
-
-// Whether this reader held the application and may still be asked to read it, but no longer has it.
-spec fn is_taken_away(round: Round, was: Deal, now: Deal, reader: Str, application: Str) -> Bool {
-  was.holds(reader, application)
-    and now.may_ask(round, reader, application)
-    and not now.holds(reader, application)
-}
-
-// Nobody loses an application, unless it had more readers than are now required.
-pub spec fn takes_only_surplus(round: Round, was: Deal, now: Deal) -> Bool {
-  every application, _ in round.applications {
-    every reader, _ in round.readers {
-      if is_taken_away(round, was, now, reader, application) {
-        was.reader_count(application) > now.required
-      }
-    }
-  }
-}
-
-// A review with notes stays, unless its application had more readers than are now required, and
-// all who still have it have notes too, or have finished.
-pub spec fn keeps_started(round: Round, was: Deal, started: Set<Review>, now: Deal) -> Bool {
-  every application, _ in round.applications {
-    every reader, _ in round.readers {
-      if started.has(Review { reader, application })
-          and is_taken_away(round, was, now, reader, application) {
-        was.reader_count(application) > now.required and every other, _ in round.readers {
-          if now.holds(other, application) {
-            started.has(Review { reader: other, application })
-              or was.has_finished(other, application)
-          }
-        }
-      }
-    }
-  }
-}
 
 // `started` holds the reviews that have notes.
 pub fn next_deal(round: Round, was: Deal, started: Set<Review>, aim: Aim) -> Deal {
@@ -56,30 +22,16 @@ pub fn next_deal(round: Round, was: Deal, started: Set<Review>, aim: Aim) -> Dea
   claim if succeeds and aim is not :rebalance { takes_only_surplus(round, was, result) }
   claim if fails { has_surplus(round, was, was.required) }
 
-  pinned = if aim is :rebalance { started } else { started.union(needed_reviews(was)) }
-  settle(round, was, pinned, search(round, was, started, aim))
+  settle(
+    round,
+    was,
+    started,
+    may_move: aim is :rebalance,
+    proposal: search(round, was, started, aim),
+  )
 }
 
-// The reviews of the applications that have no readers to spare.
-fn needed_reviews(deal: Deal) -> Set<Review> {
-  claim every review in result { deal.reader_count(review.application) <= deal.required }
-  claim every application, panel in deal.panels {
-    every reader, _ in panel {
-      panel.size > deal.required or result.has(Review { reader, application })
-    }
-  }
-
-  var needed = Set<Review>()
-  for application, panel in deal.panels {
-    if panel.size > deal.required { continue }
-
-    for reader, _ in panel { needed.add(Review { reader, application }) }
-  }
-
-  needed
-}
-
-fn search(round: Round, was: Deal, started: Set<Review>, aim: Aim) -> Proposal {
+fn search(round: Round, was: Deal, started: Set<Review>, aim: Aim) -> List<Review> {
   readers = active_readers(round, was)
   stacks = round.applications.map((name, _) => stack_for(round, was, started, name, readers))
   var board = Board(stacks, readers.size)
@@ -139,10 +91,13 @@ fn stack_for(round: Round, was: Deal, started: Set<Review>, name: Str, readers: 
   }
 }
 
-fn proposal_from(board: Board, round: Round, readers: [Text]) -> Proposal {
-  var proposal: Proposal = Map()
+fn proposal_from(board: Board, round: Round, readers: [Text]) -> List<Review> {
+  var proposal = List<Review>()
   for index, stack in board.stacks {
-    proposal[round.applications.key_at(index)] = stack.readers.map(number => readers[number])
+    application = round.applications.key_at(index)
+    for number in stack.readers {
+      proposal.push(Review { reader: readers[number], application })
+    }
   }
 
   proposal

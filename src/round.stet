@@ -94,6 +94,19 @@ pub fn Reader.accepts(self, pages: Int) -> Bool {
   pages <= limit
 }
 
+// Whether a reader who has `load` pages would be within their limit with this application too.
+pub spec fn Round.fits_beside(self, load: Int, reader: Str, application: Str) -> Bool {
+  @readers.get(reader) is some(person)
+    and @applications.get(application) is some(entry)
+    and person.is_within_limit(load + entry.pages)
+}
+
+pub fn Round.has_room(self, load: Int, reader: Str, application: Str) -> Bool {
+  claim result == @fits_beside(load, reader, application)
+
+  @readers[reader].accepts(load + @applications[application].pages)
+}
+
 // Whether both are listed, and the reader has no conflict with the application.
 pub fn Round.allows(self, reader: Str, application: Str) -> Bool {
   @readers.get(reader) is some(person)
