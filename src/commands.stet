@@ -191,7 +191,8 @@ pub fn redeal(path: Path, request: Request, applies: Bool) -> Outcome {
   packets = disk.read_packets(folder, round, ledger, library)
 
   was = ledger.deal
-  now = plan_request(round, was, packets.started_reviews(), request)
+  started = packets.started_reviews()
+  now = plan_request(round, was, started, request)
   filing = packets.filing_for(round, now, library)
 
   // A run that was interrupted printed nothing, so its warning falls to this one.
@@ -223,7 +224,7 @@ pub fn redeal(path: Path, request: Request, applies: Bool) -> Outcome {
 
   to_check = packets.hiding_places(newly_barred, filing)
   text = report.join([
-    report.changes(round, was, now),
+    report.changes(round, was, started, now),
     report.documents(library),
     report.conflicts(round),
     report.loads(round, now),

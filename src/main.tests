@@ -955,6 +955,116 @@ test "finished reviews may be above the limit, and can be reopened there" with s
   })
 }
 
+test "a lowered limit takes back what doesn't fit beside the finished reviews and notes"
+    with scenarios {
+  with_lowered_limit(() => {
+    expect output_of("r deal --apply") == """
+      Changes to 2 packets
+        Ben  - clinic  20 pages  over limit
+        Dev  + clinic  20 pages
+
+      Documents
+        shared  proposal.txt  in 4 applications
+
+      Packets
+        Reader  Pages  Limit  Applications  In their subjects  Finished
+        Ben        55     55             3                  0         1
+        Dev        20      -             1                  0         0
+
+      From the packets to set-aside/
+        Ben  clinic
+
+      Applied. Copied 1 document.
+
+      """
+    _ = output_of("r status")
+
+    write_limits(["Ben,,,", "Dev,,,"])
+    expect output_of("r deal").starts_with("No application changes hands.")
+  })
+}
+
+test "a short application names those whom only their limit keeps from it, whatever the slack"
+    with scenarios {
+  with_lowered_limit(() => {
+    _ = output_of("r deal --apply")
+    write_limits(["Ada,health,,19", "Ben,,,55", "Dev,,,", "Ella,,clinic,5"])
+    expect run_command("r withdraw Dev --slack 100") == CommandResult {
+      exit_code: 3,
+      stdout: """
+        Changes to 1 packet
+          Dev  - clinic  20 pages  withdrew
+
+        Documents
+          shared  proposal.txt  in 4 applications
+
+        Conflicts
+          Ella  may not read clinic
+
+        Packets
+          Reader  Pages  Limit  Applications  In their subjects  Finished
+          Ada         0     19             0                  0         0
+          Ben        55     55             3                  0         1
+          Dev         0      -             0                  0         0  withdrew
+          Ella        0      5             0                  0         0
+
+        From the packets to set-aside/
+          Dev  clinic
+
+        SHORT OF READERS
+          clinic  has 0 of 1 reader  no room: Ada, Ben
+
+        This is a preview, with 0 documents to copy. Add --apply to carry it out.
+
+        """,
+    }
+
+    _ = run_command("r withdraw Dev --apply")
+    write_limits(["Ada,health,,20", "Ben,,,55", "Dev,,,0"])
+    expect run_command("r status").stdout.ends_with("  clinic  has 0 of 1 reader  no room: Ben\n")
+    expect output_of("r deal").starts_with("Changes to 1 packet\n  Ada  + clinic  20 pages\n\n")
+  })
+}
+
+test "a limit of 0 leaves a finished review, and sets the notes of another aside" with scenarios {
+  with_lowered_limit(() => {
+    _ = output_of("r deal --apply")
+    write_limits(["Ben,,,0", "Dev,,,"])
+    expect output_of("r rebalance --apply") == """
+      Changes to 2 packets
+        Ben  - garden  15 pages  over limit
+        Ben  - meals   10 pages  over limit
+        Dev  + garden  15 pages
+        Dev  + meals   10 pages
+
+      Documents
+        shared  proposal.txt  in 4 applications
+
+      Packets
+        Reader  Pages  Limit  Applications  In their subjects  Finished
+        Ben        30      0             1                  0         1
+        Dev        45      -             3                  0         0
+
+      From the packets to set-aside/
+        Ben  garden  has notes
+        Ben  meals
+
+      Applied. Copied 2 documents.
+
+      """
+    expect read_file("r/set-aside/Ben/garden/1/notes.txt") == "Who waters it?"
+  })
+}
+
+test "what leaves for a conflict isn't counted against a limit" with scenarios {
+  with_full_packet(() => {
+    write_limits(["Ben,,clinic,55", "Dev,,,"])
+    expect output_of("r deal").starts_with(
+      "Changes to 2 packets\n  Ben  - clinic  20 pages  conflict\n  Dev  + clinic  20 pages\n\n"
+    )
+  })
+}
+
 fn packet_files() -> List<Text> {
   paths = main_host().edit_disk(fake => fake.files.keys())
   var found = List<Text>()

@@ -32,17 +32,45 @@ fn reason_to_leave(round: Round, deal: Deal, reader: Str, application: Str) -> T
   none
 }
 
-// What enters and leaves each packet.
-pub fn changes(round: Round, was: Deal, now: Deal) -> Text {
+// Whether a review that left would have gone anyway, as its application needs fewer readers.
+fn is_surplus(was: Deal, started: Set<Review>, now: Deal, review: Review) -> Bool {
+  application = review.application
+  staying = now.panels[application].count((reader, progress) => {
+    has_begun = progress is :finished or started.has(Review { reader, application })
+    was.holds(reader, application) and (has_begun or not started.has(review))
+  })
+
+  staying == now.required
+}
+
+// Whether a review that left, though its reader may read it, doesn't fit beside those that stay.
+fn is_lost_to_limit(
+  round: Round,
+  was: Deal,
+  started: Set<Review>,
+  now: Deal,
+  review: Review,
+) -> Bool {
+  Review { reader, application } = review
+  if round.readers[reader].limit is none or is_surplus(was, started, now, review) { return false }
+
+  kept = now.packet(reader).filter(name => was.holds(reader, name))
+  not round.has_room(kept.sum(name => round.applications[name].pages), reader, application)
+}
+
+// What enters and leaves each packet. `started` holds the reviews that have notes.
+pub fn changes(round: Round, was: Deal, started: Set<Review>, now: Deal) -> Text {
   var rows = List<List<Text>>()
   for reader, _ in round.readers {
     for name in was.packet(reader).filter(name => not now.holds(reader, name)) {
-      rows.push([
-        reader,
-        "- {name}",
-        page_count(round, name),
-        reason_to_leave(round, now, reader, name) else "",
-      ])
+      reason = reason_to_leave(round, now, reader, name)
+        else if is_lost_to_limit(round, was, started, now, Review { reader, application: name }) {
+          "over limit"
+        } else {
+          ""
+        }
+
+      rows.push([reader, "- {name}", page_count(round, name), reason])
     }
 
     for name in now.packet(reader).filter(name => not was.holds(reader, name)) {
@@ -109,11 +137,19 @@ pub fn documents(library: Library) -> Text {
 }
 
 pub fn shortages(round: Round, deal: Deal) -> Text {
+  pages = deal.loads(round)
   var rows = List<List<Text>>()
   for name in deal.short_applications(round) {
+    kept_out = round.readers.keys().filter(reader => {
+      not round.has_room(pages[reader], reader, name)
+        and not deal.holds(reader, name)
+        and deal.may_ask(round, reader, name)
+    })
+
     rows.push([
       name,
       "has {deal.reader_count(name)} of {deal.required.with_noun("reader", "readers")}",
+      if kept_out.is_empty() { "" } else { "no room: {kept_out.join(", ")}" },
     ])
   }
 
