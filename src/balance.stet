@@ -1,7 +1,7 @@
 // The search for even loads. Readers are numbered here, and each application is a stack of copies
 // to hand out. The search lowers one cost: the sum of the squares of the loads, plus a price for
 // each copy that goes to someone who doesn't know its subject, or that changes hands.
-import ./round { Pages }
+import ./round { Limit, Pages }
 
 // How far above the average load a repair may take a packet, in percent.
 pub type Slack = Int where it >= 0
@@ -20,7 +20,8 @@ pub data Stack {
 pub type Board {
   pub readonly stacks: List<Stack>,
   pub readonly loads: List<Int>,  // pages, by reader
-  is_open: List<Bool>,            // whether each reader's packet may be given more
+  limits: List<Limit?>,
+  is_open: List<Bool>,  // whether each reader's packet may be given more
 }
 
 // These are in squared pages, like the loads' part of the cost.
@@ -29,13 +30,13 @@ data Prices { off_subject: Int, transfer: Int = 0, off_subject_transfer: Int = 0
 // One copy of one stack.
 data Seat { stack: Int, position: Int }
 
-pub fn Board.new(take stacks: List<Stack>, reader_count: Size) -> Board {
-  var loads = List.filled(reader_count, 0)
+pub fn Board.new(take stacks: List<Stack>, take limits: List<Limit?>) -> Board {
+  var loads = List.filled(limits.size, 0)
   for stack in stacks {
     for reader in stack.readers { loads[reader] += stack.pages }
   }
 
-  Board { stacks, loads, is_open: List.filled(reader_count, true) }
+  Board { stacks, loads, is_open: List.filled(limits.size, true), limits }
 }
 
 // Where a stack has more readers than copies, takes them from the heaviest that aren't pinned.
@@ -82,7 +83,7 @@ pub fn Board.hand_out_sparing(edit self, quiet: [Int], slack: Slack) {
     start.is_open[reader] = false
     var trial = copy start
     trial.hand_out()
-    if not trial.can_replace(spread, slack) {
+    if not (trial.fills_as_many(self) and trial.is_within_slack(spread, slack)) {
       start.is_open[reader] = true
     } else if trial.count_changed(start, quiet) < @count_changed(start, quiet) {
       @stacks = trial.stacks
@@ -107,13 +108,34 @@ fn Board.count_changed(self, start: Board, readers: [Int]) -> Int {
   readers.count(reader => @loads[reader] != start.loads[reader])
 }
 
-// Whether this hands out as much as `spread` does, without overloading anyone.
-fn Board.can_replace(self, spread: Board, slack: Slack) -> Bool {
-  total = spread.loads.sum()
-  ceiling = i128(total) * (100 + i128(slack)) / (100 * i128(@loads.size))
-  @loads.sum() == total
-    and every reader, load in @loads { load <= spread.loads[reader] or i128(load) <= ceiling }
+fn Board.fills_as_many(self, other: Board) -> Bool {
+  every index, stack in @stacks { stack.readers.size >= other.stacks[index].readers.size }
 }
+
+// Whether each load is within the slack, or no more than `spread` makes it.
+fn Board.is_within_slack(self, spread: Board, slack: Slack) -> Bool {
+  counted = @loads_in_average()
+  ceiling = i128(counted.sum()) * (100 + i128(slack)) / (100 * i128(counted.size))
+  every reader, load in @loads { load <= spread.loads[reader] or i128(load) <= ceiling }
+}
+
+// Leaves out the readers whose limits hold them below the average. That raises it, and may leave
+// more of them below it. The heaviest reader always counts.
+fn Board.loads_in_average(self) -> List<Int> {
+  var counted = @all_readers()
+  loop {
+    total = counted.sum(reader => @loads[reader])
+    count = counted.size
+    counted.retain(reader => {
+      limit = @limits[reader] else return true
+      max(Int(limit), @loads[reader]) * count >= total
+    })
+
+    if counted.size == count { return counted.map(reader => @loads[reader]) }
+  }
+}
+
+fn Board.all_readers(self) -> List<Int> { List.filled_by(@loads.size, reader => reader) }
 
 fn Board.typical_pages(self) -> Int {
   if @stacks.is_empty() { 1 } else { @stacks.sum(stack => stack.pages) / @stacks.size }
@@ -125,6 +147,12 @@ fn Board.longest_first(self) -> List<Int> {
 
 fn Board.can_take(self, reader: Int, stack: Stack) -> Bool {
   @is_open[reader] and stack.fits[reader] is not :barred and not stack.readers.has(reader)
+}
+
+// Whether the reader would be within their limit with this many more pages, or fewer if negative.
+fn Board.has_room(self, reader: Int, pages: Int) -> Bool {
+  limit = @limits[reader] else return true
+  @loads[reader] + pages <= limit
 }
 
 // What it costs to have this reader at this position, apart from the load. Leaving an application
@@ -153,7 +181,8 @@ fn Board.fill(edit self, index: Int, prices: Prices) {
 fn Board.best_taker(self, stack: Stack, prices: Prices) -> Int? {
   if stack.readers.size >= stack.copies { return none }
 
-  takers = List.filled_by(@loads.size, reader => reader).filter(reader => @can_take(reader, stack))
+  takers =
+    @all_readers().filter(reader => @can_take(reader, stack) and @has_room(reader, stack.pages))
   takers.min_by(reader => {
     2 * stack.pages * @loads[reader] + stack.price(stack.readers.size, reader, prices)
   })
@@ -209,7 +238,7 @@ fn Board.best_move(self, seat: Seat, prices: Prices) -> Int? {
   stack = @stacks[seat.stack]
   var best: Int? = none, best_gain = 0
   for taker in 0..@loads.size {
-    if not @can_take(taker, stack) { continue }
+    if not (@can_take(taker, stack) and @has_room(taker, stack.pages)) { continue }
 
     gain = @load_gain(@reader_at(seat), taker, stack.pages) + @price_gain(seat, taker, prices)
     if gain > best_gain {
@@ -245,10 +274,11 @@ fn Board.best_swap(self, seat: Seat, seats: [Seat], prices: Prices) -> Seat? {
     other_stack = @stacks[other.stack]
     if not (@can_take(taker, stack) and @can_take(giver, other_stack)) { continue }
 
-    gain = @load_gain(giver, taker, stack.pages - other_stack.pages)
+    passed = stack.pages - other_stack.pages
+    gain = @load_gain(giver, taker, passed)
       + @price_gain(seat, taker, prices)
       + @price_gain(other, giver, prices)
-    if gain > best_gain {
+    if gain > best_gain and @has_room(taker, passed) and @has_room(giver, -passed) {
       best = other
       best_gain = gain
     }

@@ -1,7 +1,9 @@
 import random
 
+fn no_limits(readers: Size) -> List<Limit?> { List.filled(readers, none) }
+
 fn handed_out(stacks: List<Stack>, readers: Size) -> Board {
-  var board = Board(stacks, readers)
+  var board = Board(stacks, no_limits(readers))
   board.hand_out()
   board
 }
@@ -57,14 +59,16 @@ test "at a foundation's size, loads are within 3% and most copies go to experts"
   expect matches >= 200
 }
 
-// A full deal, from which the last reader has withdrawn.
-fn after_withdrawal(seed: u64) -> Board {
-  stacks = handed_out(foundation_stacks(seed), 12).stacks.map(stack => {
+fn without_last_reader(stacks: [Stack]) -> List<Stack> {
+  stacks.map(stack => {
     kept = stack.readers.filter(reader => reader != 11)
     Stack { ..stack, holders: kept, pinned: kept, readers: kept }
   })
+}
 
-  Board(stacks, 11)
+// A full deal, from which the last reader has withdrawn.
+fn after_withdrawal(seed: u64) -> Board {
+  Board(without_last_reader(handed_out(foundation_stacks(seed), 12).stacks), no_limits(11))
 }
 
 test "a repair spares more packets as the slack grows, and stays within it" {
@@ -79,7 +83,8 @@ test "a repair spares more packets as the slack grows, and stays within it" {
 }
 
 test "sparing packets never leaves a copy over, even with no slack" {
-  var board = Board([Stack { pages: 10, copies: 2, fits: [:expert, :generalist, :barred] }], 3)
+  var board =
+    Board([Stack { pages: 10, copies: 2, fits: [:expert, :generalist, :barred] }], no_limits(3))
   board.hand_out_sparing([0, 1, 2], 0)
   expect board.loads == [10, 10, 0]
 }
@@ -88,7 +93,7 @@ test "a rebalance catches a newcomer up with few transfers, and a second one doe
   stacks = after_withdrawal(u64(each(0..5))).stacks
   dealt = handed_out(stacks, 11).stacks
     .map(stack => Stack { ..stack, holders: stack.readers, pinned: [] })
-  var board = Board(dealt, 12)
+  var board = Board(dealt, no_limits(12))
   board.rebalance()
   transfers =
     board.stacks.sum(stack => stack.readers.count(reader => not stack.holders.has(reader)))
@@ -98,9 +103,55 @@ test "a rebalance catches a newcomer up with few transfers, and a second one doe
   expect transfers <= 20
   expect board.loads.all(load => (load - average).abs() <= 35)
 
-  var again = Board(board.stacks.map(stack => Stack { ..stack, holders: stack.readers }), 12)
+  var again =
+    Board(board.stacks.map(stack => Stack { ..stack, holders: stack.readers }), no_limits(12))
   again.rebalance()
   expect again.stacks.all(stack => stack.readers == stack.holders)
+}
+
+// The first three readers are limited to half of an even share.
+fn half_load_limits(stacks: [Stack]) -> List<Limit?> {
+  var limits = no_limits(12)
+  for reader in 0..3 {
+    limits[reader] = Limit(3 * stacks.sum(stack => stack.pages) / 24)
+  }
+
+  limits
+}
+
+fn Board.is_within_limits(self) -> Bool {
+  every reader, limit in @limits {
+    if limit is some(most) { @loads[reader] <= most }
+  }
+}
+
+test "with three readers on half a load, the rest are within 3%, and a repair spares some" {
+  stacks = foundation_stacks(u64(each(0..10)))
+  var dealt = Board(stacks, half_load_limits(stacks))
+  dealt.hand_out()
+  average = dealt.loads[3..].sum() / 9
+  expect dealt.is_within_limits() and dealt.stacks.all(stack => Set.of(stack.readers).size == 3)
+  expect dealt.loads[3..].all(load => (load - average).abs() * 100 <= 3 * average)
+  expect dealt.loads[..3].all(load => load * 100 >= 97 * (dealt.limits[0] else 0))
+
+  start = Board(without_last_reader(dealt.stacks), copy dealt.limits[..11])
+  var board = copy start
+  board.hand_out_sparing(start.all_readers(), 10)
+  expect board.is_within_limits() and board.stacks.all(stack => Set.of(stack.readers).size == 3)
+  expect board.count_changed(start, start.all_readers()[3..]) <= 6
+  expect board.loads.all(load => load * 8 * 100 <= board.loads[3..].sum() * 110)
+}
+
+fn counted_loads(take loads: List<Int>, limits: List<Limit?>) -> List<Int> {
+  Board { stacks: [], loads, limits, is_open: [] }.loads_in_average()
+}
+
+test "the average leaves out just the readers whose limits hold them below it" {
+  expect counted_loads([10, 50, 60], [10, none, none]) == [50, 60]
+  expect counted_loads([0, 45, 60, 60], [0, 45, none, none]) == [60, 60]
+  expect counted_loads([10, 50, 60], [40, none, 1000]) == [10, 50, 60]
+  expect counted_loads([90, 50, 60], [0, none, none]) == [90, 50, 60]
+  expect counted_loads([0, 0], [0, 0]) == [0, 0]
 }
 
 type Standing = barred | free | holder | pinned
@@ -124,7 +175,7 @@ fn DrawnStack.stack(self) -> Stack {
 test "handing out takes from no holder, and no search takes from a pinned one" (
   drawn: List<DrawnStack>,
 ) {
-  start = Board(drawn.map(stack => stack.stack()), 4)
+  start = Board(drawn.map(stack => stack.stack()), no_limits(4))
   var repaired = copy start, reshuffled = copy start
   repaired.hand_out_sparing([0, 1, 2, 3], 10)
   expect repaired.stacks.all(stack => stack.holders.all(reader => stack.readers.has(reader)))

@@ -34,7 +34,7 @@ pub fn next_deal(round: Round, was: Deal, started: Set<Review>, aim: Aim) -> Dea
 fn search(round: Round, was: Deal, started: Set<Review>, aim: Aim) -> List<Review> {
   readers = active_readers(round, was)
   stacks = round.applications.map((name, _) => stack_for(round, was, started, name, readers))
-  var board = Board(stacks, readers.size)
+  var board = Board(stacks, readers.map(reader => round.readers[reader].limit))
   match aim {
     :repair(slack) => {
       numbers = List.filled_by(readers.size, number => number)
