@@ -11,10 +11,11 @@ pub type Fit = barred | generalist | expert
 pub data Stack {
   pages: Pages,
   copies: Int,
-  fits: List<Fit>,          // by reader
-  holders: List<Int> = [],  // who held a copy before this search
-  pinned: List<Int> = [],   // the holders who have finished, or have begun to write
-  readers: List<Int> = [],  // who holds a copy now
+  fits: List<Fit>,           // by reader
+  holders: List<Int> = [],   // who held a copy before this search
+  pinned: List<Int> = [],    // the holders who have finished, or have begun to write
+  finished: List<Int> = [],  // those of them who have finished
+  readers: List<Int> = [],   // who holds a copy now
 }
 
 pub type Board {
@@ -39,18 +40,55 @@ pub fn Board.new(take stacks: List<Stack>, take limits: List<Limit?>) -> Board {
   Board { stacks, loads, is_open: List.filled(limits.size, true), limits }
 }
 
-// Where a stack has more readers than copies, takes them from the heaviest that aren't pinned.
+// Where a stack has more readers than copies, takes them from those who aren't pinned: first from
+// whoever is above their limit, and then from the heaviest. If all are pinned, notes only give way
+// here to a limit, and otherwise `settle` chooses.
 pub fn Board.take_back_surplus(edit self) {
   for index in @longest_first() {
-    edit stack = @stacks[index]
-    while stack.readers.size > stack.copies {
-      unpinned = stack.readers.filter(reader => not stack.pinned.has(reader))
-      heaviest = unpinned.max_by(reader => @loads[reader]) else break
-      stack.readers.retain(reader => reader != heaviest)
-      @loads[heaviest] -= stack.pages
+    while @spare_reader(@stacks[index]) is some(reader) { @unseat(index, reader) }
+  }
+}
+
+fn Board.spare_reader(self, stack: Stack) -> Int? {
+  if stack.readers.size <= stack.copies { return none }
+
+  unpinned = stack.readers.filter(reader => not stack.pinned.has(reader))
+  unpinned.max_by(reader => (@excess(reader), @loads[reader]))
+    else stack.readers.first_where(reader => @excess(reader) > 0 and not stack.finished.has(reader))
+}
+
+// Brings each reader within their limit, as far as their finished reviews allow. What went early
+// may fit again once something longer has gone, and then it comes back.
+pub fn Board.take_back_excess(edit self) {
+  for reader in @all_readers() {
+    var taken = List<Int>()
+    while @next_to_go(reader) is some(index) {
+      @unseat(index, reader)
+      taken.push(index)
+    }
+
+    for _, index in reverse taken {
+      if @has_room(reader, @stacks[index].pages) { @seat(index, reader) }
     }
   }
 }
+
+// Those with notes go last, and within each kind, those that nobody else has room for.
+fn Board.next_to_go(self, reader: Int) -> Int? {
+  excess = @excess(reader)
+  if excess == 0 { return none }
+
+  @longest_first()
+    .filter(index => @stacks[index].readers.has(reader) and not @stacks[index].finished.has(reader))
+    .min_by(index => {
+      stack = @stacks[index]
+      would_be_short = stack.readers.size + @takers(stack).size <= stack.copies
+      (stack.pinned.has(reader), would_be_short, relief_order(stack.pages, excess))
+    })
+}
+
+// To shed `excess` pages in few copies, start with the shortest that's enough, or else the longest.
+fn relief_order(pages: Int, excess: Int) -> (Bool, Int) { (pages < excess, (pages - excess).abs()) }
 
 // Hands out each copy that an open packet can take, as evenly as it can. Holders keep theirs.
 pub fn Board.hand_out(edit self) {
@@ -155,6 +193,12 @@ fn Board.has_room(self, reader: Int, pages: Int) -> Bool {
   @loads[reader] + pages <= limit
 }
 
+// How many pages the reader is above their limit.
+fn Board.excess(self, reader: Int) -> Int {
+  limit = @limits[reader] else return 0
+  max(@loads[reader] - limit, 0)
+}
+
 // What it costs to have this reader at this position, apart from the load. Leaving an application
 // with no expert at all costs three times as much as any other mismatch.
 fn Stack.price(self, position: Int, reader: Int, prices: Prices) -> Int {
@@ -171,19 +215,28 @@ fn Stack.price(self, position: Int, reader: Int, prices: Prices) -> Int {
   transfer + 3 * prices.off_subject
 }
 
+fn Board.seat(edit self, index: Int, reader: Int) {
+  @stacks[index].readers.push(reader)
+  @loads[reader] += @stacks[index].pages
+}
+
+fn Board.unseat(edit self, index: Int, reader: Int) {
+  @stacks[index].readers.retain(other => other != reader)
+  @loads[reader] -= @stacks[index].pages
+}
+
 fn Board.fill(edit self, index: Int, prices: Prices) {
-  while @best_taker(@stacks[index], prices) is some(reader) {
-    @stacks[index].readers.push(reader)
-    @loads[reader] += @stacks[index].pages
-  }
+  while @best_taker(@stacks[index], prices) is some(reader) { @seat(index, reader) }
+}
+
+fn Board.takers(self, stack: Stack) -> List<Int> {
+  @all_readers().filter(reader => @can_take(reader, stack) and @has_room(reader, stack.pages))
 }
 
 fn Board.best_taker(self, stack: Stack, prices: Prices) -> Int? {
   if stack.readers.size >= stack.copies { return none }
 
-  takers =
-    @all_readers().filter(reader => @can_take(reader, stack) and @has_room(reader, stack.pages))
-  takers.min_by(reader => {
+  @takers(stack).min_by(reader => {
     2 * stack.pages * @loads[reader] + stack.price(stack.readers.size, reader, prices)
   })
 }

@@ -154,6 +154,49 @@ test "the average leaves out just the readers whose limits hold them below it" {
   expect counted_loads([0, 0], [0, 0]) == [0, 0]
 }
 
+// A stack that the first of two readers holds.
+fn held(pages: Pages) -> Stack {
+  Stack { pages, copies: 1, fits: [:generalist, :generalist], holders: [0], readers: [0] }
+}
+
+fn pages_taken_back(stacks: List<Stack>, limits: List<Limit?>) -> List<Int> {
+  var board = Board(stacks, limits)
+  board.take_back_excess()
+  board.stacks.filter(stack => stack.readers.is_empty()).map(stack => Int(stack.pages))
+}
+
+test "a limit takes back few reviews, and no more pages than it has to" {
+  stacks: List<Stack> = [held(5), held(6), held(20), held(30)]
+  expect pages_taken_back(stacks, [61, none]).is_empty()
+  expect pages_taken_back(stacks, [50, none]) == [20]
+  expect pages_taken_back(stacks, [25, none]) == [6, 30]
+}
+
+test "a limit takes back what someone else may read and has room for" {
+  only_theirs = Stack { ..held(10), fits: [:generalist, :barred] }
+  expect pages_taken_back([only_theirs, held(20)], [20, none]) == [20]
+  expect pages_taken_back([held(5), held(6), held(20)], [20, 11]) == [5, 6]
+}
+
+test "a review without notes comes back if it fits once one with notes has gone" {
+  expect pages_taken_back([held(10), Stack { ..held(30), pinned: [0] }], [20, none]) == [30]
+}
+
+// The longest reviews go first, and the slack has room for only one or two in each packet.
+test "a repair after a lowered limit adds to no more packets than one after a withdrawal" {
+  (percent, most_packets) = each((90, 2), (50, 6), (0, 6))
+  dealt = handed_out(foundation_stacks(u64(each(0..5))), 12)
+  var limits = no_limits(12)
+  limits[11] = Limit(dealt.loads[11] * percent / 100)
+  var start = Board(dealt.stacks.map(stack => Stack { ..stack, holders: stack.readers }), limits)
+  start.take_back_excess()
+  others = start.all_readers()[..11]
+  var board = copy start
+  board.hand_out_sparing(others, 10)
+  expect board.is_within_limits() and board.stacks.all(stack => Set.of(stack.readers).size == 3)
+  expect board.count_changed(start, others) <= most_packets
+}
+
 type Standing = barred | free | holder | pinned
 data DrawnStack { pages: Pages, copies: Copies, standings: [Standing; 4] }
 type Copies = Int where 0 <= it <= 4

@@ -1,14 +1,19 @@
 // Plays out generated rounds, and checks each plan against the rules as the spec words them.
 import ./deal { Review, TooManyFinished }
-import ./round { Application, Pages, Reader }
+import ./round { Application, Limit, Pages, Reader }
 
 type ReaderNumber = Int where 0 <= it < 5
 type ApplicationNumber = Int where 0 <= it < 8
 type Subject = Int where 0 <= it < 3
 type FewReaders = Int where 1 <= it <= 4
+type FewPages = Int where 0 <= it <= 80
 
+// Drawn pages are seldom close to a drawn limit, so `shorten` and `tighten` keep to a small range.
 type Event =
   | submit(ApplicationNumber, Pages, Subject)
+  | shorten(ApplicationNumber, FewPages)
+  | set_limit(ReaderNumber, Limit?)
+  | tighten(ReaderNumber, FewPages)
   | retract(ApplicationNumber)
   | declare(ReaderNumber, ApplicationNumber)
   | write_notes(ReaderNumber, ApplicationNumber)
@@ -39,6 +44,9 @@ fn World.play(edit self, event: Event) {
       subjects: ["{subject}"],
       parties: [["a{a}"]],
     }
+    :shorten(a, pages) => @play(:submit(a, 1 + pages / 2, a % 3))
+    :set_limit(r, limit) => @round.readers["r{r}"].limit = limit
+    :tighten(r, pages) => @play(:set_limit(r, pages))
     :retract(a) => _ = @round.applications.swap_remove("a{a}")
     :declare(r, a) => @round.readers["r{r}"].connections.push("a{a}")
     :write_notes(r, a) => _ = @started.add(Review { reader: "r{r}", application: "a{a}" })
@@ -80,13 +88,37 @@ fn World.carry_out(edit self, request: Request) {
   leavers: List<Text> = if request is :withdraw(readers, _) { readers } else { [] }
   expect Set.of(now.withdrawn) == Set.of(@deal.withdrawn + leavers)
   for application, _ in @round.applications { @check_panel(now, application, request) }
+  for reader, _ in @round.readers {
+    held = now.packet(reader)
+    expect @is_within_limit(reader, held) or held.all(name => now.has_finished(reader, name))
+  }
 
   // A command is run again after a crash, and then has to arrive at the same deal.
   expect plan_request(@round, now, @started, request) == now
   @deal = now
 }
 
-fn World.check_panel(self, now: Deal, application: Str, request: Request) {
+fn World.is_within_limit(self, reader: Str, applications: [Text]) -> Bool {
+  limit = @round.readers[reader].limit else return true
+  applications.sum(name => @round.applications[name].pages) <= limit
+}
+
+fn World.has_notes(self, reader: Str, application: Str) -> Bool {
+  @started.has(Review { reader, application })
+}
+
+// Whether the review fits beside those that stay. One with notes only has to fit beside the
+// finished ones and the others with notes.
+fn World.could_stay(self, now: Deal, reader: Str, application: Text) -> Bool {
+  var staying = now.packet(reader).filter(name => @deal.holds(reader, name))
+  if @has_notes(reader, application) {
+    staying.retain(name => @has_notes(reader, name) or now.has_finished(reader, name))
+  }
+
+  @is_within_limit(reader, staying + [application])
+}
+
+fn World.check_panel(self, now: Deal, application: Text, request: Request) {
   var available = 0
   for reader, person in @round.readers {
     had_finished = @deal.has_finished(reader, application)
@@ -96,10 +128,12 @@ fn World.check_panel(self, now: Deal, application: Str, request: Request) {
       continue
     }
 
-    available += 1
+    has_room = @is_within_limit(reader, now.packet(reader) + [application])
+    if has_room or now.holds(reader, application) { available += 1 }
     expect now.has_finished(reader, application) == had_finished
     may_lose = now.required < @deal.required
-      or (request is :rebalance and not @started.has(Review { reader, application }))
+      or (request is :rebalance and not @has_notes(reader, application))
+      or not @could_stay(now, reader, application)
     if @deal.holds(reader, application) and not may_lose { expect now.holds(reader, application) }
   }
 
@@ -110,5 +144,16 @@ fn World.check_panel(self, now: Deal, application: Str, request: Request) {
 test "every plan keeps the rules, whatever has happened in the round" (events: List<Event>) {
   var world = World()
   for event in events { world.play(event) }
+  world.play(:rebalance)
+}
+
+test "every plan keeps the rules, when everyone starts with a limit" (
+  limits: [FewPages; 5],
+  events: List<Event>,
+) {
+  var world = World()
+  for reader, pages in limits { world.play(:tighten(reader, pages)) }
+  for event in events { world.play(event) }
+  world.play(:deal(none, 10))
   world.play(:rebalance)
 }

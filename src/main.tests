@@ -1065,6 +1065,31 @@ test "what leaves for a conflict isn't counted against a limit" with scenarios {
   })
 }
 
+// Ben and Dev both hold both applications. Then Dev's limit drops to 10, and one reader will do.
+fn changes_for_one_reader(notes: [Str]) -> Text {
+  var printed = ""
+  with_lists(["choir,20,,", "clinic,10,,"], ["Ben,,", "Dev,,"], () => {
+    _ = output_of("r deal --readers 2 --apply")
+    for review in notes { write_file("r/packets/{review}/notes.txt", "Halfway") }
+    write_limits(["Ben,,,", "Dev,,,10"])
+    printed = output_of("r deal --readers 1").cut_text("\nDocuments").0
+  })
+
+  printed
+}
+
+test "fewer readers are taken from those above their limit, before the limit takes any"
+    with scenarios {
+  notes: List<Str> = each([], ["Ben/choir", "Dev/choir"])
+  expect changes_for_one_reader(notes)
+    == "Changes to 2 packets\n  Ben  - clinic  10 pages\n  Dev  - choir   20 pages\n"
+}
+
+test "if notes don't fit, the reader who would have been spare keeps the review" with scenarios {
+  expect changes_for_one_reader(["Dev/choir", "Dev/clinic"])
+    == "Changes to 2 packets\n  Ben  - clinic  10 pages\n  Dev  - choir   20 pages  over limit\n"
+}
+
 fn packet_files() -> List<Text> {
   paths = main_host().edit_disk(fake => fake.files.keys())
   var found = List<Text>()

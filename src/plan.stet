@@ -35,15 +35,15 @@ fn search(round: Round, was: Deal, started: Set<Review>, aim: Aim) -> List<Revie
   readers = active_readers(round, was)
   stacks = round.applications.map((name, _) => stack_for(round, was, started, name, readers))
   var board = Board(stacks, readers.map(reader => round.readers[reader].limit))
+  if aim is :resize { board.take_back_surplus() }
+  board.take_back_excess()
+
   match aim {
     :repair(slack) => {
       numbers = List.filled_by(readers.size, number => number)
       board.hand_out_sparing(numbers.filter(number => is_quiet(round, was, readers[number])), slack)
     }
-    :resize => {
-      board.take_back_surplus()
-      board.hand_out()
-    }
+    :resize => board.hand_out()
     :rebalance => {
       board.hand_out()
       board.rebalance()
@@ -56,7 +56,9 @@ fn search(round: Round, was: Deal, started: Set<Review>, aim: Aim) -> List<Revie
 // Whether this reader has a packet that nothing has to leave.
 fn is_quiet(round: Round, deal: Deal, reader: Str) -> Bool {
   packet = deal.packet(reader)
-  not packet.is_empty() and packet.all(application => round.allows(reader, application))
+  not packet.is_empty()
+    and packet.all(application => round.allows(reader, application))
+    and not deal.overloads(round, reader)
 }
 
 // The search numbers readers by their positions in this list.
@@ -87,6 +89,7 @@ fn stack_for(round: Round, was: Deal, started: Set<Review>, name: Str, readers: 
     fits: readers.map(reader => fit(round.readers[reader], application)),
     holders,
     pinned,
+    finished: pinned.filter(number => was.has_finished(readers[number], name)),
     readers: holders,
   }
 }
