@@ -1,6 +1,8 @@
 // The search for even loads. Readers are numbered here, and each application is a stack of copies
 // to hand out. The search lowers one cost: the sum of the squares of the loads, plus a price for
 // each copy that goes to someone who doesn't know its subject, or that changes hands.
+part room
+
 import ./round { Limit, Pages }
 
 // How far above the average load a repair may take a packet, in percent.
@@ -92,16 +94,24 @@ fn relief_order(pages: Int, excess: Int) -> (Bool, Int) { (pages < excess, (page
 
 // Hands out each copy that an open packet can take, as evenly as it can. Holders keep theirs.
 pub fn Board.hand_out(edit self) {
-  // Subjects count for a lot at first, and less with each pass, so that the matches that are given
-  // up for balance are the ones that it needs. In the end a match is worth about half an
-  // application's difference between two packets.
   typical = @typical_pages()
-  var prices = Prices { off_subject: 4 * typical * typical }
+  prices = Prices { off_subject: 4 * typical * typical }
   for index in @longest_first() { @fill(index, prices) }
 
-  new_seats = @seats().filter(seat => not @stacks[seat.stack].holders.has(@reader_at(seat)))
   loop {
-    @improve(new_seats, prices)
+    @even_out(@seats_not_with(stack => stack.holders), prices)
+    if not @fill_shortages(stack => stack.holders) { return }
+  }
+}
+
+// Subjects count for a lot at first, and less with each pass, so that the matches that are given up
+// for balance are the ones that it needs. In the end a match is worth about half an application's
+// difference between two packets.
+fn Board.even_out(edit self, seats: [Seat], first_prices: Prices) {
+  typical = @typical_pages()
+  var prices = first_prices
+  loop {
+    @improve(seats, prices)
     if prices.off_subject == typical { return }
     prices.off_subject = max(prices.off_subject / 4, typical)
   }
@@ -134,12 +144,14 @@ pub fn Board.hand_out_sparing(edit self, quiet: [Int], slack: Slack) {
 // to be worthwhile only between packets that differ by more than about one application.
 pub fn Board.rebalance(edit self) {
   typical = @typical_pages()
-  movable = @seats().filter(seat => not @stacks[seat.stack].pinned.has(@reader_at(seat)))
   prices = Prices { off_subject: typical, transfer: typical * typical / 4 }
-
-  // Experts get the first pick, through a surcharge on any other transfer that few can repay.
-  @improve(movable, Prices { ..prices, off_subject_transfer: typical * @loads.sum() })
-  @improve(movable, prices)
+  loop {
+    // Experts get the first pick, through a surcharge on any other transfer that few can repay.
+    movable = @seats_not_with(stack => stack.pinned)
+    @improve(movable, Prices { ..prices, off_subject_transfer: typical * @loads.sum() })
+    @improve(movable, prices)
+    if not @fill_shortages(stack => stack.pinned) { return }
+  }
 }
 
 fn Board.count_changed(self, start: Board, readers: [Int]) -> Int {
@@ -253,6 +265,10 @@ fn Board.seats(self) -> List<Seat> {
   }
 
   seats
+}
+
+fn Board.seats_not_with(self, fixed: fn(Stack) -> [Int]) -> List<Seat> {
+  @seats().filter(seat => not fixed(@stacks[seat.stack]).has(@reader_at(seat)))
 }
 
 fn Board.reader_at(self, seat: Seat) -> Int { @stacks[seat.stack].readers[seat.position] }

@@ -197,6 +197,66 @@ test "a repair after a lowered limit adds to no more packets than one after a wi
   expect board.count_changed(start, others) <= most_packets
 }
 
+// One copy, which the first of `readers` knows most about, and which only they may read.
+fn open_to(readers: [Int], pages: Pages) -> Stack {
+  fits = List.filled_by(4, reader => {
+    if reader == readers[0] {
+      Fit.expert
+    } else if readers.has(reader) {
+      Fit.generalist
+    } else {
+      Fit.barred
+    }
+  })
+
+  Stack { pages, copies: 1, fits }
+}
+
+fn readers_within(limits: List<Limit?>, stacks: List<Stack>) -> List<List<Int>> {
+  var board = Board(stacks, limits)
+  board.hand_out()
+  board.stacks.map(stack => stack.readers)
+}
+
+test "room is made by a move, by a swap or along a chain" {
+  expect readers_within([20, none], [open_to([0, 1], 20), open_to([0], 10)]) == [[1], [0]]
+  expect readers_within([30, 20], [open_to([0, 1], 20), open_to([1, 0], 15), open_to([0], 12)])
+    == [[1], [0], [0]]
+
+  chain: List<Stack> = [
+    open_to([0, 1], 10),
+    open_to([1, 2], 10),
+    open_to([2, 3], 10),
+    open_to([0], 10),
+  ]
+  expect readers_within([10, 10, 10, 10], chain) == [[1], [2], [3], [0]]
+}
+
+test "only a rebalance moves what's held to make room, and never what's pinned" {
+  has_notes = each(false, true)
+  noted = Stack { ..held(5), pinned: if has_notes { [0] } else { [] } }
+  var board = Board([held(5), noted, open_to([0], 10)], [10, none])
+  board.hand_out_sparing([0, 1], 10)
+  expect board.loads == [10, 0] and board.stacks[2].readers.is_empty()
+
+  board.rebalance()
+  expect board.stacks[2].readers.is_empty() == has_notes
+  expect board.loads == if has_notes { [5, 5] } else { [10, 10] }
+}
+
+test "at a foundation's size, everything is dealt when the limits have 1% to spare" {
+  stacks = foundation_stacks(u64(each(0..10)))
+  total = 3 * stacks.sum(stack => stack.pages)
+  var limits = no_limits(12)
+  for reader in 0..12 {
+    limits[reader] = Limit(total * 101 * (reader + 5) / (100 * 126))
+  }
+
+  var board = Board(stacks, limits)
+  board.hand_out()
+  expect board.is_within_limits() and board.stacks.all(stack => Set.of(stack.readers).size == 3)
+}
+
 type Standing = barred | free | holder | pinned
 data DrawnStack { pages: Pages, copies: Copies, standings: [Standing; 4] }
 type Copies = Int where 0 <= it <= 4
@@ -227,4 +287,29 @@ test "handing out takes from no holder, and no search takes from a pinned one" (
   reshuffled.hand_out()
   reshuffled.rebalance()
   expect reshuffled.stacks.all(stack => stack.pinned.all(reader => stack.readers.has(reader)))
+}
+
+type SmallNumber = Int where 0 <= it <= 60
+
+test "no search goes above a limit, miscounts a load or leaves a copy that someone has room for" (
+  drawn: List<(DrawnStack, SmallNumber)>,
+  limits: [SmallNumber?; 4],
+) {
+  stacks = drawn.map(((entry, pages)) => Stack { ..entry.stack(), pages: 1 + pages / 2 })
+  var start = Board(stacks, limits.map(limit => Limit.of(try limit)))
+  start.take_back_excess()
+  var repaired = copy start, reshuffled = copy start
+  repaired.hand_out()
+  reshuffled.rebalance()
+  for board in [repaired, reshuffled] {
+    expect board.is_within_limits() and board.loads == Board(board.stacks, board.limits).loads
+    for index, stack in board.stacks {
+      expect Set.of(stack.readers).size == stack.readers.size
+      expect stack.readers.all(reader => stack.fits[reader] is not :barred)
+      expect stack.readers.size >= stack.copies or board.takers(stack).is_empty()
+      expect start.stacks[index].readers.all(
+        reader => stack.readers.has(reader) or not stack.pinned.has(reader)
+      )
+    }
+  }
 }

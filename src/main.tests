@@ -1090,6 +1090,39 @@ test "if notes don't fit, the reader who would have been spare keeps the review"
     == "Changes to 2 packets\n  Ben  - clinic  10 pages\n  Dev  - choir   20 pages  over limit\n"
 }
 
+test "scarce room goes to an application that nobody else may read" with scenarios {
+  with_lists(
+    ["choir,40,arts,", "clinic,30,health,", "garden,20,nature,", "meals,10,food,"],
+    [],
+    () => {
+      write_limits(["Ada,,meals,", "Ben,nature,,20", "Dev,,choir; meals,"])
+      expect output_of("r deal --readers 1") == """
+        Changes to 3 packets
+          Ada  + choir   40 pages
+          Ben  + meals   10 pages
+          Dev  + clinic  30 pages
+          Dev  + garden  20 pages
+
+        Documents
+          shared  proposal.txt  in 4 applications
+
+        Conflicts
+          Ada  may not read meals
+          Dev  may not read choir, meals
+
+        Packets
+          Reader  Pages  Limit  Applications  In their subjects  Finished
+          Ada        40      -             1                  0         0
+          Ben        10     20             1                  0         0
+          Dev        50      -             2                  0         0
+
+        This is a preview, with 4 documents to copy. Add --apply to carry it out.
+
+        """
+    },
+  )
+}
+
 fn packet_files() -> List<Text> {
   paths = main_host().edit_disk(fake => fake.files.keys())
   var found = List<Text>()
