@@ -93,6 +93,8 @@ fn World.carry_out(edit self, request: Request) {
     expect @is_within_limit(reader, held) or held.all(name => now.has_finished(reader, name))
   }
 
+  if now.required >= @deal.required { @check_reasons(now) }
+
   // A command is run again after a crash, and then has to arrive at the same deal.
   expect plan_request(@round, now, @started, request) == now
   @deal = now
@@ -116,6 +118,20 @@ fn World.could_stay(self, now: Deal, reader: Str, application: Text) -> Bool {
   }
 
   @is_within_limit(reader, staying + [application])
+}
+
+// The plan blames a limit for just the reviews that had no other reason to leave, and didn't fit.
+fn World.check_reasons(self, now: Deal) {
+  printed =
+    report.changes(@round, @deal, @started, now).lines().map(line => line.words().list().join(" "))
+  for reader, _ in @round.readers {
+    for name in @deal.packet(reader).filter(name => not now.holds(reader, name)) {
+      line =
+        printed.first_where(line => line.starts_with("{reader} - {name}")) else panic("unlisted")
+      expect line.ends_with("over limit")
+        == (now.may_ask(@round, reader, name) and not @could_stay(now, reader, name))
+    }
+  }
 }
 
 fn World.check_panel(self, now: Deal, application: Text, request: Request) {

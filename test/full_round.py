@@ -13,6 +13,7 @@ top = Path("round")
 subjects = ["arts", "food", "health", "housing", "nature", "youth"]
 pages = {f"app-{n:03}": rng.randint(5, 60) for n in range(application_count)}
 conflicts = {f"Reader {n}": rng.sample(list(pages), 3) for n in range(reader_count)}
+known = {}  # each reader's subjects
 
 
 def write(path, text):
@@ -20,13 +21,18 @@ def write(path, text):
     (top / path).write_text(text)
 
 
+def write_readers(limits):
+    write("readers.csv", "reader,subjects,connections,limit\n" + "".join(
+        f"{name},{';'.join(known[name])},{';'.join(barred)},{limits.get(name, '')}\n"
+        for name, barred in conflicts.items()))
+
+
 def make_round():
     write("share.txt", "proposal.txt\n")
     write("applications.csv", "application,pages,subjects,parties\n" + "".join(
         f"{name},{count},{rng.choice(subjects)},\n" for name, count in pages.items()))
-    write("readers.csv", "reader,subjects,connections\n" + "".join(
-        f"{name},{';'.join(rng.sample(subjects, 2))},{';'.join(barred)}\n"
-        for name, barred in conflicts.items()))
+    known.update({name: rng.sample(subjects, 2) for name in conflicts})
+    write_readers({})
     for name in pages:
         write(f"applications/{name}/proposal.txt", f"Proposal of {name}")
         write(f"applications/{name}/bank.txt", "Withheld")
@@ -69,4 +75,18 @@ dealer("rejoin", leaver)
 rebalanced = dealer("rebalance", "--apply")
 assert finished in rebalanced[leaver]
 assert max(loads(rebalanced)) - min(loads(rebalanced)) <= 60, loads(rebalanced)
+dealer("status")
+
+# Three readers find that they only have time for half of what they hold.
+limits = {reader: load // 2 for reader, load in list(zip(rebalanced, loads(rebalanced)))[:3]}
+write_readers(limits)
+noted = min(rebalanced["Reader 1"])
+write(f"packets/Reader 1/{noted}/notes.txt", "Halfway")
+limited = dealer("deal", "--apply")
+assert finished in limited[leaver] and noted in limited["Reader 1"]
+for (reader, packet), load in zip(limited.items(), loads(limited)):
+    assert load <= limits.get(reader, load), reader
+    kept = sum(pages[name] for name in packet & rebalanced[reader])
+    for name in rebalanced[reader] - packet:
+        assert kept + pages[name] > limits[reader], (reader, name)
 dealer("status")
