@@ -32,12 +32,14 @@ pub fn Deal.packet(self, reader: Str) -> List<Text> {
 }
 
 fn Deal.reviews(self) -> List<Review> {
-  var reviews = List<Review>()
-  for application, panel in @panels {
-    for reader, _ in panel { reviews.push(Review { reader, application }) }
+  claim every review in result { @holds(review.reader, review.application) }
+  claim every application, panel in @panels {
+    every reader, _ in panel { result.has(Review { reader, application }) }
   }
 
-  reviews
+  @panels.keys().flat_map(application => {
+    @panels[application].keys().map(reader => Review { reader, application })
+  })
 }
 
 pub fn Deal.finished_count(self, reader: Str) -> Int {
@@ -254,6 +256,12 @@ spec fn keeps_finished(round: Round, was: Deal, application: Str, panel: Panel) 
   }
 }
 
+spec fn is_fair_panel(round: Round, was: Deal, application: Str, panel: Panel) -> Bool {
+  panel.size <= was.required
+    and seats_only_the_eligible(round, was, application, panel)
+    and keeps_finished(round, was, application, panel)
+}
+
 fn finished_panel(round: Round, was: Deal, application: Str) -> Panel {
   claim seats_only_the_eligible(round, was, application, result)
   claim keeps_finished(round, was, application, result)
@@ -292,10 +300,69 @@ proof fn count_earlier_readers(was: Deal, application: Str, panel: Panel) {
 // The next deal while its seats are being filled, with each reader's pages so far.
 data Draft { deal: Deal, loads: Map<Text, Int> }
 
+// It keeps every rule, except that it may have seats left to fill.
+spec fn Draft.is_sound(self, round: Round, was: Deal) -> Bool {
+  @deal.required == was.required
+    and @deal.withdrawn == was.withdrawn
+    and (every name, _ in round.applications { @deal.panels.has(name) })
+    and (every name, panel in @deal.panels { is_fair_panel(round, was, name, panel) })
+    and (every reader, _ in round.readers { @loads.get(reader) == @deal.pages_held(round, reader) })
+    and keeps_limits(round, @deal)
+}
+
+// The reader has this seat, or can't be given it however many more are filled.
+spec fn is_decided(round: Round, was: Deal, now: Deal, review: Review) -> Bool {
+  Review { reader, application } = review
+  now.holds(reader, application)
+    or not was.may_ask(round, reader, application)
+    or now.reader_count(application) >= was.required
+    or not round.fits_beside(now.pages_held(round, reader), reader, application)
+}
+
+// Nobody has lost a seat, and no panel that was full has changed.
+spec fn only_fills(round: Round, earlier: Deal, now: Deal) -> Bool {
+  (every reader: Text {
+    every application: Text {
+      if earlier.holds(reader, application) {
+        now.holds(reader, application)
+      } else if earlier.reader_count(application) >= earlier.required {
+        not now.holds(reader, application)
+      }
+    }
+  })
+    and (every name: Text { now.reader_count(name) >= earlier.reader_count(name) })
+    and every reader, _ in round.readers {
+      now.pages_held(round, reader) >= earlier.pages_held(round, reader)
+    }
+}
+
+spec fn adds_only(earlier: Deal, reviews: [Review], now: Deal) -> Bool {
+  every reader: Text {
+    every application: Text {
+      if now.holds(reader, application) {
+        earlier.holds(reader, application) or reviews.has(Review { reader, application })
+      }
+    }
+  }
+}
+
 // Starts with just the finished reviews, whatever the limits.
 fn Draft.new(round: Round, was: Deal) -> Draft {
+  claim if fails { has_surplus(round, was, was.required) }
+  claim if succeeds { result.is_sound(round, was) }
+  claim if succeeds {
+    every name, panel in result.deal.panels {
+      every reader, _ in panel { was.has_finished(reader, name) }
+    }
+  }
+
   var panels = Map<Text, Panel>()
   for application, _ in round.applications {
+    invariant every name, panel in panels { is_fair_panel(round, was, name, panel) }
+    invariant every name, panel in panels {
+      every reader, progress in panel { was.has_finished(reader, name) and progress is :finished }
+    }
+
     finished = finished_panel(round, was, application)
     proof count_earlier_readers(was, application, finished)
     if finished.size > was.required { fail TooManyFinished { application } }
@@ -307,8 +374,38 @@ fn Draft.new(round: Round, was: Deal) -> Draft {
   Draft { deal, loads: deal.loads(round) }
 }
 
+// One more seat adds its pages to its reader's load, and to nobody else's.
+proof fn count_new_seat(round: Round, earlier: Deal, seat: Review, now: Deal, reader: Text) {
+  require round.applications.has(seat.application)
+  require not earlier.holds(seat.reader, seat.application)
+  require every name: Text {
+    now.holds(reader, name)
+      == (earlier.holds(reader, name) or (reader == seat.reader and name == seat.application))
+  }
+
+  claim now.pages_held(round, reader)
+    == earlier.pages_held(round, reader)
+      + if reader == seat.reader { round.applications[seat.application].pages } else { 0 }
+
+  names = round.applications.keys()
+  if names.find(seat.application) is some(at) {
+    sum_differs_at(
+      names,
+      at,
+      name => now.pages_of(round, reader, name),
+      name => earlier.pages_of(round, reader, name),
+    )
+  }
+}
+
 // Seats the reader if the application needs them, and they may be asked and have room.
 fn Draft.offer(edit self, round: Round, was: Deal, review: Review) {
+  proved require @is_sound(round, was)
+  claim @is_sound(round, was)
+  claim is_decided(round, was, @deal, review)
+  claim only_fills(round, old @deal, @deal)
+  claim adds_only(old @deal, [review], @deal)
+
   Review { reader, application } = review
   if @deal.reader_count(application) < was.required
       and not @deal.holds(reader, application)
@@ -316,11 +413,140 @@ fn Draft.offer(edit self, round: Round, was: Deal, review: Review) {
       and round.has_room(@loads[reader], reader, application) {
     @deal.panels[application][reader] = :unfinished
     @loads[reader] += round.applications[application].pages
+    prove every who, _ in round.readers {
+      @deal.pages_held(round, who)
+        == (old @deal).pages_held(round, who)
+          + if who == reader { round.applications[application].pages } else { 0 }
+    } by {
+      count_new_seat(round, old @deal, review, @deal, who)
+    }
   }
 }
 
 fn Draft.offer_each(edit self, round: Round, was: Deal, reviews: [Review]) {
-  for review in reviews { @offer(round, was, review) }
+  proved require @is_sound(round, was)
+  claim @is_sound(round, was)
+  claim every review in reviews { is_decided(round, was, @deal, review) }
+  claim only_fills(round, old @deal, @deal)
+  claim adds_only(old @deal, reviews, @deal)
+
+  for at, review in reviews {
+    invariant @is_sound(round, was)
+    invariant every done in reviews[..at] { is_decided(round, was, @deal, done) }
+    invariant only_fills(round, old @deal, @deal)
+    invariant adds_only(old @deal, reviews, @deal)
+
+    @offer(round, was, review)
+  }
+}
+
+proof fn complete_draft(round: Round, was: Deal, draft: Draft) {
+  require draft.is_sound(round, was)
+  require every application, _ in round.applications {
+    every reader, _ in round.readers {
+      is_decided(round, was, draft.deal, Review { reader, application })
+    }
+  }
+
+  claim keeps_the_rules(round, was, draft.deal)
+}
+
+// If only earlier readers are seated, one who's left out of a full panel was surplus.
+proof fn full_means_surplus(was: Deal, stage: Deal, reader: Text, application: Text) {
+  require every other: Text {
+    if stage.holds(other, application) { was.holds(other, application) }
+  }
+
+  claim if was.holds(reader, application) and not stage.holds(reader, application) {
+    was.reader_count(application) > stage.reader_count(application)
+  }
+
+  if stage.panels.get(application) is some(panel) { count_earlier_readers(was, application, panel) }
+}
+
+// `stage` is the draft once those with notes have been offered their seats.
+proof fn notes_come_first(round: Round, was: Deal, started: Set<Review>, stage: Deal, now: Deal) {
+  require stage.required == was.required, now.required == was.required
+  require now.withdrawn == was.withdrawn, only_fills(round, stage, now)
+  require every review in started {
+    if was.holds(review.reader, review.application) { is_decided(round, was, stage, review) }
+  }
+
+  require every reader: Text {
+    every application: Text {
+      if stage.holds(reader, application) {
+        has_begun(was, started, reader, application)
+          or (was.holds(reader, application)
+            and was.is_secure(round, Review { reader, application }))
+      }
+    }
+  }
+
+  claim keeps_started(round, was, started, now)
+
+  prove every reader, person in round.readers {
+    if person.limit is not none {
+      stage.pages_held(round, reader) <= pages_begun(round, was, started, now, reader)
+    }
+  } by {
+    sum_le(
+      round.applications.keys(),
+      name => stage.pages_of(round, reader, name),
+      name => if has_begun(was, started, reader, name) {
+        now.pages_of(round, reader, name)
+      } else {
+        0
+      },
+    )
+  }
+
+  prove every application, _ in round.applications {
+    every reader, _ in round.readers {
+      if was.holds(reader, application) and not stage.holds(reader, application) {
+        was.reader_count(application) > stage.reader_count(application)
+      }
+    }
+  } by {
+    full_means_surplus(was, stage, reader, application)
+  }
+}
+
+// `stage` is the draft once all who held a seat have been offered it, and nobody else has.
+proof fn holders_come_next(round: Round, was: Deal, stage: Deal, now: Deal) {
+  require now.required == was.required, now.withdrawn == was.withdrawn
+  require only_fills(round, stage, now)
+  require every review: Review {
+    if was.holds(review.reader, review.application) { is_decided(round, was, stage, review) }
+  }
+
+  require every reader: Text {
+    every application: Text {
+      if stage.holds(reader, application) { was.holds(reader, application) }
+    }
+  }
+
+  claim takes_only_surplus(round, was, now)
+
+  prove every reader, _ in round.readers {
+    stage.pages_held(round, reader) <= pages_kept(round, was, now, reader)
+  } by {
+    sum_le(
+      round.applications.keys(),
+      name => stage.pages_of(round, reader, name),
+      name => if was.holds(reader, name) { now.pages_of(round, reader, name) } else { 0 },
+    )
+  }
+
+  prove every application, _ in round.applications {
+    every reader, _ in round.readers {
+      if was.holds(reader, application) and not stage.holds(reader, application) {
+        is_decided(round, was, stage, Review { reader, application })
+          and was.reader_count(application) > stage.reader_count(application)
+      }
+    }
+  } by {
+    full_means_surplus(was, stage, reader, application)
+  }
 }
 
 // Whether neither a limit nor a surplus of readers could take this review away.
@@ -361,6 +587,20 @@ pub fn settle(
     }
   }
 
+  // Nor is anyone handed an application that leaves them with more pages than they said they'd
+  // take.
+  claim if succeeds {
+    every name, _ in round.applications {
+      every reader, person in round.readers {
+        if result.holds(reader, name)
+            and not was.holds(reader, name)
+            and person.limit is some(limit) {
+          result.pages_held(round, reader) <= limit
+        }
+      }
+    }
+  }
+
   // Where not all of these can stay, the proposal's come first.
   held = proposal.filter(review => was.holds(review.reader, review.application)) + was.reviews()
 
@@ -370,17 +610,27 @@ pub fn settle(
 
   var draft = Draft(round, was)
   draft.offer_each(round, was, first)
+  spec with_notes = draft.deal
   if not may_move { draft.offer_each(round, was, held) }
 
+  spec with_holders = draft.deal
   draft.offer_each(round, was, proposal)
-  draft.offer_each(
-    round,
-    was,
-    all_pairings(round.readers.keys(), draft.deal.short_applications(round)),
-  )
+  short = draft.deal.short_applications(round)
+  draft.offer_each(round, was, all_pairings(round.readers.keys(), short))
+
+  proof complete_draft(round, was, draft)
+  proof notes_come_first(round, was, started, with_notes, draft.deal)
+  prove if not may_move { takes_only_surplus(round, was, draft.deal) } by {
+    holders_come_next(round, was, with_holders, draft.deal)
+  }
+
   draft.deal
 }
 
 fn all_pairings(readers: [Text], applications: [Text]) -> List<Review> {
+  claim every application in applications {
+    every reader in readers { result.has(Review { reader, application }) }
+  }
+
   applications.flat_map(application => readers.map(reader => Review { reader, application }))
 }
