@@ -386,16 +386,6 @@ proof fn count_new_seat(round: Round, earlier: Deal, seat: Review, now: Deal, re
   claim now.pages_held(round, reader)
     == earlier.pages_held(round, reader)
       + if reader == seat.reader { round.applications[seat.application].pages } else { 0 }
-
-  names = round.applications.keys()
-  if names.find(seat.application) is some(at) {
-    sum_differs_at(
-      names,
-      at,
-      name => now.pages_of(round, reader, name),
-      name => earlier.pages_of(round, reader, name),
-    )
-  }
 }
 
 // Seats the reader if the application needs them, and they may be asked and have room.
@@ -430,14 +420,7 @@ fn Draft.offer_each(edit self, round: Round, was: Deal, reviews: [Review]) {
   claim only_fills(round, old @deal, @deal)
   claim adds_only(old @deal, reviews, @deal)
 
-  for at, review in reviews {
-    invariant @is_sound(round, was)
-    invariant every done in reviews[..at] { is_decided(round, was, @deal, done) }
-    invariant only_fills(round, old @deal, @deal)
-    invariant adds_only(old @deal, reviews, @deal)
-
-    @offer(round, was, review)
-  }
+  for review in reviews { @offer(round, was, review) }
 }
 
 proof fn complete_draft(round: Round, was: Deal, draft: Draft) {
@@ -529,12 +512,6 @@ proof fn holders_come_next(round: Round, was: Deal, stage: Deal, now: Deal) {
 
   prove every reader, _ in round.readers {
     stage.pages_held(round, reader) <= pages_kept(round, was, now, reader)
-  } by {
-    sum_le(
-      round.applications.keys(),
-      name => stage.pages_of(round, reader, name),
-      name => if was.holds(reader, name) { now.pages_of(round, reader, name) } else { 0 },
-    )
   }
 
   prove every application, _ in round.applications {
