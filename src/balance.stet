@@ -307,10 +307,10 @@ fn Board.best_move(self, seat: Seat, prices: Prices) -> Int? {
   stack = @stacks[seat.stack]
   var best: Int? = none, best_gain = 0
   for taker in 0..@loads.size {
-    if not (@can_take(taker, stack) and @has_room(taker, stack.pages)) { continue }
+    if not @can_take(taker, stack) { continue }
 
     gain = @load_gain(@reader_at(seat), taker, stack.pages) + @price_gain(seat, taker, prices)
-    if gain > best_gain {
+    if gain > best_gain and @has_room(taker, stack.pages) {
       best = taker
       best_gain = gain
     }
