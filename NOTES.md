@@ -38,14 +38,14 @@ None.
   But a difference that's small beside the average application is let stand. So one of 1,000 pages,
   among eight of 5, can leave an expert with 35 pages and someone else with 5.
 - A reader's load includes the reviews that they've finished.
-- A reader who is above their limit first gives up reviews that someone else has room for. Among those,
-  the shortest that's enough goes, or the longest if none is.
+- Where a limit leaves a choice, reviews that someone else has room for go first. Among those, the
+  shortest that's enough goes, or the longest if none is.
 - Lowering `--readers` takes reviews from those above their limit first. Such a review isn't marked
   `over limit`, and nor is one that `rebalance` moves though it fits beside those that its reader keeps.
 - `rebalance`, and a `deal` that changes `--readers`, spread what a limit takes back over everyone.
 - `rebalance` may move a review that has no notes to make room for a short application.
-- If there isn't room for everything, the longest applications are served first, and nothing is left
-  short to make room for another.
+- If there isn't room for everything, the longest applications tend to get all their readers, and the
+  shortest may get none. No application loses a seat so that another can have one.
 - A reader whose finished reviews alone reach the average counts toward it, whatever their limit.
 - `status` counts all the listed applications in a packet against a limit, even those that must leave.
 - The same files give the same plan, so `--apply` does what the preview showed unless they've changed.

@@ -39,7 +39,7 @@ You provide these. [example/](example) has each.
 |-|-|
 | `applications/NAME/` | Each application's documents. |
 | `applications.csv` | The columns `application` (its folder's name), `pages`, `subjects` and `parties` (the groups and people behind it). |
-| `readers.csv` | The columns `reader`, `subjects` and `connections` (applications or parties). |
+| `readers.csv` | The columns `reader`, `subjects` and `connections` (applications or parties). It may also have `limit`. |
 | `share.txt` | The documents meant for reviewers, one pattern to a line, such as `proposal.pdf` or `letters/*`. |
 
 Put semicolons between the items in a cell. In both lists, a comma separates subjects just as a
@@ -87,6 +87,29 @@ whatever is at the top of that reader's packet and isn't an application's folder
 applied, nothing repeats the warning,** so keep the list. If the run is interrupted before its filing is
 done, the one that finishes it gives the warning.
 
+## Limits
+
+A reader's `limit` is the most pages that they'll take, finished reviews included. It's a whole number
+from 0 to 1,000,000, or blank for no limit. No plan gives them an application that would take them above
+it, whatever `--slack` is. The average behind `--slack` leaves out the readers whose limits hold them
+below it, and their pages.
+
+If a limit is lowered or a page count corrected, `status` lists the reader under `OVER THEIR LIMIT`. The
+next `deal`, `withdraw` or `rebalance` takes reviews back, marks them `over limit` and passes them on.
+- Whatever has to leave for another reason leaves first.
+- Finished reviews stay, even above the limit. `finish` and `reopen` are never refused for a limit.
+- A review with notes only goes if it doesn't fit beside the finished ones and those with notes that
+  stay. Its notes are set aside.
+- Any other only goes if it doesn't fit beside all that stay.
+
+Raising or removing a limit only lets `deal` fill empty seats. Run `rebalance` to even out the loads.
+
+Scarce room goes first to applications that would otherwise be short, ahead of subjects and balance.
+**The search may not find the best packing,** so an application can be short where another deal would
+have fitted everything in. Its line then names those whom only their limit keeps from it, as in
+`no room: Ada, Ben`. `deal` and `withdraw` never take a review from someone just to make room, but
+`rebalance` may move one that's unfinished and has no notes.
+
 ## What's proved
 
 The proofs start from the lists, the saved deal and the packets' files as the program read them. They
@@ -95,14 +118,18 @@ end at its calls to save, copy and move.
 **Every deal that `deal`, `withdraw` or `rebalance` saves** keeps these rules:
 - Nobody holds an application with which they have a conflict.
 - Each application has exactly the required number of different readers, or has fewer and is on the
-  list of short ones. It only has fewer if everyone who may be asked already holds it.
+  list of short ones. It only has fewer if everyone who may be asked already holds it or has no room
+  for it.
+- A reader who is above their limit holds only finished reviews, and has been given nothing new.
 - The required number only changes to that of `--readers`. `withdraw` adds just the readers that it
   names to those who have withdrawn, and the other two leave that list alone.
 - A finished review of a listed application stays with its reader, unless they have a conflict.
 - A reader who withdrew holds only reviews that they had finished.
 - `withdraw` and `deal` take no listed application from a reader who hasn't withdrawn and has no
-  conflict with it, and `rebalance` takes none that has their notes. The exception is an application
-  that had more readers than are now required. There, unfinished reviews without notes go first.
+  conflict with it, and `rebalance` takes none that has their notes. There are two exceptions. One is an
+  application that had more readers than are now required, where unfinished reviews without notes go
+  first. The other is a review that doesn't fit within its reader's limit beside those that they keep,
+  or if it has notes, beside the finished ones and those with notes that they keep.
 
 A review has notes exactly when a file that was found in its folder isn't hidden, and isn't a copy of
 a version that has been shared. Planning only refuses a request for a reader who isn't listed, or when
@@ -137,7 +164,8 @@ name, or any run of neighboring words of one party.
 
 ## What's only tested
 
-- Splitting the lists into rows, cells, names and words, and matching the spellings of names.
+- Splitting the lists into rows, cells, names and words, reading the limits, and matching the spellings
+  of names.
 - Reading the command line, and that `finish`, `reopen` and `rejoin` are given the change that it asks for.
 - What's printed, the exit codes, and that `deal.json` reads back as it was saved.
 - That a comma is refused only where it may hide a conflict, and that a valid `finish`, `reopen` or
@@ -151,11 +179,15 @@ name, or any run of neighboring words of one party.
   round opens.
 - That every file in a packet is compared, and that renamed copies, half-written ones and documents
   that are no longer shared really leave.
-- What's listed under `CHECK BY HAND`, and when.
+- What's listed under `CHECK BY HAND`, `OVER THEIR LIMIT` and `no room`, and which reviews are marked
+  `over limit`.
+- Which reviews a limit takes back where there's a choice, and that scarce room goes to applications that
+  would be short. On test rounds of 80 applications, none is short if the limits have 1% to spare.
 - How even the loads are, and how few packets a repair disturbs. The search doesn't promise the best
   answer. On test rounds of 80 applications and 12 readers, a first deal's loads are within 3% of the
-  average, and a withdrawal adds to at most 6 of the other 11 packets. Lowering `--readers` only takes
-  reviews away, and leaves the loads less even.
+  average, and a withdrawal adds to at most 6 of the other 11 packets. With three readers limited to
+  half a load, the other nine start within 3% of their own average, and a withdrawal adds to at most 6
+  of the 8 who are left. Lowering `--readers` only takes reviews away, and leaves the loads less even.
 
 ## What's checked at run time
 
