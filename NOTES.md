@@ -1,7 +1,9 @@
 # Notes
 
 ## Open questions about the spec
-None.
+- **May a move leave FROM with room for an application that's short?** Today it's refused. Leaving that
+  seat empty would break rule 2, and filling it would break rule 13. The alternative is to make the move
+  and report the shortage, for the next `deal` to fill, which needs an exception to rule 2.
 
 ## Rules that must always hold
 1. No packet holds an application with which its reader has a declared conflict. What can't be traced
@@ -12,7 +14,7 @@ None.
 4. Nothing that a reader has written is ever deleted or overwritten.
 5. Only the documents meant for reviewers are copied into a packet, under whatever name.
 6. When someone withdraws, nobody else loses an application because of it.
-7. A preview changes nothing.
+7. A preview changes nothing, and nor does a move that's refused.
 8. Commas in a reader's connections never hide a conflict that would show if they were all semicolons.
 9. No reader is dealt an application that has one of their connections as whole, neighboring words
    of a party.
@@ -20,6 +22,7 @@ None.
     of every application that they hold. The one exception is an earlier release's round, as below.
 11. Once a plan is applied, a reader who is above their limit holds only finished reviews.
 12. A limit never costs a reader a finished review, or one that fits beside those that they keep.
+13. A move changes who holds that one review, and no other.
 
 ## Other rules
 - A conflict that's declared after a review is finished still wins. The review stops counting, its
@@ -48,6 +51,11 @@ None.
   shortest may get none. No application loses a seat so that another can have one.
 - A reader whose finished reviews alone reach the average counts toward it, whatever their limit.
 - `status` counts all the listed applications in a packet against a limit, even those that must leave.
+- A move is refused if TO has a conflict, has withdrawn or has no room, or if FROM has finished the review
+  and it still counts.
+- A move is also refused if it would leave `deal` with a review to take away or a seat to fill. It may
+  itself be the repair, as when FROM has a late conflict, and FROM's line then still says `moved`.
+- Like any plan, a move brings every packet's documents up to date.
 - The same files give the same plan, so `--apply` does what the preview showed unless they've changed.
 - A deal that leaves an application short is still applied, with the readers that it does have.
 - A repair goes above the slack only where spreading the work over everyone would too.
