@@ -2,6 +2,7 @@
 import io
 import unicode
 import ./balance { Slack }
+import ./by_hand { Move }
 import ./deal {
   Deal, Progress, Required, Review, has_surplus, keeps_started, keeps_the_rules, takes_only_surplus,
 }
@@ -19,6 +20,7 @@ pub type Request =
   | deal(required: Required?, slack: Slack)
   | withdraw(readers: List<Text>, slack: Slack)
   | rebalance
+  | move(application: Text, from: Text, to: Text)
 
 // A change to the record that moves no documents. The names are as they were typed.
 pub type Entry =
@@ -64,7 +66,7 @@ spec fn follows_request(round: Round, was: Deal, request: Request, now: Deal) ->
       now.required == (required else was.required) and now.withdrawn == was.withdrawn
     :withdraw(named, _) =>
       now.required == was.required and adds_just(round, was.withdrawn, named, now.withdrawn)
-    :rebalance => now.required == was.required and now.withdrawn == was.withdrawn
+    :rebalance | :move(_, _, _) => now.required == was.required and now.withdrawn == was.withdrawn
   }
 }
 
@@ -81,6 +83,7 @@ fn plan_request(round: Round, was: Deal, started: Set<Review>, request: Request)
       :withdraw(named, _) => has_surplus(round, was, was.required)
         or any typed in named { not is_listed(round, typed) }
       :rebalance => has_surplus(round, was, was.required)
+      :move(_, _, _) => true
     }
   }
 
@@ -93,6 +96,11 @@ fn plan_request(round: Round, was: Deal, started: Set<Review>, request: Request)
       plan.next_deal(round, Deal { ..was, withdrawn }, started, :repair(slack))
     }
     :rebalance => plan.next_deal(round, was, started, :rebalance)
+    :move(application, from, to) => by_hand.next_deal(round, was, Move {
+      application: find_application(round, application),
+      from: find_reader(round, from),
+      to: find_reader(round, to),
+    })
   }
 }
 
@@ -224,7 +232,7 @@ pub fn redeal(path: Path, request: Request, applies: Bool) -> Outcome {
 
   to_check = packets.hiding_places(newly_barred, filing)
   text = report.join([
-    report.changes(round, was, started, now),
+    report.changes(round, was, started, now, is_by_hand: request is :move(_, _, _)),
     report.documents(library),
     report.conflicts(round),
     report.loads(round, now),
@@ -397,6 +405,11 @@ fn find_reader(round: Round, typed: Str) -> Text {
   claim if succeeds { round.readers.has(result) and is_typed_as(result, typed) }
 
   find_name(round.readers.keys(), typed) else fail Refusal("{typed} isn't in {lists.readers_file}")
+}
+
+fn find_application(round: Round, typed: Str) -> Text {
+  find_name(round.applications.keys(), typed)
+    else fail Refusal("{typed} isn't in {lists.applications_file}")
 }
 
 fn find_name(names: [Text], typed: Str) -> Text? {

@@ -51,7 +51,9 @@ type Command =
   | deal(DealOptions)  // find readers for each application that needs them
   | withdraw(readers: Names, WithdrawOptions)  // pass readers' unfinished reviews to others
   | rejoin(reader: Text)  // let a reader who withdrew be dealt applications again
-  | rebalance(RebalanceOptions)  // even out the loads, moving only reviews that aren't started
+  | rebalance(ApplyOptions)  // even out the loads, moving only reviews that aren't started
+  // pass one review to another reader
+  | move(application: Text, from: Text, to: Text, ApplyOptions)
   | finish(reader: Text, applications: Names)  // record that a reader has finished these reviews
   | reopen(reader: Text, applications: Names)  // undo `finish`
   | status  // list each packet, and anything that needs attention
@@ -69,7 +71,7 @@ data WithdrawOptions {
   apply: Bool,                   // change the packets. Without this, it only previews
 }
 
-data RebalanceOptions {
+data ApplyOptions {
   apply: Bool,  // change the packets. Without this, it only previews
 }
 
@@ -81,7 +83,7 @@ spec fn only_looks(command: Command) -> Bool {
   match command {
     :deal(options) => not options.apply
     :withdraw(_, options) => not options.apply
-    :rebalance(options) => not options.apply
+    :rebalance(options) | :move(_, _, _, options) => not options.apply
     :status => true
     :rejoin(_) | :finish(_, _) | :reopen(_, _) => false
   }
@@ -98,6 +100,10 @@ fn run(path: Path, command: Command) -> Outcome {
       :deal(required, _) => command is :deal(options) and required == options.readers
       :withdraw(named, _) => command is :withdraw(readers, _) and named == readers
       :rebalance => command is :rebalance(_)
+      :move(named, giver, taker) => command is :move(application, from, to, _)
+        and named == application
+        and giver == from
+        and taker == to
     }
   }
 
@@ -107,6 +113,8 @@ fn run(path: Path, command: Command) -> Outcome {
       commands.redeal(path, :withdraw(readers, options.slack), options.apply)
     :rejoin(reader) => commands.change_record(path, :rejoin(reader))
     :rebalance(options) => commands.redeal(path, :rebalance, options.apply)
+    :move(application, from, to, options) =>
+      commands.redeal(path, :move(application, from, to), options.apply)
     :finish(reader, applications) =>
       commands.change_record(path, :mark(reader, applications, :finished))
     :reopen(reader, applications) =>

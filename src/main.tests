@@ -228,6 +228,7 @@ fn expect_every_command(ending: CommandResult) {
     "deal --readers 3 --apply",
     "withdraw Ada --apply",
     "rebalance --apply",
+    "move choir Ada Di --apply",
     "finish Ada choir",
     "reopen Ada choir",
     "rejoin Ada",
@@ -1121,6 +1122,177 @@ test "scarce room goes to an application that nobody else may read" with scenari
         """
     },
   )
+}
+
+// Starts with this deal. Ada: choir, clinic. Ben: clinic, garden. Carmen: choir, garden.
+fn with_three_packets(scene: fn()) {
+  rows: [Str] = [
+    "choir,10,arts,Town Choir",
+    "clinic,30,health,Valley Clinic",
+    "garden,20,food,Elm Street Neighbors",
+  ]
+  with_lists(rows, ["Ada,arts; health,", "Ben,health; food,", "Carmen,arts; food,"], () => {
+    for name in ["choir", "clinic", "garden"] {
+      write_file("r/applications/{name}/proposal.txt", "{name} proposal")
+      write_file("r/applications/{name}/bank.txt", "account number")
+    }
+
+    expect output_of("r deal --readers 2 --apply") == """
+      Changes to 3 packets
+        Ada     + choir   10 pages
+        Ada     + clinic  30 pages
+        Ben     + clinic  30 pages
+        Ben     + garden  20 pages
+        Carmen  + choir   10 pages
+        Carmen  + garden  20 pages
+
+      Documents
+        shared    proposal.txt  in 3 applications
+        withheld  bank.txt      in 3 applications
+
+      Packets
+        Reader  Pages  Applications  In their subjects  Finished
+        Ada        40             2                  2         0
+        Ben        50             2                  2         0
+        Carmen     30             2                  2         0
+
+      Applied. Copied 6 documents.
+
+      """
+    scene()
+  })
+}
+
+test "a move is previewed until it's applied, and a deal doesn't undo it" with scenarios {
+  plan = """
+    Changes to 2 packets
+      Ada  + garden  20 pages
+      Ben  - garden  20 pages  moved
+
+    Documents
+      shared    proposal.txt  in 3 applications
+      withheld  bank.txt      in 3 applications
+
+    Packets
+      Reader  Pages  Applications  In their subjects  Finished
+      Ada        60             3                  2         0
+      Ben        30             1                  1         0
+      Carmen     30             2                  2         0
+
+    From the packets to set-aside/
+      Ben  garden
+
+
+    """
+  with_three_packets(() => {
+    files = main_host().edit_disk(fake => copy fake.files)
+    expect output_of("r move GARDEN ben ada")
+      == plan + "This is a preview, with 1 document to copy. Add --apply to carry it out.\n"
+    expect main_host().edit_disk(fake => fake.files == files)
+
+    expect output_of("r move garden Ben Ada --apply") == plan + "Applied. Copied 1 document.\n"
+    expect output_of("r deal") == """
+      No application changes hands.
+
+      Documents
+        shared    proposal.txt  in 3 applications
+        withheld  bank.txt      in 3 applications
+
+      Packets
+        Reader  Pages  Applications  In their subjects  Finished
+        Ada        60             3                  2         0
+        Ben        30             1                  1         0
+        Carmen     30             2                  2         0
+
+      This is a preview, with 0 documents to copy. Add --apply to carry it out.
+
+      """
+    expect output_of("r rebalance").starts_with("Changes to 2 packets\n  Ada  - ")
+  })
+}
+
+test "a move sets the notes aside, and gives the next reader fresh copies" with scenarios {
+  with_three_packets(() => {
+    _ = output_of("r move garden Ben Ada --apply")
+    write_file("r/packets/Ada/choir/notes.txt", "Ask about the hall.")
+    write_file("r/packets/Ada/choir/proposal.txt", "choir proposal (which hall?)")
+    expect output_of("r move choir Ada Ben --apply") == """
+      Changes to 2 packets
+        Ada  - choir  10 pages  moved
+        Ben  + choir  10 pages
+
+      Documents
+        shared    proposal.txt  in 3 applications
+        withheld  bank.txt      in 3 applications
+
+      Packets
+        Reader  Pages  Applications  In their subjects  Finished
+        Ada        50             2                  1         0
+        Ben        40             2                  1         0
+        Carmen     30             2                  2         0
+
+      From the packets to set-aside/
+        Ada  choir  has notes
+
+      Applied. Copied 1 document.
+
+      """
+    expect read_file("r/set-aside/Ada/choir/1/notes.txt") == "Ask about the hall."
+    expect read_file("r/set-aside/Ada/choir/1/proposal.txt") == "choir proposal (which hall?)"
+    expect read_file("r/packets/Ben/choir/proposal.txt") == "choir proposal"
+    expect packet_files().filter(path => path.contains("/choir/"))
+      == ["Ben/choir/proposal.txt", "Carmen/choir/proposal.txt"]
+  })
+}
+
+// It's refused with or without --apply, and changes no file.
+fn expect_no_move(names: Str, message: Str) {
+  files = main_host().edit_disk(fake => copy fake.files)
+  expect run_command("r move {names}") == refused(message)
+  expect run_command("r move {names} --apply") == refused(message)
+  expect main_host().edit_disk(fake => fake.files == files)
+}
+
+test "a move needs listed names, a reader who has the review and one who doesn't" with scenarios {
+  with_three_packets(() => {
+    _ = output_of("r move garden Ben Ada --apply")
+    expect_no_move("clinic Carmen Ada", "clinic isn't in Carmen's packet")
+    expect_no_move("garden Ada Carmen", "garden is already in Carmen's packet")
+    expect_no_move("garden Ada ADA", "garden is already in Ada's packet")
+    expect_no_move("garden Ada Zoe", "Zoe isn't in readers.csv")
+    expect_no_move("garden Zoe Ben", "Zoe isn't in readers.csv")
+    expect_no_move("zoo Ada Ben", "zoo isn't in applications.csv")
+    expect run_command("r move garden Ada").exit_code == 2
+    expect run_command("r move garden Ada Ben --slack 5").exit_code == 2
+    expect output_of("--help").contains("move APPLICATION FROM TO")
+  })
+}
+
+test "a review can't be moved to someone who has a conflict, has withdrawn or has no room"
+    with scenarios {
+  with_dealt_round(() => {
+    expect_no_move("choir Ada Cy", "Cy has a conflict with choir")
+
+    _ = output_of("r withdraw Di --apply")
+    expect_no_move("choir Ada Di", "Di withdrew, and would have to `rejoin` first")
+
+    _ = output_of("r rejoin Di")
+    write_limits(["Ada,,,", "Ben,,,", "Cy,,St Marks,", "Di,,,9"])
+    expect_no_move("choir Ada Di", "Di has no room for choir within their limit")
+
+    write_limits(["Ada,,,", "Ben,,,", "Cy,,St Marks,", "Di,,,10"])
+    _ = output_of("r move choir Ada Di --apply")
+  })
+}
+
+test "a finished review can't be moved until it's reopened" with scenarios {
+  with_dealt_round(() => {
+    _ = output_of("r finish Ada choir")
+    expect_no_move("choir Ada Di", "Ada has finished choir. To move it anyway, `reopen` it first")
+
+    _ = output_of("r reopen Ada choir")
+    _ = output_of("r move choir Ada Di --apply")
+  })
 }
 
 fn packet_files() -> List<Text> {

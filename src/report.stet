@@ -59,16 +59,25 @@ fn is_lost_to_limit(
 }
 
 // What enters and leaves each packet. `started` holds the reviews that have notes.
-pub fn changes(round: Round, was: Deal, started: Set<Review>, now: Deal) -> Text {
+pub fn changes(
+  round: Round,
+  was: Deal,
+  started: Set<Review>,
+  now: Deal,
+  is_by_hand: Bool = false,
+) -> Text {
   var rows = List<List<Text>>()
   for reader, _ in round.readers {
     for name in was.packet(reader).filter(name => not now.holds(reader, name)) {
-      reason = reason_to_leave(round, now, reader, name)
-        else if is_lost_to_limit(round, was, started, now, Review { reader, application: name }) {
-          "over limit"
-        } else {
-          ""
-        }
+      reason = if is_by_hand {
+        "moved"
+      } else if reason_to_leave(round, now, reader, name) is some(cause) {
+        cause
+      } else if is_lost_to_limit(round, was, started, now, Review { reader, application: name }) {
+        "over limit"
+      } else {
+        ""
+      }
 
       rows.push([reader, "- {name}", page_count(round, name), reason])
     }
