@@ -11,6 +11,14 @@ pub fn next_deal(round: Round, was: Deal, move: Move) -> Deal {
   check_giver(round, was, move)
   check_taker(round, was, move)
 
+  now = moved(was, move)
+  check_holders(round, now)
+  check_limits(round, now)
+  check_seats(round, was, now)
+  now
+}
+
+fn moved(was: Deal, move: Move) -> Deal {
   var now = was
   edit panel = now.panels[move.application]
   panel.retain((reader, _) => reader != move.from)
@@ -19,8 +27,18 @@ pub fn next_deal(round: Round, was: Deal, move: Move) -> Deal {
 }
 
 fn check_giver(round: Round, deal: Deal, move: Move) {
-  Move { application, from, .. } = move
-  if not deal.holds(from, application) { fail Refusal("{application} isn't in {from}'s packet") }
+  Move { application, from, to } = move
+  if not deal.holds(from, application) {
+    // A move is saved before it's filed, so running it again can't finish it.
+    hint = if deal.holds(to, application) {
+      ". {to} has it. If a move was interrupted, `deal --apply` finishes it"
+    } else {
+      ""
+    }
+
+    fail Refusal("{application} isn't in {from}'s packet{hint}")
+  }
+
   if deal.review_stands(round, from, application) {
     fail Refusal("{from} has finished {application}. To move it anyway, `reopen` it first")
   }
@@ -37,4 +55,52 @@ fn check_taker(round: Round, deal: Deal, move: Move) {
   if not round.has_room(deal.load(round, to), to, application) {
     fail Refusal("{to} has no room for {application} within their limit")
   }
+}
+
+// The lists may have changed since the last plan, in ways that only `deal` can put right.
+fn needs_deal(problem: Str) -> Refusal { Refusal("{problem}. Run `deal --apply` first") }
+
+fn check_holders(round: Round, deal: Deal) {
+  for application, panel in deal.panels {
+    for reader, _ in panel {
+      if not (deal.may_ask(round, reader, application)
+          or deal.review_stands(round, reader, application)) {
+        fail needs_deal("{reader} may no longer review {application}")
+      }
+    }
+  }
+}
+
+fn check_limits(round: Round, deal: Deal) {
+  for reader, _ in round.readers {
+    if deal.overloads(round, reader) { fail needs_deal("{reader} would still be over their limit") }
+  }
+}
+
+fn check_seats(round: Round, was: Deal, now: Deal) {
+  loads = now.loads(round)
+  for application, _ in round.applications {
+    count = now.reader_count(application)
+    if count > now.required { fail needs_deal("{application} has too many readers") }
+    if count == now.required { continue }
+
+    reader = spare_reader(round, now, loads, application) else continue
+    if spare_reader(round, was, was.loads(round), application) is not none {
+      fail needs_deal("{application} is short of readers, and someone has room for it")
+    }
+
+    fail Refusal(
+      "that would leave {application} short of readers while {reader} has room for it. "
+        + "If {reader} shouldn't take it, lower their limit first"
+    )
+  }
+}
+
+// Someone who could be added to this application's readers.
+fn spare_reader(round: Round, deal: Deal, loads: Map<Text, Int>, application: Str) -> Text? {
+  round.readers.keys().first_where(reader => {
+    round.has_room(loads[reader], reader, application)
+      and not deal.holds(reader, application)
+      and deal.may_ask(round, reader, application)
+  })
 }

@@ -1245,6 +1245,8 @@ test "a move sets the notes aside, and gives the next reader fresh copies" with 
   })
 }
 
+const resume_hint = "If a move was interrupted, `deal --apply` finishes it"
+
 // It's refused with or without --apply, and changes no file.
 fn expect_no_move(names: Str, message: Str) {
   files = main_host().edit_disk(fake => copy fake.files)
@@ -1256,7 +1258,11 @@ fn expect_no_move(names: Str, message: Str) {
 test "a move needs listed names, a reader who has the review and one who doesn't" with scenarios {
   with_three_packets(() => {
     _ = output_of("r move garden Ben Ada --apply")
-    expect_no_move("clinic Carmen Ada", "clinic isn't in Carmen's packet")
+    expect_no_move("garden Ben Ben", "garden isn't in Ben's packet")
+    expect_no_move(
+      "clinic Carmen Ada",
+      "clinic isn't in Carmen's packet. Ada has it. {resume_hint}",
+    )
     expect_no_move("garden Ada Carmen", "garden is already in Carmen's packet")
     expect_no_move("garden Ada ADA", "garden is already in Ada's packet")
     expect_no_move("garden Ada Zoe", "Zoe isn't in readers.csv")
@@ -1292,6 +1298,87 @@ test "a finished review can't be moved until it's reopened" with scenarios {
 
     _ = output_of("r reopen Ada choir")
     _ = output_of("r move choir Ada Di --apply")
+  })
+}
+
+test "a move waits for a deal if any other review has to change hands" with scenarios {
+  change: Str = each("conflict", "limit", "reopened", "unlisted", "listed")
+  with_dealt_round(() => {
+    problem: Str = match change {
+      "conflict" => {
+        write_file("r/readers.csv", readers.replace("Ben,food,", "Ben,food,pantry"))
+        "Ben may no longer review pantry"
+      }
+      "limit" => {
+        write_limits(["Ada,,,", "Ben,,,29", "Cy,,St Marks,", "Di,,,"])
+        "Ben would still be over their limit"
+      }
+      "reopened" => {
+        for command in ["finish Ben pantry", "withdraw Ben --apply", "reopen Ben pantry"] {
+          _ = output_of("r {command}")
+        }
+
+        "Ben may no longer review pantry"
+      }
+      "unlisted" => {
+        write_file("r/applications.csv", applications.replace("pantry,20,food,St Marks\n", ""))
+        remove_file("r/applications/pantry/proposal.txt")
+        main_host()
+          .edit_disk((edit fake) => { _ = fake.folders.swap_remove("r/applications/pantry") })
+        "Ben may no longer review pantry"
+      }
+      else => {
+        write_file("r/applications.csv", applications + "zoo,5,,\n")
+        write_file("r/applications/zoo/proposal.txt", "Goats")
+        "zoo is short of readers, and someone has room for it"
+      }
+    }
+
+    expect_no_move("garden Cy Di", "{problem}. Run `deal --apply` first")
+    _ = output_of("r deal --apply")
+    _ = output_of("r move garden Cy Di --apply")
+  })
+}
+
+test "a move can say who takes over from a reader who is above their limit" with scenarios {
+  with_lowered_limit(() => {
+    expect_no_move("meals Ben Dev", "Ben would still be over their limit. Run `deal --apply` first")
+    expect output_of("r move clinic Ben Dev --apply")
+      .starts_with("Changes to 2 packets\n  Ben  - clinic  20 pages  moved\n")
+    _ = output_of("r status")
+  })
+}
+
+test "a move can say who takes over after a late conflict, and says where to look" with scenarios {
+  with_dealt_round(() => {
+    _ = output_of("r finish Ada garden")
+    write_file("r/packets/Ada/ranking.txt", "Garden first")
+    write_file("r/readers.csv", readers.replace("Ada,arts,", "Ada,arts,garden"))
+    ended = run_command("r move garden Ada Di --apply")
+    expect ended.exit_code == 3
+    expect ended.stdout.starts_with("Changes to 2 packets\n  Ada  - garden  10 pages  moved\n")
+    expect ended.stdout.contains("a barred application\n  packets/Ada/ranking.txt\n")
+    expect output_of("r status").contains("Di   garden  10 pages\n")
+  })
+}
+
+test "a move reports a shortage, but can't leave one that its reader has room for" with scenarios {
+  with_lists(["choir,10,,", "clinic,10,,"], [], () => {
+    write_limits(["Ben,,clinic,10"])
+    expect run_command("r deal --readers 1 --apply").exit_code == 3
+
+    write_limits(["Ben,,,10", "Dev,,clinic,"])
+    expect_no_move(
+      "choir Ben Dev",
+      "that would leave clinic short of readers while Ben has room for it. "
+        + "If Ben shouldn't take it, lower their limit first",
+    )
+
+    write_limits(["Ben,,,9", "Dev,,clinic,"])
+    ended = run_command("r move choir Ben Dev --apply")
+    expect ended.exit_code == 3
+    expect ended.stdout.contains("SHORT OF READERS\n  clinic  has 0 of 1 reader  no room: Ben\n")
+    expect read_file("r/packets/Dev/choir/proposal.txt") is not none
   })
 }
 
