@@ -23,6 +23,7 @@ type Event =
   | withdraw(ReaderNumber, Slack)
   | deal(FewReaders?, Slack)
   | rebalance
+  | move(ApplicationNumber, ReaderNumber, ReaderNumber)
 
 data World { round: Round, deal: Deal = Deal {}, started: Set<Review> = Set() }
 
@@ -63,6 +64,7 @@ fn World.play(edit self, event: Event) {
     :deal(some(required), slack) => @carry_out(:deal(required, slack))
     :deal(none, slack) => @carry_out(:deal(none, slack))
     :rebalance => @carry_out(:rebalance)
+    :move(a, from, to) => @move("a{a}", "r{from}", "r{to}")
   }
 }
 
@@ -97,6 +99,36 @@ fn World.carry_out(edit self, request: Request) {
 
   // A command is run again after a crash, and then has to arrive at the same deal.
   expect plan_request(@round, now, @started, request) == now
+  @deal = now
+}
+
+// Whether a plain deal would leave every packet as it is.
+fn World.is_settled(self, deal: Deal) -> Bool {
+  next = plan_request(@round, deal, @started, :deal(none, 10))
+  @round.readers.all((reader, _) => Set.of(next.packet(reader)) == Set.of(deal.packet(reader)))
+}
+
+// The deal with just this review moved, or none if it can't be.
+fn World.after_move(self, application: Text, from: Text, to: Text) -> Deal? {
+  if not @deal.holds(from, application) or @deal.holds(to, application) { return none }
+
+  is_barred = @round.readers[from].connections.has(application)
+  if @deal.has_finished(from, application) and not is_barred { return none }
+
+  var now = @deal
+  now.panels[application].swap_remove(from)
+  now.panels[application][to] = :unfinished
+  if @is_settled(now) { now } else { none }
+}
+
+fn World.move(edit self, application: Text, from: Text, to: Text) {
+  expected = @after_move(application, from, to)
+  now = plan_request(@round, @deal, @started, :move(application, from, to)) catch Refusal(_) {
+    expect expected is none
+    return
+  }
+
+  expect now == expected
   @deal = now
 }
 
@@ -172,4 +204,23 @@ test "every plan keeps the rules, when everyone starts with a limit" (
   for event in events { world.play(event) }
   world.play(:deal(none, 10))
   world.play(:rebalance)
+}
+
+// Few drawn moves can be made, so this tries them all.
+test "a move is made just when nothing else would have to change hands" (
+  limits: [FewPages?; 5],
+  events: List<Event>,
+) {
+  var world = World()
+  for reader, pages in limits { world.play(:set_limit(reader, pages)) }
+  world.play(:deal(none, 10))
+  for event in events { world.play(event) }
+  for application, panel in world.deal.panels {
+    for from, _ in panel {
+      for to, _ in world.round.readers {
+        var trial = copy world
+        trial.move(application, from, to)
+      }
+    }
+  }
 }

@@ -59,6 +59,7 @@ type Step =
   | withdraw(Person)
   | deal(FewReaders)
   | rebalance
+  | move(Grant, Person, Person)
 
 type Steps = List<Step> where it.size <= 16
 
@@ -225,6 +226,7 @@ fn Office.play(edit self, step: Step) {
     :withdraw(person) => @apply(:withdraw([person.name], 10))
     :deal(required) => @apply(:deal(required, 10))
     :rebalance => @apply(:rebalance)
+    :move(grant, from, to) => @apply(:move(grant.name, from.name, to.name))
   }
 }
 
@@ -232,7 +234,13 @@ fn Office.apply(edit self, request: Request) {
   before = snapshot()
   was = saved_deal()
   _ = @checked_status()
-  preview = commands.redeal("r", request, false)
+  preview = commands.redeal("r", request, false) catch Refusal(refusal) {
+    expect request is :move(_, _, _)
+    expect commands.redeal("r", request, true) fails Refusal { message: refusal.message }
+    expect snapshot() == before
+    return
+  }
+
   expect snapshot() == before
 
   applied = commands.redeal("r", request, true)
@@ -355,6 +363,13 @@ fn Office.check_seat(self, run: Run, person: Person, grant: Grant) {
   holds = run.now.holds(person.name, grant.name)
   may_lose = run.now.required < run.was.required
     or (run.request is :rebalance and not @has_notes(run.before, person, grant))
+    or run.request is :move(_, _, _)
+  if run.request is :move(moved, from, to) {
+    is_named = moved == grant.name and (person.name == from or person.name == to)
+    expect holds
+      == if is_named { person.name == to } else { run.was.holds(person.name, grant.name) }
+  }
+
   if @conflicts.has((person, grant)) or run.now.withdrawn.has(person.name) {
     expect not holds
   } else if run.was.holds(person.name, grant.name) and not may_lose {
@@ -495,6 +510,13 @@ test "whatever came before a late conflict, the staff are told of all that can't
     :keep_copy(:ada, :choir, :proposal, :loose),
   )
   play_out([first, habit, second, :declare(:ada, :choir)])
+}
+
+test "whatever came before a move, its reader's writing is kept and the packets match the deal" (
+  first: Step,
+  second: Step,
+) {
+  play_out([first, :move(:choir, :ada, :cy), second, :move(:choir, :cy, :ada)])
 }
 
 test "a note that's named for an application doesn't stop a run that deals it to that reader" {

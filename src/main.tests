@@ -1413,6 +1413,25 @@ test "whatever interrupts a withdrawal, no note is lost and a second run finishe
   })
 }
 
+test "whatever interrupts a move, it's either not made or a deal finishes it" with scenarios {
+  with_dealt_round(() => {
+    files = packet_files()
+    write_file("r/packets/Ada/choir/proposal.txt", "Songs (which?)")
+    simulate(() => { _ = run_command("r move choir Ada Di --apply") })
+
+    again = run_command("r move choir Ada Di --apply")
+    if again.exit_code != 0 {
+      expect again == refused("choir isn't in Ada's packet. Di has it. {resume_hint}")
+      expect output_of("r deal --apply").starts_with("No application changes hands.")
+    }
+
+    _ = output_of("r status")
+    expect read_file("r/set-aside/Ada/choir/1/proposal.txt") == "Songs (which?)"
+    expect read_file("r/packets/Di/choir/proposal.txt") == "Songs"
+    expect packet_files() == files.map(path => path.replace("Ada/choir", "Di/choir")).sorted()
+  })
+}
+
 test "whatever interrupts a copy, nothing of the document stays once it's taken back"
     with scenarios {
   with_dealt_round(() => {
@@ -1490,4 +1509,10 @@ test "two commands at once act as if one ran after the other" with scenarios {
   first = each("r withdraw Ada --apply", "r finish Ada garden", "r status")
   second = each("r withdraw Cy --apply", "r finish Ada choir")
   with_dealt_round(() => check_concurrent(first, second))
+}
+
+test "a move and another command at once act as if one ran after the other" with scenarios {
+  set_time_limit(120s)
+  other = each("r move garden Ada Ben --apply", "r finish Ada garden")
+  with_dealt_round(() => check_concurrent("r move garden Ada Di --apply", other))
 }

@@ -77,6 +77,14 @@ assert finished in rebalanced[leaver]
 assert max(loads(rebalanced)) - min(loads(rebalanced)) <= 60, loads(rebalanced)
 dealer("status")
 
+# One review is moved by hand, and a plain deal leaves it there.
+giver, taker = "Reader 4", "Reader 5"
+moved = min(rebalanced[giver] - rebalanced[taker] - set(conflicts[taker]))
+rebalanced[giver].remove(moved)
+rebalanced[taker].add(moved)
+assert dealer("move", moved, giver, taker, "--apply") == rebalanced
+assert dealer("deal", "--apply") == rebalanced
+
 # Three readers find that they only have time for half of what they hold.
 limits = {reader: load // 2 for reader, load in list(zip(rebalanced, loads(rebalanced)))[:3]}
 write_readers(limits)
