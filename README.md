@@ -110,6 +110,10 @@ have fitted everything in. Its line then names those whom only their limit keeps
 `no room: Ada, Ben`. `deal` and `withdraw` never take a review from someone just to make room, but
 `rebalance` may move one that's unfinished and has no notes.
 
+**A first deal with too little room can leave applications with no reader at all,** while others get all
+of theirs. To share the shortage out, apply `deal --readers 1`, then `deal --readers 2`, then
+`deal --readers 3`.
+
 ## What's proved
 
 The proofs start from the lists, the saved deal and the packets' files as the program read them. They

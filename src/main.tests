@@ -1124,6 +1124,17 @@ test "scarce room goes to an application that nobody else may read" with scenari
   )
 }
 
+test "raising --readers one at a time shares out a shortage of room" with scenarios {
+  with_lists(["choir,20,,", "clinic,20,,", "garden,20,,"], [], () => {
+    write_limits(["Ada,,,40", "Ben,,,40", "Cy,,,40"])
+    expect run_command("r deal --readers 3").stdout.contains("has 0 of 3 readers")
+
+    _ = output_of("r deal --readers 1 --apply")
+    _ = output_of("r deal --readers 2 --apply")
+    expect run_command("r deal --readers 3 --apply").stdout.count("has 2 of 3 readers") == 3
+  })
+}
+
 // Starts with this deal. Ada: choir, clinic. Ben: clinic, garden. Carmen: choir, garden.
 fn with_three_packets(scene: fn()) {
   rows: [Str] = [
