@@ -1,13 +1,42 @@
 // Passes one review to the reader whom the staff chose. Nothing else may change hands, so a move
 // that would break a rule is refused, and never repaired.
-import ./deal { Deal }
+import ./deal { Deal, has_enough_readers, keeps_limits, keeps_the_rules }
 import ./refusal { Refusal }
 import ./round { Round }
 
 // The names are as the lists spell them.
 pub data Move { application: Text, from: Text, to: Text }
 
+// That review has gone from the one reader to the other, and every other is where it was.
+pub spec fn moves_just(was: Deal, move: Move, now: Deal) -> Bool {
+  was.holds(move.from, move.application)
+    and not was.holds(move.to, move.application)
+    and every reader: Text {
+      every application: Text {
+        if application == move.application and (reader == move.from or reader == move.to) {
+          now.holds(reader, application) == (reader == move.to)
+            and not now.has_finished(reader, application)
+        } else {
+          now.holds(reader, application) == was.holds(reader, application)
+            and now.has_finished(reader, application) == was.has_finished(reader, application)
+        }
+      }
+    }
+}
+
 pub fn next_deal(round: Round, was: Deal, move: Move) -> Deal {
+  claim if succeeds {
+    result.required == was.required and result.withdrawn == was.withdrawn
+  }
+
+  claim if succeeds { moves_just(was, move, result) }
+  claim if succeeds { keeps_the_rules(round, was, result) }
+
+  // In the users' terms: nobody is handed more pages than they said they'd take.
+  claim if succeeds and round.readers.get(move.to) is some(person) {
+    person.is_within_limit(result.pages_held(round, move.to))
+  }
+
   check_giver(round, was, move)
   check_taker(round, was, move)
 
@@ -19,6 +48,10 @@ pub fn next_deal(round: Round, was: Deal, move: Move) -> Deal {
 }
 
 fn moved(was: Deal, move: Move) -> Deal {
+  require was.holds(move.from, move.application), not was.holds(move.to, move.application)
+  claim result.required == was.required and result.withdrawn == was.withdrawn
+  claim moves_just(was, move, result)
+
   var now = was
   edit panel = now.panels[move.application]
   panel.retain((reader, _) => reader != move.from)
@@ -61,6 +94,12 @@ fn check_taker(round: Round, deal: Deal, move: Move) {
 fn needs_deal(problem: Str) -> Refusal { Refusal("{problem}. Run `deal --apply` first") }
 
 fn check_holders(round: Round, deal: Deal) {
+  claim succeeds == every application, panel in deal.panels {
+    every reader, _ in panel {
+      deal.may_ask(round, reader, application) or deal.review_stands(round, reader, application)
+    }
+  }
+
   for application, panel in deal.panels {
     for reader, _ in panel {
       if not (deal.may_ask(round, reader, application)
@@ -72,12 +111,16 @@ fn check_holders(round: Round, deal: Deal) {
 }
 
 fn check_limits(round: Round, deal: Deal) {
+  claim succeeds == keeps_limits(round, deal)
+
   for reader, _ in round.readers {
     if deal.overloads(round, reader) { fail needs_deal("{reader} would still be over their limit") }
   }
 }
 
 fn check_seats(round: Round, was: Deal, now: Deal) {
+  claim succeeds == has_enough_readers(round, now)
+
   loads = now.loads(round)
   for application, _ in round.applications {
     count = now.reader_count(application)

@@ -2,7 +2,7 @@
 import io
 import unicode
 import ./balance { Slack }
-import ./by_hand { Move }
+import ./by_hand { Move, moves_just }
 import ./deal {
   Deal, Progress, Required, Review, has_surplus, keeps_started, keeps_the_rules, takes_only_surplus,
 }
@@ -59,24 +59,35 @@ fn add_withdrawals(round: Round, was: [Text], named: [Text]) -> List<Text> {
 }
 
 // The rules judge a deal by its own required number and withdrawals, so a plan could dodge them by
-// changing either. This ties both to what was asked for.
+// changing either. This ties both to what was asked for, and a move to the review that it names.
 spec fn follows_request(round: Round, was: Deal, request: Request, now: Deal) -> Bool {
   match request {
     :deal(required, _) =>
       now.required == (required else was.required) and now.withdrawn == was.withdrawn
     :withdraw(named, _) =>
       now.required == was.required and adds_just(round, was.withdrawn, named, now.withdrawn)
-    :rebalance | :move(_, _, _) => now.required == was.required and now.withdrawn == was.withdrawn
+    :rebalance => now.required == was.required and now.withdrawn == was.withdrawn
+    :move(application, from, to) => now.required == was.required
+      and now.withdrawn == was.withdrawn
+      and any move: Move {
+        is_typed_as(move.application, application)
+          and is_typed_as(move.from, from)
+          and is_typed_as(move.to, to)
+          and moves_just(was, move, now)
+      }
   }
 }
 
 fn plan_request(round: Round, was: Deal, started: Set<Review>, request: Request) -> Deal {
   claim if succeeds { keeps_the_rules(round, was, result) }
   claim if succeeds { follows_request(round, was, request, result) }
-  claim if succeeds { keeps_started(round, was, started, result) }
-  claim if succeeds and request is not :rebalance { takes_only_surplus(round, was, result) }
+  claim if succeeds and request is not :move(_, _, _) { keeps_started(round, was, started, result) }
+  claim if succeeds and request is :deal(_, _) | :withdraw(_, _) {
+    takes_only_surplus(round, was, result)
+  }
 
-  // A request is only refused for a name that isn't listed, or where readers have to be dropped.
+  // Only a move is refused for more than a name that isn't listed, or readers who have to be
+  // dropped.
   claim if fails {
     match request {
       :deal(required, _) => has_surplus(round, was, required else was.required)
@@ -149,12 +160,15 @@ pub fn redeal(path: Path, request: Request, applies: Bool) -> Outcome {
   }
 
   // Reviews with notes stay, and only a rebalance takes any other from someone who could keep it.
+  // A move takes just the one that it names, as `follows_request` says.
   claim before disk.save_ledger(_, saved) {
     last disk.read_round returned listed
       and last disk.read_ledger returned loaded
       and last disk.read_packets returned found
-      and keeps_started(listed, loaded.deal, found.started_reviews(), saved.deal)
-      and (request is :rebalance or takes_only_surplus(listed, loaded.deal, saved.deal))
+      and if request is not :move(_, _, _) {
+        keeps_started(listed, loaded.deal, found.started_reviews(), saved.deal)
+          and (request is :rebalance or takes_only_surplus(listed, loaded.deal, saved.deal))
+      }
   }
 
   claim before disk.copy_in(_, _, file, _) {

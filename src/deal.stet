@@ -133,7 +133,7 @@ spec fn is_free_of_conflicts(round: Round, deal: Deal) -> Bool {
 
 // An application has the required number of readers, or has fewer and everyone who may read it
 // and has room for it.
-spec fn has_enough_readers(round: Round, deal: Deal) -> Bool {
+pub spec fn has_enough_readers(round: Round, deal: Deal) -> Bool {
   every name, application in round.applications {
     deal.reader_count(name) == deal.required
       or (deal.reader_count(name) < deal.required and every reader, person in round.readers {
@@ -161,7 +161,7 @@ spec fn has_same_finished_reviews(round: Round, was: Deal, now: Deal) -> Bool {
 }
 
 // A reader who is above their limit holds only finished reviews.
-spec fn keeps_limits(round: Round, deal: Deal) -> Bool {
+pub spec fn keeps_limits(round: Round, deal: Deal) -> Bool {
   every reader, person in round.readers {
     if person.limit is some(limit) and deal.pages_held(round, reader) > limit {
       every _, panel in deal.panels { panel.get(reader) != :unfinished }
