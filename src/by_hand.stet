@@ -32,6 +32,13 @@ pub fn next_deal(round: Round, was: Deal, move: Move) -> Deal {
   claim if succeeds { moves_just(was, move, result) }
   claim if succeeds { keeps_the_rules(round, was, result) }
 
+  // It's only refused if there's no such move, or if making it would break a rule.
+  claim if fails
+      and was.holds(move.from, move.application)
+      and not was.holds(move.to, move.application) {
+    if moved(was, move) returns unchecked { not keeps_the_rules(round, was, unchecked) }
+  }
+
   // In the users' terms: nobody is handed more pages than they said they'd take.
   claim if succeeds and round.readers.get(move.to) is some(person) {
     person.is_within_limit(result.pages_held(round, move.to))
