@@ -122,6 +122,10 @@ pub fn redeal(path: Path, request: Request, applies: Bool) -> Outcome {
     disk.save_ledger never called and disk.carry_out never called
   }
 
+  // Nor does a request that's refused.
+  claim before disk.save_ledger(_, _) { plan_request returned _ }
+  claim before disk.carry_out(_, _, _) { plan_request returned _ }
+
   claim never uses files except [
     files.read,
     io.Folder.open_to_edit,
