@@ -51,10 +51,8 @@
   shortest may get none. No application loses a seat so that another can have one.
 - A reader whose finished reviews alone reach the average counts toward it, whatever their limit.
 - `status` counts all the listed applications in a packet against a limit, even those that must leave.
-- A move is refused if TO has a conflict, has withdrawn or has no room, or if FROM has finished the review
-  and it still counts.
-- A move is also refused if it would leave `deal` with a review to take away or a seat to fill. It may
-  itself be the repair, as when FROM has a late conflict, and FROM's line then still says `moved`.
+- A move may itself be the repair, as when FROM has a late conflict or is over their limit. FROM's line
+  then still says `moved`.
 - Like any plan, a move brings every packet's documents up to date.
 - The same files give the same plan, so `--apply` does what the preview showed unless they've changed.
 - A deal that leaves an application short is still applied, with the readers that it does have.

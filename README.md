@@ -19,13 +19,15 @@ the subject, avoids conflicts of interest, and repairs the deal when someone wit
 | `deal [--readers N]` | Finds N readers (3 at first) for each application. Run it again after any change to the lists or the documents. It only moves what has to move. |
 | `withdraw READER...` | Passes their unfinished reviews to a few others. Record any finished ones first. |
 | `rebalance` | Evens out the loads, as after a reader joins. Reviews that are finished or have notes stay. |
+| `move APPLICATION FROM TO` | Passes that one review from the reader FROM to the reader TO. |
 | `finish READER APPLICATION...` | Records finished reviews. `reopen` undoes it. |
 | `rejoin READER` | Lets a reader who withdrew be dealt applications again. |
 | `status` | Lists each packet, and anything that needs attention. |
 
-The first three only preview, until you add `--apply`. To spare other packets, `withdraw` and a later
+The first four only preview, until you add `--apply`. To spare other packets, `withdraw` and a later
 `deal` let a few go up to 10% above the average load. `--slack 25` disturbs fewer, and `--slack 0`
-spreads the work evenly. If a run is interrupted, run it again.
+spreads the work evenly. If a run is interrupted, run it again. If that refuses a `move` because TO
+already has the review, `deal --apply` finishes it.
 
 The exit code is 1 for a failure and 2 for a wrong command line. It's 3 if the command worked but
 an application is short of readers, something in a packet was in the way of a copy, there's
@@ -114,19 +116,34 @@ have fitted everything in. Its line then names those whom only their limit keeps
 of theirs. To share the shortage out, apply `deal --readers 1`, then `deal --readers 2`, then
 `deal --readers 3`.
 
+## Moving a review by hand
+
+`move` gives TO fresh copies, and sets FROM's folder aside with any notes. It doesn't mind about subjects
+or even loads. From then on it's a review like any other, so a plain `deal` leaves it, but `rebalance`
+may move it again.
+
+A move is refused, with exit code 1 and nothing changed, if:
+- a name isn't listed, FROM doesn't hold the application, or TO already does.
+- TO has a conflict with it, has withdrawn, or has no room for it.
+- FROM has finished it, and has no conflict with it. `reopen` it first.
+- some other review would still have to change hands, as after a late conflict, a lowered limit or a new
+  application. Run `deal --apply` first.
+- it would give FROM room for an application that's short. Lower FROM's limit first, if they shouldn't
+  take that one.
+
 ## What's proved
 
 The proofs start from the lists, the saved deal and the packets' files as the program read them. They
 end at its calls to save, copy and move.
 
-**Every deal that `deal`, `withdraw` or `rebalance` saves** keeps these rules:
+**Every deal that `deal`, `withdraw`, `rebalance` or `move` saves** keeps these rules:
 - Nobody holds an application with which they have a conflict.
 - Each application has exactly the required number of different readers, or has fewer and is on the
   list of short ones. It only has fewer if everyone who may be asked already holds it or has no room
   for it.
 - A reader who is above their limit holds only finished reviews, and has been given nothing new.
 - The required number only changes to that of `--readers`. `withdraw` adds just the readers that it
-  names to those who have withdrawn, and the other two leave that list alone.
+  names to those who have withdrawn, and the others leave that list alone.
 - A finished review of a listed application stays with its reader, unless they have a conflict.
 - A reader who withdrew holds only reviews that they had finished.
 - `withdraw` and `deal` take no listed application from a reader who hasn't withdrawn and has no
@@ -136,8 +153,13 @@ end at its calls to save, copy and move.
   or if it has notes, beside the finished ones and those with notes that they keep.
 
 A review has notes exactly when a file that was found in its folder isn't hidden, and isn't a copy of
-a version that has been shared. Planning only refuses a request for a reader who isn't listed, or when
-an application has more readers than are required.
+a version that has been shared. Planning only refuses `deal`, `withdraw` or `rebalance` for a reader who
+isn't listed, or when an application has more readers than are required.
+
+**`move`** passes the review that it names from FROM to TO, unfinished, and changes no other. The rules
+above are checked on every move, which is refused if it would break one. Once its names are found, it's
+only refused for that, or because FROM doesn't hold the application or TO does. A move that's refused
+for any of these saves, copies and moves nothing.
 
 **`finish`, `reopen` and `rejoin`** save the change that they're given, and no other. They never change
 who holds what, or finish a review that has a conflict. No other command saves `deal.json`.
@@ -171,6 +193,7 @@ name, or any run of neighboring words of one party.
 - Splitting the lists into rows, cells, names and words, reading the limits, and matching the spellings
   of names.
 - Reading the command line, and that `finish`, `reopen` and `rejoin` are given the change that it asks for.
+- That `move` finds every name that's listed, and that a plain `deal` doesn't undo it.
 - What's printed, the exit codes, and that `deal.json` reads back as it was saved.
 - That a comma is refused only where it may hide a conflict, and that a valid `finish`, `reopen` or
   `rejoin` is accepted.
@@ -187,6 +210,7 @@ name, or any run of neighboring words of one party.
   `over limit`.
 - Which reviews a limit takes back where there's a choice, and that scarce room goes to applications that
   would be short. On test rounds of 80 applications, none is short if the limits have 1% to spare.
+  That raising `--readers` one at a time shares out a shortage is tested on one small round.
 - How even the loads are, and how few packets a repair disturbs. The search doesn't promise the best
   answer. On test rounds of 80 applications and 12 readers, a first deal's loads are within 3% of the
   average, and a withdrawal adds to at most 6 of the other 11 packets. With three readers limited to
