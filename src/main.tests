@@ -1428,12 +1428,21 @@ test "whatever interrupts a move, it's either not made or a deal finishes it" wi
   with_dealt_round(() => {
     files = packet_files()
     write_file("r/packets/Ada/choir/proposal.txt", "Songs (which?)")
-    simulate(() => { _ = run_command("r move choir Ada Di --apply") })
+    var is_applied = false
+    simulate(() => {
+      is_applied = run_command("r move choir Ada Di --apply").exit_code == 0
+    })
 
     again = run_command("r move choir Ada Di --apply")
     if again.exit_code != 0 {
       expect again == refused("choir isn't in Ada's packet. Di has it. {resume_hint}")
       expect output_of("r deal --apply").starts_with("No application changes hands.")
+
+      // A power cut can still undo a save that failed, and then nothing has moved.
+      if not is_applied and packet_files() == files {
+        expect read_file("r/packets/Ada/choir/proposal.txt") == "Songs (which?)"
+        _ = output_of("r move choir Ada Di --apply")
+      }
     }
 
     _ = output_of("r status")
