@@ -134,59 +134,65 @@ A move is refused, with exit code 1 and nothing changed, if:
 ## What's proved
 
 The proofs start from the lists, the saved deal and the packets' files as the program read them. They
-end at its calls to save, copy and move.
+end where it asks for a file to be saved, copied or moved. A reader here is one row of `readers.csv`, so
+someone who is listed under two spellings counts as two readers, each with their own conflicts.
 
 **Every deal that `deal`, `withdraw`, `rebalance` or `move` saves** keeps these rules:
 - Nobody holds an application with which they have a conflict.
 - Each application has exactly the required number of different readers, or has fewer and is on the
-  list of short ones. It only has fewer if everyone who may be asked already holds it or has no room
-  for it.
+  list of short ones. It only has fewer if every other reader has a conflict with it, has withdrawn or
+  has no room for it.
 - A reader who is above their limit holds only finished reviews, and has been given nothing new.
-- The required number only changes to that of `--readers`. `withdraw` adds just the readers that it
-  names to those who have withdrawn, and the others leave that list alone.
 - A finished review of a listed application stays with its reader, unless they have a conflict.
 - A reader who withdrew holds only reviews that they had finished.
-- `withdraw` and `deal` take no listed application from a reader who hasn't withdrawn and has no
-  conflict with it, and `rebalance` takes none that has their notes. There are two exceptions. One is an
-  application that had more readers than are now required, where unfinished reviews without notes go
-  first. The other is a review that doesn't fit within its reader's limit beside those that they keep,
-  or if it has notes, beside the finished ones and those with notes that they keep.
+- Only `--readers` changes the required number. Only `withdraw` changes who has withdrawn, and it adds
+  just the readers that it names.
 
-A review has notes exactly when a file that was found in its folder isn't hidden, and isn't a copy of
-a version that has been shared. Planning only refuses `deal`, `withdraw` or `rebalance` for a reader who
-isn't listed, or when an application has more readers than are required.
+**`deal` and `withdraw` take no review away, and `rebalance` takes none that has notes,** unless:
+- its reader has withdrawn or has a conflict with it, or its application is no longer listed.
+- its application had more readers than are now required. Unfinished reviews without notes go first.
+- it doesn't fit within its reader's limit, beside the reviews that they keep. If it has notes, only the
+  ones that are finished or have notes count against it.
+
+A review has notes if its folder has any file but hidden ones and unchanged documents, under the names
+that they were given. Once the round's files are read, these three commands always find a plan, unless a
+reader who is named isn't listed, or an application has more readers than are required.
 
 **`move`** passes the review that it names from FROM to TO, unfinished, and changes no other. The rules
-above are checked on every move, which is refused if it would break one. Once its names are found, it's
-only refused for that, or because FROM doesn't hold the application or TO does. A move that's refused
-for any of these saves, copies and moves nothing.
+for every deal are checked on each move, which is refused if it would break one. Once its names are
+found, it's only refused for that, or because FROM doesn't hold the application or TO does. A move that's
+refused for any of these saves, copies and moves nothing.
 
 **`finish`, `reopen` and `rejoin`** save the change that they're given, and no other. They never change
-who holds what, or finish a review that has a conflict. No other command saves `deal.json`.
+who holds what, or finish a review that has a conflict.
 
 **In the packets:**
-- Every file that's put in is a document that matches a pattern of `share.txt`, with the same
-  bytes. It goes to a reader who holds its application, and has no conflict with it.
-- When `--apply` runs to its end, each folder that was found with a reader who has a conflict with it
-  has been moved. Whatever is moved goes to `set-aside/`.
-- The program makes no call that deletes or replaces a file, other than to save `deal.json`.
+- Every file that's put in is an exact copy of a document that matches a pattern of `share.txt`. It goes
+  to a reader who holds its application, and has no conflict with it.
+- When `--apply` runs to its end, each `packets/READER/APPLICATION` that it found has been moved out if
+  that reader has a conflict with that application. Whatever is moved goes to `set-aside/`.
+- An unchanged copy of a barred document is recognized under any name, and in any version that was
+  shared. That leaves out an empty file, and one that was also shared for an application that the reader
+  may read. Finding these copies and moving them out is only tested.
+- The program never deletes or replaces a file, other than to save `deal.json`.
 - A preview and `status` save, copy and move nothing.
 
-Of the files that are compared with the versions that have been shared, each that could only be a copy
-of a barred document is picked to be set aside, unless it's empty. Each that's picked is an exact copy.
-No version is ever dropped from `deal.json`.
+**It isn't proved that a packet has nothing of a barred application.** A copy that a reader has written on
+and put elsewhere in their packet stays. `CHECK BY HAND` misses it if it's in another application's folder,
+or if the review had left the reader before the conflict was declared.
 
 **`status` only finds nothing to do** if each review's folder has the current version of every shared
-document, as a clean copy or as a file that's recorded as having been one. A run only adds to that record
-what it found clean or has copied. For a round that an earlier release saved, the record starts as a
-guess, which NOTES.md describes.
+document. A copy still counts once its reader has changed it. For a round that an earlier release saved,
+the version of a changed copy is a guess, which NOTES.md describes. That `status` reports conflicts,
+shortages and readers above their limits is only tested.
 
-**`deal.json` is only accepted** if the list has everyone who holds a review, and hasn't respelled
-anyone who withdrew.
+**Every command refuses to run** if `readers.csv` lacks someone who holds a review. It also does if
+someone who withdrew is only listed with different case, accents, spacing or punctuation. Any other change
+to their name, such as `Ben` to `Ben Ray`, makes a new reader, who hasn't withdrawn.
 
-**If the lists are accepted,** the reader of each row is barred from every application that's matched by
-one of their connections, or by a comma-separated part of one. That's so if it's the application's whole
-name, or any run of neighboring words of one party.
+**If the lists are accepted,** each reader is barred from every application that one of their connections
+matches, or that a comma-separated part of one does. To match, it has to be the application's whole name,
+or a run of neighboring words in one party.
 
 ## What's only tested
 
