@@ -81,3 +81,82 @@ README.md or NOTES.md names each of these, or the rule behind it. Each was tried
    `Documents` section shows it.
 10. **Small rounds with conflicts can be uneven.** The worst that was drawn had loads of 33, 10, 10 and 10
     pages, where 23, 20, 10 and 10 was possible.
+
+## 2027-01-08, a second review, at 289125a
+
+The code is as it was for the review above. Tried on the built program:
+- 3,000 drawn histories of 40 steps, in which documents are revised, put back or taken away, and a reader
+  marks, renames and deletes copies. No note was lost, and one `deal --apply` always finished the filing.
+  A current document was only ever missing after a reader had renamed files, as in gap 13.
+- 6,000 small rounds, for rules that aren't proved. `rebalance` never cost an application a seat that `deal`
+  would have kept, `--slack` never changed how many were filled, and a second run moved nothing.
+- Balance in 120 rounds of 80 applications, as readers join or are replaced and `--readers` is lowered.
+- Tight limits with up to 600 applications (7 s), and 48,000 copies (15 s to make, and 24 s to take back).
+- Spreadsheet exports, byte-order marks, names that aren't UTF-8, empty lists, odd options, one packet or
+  application inside another, and a round that was saved by a build of 96d2d66.
+- A reader who keeps saving notes during 200 runs. Four stopped with exit 1, naming the editor's temporary file.
+
+Nothing panicked. There are two bugs. Each case below starts from a copy of `example/`, after `deal --apply`,
+and the numbers go on from those above.
+
+### Bug 4: two more ways for a barred application to stay in a packet with no warning
+These break the same rule as bugs 1 and 2, but a cure for just those could miss them. README.md's list of what
+`CHECK BY HAND` misses has neither.
+
+The reader never held it:
+1. Add a line to `packets/Ben/pantry-freezer/proposal.txt`. Ada has a conflict with that application.
+2. Run `mv packets/Ben packets/Ada`, as a slip in a file browser would.
+3. Run `deal --apply`, and then `status`.
+
+The application is renamed as the conflict is declared:
+1. Save a marked copy of Ben's `senior-meals/proposal.txt` as `packets/Ben/marked.txt`.
+2. Rename the application's row and folder to `senior-meals-2027`, and add `Meals for Elders` to Ben's
+   connections.
+3. Run `deal --apply`, and then `status`.
+
+**Right:** the staff are told to look at `packets/Ada/Ben` or `packets/Ben/marked.txt`, with exit 3. SPEC.md
+says that no packet holds a barred application, and rule 1 of NOTES.md that the staff are told where to look
+for what can't be traced. Without the renaming, the second case does that.
+
+**Seen:** every command exits with 0, and none mentions either path. Ada's packet keeps the whole proposal with
+Ben's writing on it, and Ben is given clean copies. In the second case Ben keeps `marked.txt`.
+
+### Bug 5: `**` doesn't enter subfolders when an extension follows it
+1. Add `applications/clinic-van/letters/board/chair.txt`.
+2. In `share.txt`, change `letters/*` to `letters/**.txt`. Run `deal --apply`, and then `status`.
+
+**Right:** the letter is shared, or the pattern is refused. NOTES.md says that "`*` doesn't enter subfolders,
+`**` does". It's a small bug, and the owner may prefer to correct that sentence.
+
+**Seen:** both exit with 0, and no reader gets the letter. Only its `withheld` line under `Documents` shows it.
+`**.txt` likewise misses `letters/mayor.txt`. `letters/**` and `letters/**/*.txt` work.
+
+### For the owner to decide
+README.md or NOTES.md allows each of these. Each was tried, and could hurt someone.
+
+11. **The program itself delivers a barred application that's misfiled inside another.** Copy
+    `clinic-van/proposal.txt` into `applications/senior-meals/letters/`. Carmen, who has a conflict with the
+    clinic, is given its whole proposal, and `deal --apply` and `status` exit with 0. Nothing says that two
+    applications have the same document. It's the same for a copy of the whole folder, with `**/proposal.txt`.
+12. **Taking back a confidential document brings no `CHECK BY HAND`.** Share `bank-details.txt`, let Ben save a
+    marked copy beside it as `bank-details marked.txt`, and stop sharing it. The plan shows his copy leaving and
+    exits with 0, but the marked one stays. If he had marked the document and renamed its folder, the plan
+    doesn't mention him at all.
+13. **Whatever is saved over a copy counts as the current version.** Ben has a proposal open while a revision
+    replaces it, and then saves the old text with his notes. His packet no longer has the revision, no second
+    copy comes, and `status` exits with 0. It's the same if the copy is emptied, or another document is renamed
+    over it.
+14. **Lowering `--readers` is much less even than it has to be.** From 3 to 2, with 80 applications and no
+    notes, the worst of 120 rounds had loads of 344 to 575 pages. Taking other reviews away, with no transfers,
+    gives 369 to 397. In the middle round the heaviest load was 19% above the lightest, where 3% was possible.
+    `rebalance` mended the worst, by 14 transfers that disturbed all 12 packets.
+15. **A name that was once shared keeps taking readers' own files.** Share an application's `notes.txt` by
+    mistake, and take it back. A review that's later written as `notes.txt` in that folder is set aside by the
+    next `--apply`, even if it's finished and its reader never had the document. The plan does list it.
+16. **`rebalance` can misjudge who has started.** Windows' `desktop.ini` counts as notes, so with one in every
+    folder a new reader is given nothing. And a marked folder that's renamed `senior-meals (in progress)`
+    doesn't count, so the review can go to someone else with no mention of the notes.
+17. **A reader who withdrew is still sent documents** for the reviews that they finished, including ones that
+    arrive later. If the staff take that packet away, `status` exits with 3 until `deal --apply` makes it again.
+18. **`packets/Ben.zip` isn't listed after Ben's late conflict,** though a packet that was zipped for sending
+    still holds the application. The plan exits with 0.
