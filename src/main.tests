@@ -565,6 +565,55 @@ test "hidden names, what's set aside and a withdrawn reader's packet need no che
   })
 }
 
+const check_heading = "CHECK BY HAND: these may hold a barred application\n"
+
+// Ben was dealt the choir and the clinic, and has just declared a conflict with the clinic.
+fn with_late_conflict(scene: fn()) {
+  with_lists(["choir,10,arts,Tom Reyes", "clinic,20,health,Ruth Okafor"], ["Ben,,"], () => {
+    for name in ["choir", "clinic"] {
+      write_file("r/applications/{name}/proposal.txt", "About the {name}.")
+    }
+
+    _ = output_of("r deal --readers 1 --apply")
+    write_file("r/readers.csv", "reader,subjects,connections\nAda,,\nBen,,Ruth Okafor\n")
+    scene()
+  })
+}
+
+test "a folder that's named for a barred application is listed on every run" with scenarios {
+  with_late_conflict(() => {
+    write_file("r/packets/Ben/choir/clinic/proposal.txt", "About the clinic. Fund it.")
+    write_file("r/packets/Ben/reading/clinic/proposal.txt", "About the clinic. Who drives?")
+    write_file("r/packets/Ben/choir/spare/clinic/proposal.txt", "About the clinic.")
+    applied = run_command("r deal --apply")
+    expect applied.exit_code == 3
+    expect applied.stdout.ends_with("""
+        Ben  choir/spare/clinic/proposal.txt  a copy of clinic/proposal.txt
+
+      CHECK BY HAND: these may hold a barred application
+        packets/Ben/choir/clinic
+        packets/Ben/reading
+
+      Applied. Copied 1 document.
+
+      """)
+
+    write_file("r/readers.csv", ben_barred.replace("Dev,,", "Dev,,Tom Reyes"))
+    write_file("r/packets/Ada/reading/clinic/notes.txt", "Good")
+    write_file("r/packets/Ben/choir/spare/clinic/.DS_Store", "x")
+    write_file("r/packets/Dev/Ben/choir/proposal.txt", "About the choir. Which hall?")
+    warning = check_heading
+      + "  packets/Ben/choir/clinic\n  packets/Ben/reading/clinic\n  packets/Dev/Ben/choir\n"
+    for plan in ["deal", "deal --apply", "rebalance", "withdraw Ada", "move clinic Ada Dev"] {
+      ended = run_command("r {plan}")
+      expect ended.exit_code == 3 and ended.stdout.contains("\n\n{warning}\n")
+    }
+
+    status = run_command("r status")
+    expect status.exit_code == 3 and status.stdout.ends_with("0\n\n{warning}")
+  })
+}
+
 fn saved_edition(document: Str, text: Str) -> Text {
   digest = codec.hex(sha256.sha256(text))
   "\{\"application\": \"clinic\", \"document\": \"{document}\", \"digest\": \"{digest}\"}"
