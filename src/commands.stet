@@ -275,6 +275,13 @@ pub fn status(path: Path) -> Outcome {
       and found.are_up_to_date(loaded.deal, documents)
   }
 
+  // Nor does it pass while anyone has work of their own in a barred application's folder.
+  claim if succeeds and not result.needs_attention {
+    last disk.read_round returned listed
+      and last disk.read_packets returned found
+      and found.have_no_barred_work(listed)
+  }
+
   folder = io.Folder.open_to_read(path)
   _lock = folder.lock(shared: true)
   round = disk.read_round(folder)

@@ -42,11 +42,23 @@ fn Spot.path(self, grant: Grant, document: Document) -> Text {
   }
 }
 
+// Where an application's folder may end up in a packet, under its own name.
+table Nook     | path: Str {
+  in_choir     | "choir"
+  in_garden    | "garden"
+  in_letters   | "pantry/letters"
+  in_subfolder | "done"
+  in_a_third   | "done/garden"
+  in_a_packet  | "ben"
+  in_hidden    | ".trash"
+}
+
 type Step =
   | write(Person, Grant, Name)
   | delete(Person, Grant, Name)
   | rename(Person, Grant, Name, Name)
   | keep_copy(Person, Grant, Document, Spot)
+  | mark_and_move(Person, Grant, Person, Nook)
   | delete_folder(Person, Grant)
   | replace_folder(Person, Grant)
   | write_outside(Person)
@@ -90,10 +102,13 @@ fn erase(path: Str) {
   io.Folder.open_to_edit("r").remove_tree(path) catch io.Error { reason: :not_folder, .. } {}
 }
 
-fn add_to_name(folder: Str, ending: Str) {
-  for path, text in files_under(snapshot(), "{folder}/") { put("{folder}{ending}/{path}", text) }
-  erase(folder)
+fn move_folder(from: Str, to: Str) {
+  files = files_under(snapshot(), "{from}/")
+  erase(from)
+  for path, text in files { put("{to}/{path}", text) }
 }
+
+fn add_to_name(folder: Str, ending: Str) { move_folder(folder, "{folder}{ending}") }
 
 fn saved_deal() -> Deal { json.decode_saved<Ledger>(io.read("r/deal.json")).deal }
 
@@ -203,6 +218,11 @@ fn Office.play(edit self, step: Step) {
       text = folder_of(snapshot(), person, grant).get(document.path) else return
       put("packets/{person.name}/{spot.path(grant, document)}", text)
     }
+    :mark_and_move(from, grant, to, nook) => {
+      folder = "packets/{from.name}/{grant.name}"
+      put("{folder}/proposal.txt", note)
+      move_folder(folder, "packets/{to.name}/{nook.path}/{grant.name}")
+    }
     :delete_folder(person, grant) => erase("packets/{person.name}/{grant.name}")
     :replace_folder(person, grant) => put("packets/{person.name}/{grant.name}", note)
     :write_outside(person) => put("packets/{person.name}/thoughts/ranking.txt", note)
@@ -255,7 +275,8 @@ fn Office.apply(edit self, request: Request) {
   expect status.contains("OUT OF DATE") == printed.contains("NOT COPIED")
   for person in Person.all { @check_off_limits(run, person) }
   @check_other_files(run)
-  expect warning == @hiding_places(run)
+  expect warning == outermost(@hiding_places(run) + @barred_folders(run.after))
+  expect plan_and_warning(status).1 == outermost(@barred_folders(run.after))
   for person in Person.all {
     for grant in Grant.all {
       @check_seat(run, person, grant)
@@ -288,12 +309,15 @@ fn Office.note_copies(edit self, before: Snapshot, after: Snapshot) {
   }
 }
 
-// Returns what `status` prints. It may only pass if everyone has been given the latest papers.
+// Returns what `status` prints. It may only pass if everyone has been given the latest papers, and
+// nobody has anything in a folder that's named for a barred application.
 fn Office.checked_status(self) -> Text {
   status = commands.status("r")
   if status.needs_attention { return status.text }
 
   files = snapshot()
+  expect @barred_folders(files).is_empty()
+
   deal = saved_deal()
   for person in Person.all {
     for grant in deal.packet(person.name) {
@@ -326,7 +350,7 @@ fn Office.check_off_limits(self, run: Run, person: Person) {
 }
 
 // Once someone has lost a review to a conflict, that's all that is left in their packet outside
-// the folders that they hold, and every packet that has been renamed.
+// the folders that they hold, and every packet that has been renamed. Hidden names don't count.
 fn Office.hiding_places(self, run: Run) -> List<Text> {
   top = io.Folder.open_to_read("r")
   var places = Set<Text>()
@@ -344,7 +368,26 @@ fn Office.hiding_places(self, run: Run) -> List<Text> {
     }
   }
 
-  places.keys().sorted()
+  places.keys().filter(path => not path.contains("/."))
+}
+
+// Each folder, at any depth of a packet, that has a barred application's name and a visible file.
+fn Office.barred_folders(self, files: Snapshot) -> List<Text> {
+  var found = List<Text>()
+  for (person, grant) in @conflicts {
+    for path, _ in files {
+      (above, some(_)) = path.cut_text("/{grant.name}/") else continue
+      if path.starts_with("packets/{person.name}/") and not path.contains("/.") {
+        found.push("{above}/{grant.name}")
+      }
+    }
+  }
+
+  found
+}
+
+fn outermost(paths: [Text]) -> List<Text> {
+  Set.of(paths.filter(path => not paths.any(other => path.starts_with("{other}/")))).keys().sorted()
 }
 
 // That's the applications, the lists, what was set aside earlier, and the rest of each packet.
@@ -510,6 +553,16 @@ test "whatever came before a late conflict, the staff are told of all that can't
     :keep_copy(:ada, :choir, :proposal, :loose),
   )
   play_out([first, habit, second, :declare(:ada, :choir)])
+}
+
+// Drawn steps seldom bar the very folder that was moved, so this tries every way.
+test "wherever a marked folder goes, and whenever it's barred there, the staff are told" {
+  keeper: Person = each(:ada, :cy)
+  hide = Step.mark_and_move(:ada, :choir, keeper, each(Nook.all))
+  declare = Step.declare(keeper, :choir)
+  steps: List<Step> =
+    each([hide, declare], [hide, :withdraw(:ada), declare], [declare, :deal(2), hide])
+  play_out(steps)
 }
 
 test "whatever came before a move, its reader's writing is kept and the packets match the deal" (

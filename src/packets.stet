@@ -55,6 +55,9 @@ fn PacketFile.place(self) -> Place {
   Place { reader: @review.reader, path: "{@review.application}/{@path}" }
 }
 
+// The folders on the way down from the top of the packet, and then the file itself.
+fn Place.names(self) -> List<Text> { @path.split('/').map(name => "{name}") }
+
 pub fn Filing.is_empty(self) -> Bool {
   @folders_out.is_empty()
     and @strays_out.is_empty()
@@ -445,6 +448,27 @@ pub fn Packets.filing_for(self, round: Round, deal: Deal, library: Library) -> F
     files_out: leaving.filter(file => not vacated.has(file.place())),
     copies: @deliveries(deal, library, Set.of(leaving)),
   }
+}
+
+// It isn't hidden, and a folder that holds it, below the top level, has a barred application's name.
+spec fn Place.shows_in_barred_folder(self, round: Round) -> Bool {
+  not is_hidden(@path) and any depth in 1..@names().size - 1 { round.bars(@reader, @names()[depth]) }
+}
+
+// No folder that's named for a barred application, at any depth, has a reader's own visible file.
+pub spec fn Packets.have_no_barred_work(self, round: Round) -> Bool {
+  (every review, _ in @folders { not round.bars(review.reader, review.application) })
+    and @have_no_nested_barred_work(round)
+}
+
+spec fn Packets.have_no_nested_barred_work(self, round: Round) -> Bool {
+  (every place, _ in @elsewhere { not place.shows_in_barred_folder(round) })
+    and every review, files in @folders {
+      every path, _ in files {
+        @is_clean_copy(PacketFile { review, path })
+          or not PacketFile { review, path }.place().shows_in_barred_folder(round)
+      }
+    }
 }
 
 // Where these readers may have kept an application that can't be traced, as paths in packets/.

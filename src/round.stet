@@ -107,6 +107,13 @@ pub fn Round.has_room(self, load: Int, reader: Str, application: Str) -> Bool {
   @readers[reader].accepts(load + @applications[application].pages)
 }
 
+// Whether both are listed, and the reader has a conflict with the application.
+pub fn Round.bars(self, reader: Str, application: Str) -> Bool {
+  @readers.get(reader) is some(person)
+    and @applications.get(application) is some(entry)
+    and person.has_conflict(entry)
+}
+
 // Whether both are listed, and the reader has no conflict with the application.
 pub fn Round.allows(self, reader: Str, application: Str) -> Bool {
   @readers.get(reader) is some(person)
