@@ -7,7 +7,9 @@
 
 ## Rules that must always hold
 1. No packet holds an application with which its reader has a declared conflict. What can't be traced
-   is left where it is, and the staff are told where to look.
+   is left where it is. The staff are told where to look as a review is taken away for a conflict, and on
+   every run of a folder that has a barred application's name. Other marked copies, zipped packets and an
+   application's former name can go unreported.
 2. Each application gets exactly the required number of different readers, or is reported short.
    It's only short when every other reader has a conflict with it, has withdrawn or has no room for it.
 3. A finished review is never reassigned to improve the balance.
@@ -23,6 +25,8 @@
 11. Once a plan is applied, a reader who is above their limit holds only finished reviews.
 12. A limit never costs a reader a finished review, or one that fits beside those that they keep.
 13. A move changes who holds that one review, and no other.
+14. `status` never exits with 0 while a packet has its reader's own visible file in a folder named for an
+    application barred to them.
 
 ## Other rules
 - A conflict that's declared after a review is finished still wins. The review stops counting, its
@@ -92,4 +96,7 @@
 - A folder in packets/ is left alone unless it's named for a reader who is listed or has withdrawn.
 - `CHECK BY HAND` lists a file or a link that has an application's name, unless it's set aside. In
   packets/ itself it lists only folders.
+- A folder with a barred application's name is listed for a link in it, or for a file or folder that can't
+  be read. One that's itself inside a folder that can't be read isn't found. All that's in a hidden folder
+  counts as hidden.
 - If deal.json is damaged, or is missing while there are packets, every command refuses to run.

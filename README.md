@@ -86,8 +86,15 @@ them. Those can't be traced, and nor can a packet that has been renamed.
 So a plan that takes a review away for a conflict says where to look, under `CHECK BY HAND`. It lists
 whatever is at the top of that reader's packet and isn't an application's folder, and each folder in
 `packets/` that is no reader's. It leaves out hidden names, and what it sets aside. **Once that plan is
-applied, nothing repeats the warning,** so keep the list. If the run is interrupted before its filing is
+applied, nothing repeats those lines,** so keep the list. If the run is interrupted before its filing is
 done, the one that finishes it gives the warning.
+
+Every plan, and `status` as its last section, also lists there each folder below the top level of a packet
+that has the exact name of an application with which that reader has a conflict, such as
+`packets/Ben/pantry-freezer/senior-meals`. It has to hold a file, at any depth, that isn't hidden, isn't
+being set aside, and isn't an unchanged document in its own place. A folder inside one that's listed is
+left out. These lines come on every run, with exit code 3, until you move the folder out of the packet.
+**Other marked copies, zipped packets and an application's former name can go unreported.**
 
 ## Limits
 
@@ -178,13 +185,15 @@ who holds what, or finish a review that has a conflict.
 - A preview and `status` save, copy and move nothing.
 
 **It isn't proved that a packet has nothing of a barred application.** A copy that a reader has written on
-and put elsewhere in their packet stays. `CHECK BY HAND` misses it if it's in another application's folder,
-or if the review had left the reader before the conflict was declared.
+and put elsewhere in their packet stays. Unless it's in a folder that has the application's present name,
+`CHECK BY HAND` can miss it.
 
 **`status` only finds nothing to do** if each review's folder has the current version of every shared
 document. A copy still counts once its reader has changed it. For a round that an earlier release saved,
-the version of a changed copy is a guess, which NOTES.md describes. That `status` reports conflicts,
-shortages and readers above their limits is only tested.
+the version of a changed copy is a guess, which NOTES.md describes. Nor does `status` pass while a folder
+that's named for a barred application, at any depth of a packet, has a visible file other than an unchanged
+document in its own place. That it reports other conflicts, shortages and readers above their limits is
+only tested.
 
 **Every command refuses to run** if `readers.csv` lacks someone who holds a review. It also does if
 someone who withdrew is only listed with different case, accents, spacing or punctuation. Any other change

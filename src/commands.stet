@@ -248,7 +248,7 @@ pub fn redeal(path: Path, request: Request, applies: Bool) -> Outcome {
     }
   }
 
-  to_check = packets.hiding_places(newly_barred, filing)
+  to_check = packets.hiding_places(newly_barred, filing) + packets.barred_folders(round, filing)
   text = report.join([
     report.changes(round, was, started, now, is_by_hand: request is :move(_, _, _)),
     report.documents(library),
@@ -290,14 +290,21 @@ pub fn status(path: Path) -> Outcome {
   packets = disk.read_packets(folder, round, ledger, library)
 
   deal = ledger.deal
+  filing = packets.filing_for(round, deal, library)
   problems = report.join([
     report.overdue_removals(round, deal),
     report.overloads(round, deal),
     report.shortages(round, deal),
-    report.overdue_filing(packets.filing_for(round, deal, library)),
+    report.overdue_filing(filing),
   ])
-  text = report.join([report.reviews(round, deal, packets), report.loads(round, deal), problems])
-  Outcome { text, needs_attention: not problems.is_empty() }
+  to_check = packets.barred_folders(round, filing)
+  text = report.join([
+    report.reviews(round, deal, packets),
+    report.loads(round, deal),
+    problems,
+    report.check_by_hand(to_check),
+  ])
+  Outcome { text, needs_attention: not problems.is_empty() or not to_check.is_empty() }
 }
 
 // The same people hold the same applications, and each needs as many readers as before.

@@ -169,7 +169,7 @@ pub fn read_packets(folder: io.Folder, round: Round, ledger: Ledger, library: Li
   editions = ledger.editions.union(current_editions(library))
   applications = Set.of(editions.map(edition => edition.application))
   var folders = Map<Review, Files>(), subfolders = Set<PacketFile>()
-  var elsewhere = Map<Place, Digest>(), extras = List<Place>()
+  var elsewhere = Map<Place, Digest?>(), extras = List<Place>()
   readers = Set.of(round.readers.keys() + ledger.deal.withdrawn)
   for reader in readers {
     entries = folder.list("{packets_folder}/{reader}") catch io.Error { reason: :missing, .. } {
@@ -208,14 +208,19 @@ fn packet_names(folder: io.Folder) -> List<Text> {
 }
 
 // The rest of a packet is its reader's business, so what they keep private there, or remove as it's
-// read, doesn't stop a run.
-fn read_rest(folder: io.Folder, packet: Str, applications: Set<Text>) -> Map<Text, Digest> {
-  entries = folder.walk(packet, below => not applications.has(below), on_failure: (_, problem) => {
-    if problem.reason is not :denied { fail problem }
+// read, doesn't stop a run. A private file has no digest. A private folder may hold anything, and
+// counts as holding one such file, whose name is empty.
+fn read_rest(folder: io.Folder, packet: Str, applications: Set<Text>) -> Files {
+  var files: Files = Map()
+  entries = folder.walk(packet, below => not applications.has(below), on_failure: (below, e) => {
+    if e.reason is not :denied { fail e }
+    files["{below}/"] = none
   })
 
-  var files = Map<Text, Digest>()
   for entry in entries {
+    if entry.stat.kind is :folder { continue }
+
+    files[entry.name] = none
     if entry.stat.kind is not :file { continue }
 
     digest = digest_of(folder, "{packet}/{entry.name}") catch io.Error {

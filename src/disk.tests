@@ -599,3 +599,19 @@ test "what a reader keeps private outside the applications' folders doesn't stop
   _ = commands.redeal("r", :deal(none, 10), true)
   expect folder_of(snapshot(), :ada, :choir).is_empty()
 }
+
+test "a barred application's folder is listed even if what's in it can't be read" {
+  var office = Office()
+  office.play(:declare(:cy, :choir))
+  put("packets/cy/done/choir/drafts/first.txt", "Fund it")
+  file_details.chmod(
+    each(
+      "r/packets/cy/done/choir",
+      "r/packets/cy/done/choir/drafts",
+      "r/packets/cy/done/choir/drafts/first.txt",
+    ),
+    0,
+  )
+  status = commands.status("r")
+  expect status.needs_attention and plan_and_warning(status.text).1 == ["packets/cy/done/choir"]
+}

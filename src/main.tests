@@ -614,6 +614,42 @@ test "a folder that's named for a barred application is listed on every run" wit
   })
 }
 
+test "a folder isn't listed for a hidden file, or for a name that isn't exactly a barred one"
+    with scenarios {
+  with_dealt_round(() => {
+    for path in [
+      "a/choir/.x/y", ".trash/choir/y", "b/Choir/y", "b/choir 2/y", "c/choir", "d/garden/y",
+    ] {
+      write_file("r/packets/Cy/{path}", "Mine")
+    }
+
+    _ = output_of("r status")
+
+    // Someone who has been taken off the list has declared no conflicts.
+    _ = output_of("r withdraw Cy --apply")
+    write_file("r/readers.csv", readers.replace("Cy,food,St Marks\n", ""))
+    _ = output_of("r status")
+  })
+}
+
+test "a document's own folder that has a barred name is only listed once it's written in"
+    with scenarios {
+  with_lists(["garden,10,,", "letters,10,,"], ["Ada,,garden", "Ben,,letters"], () => {
+    write_file("r/share.txt", "proposal.txt\nletters/*\n")
+    write_file("r/applications/garden/letters/mayor.txt", "I approve")
+    _ = output_of("r deal --readers 1 --apply")
+    _ = output_of("r status")
+
+    write_file("r/packets/Ben/garden/letters/mayor.txt", "I approve (why?)")
+    status = run_command("r status")
+    expect status.exit_code == 3
+    expect status.stdout.ends_with("{check_heading}  packets/Ben/garden/letters\n")
+
+    write_file("r/share.txt", "proposal.txt\n")
+    expect not output_of("r deal").contains(check_heading)
+  })
+}
+
 fn saved_edition(document: Str, text: Str) -> Text {
   digest = codec.hex(sha256.sha256(text))
   "\{\"application\": \"clinic\", \"document\": \"{document}\", \"digest\": \"{digest}\"}"

@@ -27,10 +27,10 @@ pub type Handouts = Map<PacketFile, Handout>
 // What the packets hold now, and every edition that may have been put in them.
 pub data Packets {
   folders: Map<Review, Files>,
-  subfolders: Set<PacketFile> = Set(),    // the folders inside those
-  elsewhere: Map<Place, Digest> = Map(),  // the files outside the applications' folders
-  extras: List<Place> = [],               // all at the top of a packet but applications' folders
-  unknown_packets: List<Text> = [],       // the folders in packets/ that are no reader's
+  subfolders: Set<PacketFile> = Set(),     // the folders inside those
+  elsewhere: Map<Place, Digest?> = Map(),  // the files outside the applications' folders
+  extras: List<Place> = [],                // all at the top of a packet but applications' folders
+  unknown_packets: List<Text> = [],        // the folders in packets/ that are no reader's
   editions: Set<Edition>,
   handouts: Handouts = Map(),  // as the last run recorded them
 }
@@ -63,6 +63,11 @@ pub fn Filing.is_empty(self) -> Bool {
     and @strays_out.is_empty()
     and @files_out.is_empty()
     and @copies.is_empty()
+}
+
+// The files that leave one by one, and not with their folder.
+fn Filing.vacated(self) -> Set<Place> {
+  Set.of(@strays_out.map(stray => stray.place) + @files_out.map(file => file.place()))
 }
 
 pub fn current_editions(library: Library) -> Set<Edition> {
@@ -193,15 +198,15 @@ pub fn presumed_handouts(deal: Deal, editions: Set<Edition>) -> Handouts {
   handouts
 }
 
+fn Packets.files_in_folders(self) -> List<PacketFile> {
+  claim every file: PacketFile { result.has(file) == @has_file(file) }
+
+  @folders.keys()
+    .flat_map(review => @folders[review].keys().map(path => PacketFile { review, path }))
+}
+
 fn Packets.files_in_held_folders(self, deal: Deal) -> List<PacketFile> {
-  var found = List<PacketFile>()
-  for review, files in @folders {
-    if not deal.holds(review.reader, review.application) { continue }
-
-    for path, _ in files { found.push(PacketFile { review, path }) }
-  }
-
-  found
+  @files_in_folders().filter(file => deal.holds(file.review.reader, file.review.application))
 }
 
 // The files, in the folders that stay, that stand for a document, past or present.
@@ -273,7 +278,9 @@ fn Packets.off_limits(
 
 // The files that stay and aren't clean copies, so that only their contents can show what they are.
 fn Packets.readers_files(self, deal: Deal) -> Map<Place, Digest> {
-  var found = copy @elsewhere
+  var found = Map<Place, Digest>()
+  for place, digest in @elsewhere { found[place] = digest else continue }
+
   for file in @files_in_held_folders(deal) {
     digest = @folders[file.review][file.path] else continue
     if @is_readers_work(file) { found[file.place()] = digest }
@@ -450,9 +457,11 @@ pub fn Packets.filing_for(self, round: Round, deal: Deal, library: Library) -> F
   }
 }
 
-// It isn't hidden, and a folder that holds it, below the top level, has a barred application's name.
+// It isn't hidden, and a folder that holds it, below the top level, has a barred application's
+// name.
 spec fn Place.shows_in_barred_folder(self, round: Round) -> Bool {
-  not is_hidden(@path) and any depth in 1..@names().size - 1 { round.bars(@reader, @names()[depth]) }
+  not is_hidden(@path)
+    and any depth in 1..@names().size - 1 { round.bars(@reader, @names()[depth]) }
 }
 
 // No folder that's named for a barred application, at any depth, has a reader's own visible file.
@@ -463,12 +472,52 @@ pub spec fn Packets.have_no_barred_work(self, round: Round) -> Bool {
 
 spec fn Packets.have_no_nested_barred_work(self, round: Round) -> Bool {
   (every place, _ in @elsewhere { not place.shows_in_barred_folder(round) })
-    and every review, files in @folders {
-      every path, _ in files {
-        @is_clean_copy(PacketFile { review, path })
-          or not PacketFile { review, path }.place().shows_in_barred_folder(round)
+    and every file: PacketFile {
+      if @has_file(file) and not @is_clean_copy(file) {
+        not file.place().shows_in_barred_folder(round)
       }
     }
+}
+
+// The outermost folder that holds this file, below the top level, and is named for a barred
+// application. It's a path in packets/.
+fn Place.barred_folder(self, round: Round) -> Text? {
+  claim if @shows_in_barred_folder(round) { result is not none }
+
+  names = @names()
+  for depth in 1..names.size - 1 {
+    if round.bars(@reader, names[depth]) { return "{@reader}/{names[..depth + 1].join("/")}" }
+  }
+
+  none
+}
+
+// The files that stay, other than unchanged documents in their own places.
+fn Packets.staying_work(self, filing: Filing) -> List<Place> {
+  claim if filing.is_empty() {
+    (every place, _ in @elsewhere { result.has(place) }) and every file: PacketFile {
+      if @has_file(file) and not @is_clean_copy(file) { result.has(file.place()) }
+    }
+  }
+
+  folders_out = Set.of(filing.folders_out)
+  vacated = filing.vacated()
+  in_folders =
+    @files_in_folders().filter(file => not folders_out.has(file.review) and @is_readers_work(file))
+  prove if filing.is_empty() { folders_out.is_empty() and vacated.is_empty() }
+  prove every file: PacketFile {
+    if filing.is_empty() and @has_file(file) and not @is_clean_copy(file) { in_folders.has(file) }
+  }
+
+  (in_folders.map(file => file.place()) + @elsewhere.keys()).filter(place => not vacated.has(place))
+}
+
+// The folders, below the top level, in which visible work stays under a barred application's name.
+pub fn Packets.barred_folders(self, round: Round, filing: Filing) -> List<Text> {
+  claim if filing.is_empty() and result.is_empty() { @have_no_nested_barred_work(round) }
+
+  visible = @staying_work(filing).filter(place => not is_hidden(place.path))
+  visible.filter_map(place => place.barred_folder(round))
 }
 
 // Where these readers may have kept an application that can't be traced, as paths in packets/.
@@ -481,7 +530,7 @@ pub fn Packets.hiding_places(self, readers: [Text], filing: Filing) -> List<Text
   )
   staying = @extras.filter(place => readers.has(place.reader) and not leaving.has(place))
   paths = staying.map(place => "{place.reader}/{place.path}") + @unknown_packets
-  paths.filter(path => not is_hidden(path)).sorted()
+  paths.filter(path => not is_hidden(path))
 }
 
 fn Packets.found_handouts(self) -> Handouts {
@@ -529,8 +578,7 @@ pub fn Packets.handouts_after(
   }
 
   folders_out = Set.of(filing.folders_out)
-  vacated =
-    Set.of(filing.strays_out.map(stray => stray.place) + filing.files_out.map(file => file.place()))
+  vacated = filing.vacated()
   var handouts = @found_handouts()
   handouts.retain((file, _) => not folders_out.has(file.review) and not vacated.has(file.place()))
   for delivery in filing.copies {

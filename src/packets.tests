@@ -97,7 +97,7 @@ test "a form that's in every application, or an empty file, isn't taken for a ba
     ),
     ("pantry", Documents { shared: Map.of_pairs([("form", "blank")]) }),
   ])
-  files: List<(Text, Digest)> = [("a", "songs"), ("b", "blank"), ("c", empty), ("d", "mine")]
+  files: List<(Text, Digest?)> = [("a", "songs"), ("b", "blank"), ("c", empty), ("d", "mine")]
   elsewhere = Map.of(files, ((path, digest)) => (Place { reader: "Cy", path }, digest))
   packets = Packets { folders: Map(), elsewhere, editions: current_editions(documents) }
   expect packets.filing_for(round(), Deal {}, documents).strays_out.map(stray => stray.place.path)

@@ -10,6 +10,8 @@ pub fn join(sections: [Text]) -> Text { sections.filter(text => not text.is_empt
 
 // The table also makes other people's names safe to show in a terminal.
 fn section(title: Str, rows: [List<Text>], alignments: [unicode.Align] = []) -> Text {
+  claim result.is_empty() == rows.is_empty()
+
   if rows.is_empty() { return "" }
 
   body = unicode.format_table(rows, alignments)
@@ -214,9 +216,19 @@ pub fn blocked_copies(blocked: Set<Delivery>) -> Text {
   file_section("NOT COPIED: rename what's in the way in the packet, and run `deal --apply`", files)
 }
 
+fn is_inside_any(path: Str, folders: Set<Text>) -> Bool {
+  (parent, some(_)) = path.cut_last('/') else return false
+  folders.has(parent) or is_inside_any(parent, folders)
+}
+
+// Lists each path once, unless it's inside another.
 pub fn check_by_hand(paths: [Text]) -> Text {
+  listed = Set.of(paths)
   var rows = List<List<Text>>()
-  for path in paths { rows.push(["{packets_folder}/{path}"]) }
+  for path in listed.keys().sorted() {
+    if not is_inside_any(path, listed) { rows.push(["{packets_folder}/{path}"]) }
+  }
+
   section("CHECK BY HAND: these may hold a barred application", rows)
 }
 
@@ -246,8 +258,21 @@ pub fn reviews(round: Round, deal: Deal, packets: Packets) -> Text {
 }
 
 pub fn overdue_removals(round: Round, deal: Deal) -> Text {
+  claim if result.is_empty() {
+    every reader, _ in round.readers {
+      every application in deal.packet(reader) { round.allows(reader, application) }
+    }
+  }
+
   var rows = List<List<Text>>()
   for reader, _ in round.readers {
+    invariant if rows.is_empty() {
+      every done, _ in round.readers {
+        _rest.has(done)
+          or every application in deal.packet(done) { round.allows(done, application) }
+      }
+    }
+
     for application in deal.packet(reader) {
       reason = reason_to_leave(round, deal, reader, application) else continue
       rows.push([reader, application, reason])

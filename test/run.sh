@@ -79,6 +79,13 @@ expect_exit 3 "$PROGRAM" round deal --apply
 expect_text out '  packets/Cy/shortcut'
 expect_exit 0 test -L round/packets/Cy/shortcut
 
+# In a folder that has a barred application's name, a link counts as a file.
+mkdir -p round/packets/Cy/old/choir
+expect_exit 0 "$PROGRAM" round status
+ln -s ../../../../../elsewhere/proposal.txt round/packets/Cy/old/choir/proposal.txt
+expect_exit 3 "$PROGRAM" round status
+expect_text out '  packets/Cy/old/choir'
+
 expect_exit 1 "$PROGRAM" missing deal
 expect_text err 'no such file or folder'
 
