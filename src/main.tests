@@ -801,6 +801,20 @@ test "mending the spelling of a reader's name doesn't undo their withdrawal" wit
   })
 }
 
+fn twice_refused(extra: Str, first: Str) -> CommandResult {
+  refused(
+    "readers.csv: {first} is listed twice, the second time as {extra}. "
+      + "Merge that row into {first}'s, or add to its name if they're two people"
+  )
+}
+
+test "every command refuses a reader who is listed under two spellings" with scenarios {
+  (first, second) = each(("Mary Jo", "Mary-Jo"), ("José", "Jose"))
+  with_lists(["choir,5,,", "clinic,5,,Ruth Okafor"], ["{first},,Ruth Okafor", "{second},,"], () => {
+    expect_every_command(twice_refused(second, first))
+  })
+}
+
 test "status shows which reviews are finished and which have notes" with scenarios {
   with_dealt_round(() => {
     write_file("r/packets/Ada/garden/notes.txt", "Promising")
