@@ -115,6 +115,20 @@ fn plan_request(round: Round, was: Deal, started: Set<Review>, request: Request)
   }
 }
 
+// The deal only has two spellings of a name if it had both before.
+spec fn adds_no_spelling(was: Deal, now: Deal) -> Bool {
+  every one: Text {
+    every other: Text {
+      if now.includes(one)
+          and now.includes(other)
+          and one != other
+          and lists.key(one) == lists.key(other) {
+        was.includes(one) and was.includes(other)
+      }
+    }
+  }
+}
+
 // Plans a change to the packets, and carries it out if `applies`.
 pub fn redeal(path: Path, request: Request, applies: Bool) -> Outcome {
   // A preview changes nothing.
@@ -140,6 +154,11 @@ pub fn redeal(path: Path, request: Request, applies: Bool) -> Outcome {
       and last disk.read_ledger returned loaded
       and keeps_the_rules(listed, loaded.deal, saved.deal)
       and follows_request(listed, loaded.deal, request, saved.deal)
+  }
+
+  // The rules go by exact names, so a second spelling would escape its reader's conflicts.
+  claim before disk.save_ledger(_, saved) {
+    last disk.read_ledger returned loaded and adds_no_spelling(loaded.deal, saved.deal)
   }
 
   // An edition that was forgotten would pass for a reader's notes, and could never be taken back.

@@ -31,6 +31,11 @@ pub fn Deal.packet(self, reader: Str) -> List<Text> {
   @panels.keys().filter(application => @holds(reader, application))
 }
 
+// Whether this reader holds a review or has withdrawn.
+pub fn Deal.includes(self, reader: Str) -> Bool {
+  @withdrawn.has(reader) or @panels.any((_, panel) => panel.has(reader))
+}
+
 fn Deal.reviews(self) -> List<Review> {
   claim every review in result { @holds(review.reader, review.application) }
   claim every application, panel in @panels {
