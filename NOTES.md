@@ -27,6 +27,7 @@
 13. A move changes who holds that one review, and no other.
 14. `status` never exits with 0 while a packet has its reader's own visible file in a folder named for an
     application barred to them.
+15. No reader joins a round under two spellings of one name.
 
 ## Other rules
 - A conflict that's declared after a review is finished still wins. The review stops counting, its

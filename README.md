@@ -47,6 +47,11 @@ You provide these. [example/](example) has each.
 Put semicolons between the items in a cell. In both lists, a comma separates subjects just as a
 semicolon does.
 
+Readers whose names differ only in case, accents, spacing or punctuation, such as `Mary Jo` and `Mary-Jo`,
+are refused by every command as `listed twice`. A round that an earlier release saved still opens while its
+deal has both, each holding a review or having withdrawn. **They then count as two readers, each with their
+own conflicts.** To mend that, put all the connections in both rows, and withdraw one of them.
+
 A connection matches an application's whole name, or any run of whole, neighboring words within one
 party. Words end at spaces and punctuation. So `Ann Lee` matches `Dr. Ann Lee` and `Ann Lee and Bob Ray`,
 but neither `Joann Lee` nor `Ann Leeson`. It doesn't work the other way around: the connection
@@ -142,7 +147,7 @@ A move is refused, with exit code 1 and nothing changed, if:
 
 The proofs start from the lists, the saved deal and the packets' files as the program read them. They
 end where it asks for a file to be saved, copied or moved. A reader here is one row of `readers.csv`, so
-someone who is listed under two spellings counts as two readers, each with their own conflicts.
+someone who is listed as both `Ben` and `Ben Ray` counts as two readers, each with their own conflicts.
 
 **Every deal that `deal`, `withdraw`, `rebalance` or `move` saves** keeps these rules:
 - Nobody holds an application with which they have a conflict.
@@ -152,6 +157,8 @@ someone who is listed under two spellings counts as two readers, each with their
 - A reader who is above their limit holds only finished reviews, and has been given nothing new.
 - A finished review of a listed application stays with its reader, unless they have a conflict.
 - A reader who withdrew holds only reviews that they had finished.
+- It only has two readers whose names differ just in case, accents, spacing or punctuation if the deal
+  before it had both.
 - Only `--readers` changes the required number. Only `withdraw` changes who has withdrawn, and it adds
   just the readers that it names.
 

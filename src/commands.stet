@@ -42,7 +42,8 @@ spec fn adds_just(round: Round, was: [Text], named: [Text], now: [Text]) -> Bool
       any reader in now { round.readers.has(reader) and is_typed_as(reader, typed) }
     })
     and every reader in now {
-      was.has(reader) or any typed in named { is_typed_as(reader, typed) }
+      was.has(reader)
+        or (round.readers.has(reader) and any typed in named { is_typed_as(reader, typed) })
     }
 }
 
@@ -126,6 +127,17 @@ spec fn adds_no_spelling(was: Deal, now: Deal) -> Bool {
         was.includes(one) and was.includes(other)
       }
     }
+  }
+}
+
+proof fn only_the_listed_join(round: Round, was: Deal, request: Request, now: Deal) {
+  require keeps_the_rules(round, was, now), follows_request(round, was, request, now)
+  require disk.lists_nobody_twice(round, was), disk.respells_no_withdrawal(round, was)
+  claim adds_no_spelling(was, now)
+
+  prove every reader in now.withdrawn { round.readers.has(reader) or was.withdrawn.has(reader) }
+  prove every reader: Text {
+    if now.includes(reader) { round.readers.has(reader) or was.withdrawn.has(reader) }
   }
 }
 
@@ -238,6 +250,7 @@ pub fn redeal(path: Path, request: Request, applies: Bool) -> Outcome {
   was = ledger.deal
   started = packets.started_reviews()
   now = plan_request(round, was, started, request)
+  proof only_the_listed_join(round, was, request, now)
   filing = packets.filing_for(round, now, library)
 
   // A run that was interrupted printed nothing, so its warning falls to this one.

@@ -91,10 +91,19 @@ spec fn lists_every_holder(round: Round, deal: Deal) -> Bool {
   }
 }
 
-spec fn respells_no_withdrawal(round: Round, deal: Deal) -> Bool {
+pub spec fn respells_no_withdrawal(round: Round, deal: Deal) -> Bool {
   every withdrawn in deal.withdrawn {
     every listed, _ in round.readers {
       if lists.key(listed) == lists.key(withdrawn) { round.readers.has(withdrawn) }
+    }
+  }
+}
+
+// Earlier releases took two spellings for two readers. A deal that has both needs both rows.
+pub spec fn lists_nobody_twice(round: Round, deal: Deal) -> Bool {
+  every first, _ in round.readers {
+    every second, _ in round.readers {
+      if first != second and lists.key(first) == lists.key(second) { deal.includes(second) }
     }
   }
 }
@@ -103,7 +112,16 @@ pub fn read_ledger(folder: io.Folder, round: Round) -> Ledger {
   // The rules look readers up by their exact names, so the list has to spell them as the deal does.
   claim if succeeds { lists_every_holder(round, result.deal) }
   claim if succeeds { respells_no_withdrawal(round, result.deal) }
+  claim if succeeds { lists_nobody_twice(round, result.deal) }
 
+  ledger = load_ledger(folder)
+  check_spellings(round, ledger.deal)
+  check_holders(round, ledger.deal)
+  check_withdrawn(round, ledger.deal)
+  ledger
+}
+
+fn load_ledger(folder: io.Folder) -> Ledger {
   saved = folder.read(ledger_file) catch io.Error { reason: :missing, .. } {
     // Starting over unasked would forget which reviews are finished.
     if folder.exists(packets_folder) and not folder.list_names(packets_folder).is_empty() {
@@ -115,13 +133,30 @@ pub fn read_ledger(folder: io.Folder, round: Round) -> Ledger {
     return Ledger { deal: Deal {}, editions: Set() }
   }
 
-  ledger = json.decode_saved<Ledger>(saved) catch e {
-    fail Refusal("{ledger_file} is damaged: {e}")
-  }
+  json.decode_saved<Ledger>(saved) catch e { fail Refusal("{ledger_file} is damaged: {e}") }
+}
 
-  check_holders(round, ledger.deal)
-  check_withdrawn(round, ledger.deal)
-  ledger
+fn check_spellings(round: Round, deal: Deal) {
+  claim succeeds == lists_nobody_twice(round, deal)
+
+  keys = Map.of(round.readers.keys(), name => (name, lists.key(name)))
+  prove every name, _ in round.readers { keys.get(name) == lists.key(name) }
+  for first, first_key in keys {
+    invariant every done, done_key in keys {
+      _rest.has(done) or every other, other_key in keys {
+        if done != other and done_key == other_key { deal.includes(other) }
+      }
+    }
+
+    for second, second_key in keys {
+      if first_key == second_key and first != second and not deal.includes(second) {
+        fail Refusal(
+          "{lists.readers_file}: {first} is listed twice, the second time as {second}. "
+            + "Merge that row into {first}'s, or add to its name if they're two people"
+        )
+      }
+    }
+  }
 }
 
 fn check_holders(round: Round, deal: Deal) {

@@ -815,6 +815,54 @@ test "every command refuses a reader who is listed under two spellings" with sce
   })
 }
 
+test "a second spelling can't join a round, whether the first holds reviews or has withdrawn"
+    with scenarios {
+  extra = each("Ádá", "A da", "A\u{a0}da", "Ada.")
+  command = each("r status", "r withdraw Ada --apply")
+  next_row = each("Ada,", "Di,")
+  with_dealt_round(() => {
+    _ = output_of(command)
+    write_file("r/readers.csv", readers.replace(next_row, "{extra},,\n{next_row}"))
+    expect_every_command(twice_refused(extra, "Ada"))
+  })
+}
+
+test "applications' names may differ by just their punctuation" with scenarios {
+  with_lists(["a-b,5,,", "ab,5,,"], ["Ada,,"], () => { _ = output_of("r deal --readers 1") })
+}
+
+// An earlier release dealt the choir to Mary Jo, and the clinic to Mary-Jo.
+fn with_both_spellings(scene: fn()) {
+  with_lists(["choir,5,,", "clinic,5,,"], ["Mary Jo,,", "Mary-Jo,,", "Ben,,"], () => {
+    write_file(
+      "r/deal.json",
+      `{"deal": {"required": 1, "withdrawn": [], "panels": `
+        + `{"choir": {"Mary Jo": "unfinished"}, "clinic": {"Mary-Jo": "unfinished"}}}, `
+        + `"editions": []}`,
+    )
+    _ = output_of("r deal --apply")
+    scene()
+  })
+}
+
+test "a round opens with two spellings only while each holds a review or has withdrawn"
+    with scenarios {
+  with_both_spellings(() => {
+    _ = output_of("r withdraw Mary-Jo --apply")
+    _ = output_of("r status")
+
+    write_limits(["Mary Jo,,,", "Mary-Jo,,,", "Ben,,,", "MaryJo,,,"])
+    expect_every_command(twice_refused("MaryJo", "Mary Jo"))
+
+    write_limits(["Mary Jo,,,", "Mary-Jo,,,", "Ben,,,"])
+    _ = output_of("r rejoin Mary-Jo")
+    expect_every_command(twice_refused("Mary-Jo", "Mary Jo"))
+
+    write_limits(["Mary Jo,,,", "Ben,,,"])
+    _ = output_of("r status")
+  })
+}
+
 test "status shows which reviews are finished and which have notes" with scenarios {
   with_dealt_round(() => {
     write_file("r/packets/Ada/garden/notes.txt", "Promising")
