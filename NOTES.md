@@ -71,6 +71,8 @@
 - A reader who holds any review has to stay in readers.csv under the same name. One who withdrew
   and holds none may be taken off it, but is refused if only their case, accents, spacing or
   punctuation changes. Any other new name is a new reader.
+- In a round that has two spellings of a reader, a command that gives a third is refused, as it could mean
+  either. Once one of the two holds no review and isn't withdrawn, its row has to go.
 - Patterns in share.txt ignore the case of A to Z, and start at the application's folder. `*` doesn't
   enter subfolders, `**` does, and neither matches a hidden file. A link that matches is refused, but a
   pattern that matches nothing isn't.

@@ -24,6 +24,9 @@ the subject, avoids conflicts of interest, and repairs the deal when someone wit
 | `rejoin READER` | Lets a reader who withdrew be dealt applications again. |
 | `status` | Lists each packet, and anything that needs attention. |
 
+A command finds a reader whatever the case, accents, spacing or punctuation, so `finish Jose` finds `José`.
+A name that differs only in case comes first. An application's name may differ only in case.
+
 The first four only preview, until you add `--apply`. To spare other packets, `withdraw` and a later
 `deal` let a few go up to 10% above the average load. `--slack 25` disturbs fewer, and `--slack 0`
 spreads the work evenly. If a run is interrupted, run it again. If that refuses a `move` because TO
@@ -170,7 +173,7 @@ someone who is listed as both `Ben` and `Ben Ray` counts as two readers, each wi
 
 A review has notes if its folder has any file but hidden ones and unchanged documents, under the names
 that they were given. Once the round's files are read, these three commands always find a plan, unless a
-reader who is named isn't listed, or an application has more readers than are required.
+name fits no listed reader or more than one, or an application has more readers than are required.
 
 **`move`** passes the review that it names from FROM to TO, unfinished, and changes no other. The rules
 for every deal are checked on each move, which is refused if it would break one. Once its names are

@@ -31,19 +31,26 @@ spec fn is_typed_as(name: Str, typed: Str) -> Bool {
   unicode.name_key(name) == unicode.name_key(typed)
 }
 
+// Failing a match that only differs in case, it's the one reader with some spelling of that name.
+spec fn names_reader(round: Round, typed: Str, reader: Text) -> Bool {
+  round.readers.has(reader)
+    and (is_typed_as(reader, typed) or every other, _ in round.readers {
+      not is_typed_as(other, typed) and (lists.key(other) == lists.key(typed)) == (other == reader)
+    })
+}
+
 spec fn is_listed(round: Round, typed: Str) -> Bool {
-  any reader, _ in round.readers { is_typed_as(reader, typed) }
+  any reader, _ in round.readers { names_reader(round, typed, reader) }
 }
 
 // Those who had withdrawn still have, and they're joined by just the readers who were named.
 spec fn adds_just(round: Round, was: [Text], named: [Text], now: [Text]) -> Bool {
   (every reader in was { now.has(reader) })
     and (every typed in named {
-      any reader in now { round.readers.has(reader) and is_typed_as(reader, typed) }
+      any reader in now { names_reader(round, typed, reader) }
     })
     and every reader in now {
-      was.has(reader)
-        or (round.readers.has(reader) and any typed in named { is_typed_as(reader, typed) })
+      was.has(reader) or any typed in named { names_reader(round, typed, reader) }
     }
 }
 
@@ -62,6 +69,8 @@ fn add_withdrawals(round: Round, was: [Text], named: [Text]) -> List<Text> {
 // The rules judge a deal by its own required number and withdrawals, so a plan could dodge them by
 // changing either. This ties both to what was asked for, and a move to the review that it names.
 spec fn follows_request(round: Round, was: Deal, request: Request, now: Deal) -> Bool {
+  opaque
+
   match request {
     :deal(required, _) =>
       now.required == (required else was.required) and now.withdrawn == was.withdrawn
@@ -72,8 +81,8 @@ spec fn follows_request(round: Round, was: Deal, request: Request, now: Deal) ->
       and now.withdrawn == was.withdrawn
       and any move: Move {
         is_typed_as(move.application, application)
-          and is_typed_as(move.from, from)
-          and is_typed_as(move.to, to)
+          and names_reader(round, from, move.from)
+          and names_reader(round, to, move.to)
           and moves_just(was, move, now)
       }
   }
@@ -360,7 +369,7 @@ spec fn marks_only(
   every reader: Text {
     every application: Text {
       if now.has_finished(reader, application) != was.has_finished(reader, application) {
-        is_typed_as(reader, typed_reader)
+        names_reader(round, typed_reader, reader)
           and (any typed in named { is_typed_as(application, typed) })
           and now.has_finished(reader, application) == (progress is :finished)
           and (progress is :unfinished or round.allows(reader, application))
@@ -385,14 +394,16 @@ spec fn follows_entry(round: Round, was: Deal, entry: Entry, now: Deal) -> Bool 
     :mark(typed, named, progress) => now.withdrawn == was.withdrawn
       and marks_only(round, was, typed, named, progress, now)
       and any reader, _ in round.readers {
-        is_typed_as(reader, typed) and has_marked(now, reader, named, progress)
+        names_reader(round, typed, reader) and has_marked(now, reader, named, progress)
       }
     :rejoin(typed) => identical(now.panels, was.panels)
       and (any reader, _ in round.readers {
-        is_typed_as(reader, typed) and not now.withdrawn.has(reader)
+        names_reader(round, typed, reader) and not now.withdrawn.has(reader)
       })
       and (every reader in now.withdrawn { was.withdrawn.has(reader) })
-      and every reader in was.withdrawn { now.withdrawn.has(reader) or is_typed_as(reader, typed) }
+      and every reader in was.withdrawn {
+        now.withdrawn.has(reader) or names_reader(round, typed, reader)
+      }
   }
 }
 
@@ -466,9 +477,16 @@ fn rejoin(round: Round, edit deal: Deal, typed_reader: Str) -> Text {
 
 fn find_reader(round: Round, typed: Str) -> Text {
   claim succeeds == is_listed(round, typed)
-  claim if succeeds { round.readers.has(result) and is_typed_as(result, typed) }
+  claim if succeeds { names_reader(round, typed, result) }
 
-  find_name(round.readers.keys(), typed) else fail Refusal("{typed} isn't in {lists.readers_file}")
+  names = round.readers.keys()
+  if find_name(names, typed) is some(reader) { return reader }
+
+  alike = names.filter(name => lists.key(name) == lists.key(typed))
+  reader = alike.first() else fail Refusal("{typed} isn't in {lists.readers_file}")
+  if alike.any(other => other != reader) { fail Refusal("{typed} could be {alike.join(" or ")}") }
+
+  reader
 }
 
 fn find_application(round: Round, typed: Str) -> Text {

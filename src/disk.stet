@@ -201,6 +201,10 @@ fn review_folder(review: Review) -> Text { "{packets_folder}/{review.reader}/{re
 
 // A review's folder is one that's named for an application, past or present.
 pub fn read_packets(folder: io.Folder, round: Round, ledger: Ledger, library: Library) -> Packets {
+  claim if succeeds {
+    every edition in ledger.editions { result.editions.has(edition) }
+  }
+
   editions = ledger.editions.union(current_editions(library))
   applications = Set.of(editions.map(edition => edition.application))
   var folders = Map<Review, Files>(), subfolders = Set<PacketFile>()

@@ -863,6 +863,29 @@ test "a round opens with two spellings only while each holds a review or has wit
   })
 }
 
+test "commands find a reader however they're spelled, but not an application" with scenarios {
+  with_lists(["youth-choir,5,,"], ["José,,", "Mary Jo,,"], () => {
+    _ = output_of("r deal --readers 1 --apply")
+    expect output_of("r finish Jose youth-choir") == "José has finished 1 of 1 review.\n"
+    expect output_of("r reopen JOSE youth-choir") == "José has finished 0 of 1 review.\n"
+    expect output_of("r move youth-choir jose Mary-Jo --apply").contains("Mary Jo  + youth-choir")
+    expect output_of("r withdraw maryjo --apply").contains("Mary Jo  - youth-choir")
+    expect output_of("r rejoin Máry.Jo") == "Mary Jo can be dealt applications again.\n"
+
+    expect run_command("r rejoin Mary") == refused("Mary isn't in readers.csv")
+    expect run_command("r finish Jose youthchoir") == refused("youthchoir isn't in José's packet")
+    expect_no_move("youthchoir Jose MaryJo", "youthchoir isn't in applications.csv")
+  })
+}
+
+test "where a round has two spellings, a command takes the one that's typed, and doesn't guess"
+    with scenarios {
+  with_both_spellings(() => {
+    expect output_of("r finish mary-jo clinic") == "Mary-Jo has finished 1 of 1 review.\n"
+    expect run_command("r withdraw MaryJo --apply") == refused("MaryJo could be Mary Jo or Mary-Jo")
+  })
+}
+
 test "status shows which reviews are finished and which have notes" with scenarios {
   with_dealt_round(() => {
     write_file("r/packets/Ada/garden/notes.txt", "Promising")
