@@ -355,6 +355,59 @@ test "commas separate subjects in both lists" with scenarios {
   )
 }
 
+test "a plan warns of a proposal that's also in another application, and deals it anyway"
+    with scenarios {
+  with_lists(
+    ["choir,10,,", "clinic,20,,Ruth Okafor", "meals,10,,"],
+    ["Ada,,choir; meals", "Carmen,,Ruth Okafor"],
+    () => {
+      write_file("r/share.txt", "proposal.txt\nletters/*\n")
+      for name in ["choir", "clinic", "meals"] {
+        write_file("r/applications/{name}/proposal.txt", "About the {name}.")
+        write_file("r/applications/{name}/letters/form.txt", "We agree to the terms.")
+      }
+
+      for name in ["choir", "clinic"] {
+        write_file("r/applications/{name}/letters/blank.txt", "")
+        write_file("r/applications/{name}/bank.txt", "account number")
+      }
+
+      write_file("r/applications/meals/letters/scan.txt", "About the clinic.")
+      expect output_of("r deal --readers 1") == """
+        Changes to 2 packets
+          Ada     + clinic  20 pages
+          Carmen  + choir   10 pages
+          Carmen  + meals   10 pages
+
+        Documents
+          shared    letters/blank.txt  in 2 applications
+          shared    letters/form.txt   in 3 applications
+          shared    letters/scan.txt   in 1 application
+          shared    proposal.txt       in 3 applications
+          withheld  bank.txt           in 2 applications
+
+        The same document in two applications: check that neither is misfiled
+          clinic/proposal.txt, meals/letters/scan.txt
+
+        Conflicts
+          Ada     may not read choir, meals
+          Carmen  may not read clinic
+
+        Packets
+          Reader  Pages  Applications  In their subjects  Finished
+          Ada        20             1                  0         0
+          Carmen     20             2                  0         0
+
+        This is a preview, with 9 documents to copy. Add --apply to carry it out.
+
+        """
+      expect output_of("r deal --readers 1 --apply").contains("misfiled")
+      expect read_file("r/packets/Carmen/meals/letters/scan.txt") == "About the clinic."
+      expect not output_of("r status").contains("misfiled")
+    },
+  )
+}
+
 // Starts with one application, which Ada and Ben both hold.
 fn with_clinic(scene: fn()) {
   with_lists(["clinic,10,health,Ruth Okafor"], ["Ada,,", "Ben,,"], () => {
