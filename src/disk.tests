@@ -615,3 +615,52 @@ test "a barred application's folder is listed even if what's in it can't be read
   status = commands.status("r")
   expect status.needs_attention and plan_and_warning(status.text).1 == ["packets/cy/done/choir"]
 }
+
+// With so few texts, drawn documents often share one.
+table Wording | text: Str {
+  blank       | ""
+  terms       | "We agree to the terms"
+  support     | "I approve"
+}
+
+type Rewrites = List<(Grant, Document, Wording)> where 2 <= it.size <= 7
+
+// The line that a plan should have for this text, if any.
+fn Office.misfiled_line(self, text: Str) -> Text? {
+  files = files_under(snapshot(), "applications/")
+  var paths = List<Text>(), grants = Set<Grant>()
+  for grant in Grant.all {
+    for document in @shared {
+      path = "{grant.name}/{document.path}"
+      if files[path] != text { continue }
+
+      paths.push(path)
+      grants.add(grant)
+    }
+  }
+
+  if grants.size == 2 { "  " + paths.sorted().join(", ") } else { none }
+}
+
+test "every plan names the shared documents that just two applications have in common" (
+  rewrites: Rewrites,
+) {
+  office = Office()
+  for (grant, document, wording) in rewrites {
+    put("applications/{grant.name}/{document.path}", wording.text)
+  }
+
+  expected = [Wording.terms, :support].filter_map(wording => office.misfiled_line(wording.text))
+  requests: List<Request> = [
+    :deal(none, 10),
+    :withdraw(["ada"], 10),
+    :rebalance,
+    :move("choir", "ada", "cy"),
+  ]
+  for request in requests {
+    plan = commands.redeal("r", request, false)
+    section = plan.text.cut_text("check that neither is misfiled\n").1 else ""
+    expect section.cut_text("\n\n").0 == expected.sorted().join("\n")
+    expect not plan.needs_attention
+  }
+}
