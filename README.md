@@ -72,6 +72,11 @@ leave out the comma if it's one name. So the listed party `Acme, Inc.` is accept
 unless another application's party also has the word `Acme` or `Inc`, and `Acme Inc.` matches it
 either way.
 
+After `Documents`, a plan lists each set of identical, nonempty shared documents that spans exactly two
+applications, under `The same document in two applications: check that neither is misfiled`. **It's only a
+warning.** The documents are still copied, whatever the conflicts, and the exit code and `status` don't
+change. The same contents in three or more applications are taken for a standard form, and aren't listed.
+
 The program makes these.
 
 | Name | Contents |
@@ -231,8 +236,8 @@ or a run of neighboring words in one party.
   round opens.
 - That every file in a packet is compared, and that renamed copies, half-written ones and documents
   that are no longer shared really leave.
-- What's listed under `CHECK BY HAND`, `OVER THEIR LIMIT` and `no room`, and which reviews are marked
-  `over limit`.
+- What's listed under `CHECK BY HAND`, `The same document in two applications`, `OVER THEIR LIMIT` and
+  `no room`, and which reviews are marked `over limit`.
 - Which reviews a limit takes back where there's a choice, and that scarce room goes to applications that
   would be short. On test rounds of 80 applications, none is short if the limits have 1% to spare.
   That raising `--readers` one at a time shares out a shortage is tested on one small round.

@@ -293,6 +293,7 @@ pub fn redeal(path: Path, request: Request, applies: Bool) -> Outcome {
   text = report.join([
     report.changes(round, was, started, now, is_by_hand: request is :move(_, _, _)),
     report.documents(library),
+    report.documents_in_common(library),
     report.conflicts(round),
     report.loads(round, now),
     report.set_aside(filing, packets),

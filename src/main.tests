@@ -59,7 +59,8 @@ fn with_lists(application_rows: [Str], reader_rows: [Str], scene: fn()) {
     )
     write_file("r/readers.csv", "reader,subjects,connections\n" + reader_rows.join("\n"))
     for row in application_rows {
-      write_file("r/applications/{row.cut(',').0}/proposal.txt", "Please fund us")
+      name = row.cut(',').0
+      write_file("r/applications/{name}/proposal.txt", "About the {name}.")
     }
 
     scene()
@@ -363,7 +364,6 @@ test "a plan warns of a proposal that's also in another application, and deals i
     () => {
       write_file("r/share.txt", "proposal.txt\nletters/*\n")
       for name in ["choir", "clinic", "meals"] {
-        write_file("r/applications/{name}/proposal.txt", "About the {name}.")
         write_file("r/applications/{name}/letters/form.txt", "We agree to the terms.")
       }
 
@@ -561,7 +561,7 @@ test "a late conflict tells the staff where an untraceable copy may be" with sce
     write_file("r/packets/Ben/clinic/proposal.txt", "Who drives?")
     write_file("r/packets/Ben/clinic DONE/proposal.txt", "Fund it")
     write_file("r/packets/Ben/.DS_Store", "x")
-    write_file("r/packets/Ben (sent)/clinic/proposal.txt", "Please fund us")
+    write_file("r/packets/Ben (sent)/clinic/proposal.txt", "About the clinic.")
     write_file("r/packets/Ada/todo.txt", "Read by Friday")
     plan = """
       Changes to 2 packets
@@ -598,7 +598,7 @@ test "a late conflict tells the staff where an untraceable copy may be" with sce
     expect run_command("r deal --apply")
       == CommandResult { exit_code: 3, stdout: plan + "Applied. Copied 2 documents.\n" }
     expect read_file("r/packets/Ben/clinic DONE/proposal.txt") == "Fund it"
-    expect read_file("r/packets/Ben (sent)/clinic/proposal.txt") == "Please fund us"
+    expect read_file("r/packets/Ben (sent)/clinic/proposal.txt") == "About the clinic."
     for command in ["r status", "r deal"] {
       expect not output_of(command).contains("CHECK BY HAND")
     }
@@ -613,7 +613,7 @@ test "hidden names, what's set aside and a withdrawn reader's packet need no che
       write_file("r/packets/{path}", "x")
     }
 
-    write_file("r/packets/Ben/to read.txt", "Please fund us")
+    write_file("r/packets/Ben/to read.txt", "About the clinic.")
     expect not output_of("r withdraw Ada --apply").contains("CHECK BY HAND")
   })
 }
@@ -623,10 +623,6 @@ const check_heading = "CHECK BY HAND: these may hold a barred application\n"
 // Ben was dealt the choir and the clinic, and has just declared a conflict with the clinic.
 fn with_late_conflict(scene: fn()) {
   with_lists(["choir,10,arts,Tom Reyes", "clinic,20,health,Ruth Okafor"], ["Ben,,"], () => {
-    for name in ["choir", "clinic"] {
-      write_file("r/applications/{name}/proposal.txt", "About the {name}.")
-    }
-
     _ = output_of("r deal --readers 1 --apply")
     write_file("r/readers.csv", "reader,subjects,connections\nAda,,\nBen,,Ruth Okafor\n")
     scene()
@@ -712,7 +708,7 @@ test "in an earlier release's round, a marked document with several versions is 
     with scenarios {
   editions = [
     saved_edition("proposal.txt", "A draft"),
-    saved_edition("proposal.txt", "Please fund us"),
+    saved_edition("proposal.txt", "About the clinic."),
     saved_edition("budget.txt", "Sums"),
   ]
   with_clinic(() => {

@@ -3,7 +3,7 @@
 import file_trees
 import ./deal { Deal, Review }
 import ./round { Round }
-import ./sharing { Digest, Library }
+import ./sharing { Digest, Library, empty_digest }
 
 // One version of a document. A file in a packet that isn't a known edition is the reader's work.
 pub data Edition { application: Text, document: Text, digest: Digest }
@@ -47,9 +47,6 @@ pub data Filing {
   files_out: List<PacketFile>,
   copies: List<Delivery>,
 }
-
-// All empty files are alike, so none shows where it came from.
-const empty_digest = "e3b0c44298fc1c149afbf4c8996fb92427ae41e4649b934ca495991b7852b855"
 
 fn PacketFile.place(self) -> Place {
   Place { reader: @review.reader, path: "{@review.application}/{@path}" }

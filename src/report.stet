@@ -2,9 +2,9 @@
 import unicode
 import ./deal { Deal, Review }
 import ./disk { aside_folder, packets_folder }
-import ./packets { Delivery, Filing, PacketFile, Packets, Stray }
+import ./packets { Delivery, Edition, Filing, PacketFile, Packets, Stray, current_editions }
 import ./round { Round }
-import ./sharing { Library }
+import ./sharing { Digest, Library, empty_digest }
 
 pub fn join(sections: [Text]) -> Text { sections.filter(text => not text.is_empty()).join("\n") }
 
@@ -145,6 +145,24 @@ pub fn documents(library: Library) -> Text {
   }
 
   section("Documents", rows.sorted())
+}
+
+// The same contents in three or more applications are taken for a standard form.
+pub fn documents_in_common(library: Library) -> Text {
+  var alike = Map<Digest, List<Edition>>()
+  for edition in current_editions(library) {
+    if edition.digest != empty_digest { alike.get_or_insert(edition.digest, []).push(edition) }
+  }
+
+  var rows = List<List<Text>>()
+  for _, editions in alike {
+    if Set.of(editions.map(edition => edition.application)).size != 2 { continue }
+
+    paths = editions.map(edition => "{edition.application}/{edition.document}")
+    rows.push([paths.sorted().join(", ")])
+  }
+
+  section("The same document in two applications: check that neither is misfiled", rows.sorted())
 }
 
 pub fn shortages(round: Round, deal: Deal) -> Text {

@@ -37,6 +37,9 @@ pub fn ShareList.shares(self, path: Str) -> Bool { @patterns.any(pattern => patt
 // The SHA-256 of a file's contents, in hex.
 pub type Digest = Text
 
+// All empty files are alike, so none shows where it came from.
+pub const empty_digest = "e3b0c44298fc1c149afbf4c8996fb92427ae41e4649b934ca495991b7852b855"
+
 // The files in one application's folder, by their paths in it.
 pub data Documents { shared: Map<Text, Digest> = Map(), withheld: List<Text> = [] }
 
