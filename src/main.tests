@@ -1612,6 +1612,24 @@ test "a move reports a shortage, but can't leave one that its reader has room fo
   })
 }
 
+test "a refused move doesn't advise a deal that would use up the room for it" with scenarios {
+  with_lists(["choir,10,,", "clinic,10,,", "garden,10,,"], [], () => {
+    write_limits(["Ada,,,10", "Ben,,,10"])
+    expect run_command("r deal --readers 1 --apply").exit_code == 3
+
+    write_limits(["Ada,,,20", "Ben,,,10"])
+    expect_no_move(
+      "clinic Ben Ada",
+      "that would leave garden short of readers while Ben has room for it. "
+        + "If Ben shouldn't take it, lower their limit first",
+    )
+
+    write_limits(["Ada,,,20", "Ben,,,9"])
+    expect run_command("r move clinic Ben Ada --apply").exit_code == 3
+    expect read_file("r/packets/Ada/clinic/proposal.txt") == "About the clinic."
+  })
+}
+
 fn packet_files() -> List<Text> {
   paths = main_host().edit_disk(fake => fake.files.keys())
   var found = List<Text>()
