@@ -108,6 +108,13 @@ fn World.is_settled(self, deal: Deal) -> Bool {
   @round.readers.all((reader, _) => Set.of(next.packet(reader)) == Set.of(deal.packet(reader)))
 }
 
+fn World.with_move(self, application: Text, from: Text, to: Text) -> Deal {
+  var now = @deal
+  now.panels[application].swap_remove(from)
+  now.panels[application][to] = :unfinished
+  now
+}
+
 // The deal with just this review moved, or none if it can't be.
 fn World.after_move(self, application: Text, from: Text, to: Text) -> Deal? {
   if not @deal.holds(from, application) or @deal.holds(to, application) { return none }
@@ -115,21 +122,41 @@ fn World.after_move(self, application: Text, from: Text, to: Text) -> Deal? {
   is_barred = @round.readers[from].connections.has(application)
   if @deal.has_finished(from, application) and not is_barred { return none }
 
-  var now = @deal
-  now.panels[application].swap_remove(from)
-  now.panels[application][to] = :unfinished
+  now = @with_move(application, from, to)
   if @is_settled(now) { now } else { none }
 }
 
 fn World.move(edit self, application: Text, from: Text, to: Text) {
   expected = @after_move(application, from, to)
-  now = plan_request(@round, @deal, @started, :move(application, from, to)) catch Refusal(_) {
+  now = plan_request(@round, @deal, @started, :move(application, from, to)) catch Refusal(e) {
     expect expected is none
+    if e.message.contains("short of readers") {
+      @check_advice(e.message, from, @with_move(application, from, to))
+    }
+
     return
   }
 
   expect now == expected
   @deal = now
+}
+
+fn World.could_take(self, deal: Deal, reader: Text, application: Text) -> Bool {
+  deal.may_ask(@round, reader, application)
+    and not deal.holds(reader, application)
+    and @is_within_limit(reader, deal.packet(reader) + [application])
+}
+
+// A deal is only advised for a seat that one reader could fill with the move or without it.
+fn World.check_advice(self, message: Str, from: Str, moved: Deal) {
+  short = @round.applications.keys().first_where(name => message.contains(name))
+    else panic("it names the application")
+  can_be_filled = @round.readers.any((reader, _) => {
+    @could_take(@deal, reader, short) and @could_take(moved, reader, short)
+  })
+
+  expect message.ends_with("Run `deal --apply` first") == can_be_filled
+  expect can_be_filled or message.ends_with("If {from} shouldn't take it, lower their limit first")
 }
 
 fn World.is_within_limit(self, reader: Str, applications: [Text]) -> Bool {
@@ -207,6 +234,17 @@ test "every plan keeps the rules, when everyone starts with a limit" (
 }
 
 // Few drawn moves can be made, so this tries them all.
+fn World.try_every_move(self) {
+  for application, panel in @deal.panels {
+    for from, _ in panel {
+      for to, _ in @round.readers {
+        var trial = copy self
+        trial.move(application, from, to)
+      }
+    }
+  }
+}
+
 test "a move is made just when nothing else would have to change hands" (
   limits: [FewPages?; 5],
   events: List<Event>,
@@ -215,12 +253,17 @@ test "a move is made just when nothing else would have to change hands" (
   for reader, pages in limits { world.play(:set_limit(reader, pages)) }
   world.play(:deal(none, 10))
   for event in events { world.play(event) }
-  for application, panel in world.deal.panels {
-    for from, _ in panel {
-      for to, _ in world.round.readers {
-        var trial = copy world
-        trial.move(application, from, to)
-      }
-    }
-  }
+  world.try_every_move()
+}
+
+test "when room is scarce and one limit is raised, each move is made or gets the right advice" (
+  limits: [FewPages; 5],
+  reader: ReaderNumber,
+  more: FewPages,
+) {
+  var world = World()
+  for number, pages in limits { world.play(:tighten(number, pages / 2)) }
+  world.play(:deal(none, 10))
+  world.play(:tighten(reader, limits[reader] / 2 + more / 2))
+  world.try_every_move()
 }
