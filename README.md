@@ -151,6 +151,9 @@ A move is refused, with exit code 1 and nothing changed, if:
 - it would give FROM room for an application that's short. Lower FROM's limit first, if they shouldn't
   take that one.
 
+For a short application, the refusal only advises `deal --apply` if the same reader could take it both
+before and after the move.
+
 ## What's proved
 
 The proofs start from the lists, the saved deal and the packets' files as the program read them. They

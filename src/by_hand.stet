@@ -134,8 +134,10 @@ fn check_seats(round: Round, was: Deal, now: Deal) {
     if count > now.required { fail needs_deal("{application} has too many readers") }
     if count == now.required { continue }
 
-    reader = spare_reader(round, now, loads, application) else continue
-    if spare_reader(round, was, was.loads(round), application) is not none {
+    spare = spare_readers(round, now, loads, application)
+    reader = spare.first() else continue
+    prove not has_enough_readers(round, now)
+    if spare_readers(round, was, was.loads(round), application).any(name => spare.has(name)) {
       fail needs_deal("{application} is short of readers, and someone has room for it")
     }
 
@@ -146,9 +148,9 @@ fn check_seats(round: Round, was: Deal, now: Deal) {
   }
 }
 
-// Someone who could be added to this application's readers.
-fn spare_reader(round: Round, deal: Deal, loads: Map<Text, Int>, application: Str) -> Text? {
-  round.readers.keys().first_where(reader => {
+// Those who could be added to this application's readers.
+fn spare_readers(round: Round, deal: Deal, loads: Map<Text, Int>, application: Str) -> List<Text> {
+  round.readers.keys().filter(reader => {
     round.has_room(loads[reader], reader, application)
       and not deal.holds(reader, application)
       and deal.may_ask(round, reader, application)
