@@ -1630,6 +1630,37 @@ test "a refused move doesn't advise a deal that would use up the room for it" wi
   })
 }
 
+test "a stray comma before a question mark isn't taken to hide a conflict" with scenarios {
+  with_lists(["choir,10,,Tom Reyes", `clinic,10,,"Ruth Okafor,"`, "garden,10,,"], [], () => {
+    write_limits(["José,,,10", `Ben,,"Tom Reyes,?",10`])
+    expect run_command("r deal --readers 1 --apply") == CommandResult {
+      exit_code: 3,
+      stdout: """
+        Changes to 2 packets
+          José  + choir   10 pages
+          Ben   + clinic  10 pages
+
+        Documents
+          shared  proposal.txt  in 3 applications
+
+        Conflicts
+          Ben  may not read choir
+
+        Packets
+          Reader  Pages  Limit  Applications  In their subjects  Finished
+          José       10     10             1                  0         0
+          Ben        10     10             1                  0         0
+
+        SHORT OF READERS
+          garden  has 0 of 1 reader  no room: José, Ben
+
+        Applied. Copied 2 documents.
+
+        """,
+    }
+  })
+}
+
 fn packet_files() -> List<Text> {
   paths = main_host().edit_disk(fake => fake.files.keys())
   var found = List<Text>()
