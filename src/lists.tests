@@ -219,6 +219,44 @@ test "commas never hide a conflict that semicolons would show, and otherwise cha
   }
 }
 
+table Stray | written: Str {
+  nothing   | ""
+  comma     | ","
+  spaced    | " , "
+  doubled   | ",\u{a0},"
+}
+
+// Here `nobody` is written as a placeholder.
+data Untidy { before: Stray, name: Name, after: Stray }
+type UntidyNames = List<Untidy> where it.size <= 2
+
+fn Untidy.written(self, has_strays: Bool) -> Text {
+  name = if @name == :nobody { "-" } else { @name.listed }
+  if has_strays { @before.written + name + @after.written } else { name }
+}
+
+fn barred_if_accepted(applications: Str, connections: Str) -> List<Text>? {
+  round = parsed(applications, ada_row(connections)) catch _ { return none }
+  round.applications.keys().filter(application => not round.allows("Ada", application))
+}
+
+test "stray commas around a name change nothing, in either list" (
+  choir: UntidyNames,
+  pantry: UntidyNames,
+  connections: UntidyNames,
+) {
+  mark = each("", "?")
+  answers = [true, false].map(has_strays => {
+    parties = [choir, pantry].map(names => names.map(name => name.written(has_strays)).join("; "))
+    barred_if_accepted(
+      "choir,9,,\"{parties[0]}\"\npantry,9,,\"{parties[1]}\"",
+      connections.map(name => name.written(has_strays) + mark).join("; "),
+    )
+  })
+
+  expect answers[0] == answers[1]
+}
+
 test "both lists keep every subject, whatever separates them" (groups: List<Names>) {
   comma = each(",", " ,\u{a0}")
   cell = groups.map(names => names.map(name => name.listed).join(comma)).join(each(";", "\n"))
