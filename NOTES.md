@@ -39,8 +39,10 @@
   party `St. Mark's Church`. A symbol ends a word as punctuation does, but an invisible mark such as a
   soft hyphen doesn't. `&` is the word `and`.
 - Any line break in a cell counts as a semicolon. Full-width, ideographic and Arabic commas and
-  semicolons count as plain ones. A blank beside a stray comma in a connection or a subject is ignored.
+  semicolons count as plain ones. A blank beside a stray comma in a party, a connection or a subject is
+  ignored.
 - A placeholder such as `none` or `-` is a name like any other, so it's a conflict if both lists have it.
+  A bare `?` among a reader's connections is only a placeholder if they have no other.
 - A list's other columns are ignored, but text in a column that has no heading is refused.
 - Subjects are a preference. Even loads come first, so an application may get nobody who knows its subject.
   But a difference that's small beside the average application is let stand. So one of 1,000 pages,

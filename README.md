@@ -70,7 +70,7 @@ any of its comma-separated parts would bar the reader from an application that t
 written don't, every command refuses to run, question mark or not. Put semicolons between names, or
 leave out the comma if it's one name. So the listed party `Acme, Inc.` is accepted as a connection
 unless another application's party also has the word `Acme` or `Inc`, and `Acme Inc.` matches it
-either way.
+either way. A stray comma changes nothing, so `Tom Reyes,?` acts as `Tom Reyes?` does.
 
 After `Documents`, a plan lists each set of identical, nonempty shared documents that spans exactly two
 applications, under `The same document in two applications: check that neither is misfiled`. **It's only a
@@ -219,7 +219,7 @@ to their name, such as `Ben` to `Ben Ray`, makes a new reader, who hasn't withdr
 
 **If the lists are accepted,** each reader is barred from every application that one of their connections
 matches, or that a comma-separated part of one does. To match, it has to be the application's whole name,
-or a run of neighboring words in one party.
+or a run of neighboring words in one party. A bare `?` beside a name doesn't count as a connection or a part.
 
 ## What's only tested
 

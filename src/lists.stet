@@ -15,7 +15,7 @@ pub fn parse_round(applications_text: Str, readers_text: Str) -> Round {
   // Every row's reader is in the round, and is barred from every application that the row may name.
   claim if succeeds {
     every row in reader_rows(readers_text) {
-      result.readers.has(row.name) and every connection in row.items("connections") {
+      result.readers.has(row.name) and every connection in row.connections() {
         every name, application in result.applications {
           if may_name(connection, application) { not result.allows(row.name, name) }
         }
@@ -50,9 +50,15 @@ fn words(name: Str) -> List<Text> {
   spaced.words().map(word => "{word}")
 }
 
-// The keys of what would be the items, if these commas were semicolons.
-fn part_keys(item: Str) -> List<Text> {
-  item.split(',').filter(part => not unicode.trim(part).is_empty()).map(part => key(part))
+// What would be the items, if these commas were semicolons.
+fn parts(item: Str) -> List<Text> {
+  item.split(',').filter(part => not unicode.trim(part).is_empty()).map(part => "{part}")
+}
+
+fn is_bare_question_mark(text: Str) -> Bool { unicode.trim(text.replace("?", "")).is_empty() }
+
+fn part_keys(connection: Str) -> List<Text> {
+  parts(connection).filter(part => not is_bare_question_mark(part)).map(part => key(part))
 }
 
 fn application_rows(text: Str) -> List<Row> {
@@ -92,7 +98,7 @@ fn parse_applications(rows: [Row]) -> Map<Text, Application> {
 
 // A placeholder such as `-` is a name like any other, even among commas. Its one word is empty.
 fn parse_party(party: Str) -> Party {
-  party.split(',').list().flat_map(part => {
+  parts(party).flat_map(part => {
     found = words(part)
     if found.is_empty() { [""] } else { found }
   })
@@ -106,7 +112,7 @@ fn reader_rows(text: Str) -> List<Row> {
 
 // Whichever way a comma was meant, the reader is barred from every application that the row names.
 spec fn bars_all_named(row: Row, applications: Map<Text, Application>, reader: Reader) -> Bool {
-  every connection in row.items("connections") {
+  every connection in row.connections() {
     every _, application in applications {
       if may_name(connection, application) { reader.has_conflict(application) }
     }
@@ -136,7 +142,7 @@ fn parse_readers(rows: [Row], applications: Map<Text, Application>) -> Map<Text,
 fn parse_reader(row: Row, applications: Map<Text, Application>) -> Reader {
   claim if succeeds { bars_all_named(row, applications, result) }
 
-  connections = row.items("connections")
+  connections = row.connections()
   reader = Reader {
     subjects: row.subjects(),
     connections: connections.map(connection => key(connection)),
@@ -221,7 +227,16 @@ fn Row.items(self, column: Str) -> List<Text> {
   items
 }
 
-fn Row.subjects(self) -> List<Text> { @items("subjects").flat_map(item => part_keys(item)) }
+fn Row.subjects(self) -> List<Text> {
+  @items("subjects").flat_map(item => parts(item)).map(subject => key(subject))
+}
+
+// A question mark that has no name is a placeholder if it's alone, and is ignored beside others.
+fn Row.connections(self) -> List<Text> {
+  items = @items("connections")
+  named = items.filter(item => not is_bare_question_mark(item))
+  if named.is_empty() { items } else { named }
+}
 
 fn Row.limit(self) -> Limit? {
   cell = @cells["limit"]

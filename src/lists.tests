@@ -111,6 +111,14 @@ test "the blank beside a stray comma isn't a name" {
     == "accepted"
 }
 
+test "a bare question mark is only a placeholder when it's the whole cell" {
+  applications = "choir,9,,Tom Reyes\nclinic,9,,\"Ruth Okafor,\"\npantry,9,,-"
+  expect barred_if_accepted(applications, each("Tom Reyes,?", "Tom Reyes , ?", "Tom Reyes; ?"))
+    == ["choir"]
+  expect barred_if_accepted(applications, each("?", "-")) == ["pantry"]
+  expect complaint(applications, ada_row("Tom Reyes, -?")).contains("a conflict with pantry")
+}
+
 test "a missing column of connections isn't taken to mean that there are none" {
   expect parse_round(applications_header, "reader,subjects,conections\n") fails Refusal {
     message: "readers.csv has no column \"connections\"",
