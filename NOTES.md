@@ -1,9 +1,9 @@
 # Notes
 
 ## Open questions about the spec
-- **May a move leave FROM with room for an application that's short?** Today it's refused. Leaving that
-  seat empty would break rule 2, and filling it would break rule 13. The alternative is to make the move
-  and report the shortage, for the next `deal` to fill, which needs an exception to rule 2.
+- **Should two spellings that an earlier release dealt to share their conflicts?** Today such a round opens,
+  and each row has only its own, so one can still be dealt what the other declared. The alternative is to bar
+  both from whatever either declares, which could take reviews from a round that's under way.
 
 ## Rules that must always hold
 1. No packet holds an application with which its reader has a declared conflict. What can't be traced
@@ -35,7 +35,7 @@
 - A withdrawn reader's finished review still counts, and stays in their packet.
 - The next reader doesn't see the notes of one who withdrew. They're kept for the staff.
 - Page counts are as the staff list them, and aren't counted from the documents.
-- Names are compared whatever their case, accents, spacing and punctuation, so `St Marks` matches the
+- Connections and subjects match whatever their case, accents, spacing and punctuation, so `St Marks` matches the
   party `St. Mark's Church`. A symbol ends a word as punctuation does, but an invisible mark such as a
   soft hyphen doesn't. `&` is the word `and`.
 - Any line break in a cell counts as a semicolon. Full-width, ideographic and Arabic commas and
@@ -60,6 +60,7 @@
 - `status` counts all the listed applications in a packet against a limit, even those that must leave.
 - A move may itself be the repair, as when FROM has a late conflict or is over their limit. FROM's line
   then still says `moved`.
+- A move that would give FROM room for a short application is refused. Rule 2 has no exception for it.
 - Like any plan, a move brings every packet's documents up to date.
 - The same files give the same plan, so `--apply` does what the preview showed unless they've changed.
 - A deal that leaves an application short is still applied, with the readers that it does have.
@@ -76,8 +77,8 @@
 - In a round that has two spellings of a reader, a command that gives a third is refused, as it could mean
   either. Once one of the two holds no review and isn't withdrawn, its row has to go.
 - Patterns in share.txt ignore the case of A to Z, and start at the application's folder. `*` doesn't
-  enter subfolders, `**` does, and neither matches a hidden file. A link that matches is refused, but a
-  pattern that matches nothing isn't.
+  enter subfolders, and `**` only does as a whole part of the path, as in `letters/**/*.txt`. Neither matches
+  a hidden file. A link that matches is refused, but a pattern that matches nothing isn't.
 - A revised document replaces the clean copies. A document that's no longer shared is set aside, marked
   or not, and so is a reader's own file of that name. One that a reader lost is copied again.
 - A document takes its own name again once that's free. Its second copy stays until the next revision,

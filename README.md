@@ -47,6 +47,9 @@ You provide these. [example/](example) has each.
 | `readers.csv` | The columns `reader`, `subjects` and `connections` (applications or parties). It may also have `limit`. |
 | `share.txt` | The documents meant for reviewers, one pattern to a line, such as `proposal.pdf` or `letters/*`. |
 
+In a pattern, `**` only enters subfolders as a whole part of the path, as in `letters/**/*.txt`. Neither
+`letters/*` nor `letters/**.txt` enters them.
+
 Put semicolons between the items in a cell. In both lists, a comma separates subjects just as a
 semicolon does.
 
@@ -148,8 +151,8 @@ A move is refused, with exit code 1 and nothing changed, if:
 - FROM has finished it, and has no conflict with it. `reopen` it first.
 - some other review would still have to change hands, as after a late conflict, a lowered limit or a new
   application. Run `deal --apply` first.
-- it would give FROM room for an application that's short. Lower FROM's limit first, if they shouldn't
-  take that one.
+- it would give FROM room for an application that's short, since none is ever left short while someone
+  could take it. Lower FROM's limit first, if they shouldn't take that one.
 
 For a short application, the refusal only advises `deal --apply` if the same reader could take it both
 before and after the move.

@@ -24,3 +24,8 @@ test "an empty list shares nothing" { expect not ShareList.parse("").shares("pro
 test "a line that's meant to exclude is refused, and not ignored" {
   expect ShareList.parse("*.pdf\n!bank.pdf") fails Refusal { .. }
 }
+
+test "two stars only enter subfolders as a whole part of the path" {
+  expect ShareList.parse(each("letters/**/*.txt", "letters/**")).shares("letters/board/chair.txt")
+  expect not ShareList.parse("letters/**.txt").shares("letters/board/chair.txt")
+}
