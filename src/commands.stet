@@ -144,7 +144,6 @@ proof fn only_the_listed_join(round: Round, was: Deal, request: Request, now: De
   require disk.lists_nobody_twice(round, was), disk.respells_no_withdrawal(round, was)
   claim adds_no_spelling(was, now)
 
-  prove every reader in now.withdrawn { round.readers.has(reader) or was.withdrawn.has(reader) }
   prove every reader: Text {
     if now.includes(reader) { round.readers.has(reader) or was.withdrawn.has(reader) }
   }
