@@ -35,9 +35,9 @@
 - A withdrawn reader's finished review still counts, and stays in their packet.
 - The next reader doesn't see the notes of one who withdrew. They're kept for the staff.
 - Page counts are as the staff list them, and aren't counted from the documents.
-- Connections and subjects match whatever their case, accents, spacing and punctuation, so `St Marks` matches the
-  party `St. Mark's Church`. A symbol ends a word as punctuation does, but an invisible mark such as a
-  soft hyphen doesn't. `&` is the word `and`.
+- Connections and subjects match whatever their case, accents, spacing and punctuation, so `St Marks`
+  matches the party `St. Mark's Church`. A symbol ends a word as punctuation does, but an invisible mark
+  such as a soft hyphen doesn't. `&` is the word `and`.
 - Any line break in a cell counts as a semicolon. Full-width, ideographic and Arabic commas and
   semicolons count as plain ones. A blank beside a stray comma in a party, a connection or a subject is
   ignored.

@@ -73,7 +73,7 @@ any of its comma-separated parts would bar the reader from an application that t
 written don't, every command refuses to run, question mark or not. Put semicolons between names, or
 leave out the comma if it's one name. So the listed party `Acme, Inc.` is accepted as a connection
 unless another application's party also has the word `Acme` or `Inc`, and `Acme Inc.` matches it
-either way. A stray comma changes nothing, so `Tom Reyes,?` acts as `Tom Reyes?` does.
+either way. A stray comma beside a name changes nothing, so `Tom Reyes,?` acts as `Tom Reyes?` does.
 
 After `Documents`, a plan lists each set of identical, nonempty shared documents that spans exactly two
 applications, under `The same document in two applications: check that neither is misfiled`. **It's only a
@@ -213,8 +213,9 @@ and put elsewhere in their packet stays. Unless it's in a folder that has the ap
 document. A copy still counts once its reader has changed it. For a round that an earlier release saved,
 the version of a changed copy is a guess, which NOTES.md describes. Nor does `status` pass while a folder
 that's named for a barred application, at any depth of a packet, has a visible file other than an unchanged
-document in its own place. That it reports other conflicts, shortages and readers above their limits is
-only tested.
+document in its own place. Finding those files, and the names of the folders that they're in, is only
+tested, and nothing is found inside a folder that can't be read. That `status` reports other conflicts,
+shortages and readers above their limits is only tested too.
 
 **Every command refuses to run** if `readers.csv` lacks someone who holds a review. It also does if
 someone who withdrew is only listed with different case, accents, spacing or punctuation. Any other change
@@ -231,8 +232,8 @@ or a run of neighboring words in one party. A bare `?` beside a name doesn't cou
 - Reading the command line, and that `finish`, `reopen` and `rejoin` are given the change that it asks for.
 - That `move` finds every name that's listed, and that a plain `deal` doesn't undo it.
 - What's printed, the exit codes, and that `deal.json` reads back as it was saved.
-- That a comma is refused only where it may hide a conflict, and that a valid `finish`, `reopen` or
-  `rejoin` is accepted.
+- That a comma is refused only where it may hide a conflict, that a stray one changes nothing, and that a
+  valid `finish`, `reopen` or `rejoin` is accepted.
 - Reading `share.txt`, and which paths its patterns match.
 - Finding the folders and files in the packets, that notes stay in place or are set aside with their
   review, and that the files end up matching the plan. One test draws readers writing, renaming,
