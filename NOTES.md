@@ -1,10 +1,5 @@
 # Notes
 
-## Open questions about the spec
-- **Should two spellings that an earlier release dealt to share their conflicts?** Today such a round opens,
-  and each row has only its own, so one can still be dealt what the other declared. The alternative is to bar
-  both from whatever either declares, which could take reviews from a round that's under way.
-
 ## Rules that must always hold
 1. No packet holds an application with which its reader has a declared conflict. What can't be traced
    is left where it is. The staff are told where to look as a review is taken away for a conflict, and on
