@@ -127,7 +127,7 @@ fn report_failure(message: Str) -> u8 {
   io.report(exit_failed, "dealer: {system.unquoted_line(message)}")
 }
 
-fn main() -> u8 {
+pub fn main() -> u8 {
   options = cli.read<Options>("dealer") catch e { return cli.report(e) }
   outcome = run(options.round.path(), options.command) catch e {
     return match e {

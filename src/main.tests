@@ -5,77 +5,14 @@ import server/scenarios {
   CommandResult, check_all_or_nothing, check_concurrent, main_host, count_files_containing,
   read_file, remove_file, run_command, start_command, write_file,
 }
-
-const applications = """
-  application,pages,subjects,parties
-  choir,10,arts,St Marks
-  garden,10,food,
-  pantry,20,food,St Marks
-
-  """
-
-const readers = """
-  reader,subjects,connections
-  Ada,arts,
-  Ben,food,
-  Cy,food,St Marks
-  Di,food,
-
-  """
-
-// Runs a test's commands on a machine that has a small round in the folder r.
-fn with_round(scene: fn()) {
-  scenarios.run(
-    main,
-    autostart: false,
-    files: [
-      ("r/applications.csv", applications),
-      ("r/readers.csv", readers),
-      ("r/share.txt", "proposal.txt\nletters/*\n"),
-      ("r/applications/choir/proposal.txt", "Songs"),
-      ("r/applications/choir/bank.txt", "Account 1234"),
-      ("r/applications/garden/proposal.txt", "Beans"),
-      ("r/applications/garden/letters/mayor.txt", "I approve"),
-      ("r/applications/pantry/proposal.txt", "Shelves"),
-    ],
-    scene,
-  )
+import ./scenes/helpers {
+  check_heading, expect_every_command, expect_no_move, output_of, packet_files, refused,
+  resume_hint, write_readers, write_readers_and_limits,
 }
-
-// Starts with this deal. Ada: choir, garden. Ben: choir, pantry. Cy: garden. Di: pantry.
-fn with_dealt_round(scene: fn()) {
-  with_round(() => {
-    _ = output_of("r deal --readers 2 --apply")
-    scene()
-  })
-}
-
-// Runs a test's commands on a round that has just these rows in its lists.
-fn with_lists(application_rows: [Str], reader_rows: [Str], scene: fn()) {
-  scenarios.run(main, autostart: false, files: [("r/share.txt", "proposal.txt\n")], () => {
-    write_file(
-      "r/applications.csv",
-      "application,pages,subjects,parties\n" + application_rows.join("\n"),
-    )
-    write_file("r/readers.csv", "reader,subjects,connections\n" + reader_rows.join("\n"))
-    for row in application_rows {
-      name = row.cut(',').0
-      write_file("r/applications/{name}/proposal.txt", "About the {name}.")
-    }
-
-    scene()
-  })
-}
-
-fn output_of(command: Str) -> Text {
-  ended = run_command(command)
-  expect ended.stderr == ""
-  expect ended.exit_code == 0
-  ended.stdout
-}
-
-fn refused(message: Str) -> CommandResult {
-  CommandResult { exit_code: 1, stderr: "dealer: {message}\n" }
+import ./scenes/rounds {
+  applications, ben_barred, readers, second_copy, with_both_spellings, with_clinic,
+  with_dealt_round, with_full_packet, with_late_conflict, with_lists, with_lowered_limit,
+  with_round, with_second_copy, with_three_packets,
 }
 
 test "a preview shows each packet, the conflicts and the loads" with scenarios {
@@ -182,10 +119,9 @@ test "a late conflict takes the application out of the packet, and keeps the not
 }
 
 test "a late conflict takes back a copy that the reader has renamed" with scenarios {
-  heading = "CHECK BY HAND: these may hold a barred application"
   (renamed, warning) = each(
-    ("choir done/proposal.txt", "{heading}\n  packets/Ada/choir done\n\n"),
-    ("done/choir/proposal.txt", "{heading}\n  packets/Ada/done\n\n"),
+    ("choir done/proposal.txt", "{check_heading}\n  packets/Ada/choir done\n\n"),
+    ("done/choir/proposal.txt", "{check_heading}\n  packets/Ada/done\n\n"),
     ("songs.txt", ""),
     ("garden/songs.txt", ""),
   )
@@ -219,25 +155,6 @@ fn comma_refused(line: Int, connection: Str, application: Str) -> CommandResult 
       + "conflict with {application}. "
       + "Put semicolons between names, or leave out the comma if it's one name"
   )
-}
-
-// Each command ends this way, and changes no file.
-fn expect_every_command(ending: CommandResult) {
-  files = main_host().edit_disk(fake => copy fake.files)
-  for command in [
-    "deal",
-    "deal --readers 3 --apply",
-    "withdraw Ada --apply",
-    "rebalance --apply",
-    "move choir Ada Di --apply",
-    "finish Ada choir",
-    "reopen Ada choir",
-    "rejoin Ada",
-    "status",
-  ] {
-    expect run_command("r {command}") == ending
-    expect main_host().edit_disk(fake => fake.files == files)
-  }
 }
 
 test "every command refuses a connection whose comma may hide a conflict" with scenarios {
@@ -408,15 +325,6 @@ test "a plan warns of a proposal that's also in another application, and deals i
   )
 }
 
-// Starts with one application, which Ada and Ben both hold.
-fn with_clinic(scene: fn()) {
-  with_lists(["clinic,10,health,Ruth Okafor"], ["Ada,,", "Ben,,"], () => {
-    write_file("r/share.txt", "proposal.txt\nbudget.txt\n")
-    expect output_of("r deal --readers 2 --apply").ends_with("Applied. Copied 2 documents.\n")
-    scene()
-  })
-}
-
 test "a revision is copied beside the version that a reader wrote on" with scenarios {
   with_clinic(() => {
     write_file("r/packets/Ben/clinic/proposal.txt", "Who drives?")
@@ -468,18 +376,6 @@ test "a late document is copied beside a reader's own files, under the first nam
     expect output_of("r status").starts_with(
       "Reviews\n  Ada  clinic  10 pages  has notes\n  Ben  clinic  10 pages  has notes\n"
     )
-  })
-}
-
-const second_copy = "r/packets/Ben/clinic/proposal (new).txt"
-
-// Ben wrote on the clinic's proposal, and has been given its revision as well.
-fn with_second_copy(scene: fn()) {
-  with_clinic(() => {
-    write_file("r/packets/Ben/clinic/proposal.txt", "Who drives?")
-    write_file("r/applications/clinic/proposal.txt", "Revised")
-    _ = output_of("r deal --apply")
-    scene()
   })
 }
 
@@ -551,8 +447,6 @@ test "a second copy doesn't keep out a later document that has its name" with sc
   })
 }
 
-const ben_barred = "reader,subjects,connections\nAda,,\nBen,,Ruth Okafor\nDev,,\n"
-
 test "a late conflict tells the staff where an untraceable copy may be" with scenarios {
   with_clinic(() => {
     write_file("r/applications/clinic/budget.txt", "Sums")
@@ -584,7 +478,7 @@ test "a late conflict tells the staff where an untraceable copy may be" with sce
       From the packets to set-aside/
         Ben  clinic  has notes
 
-      CHECK BY HAND: these may hold a barred application
+      {check_heading}
         packets/Ben (sent)
         packets/Ben/clinic DONE
 
@@ -599,9 +493,7 @@ test "a late conflict tells the staff where an untraceable copy may be" with sce
       == CommandResult { exit_code: 3, stdout: plan + "Applied. Copied 2 documents.\n" }
     expect read_file("r/packets/Ben/clinic DONE/proposal.txt") == "Fund it"
     expect read_file("r/packets/Ben (sent)/clinic/proposal.txt") == "About the clinic."
-    for command in ["r status", "r deal"] {
-      expect not output_of(command).contains("CHECK BY HAND")
-    }
+    for command in ["r status", "r deal"] { expect not output_of(command).contains(check_heading) }
   })
 }
 
@@ -614,18 +506,7 @@ test "hidden names, what's set aside and a withdrawn reader's packet need no che
     }
 
     write_file("r/packets/Ben/to read.txt", "About the clinic.")
-    expect not output_of("r withdraw Ada --apply").contains("CHECK BY HAND")
-  })
-}
-
-const check_heading = "CHECK BY HAND: these may hold a barred application\n"
-
-// Ben was dealt the choir and the clinic, and has just declared a conflict with the clinic.
-fn with_late_conflict(scene: fn()) {
-  with_lists(["choir,10,arts,Tom Reyes", "clinic,20,health,Ruth Okafor"], ["Ben,,"], () => {
-    _ = output_of("r deal --readers 1 --apply")
-    write_file("r/readers.csv", "reader,subjects,connections\nAda,,\nBen,,Ruth Okafor\n")
-    scene()
+    expect not output_of("r withdraw Ada --apply").contains(check_heading)
   })
 }
 
@@ -639,7 +520,7 @@ test "a folder that's named for a barred application is listed on every run" wit
     expect applied.stdout.ends_with("""
         Ben  choir/spare/clinic/proposal.txt  a copy of clinic/proposal.txt
 
-      CHECK BY HAND: these may hold a barred application
+      {check_heading}
         packets/Ben/choir/clinic
         packets/Ben/reading
 
@@ -651,7 +532,7 @@ test "a folder that's named for a barred application is listed on every run" wit
     write_file("r/packets/Ada/reading/clinic/notes.txt", "Good")
     write_file("r/packets/Ben/choir/spare/clinic/.DS_Store", "x")
     write_file("r/packets/Dev/Ben/choir/proposal.txt", "About the choir. Which hall?")
-    warning = check_heading
+    warning = "{check_heading}\n"
       + "  packets/Ben/choir/clinic\n  packets/Ben/reading/clinic\n  packets/Dev/Ben/choir\n"
     for plan in ["deal", "deal --apply", "rebalance", "withdraw Ada", "move clinic Ada Dev"] {
       ended = run_command("r {plan}")
@@ -692,7 +573,7 @@ test "a document's own folder that has a barred name is only listed once it's wr
     write_file("r/packets/Ben/garden/letters/mayor.txt", "I approve (why?)")
     status = run_command("r status")
     expect status.exit_code == 3
-    expect status.stdout.ends_with("{check_heading}  packets/Ben/garden/letters\n")
+    expect status.stdout.ends_with("{check_heading}\n  packets/Ben/garden/letters\n")
 
     write_file("r/share.txt", "proposal.txt\n")
     expect not output_of("r deal").contains(check_heading)
@@ -880,34 +761,20 @@ test "applications' names may differ by just their punctuation" with scenarios {
   with_lists(["a-b,5,,", "ab,5,,"], ["Ada,,"], () => { _ = output_of("r deal --readers 1") })
 }
 
-// An earlier release dealt the choir to Mary Jo, and the clinic to Mary-Jo.
-fn with_both_spellings(scene: fn()) {
-  with_lists(["choir,5,,", "clinic,5,,"], ["Mary Jo,,", "Mary-Jo,,", "Ben,,"], () => {
-    write_file(
-      "r/deal.json",
-      `{"deal": {"required": 1, "withdrawn": [], "panels": `
-        + `{"choir": {"Mary Jo": "unfinished"}, "clinic": {"Mary-Jo": "unfinished"}}}, `
-        + `"editions": []}`,
-    )
-    _ = output_of("r deal --apply")
-    scene()
-  })
-}
-
 test "a round opens with two spellings only while each holds a review or has withdrawn"
     with scenarios {
   with_both_spellings(() => {
     _ = output_of("r withdraw Mary-Jo --apply")
     _ = output_of("r status")
 
-    write_limits(["Mary Jo,,,", "Mary-Jo,,,", "Ben,,,", "MaryJo,,,"])
+    write_readers(["Mary Jo,,", "Mary-Jo,,", "Ben,,", "MaryJo,,"])
     expect_every_command(twice_refused("MaryJo", "Mary Jo"))
 
-    write_limits(["Mary Jo,,,", "Mary-Jo,,,", "Ben,,,"])
+    write_readers(["Mary Jo,,", "Mary-Jo,,", "Ben,,"])
     _ = output_of("r rejoin Mary-Jo")
     expect_every_command(twice_refused("Mary-Jo", "Mary Jo"))
 
-    write_limits(["Mary Jo,,,", "Ben,,,"])
+    write_readers(["Mary Jo,,", "Ben,,"])
     _ = output_of("r status")
   })
 }
@@ -1063,51 +930,18 @@ test "fewer readers are taken from those who haven't started, and never from the
   })
 }
 
-fn write_limits(reader_rows: [Str]) {
-  write_file("r/readers.csv", "reader,subjects,connections,limit\n" + reader_rows.join("\n"))
-}
-
 test "every command refuses a limit that isn't a number" with scenarios {
   with_dealt_round(() => {
-    write_limits(["Ada,,,", "Ben,,,half", "Cy,,,", "Di,,,"])
+    write_readers_and_limits(["Ada,,,", "Ben,,,half", "Cy,,,", "Di,,,"])
     expect_every_command(
       refused("readers.csv, line 3: limit must be blank, or a whole number from 0 to 1,000,000")
     )
   })
 }
 
-// Starts with four applications of 75 pages in all, which Ben holds. That's just his limit.
-fn with_full_packet(scene: fn()) {
-  with_lists(
-    ["choir,30,arts,", "clinic,20,health,", "garden,15,nature,", "meals,10,food,"],
-    [],
-    () => {
-      write_limits(["Ben,,,75"])
-      expect output_of("r deal --readers 1 --apply") == """
-        Changes to 1 packet
-          Ben  + choir   30 pages
-          Ben  + clinic  20 pages
-          Ben  + garden  15 pages
-          Ben  + meals   10 pages
-
-        Documents
-          shared  proposal.txt  in 4 applications
-
-        Packets
-          Reader  Pages  Limit  Applications  In their subjects  Finished
-          Ben        75     75             4                  0         0
-
-        Applied. Copied 4 documents.
-
-        """
-      scene()
-    },
-  )
-}
-
 test "limits are only shown if someone has one" with scenarios {
   with_full_packet(() => {
-    write_limits(["Ben,,,", "Dev,,,0"])
+    write_readers_and_limits(["Ben,,,", "Dev,,,0"])
     expect output_of("r status").ends_with("""
         Reader  Pages  Limit  Applications  In their subjects  Finished
         Ben        75      -             4                  0         0
@@ -1115,18 +949,8 @@ test "limits are only shown if someone has one" with scenarios {
 
       """)
 
-    write_limits(["Ben,,,", "Dev,,,"])
+    write_readers_and_limits(["Ben,,,", "Dev,,,"])
     expect output_of("r status").contains("  Reader  Pages  Applications  In their subjects")
-  })
-}
-
-// Ben has finished one review and written on another, and his limit has dropped to 55.
-fn with_lowered_limit(scene: fn()) {
-  with_full_packet(() => {
-    write_limits(["Ben,,,55", "Dev,,,"])
-    expect output_of("r finish Ben choir") == "Ben has finished 1 of 4 reviews.\n"
-    write_file("r/packets/Ben/garden/notes.txt", "Who waters it?")
-    scene()
   })
 }
 
@@ -1160,7 +984,7 @@ test "finished reviews may be above the limit, and can be reopened there" with s
     _ = output_of("r status")
 
     _ = output_of("r reopen Ben meals")
-    write_limits(["Ben,,meals,55"])
+    write_readers_and_limits(["Ben,,meals,55"])
     listed = read_file("r/applications.csv") else panic("the round has its list")
     write_file("r/applications.csv", "{listed}\nzoo,5,,")
     write_file("r/applications/zoo/proposal.txt", "Goats")
@@ -1199,7 +1023,7 @@ test "a lowered limit takes back what doesn't fit beside the finished reviews an
       """
     _ = output_of("r status")
 
-    write_limits(["Ben,,,", "Dev,,,"])
+    write_readers_and_limits(["Ben,,,", "Dev,,,"])
     expect output_of("r deal").starts_with("No application changes hands.")
   })
 }
@@ -1208,7 +1032,7 @@ test "a short application names those whom only their limit keeps from it, whate
     with scenarios {
   with_lowered_limit(() => {
     _ = output_of("r deal --apply")
-    write_limits(["Ada,health,,19", "Ben,,,55", "Dev,,,", "Ella,,clinic,5"])
+    write_readers_and_limits(["Ada,health,,19", "Ben,,,55", "Dev,,,", "Ella,,clinic,5"])
     expect run_command("r withdraw Dev --slack 100") == CommandResult {
       exit_code: 3,
       stdout: """
@@ -1240,7 +1064,7 @@ test "a short application names those whom only their limit keeps from it, whate
     }
 
     _ = run_command("r withdraw Dev --apply")
-    write_limits(["Ada,health,,20", "Ben,,,55", "Dev,,,0"])
+    write_readers_and_limits(["Ada,health,,20", "Ben,,,55", "Dev,,,0"])
     expect run_command("r status").stdout.ends_with("  clinic  has 0 of 1 reader  no room: Ben\n")
     expect output_of("r deal").starts_with("Changes to 1 packet\n  Ada  + clinic  20 pages\n\n")
   })
@@ -1249,7 +1073,7 @@ test "a short application names those whom only their limit keeps from it, whate
 test "a limit of 0 leaves a finished review, and sets the notes of another aside" with scenarios {
   with_lowered_limit(() => {
     _ = output_of("r deal --apply")
-    write_limits(["Ben,,,0", "Dev,,,"])
+    write_readers_and_limits(["Ben,,,0", "Dev,,,"])
     expect output_of("r rebalance --apply") == """
       Changes to 2 packets
         Ben  - garden  15 pages  over limit
@@ -1278,7 +1102,7 @@ test "a limit of 0 leaves a finished review, and sets the notes of another aside
 
 test "what leaves for a conflict isn't counted against a limit" with scenarios {
   with_full_packet(() => {
-    write_limits(["Ben,,clinic,55", "Dev,,,"])
+    write_readers_and_limits(["Ben,,clinic,55", "Dev,,,"])
     expect output_of("r deal").starts_with(
       "Changes to 2 packets\n  Ben  - clinic  20 pages  conflict\n  Dev  + clinic  20 pages\n\n"
     )
@@ -1291,7 +1115,7 @@ fn changes_for_one_reader(notes: [Str]) -> Text {
   with_lists(["choir,20,,", "clinic,10,,"], ["Ben,,", "Dev,,"], () => {
     _ = output_of("r deal --readers 2 --apply")
     for review in notes { write_file("r/packets/{review}/notes.txt", "Halfway") }
-    write_limits(["Ben,,,", "Dev,,,10"])
+    write_readers_and_limits(["Ben,,,", "Dev,,,10"])
     printed = output_of("r deal --readers 1").cut_text("\nDocuments").0
   })
 
@@ -1315,7 +1139,7 @@ test "scarce room goes to an application that nobody else may read" with scenari
     ["choir,40,arts,", "clinic,30,health,", "garden,20,nature,", "meals,10,food,"],
     [],
     () => {
-      write_limits(["Ada,,meals,", "Ben,nature,,20", "Dev,,choir; meals,"])
+      write_readers_and_limits(["Ada,,meals,", "Ben,nature,,20", "Dev,,choir; meals,"])
       expect output_of("r deal --readers 1") == """
         Changes to 3 packets
           Ada  + choir   40 pages
@@ -1345,51 +1169,12 @@ test "scarce room goes to an application that nobody else may read" with scenari
 
 test "raising --readers one at a time shares out a shortage of room" with scenarios {
   with_lists(["choir,20,,", "clinic,20,,", "garden,20,,"], [], () => {
-    write_limits(["Ada,,,40", "Ben,,,40", "Cy,,,40"])
+    write_readers_and_limits(["Ada,,,40", "Ben,,,40", "Cy,,,40"])
     expect run_command("r deal --readers 3").stdout.contains("has 0 of 3 readers")
 
     _ = output_of("r deal --readers 1 --apply")
     _ = output_of("r deal --readers 2 --apply")
     expect run_command("r deal --readers 3 --apply").stdout.count("has 2 of 3 readers") == 3
-  })
-}
-
-// Starts with this deal. Ada: choir, clinic. Ben: clinic, garden. Carmen: choir, garden.
-fn with_three_packets(scene: fn()) {
-  rows: [Str] = [
-    "choir,10,arts,Town Choir",
-    "clinic,30,health,Valley Clinic",
-    "garden,20,food,Elm Street Neighbors",
-  ]
-  with_lists(rows, ["Ada,arts; health,", "Ben,health; food,", "Carmen,arts; food,"], () => {
-    for name in ["choir", "clinic", "garden"] {
-      write_file("r/applications/{name}/proposal.txt", "{name} proposal")
-      write_file("r/applications/{name}/bank.txt", "account number")
-    }
-
-    expect output_of("r deal --readers 2 --apply") == """
-      Changes to 3 packets
-        Ada     + choir   10 pages
-        Ada     + clinic  30 pages
-        Ben     + clinic  30 pages
-        Ben     + garden  20 pages
-        Carmen  + choir   10 pages
-        Carmen  + garden  20 pages
-
-      Documents
-        shared    proposal.txt  in 3 applications
-        withheld  bank.txt      in 3 applications
-
-      Packets
-        Reader  Pages  Applications  In their subjects  Finished
-        Ada        40             2                  2         0
-        Ben        50             2                  2         0
-        Carmen     30             2                  2         0
-
-      Applied. Copied 6 documents.
-
-      """
-    scene()
   })
 }
 
@@ -1475,16 +1260,6 @@ test "a move sets the notes aside, and gives the next reader fresh copies" with 
   })
 }
 
-const resume_hint = "If a move was interrupted, `deal --apply` finishes it"
-
-// It's refused with or without --apply, and changes no file.
-fn expect_no_move(names: Str, message: Str) {
-  files = main_host().edit_disk(fake => copy fake.files)
-  expect run_command("r move {names}") == refused(message)
-  expect run_command("r move {names} --apply") == refused(message)
-  expect main_host().edit_disk(fake => fake.files == files)
-}
-
 test "a move needs listed names, a reader who has the review and one who doesn't" with scenarios {
   with_three_packets(() => {
     _ = output_of("r move garden Ben Ada --apply")
@@ -1513,10 +1288,10 @@ test "a review can't be moved to someone who has a conflict, has withdrawn or ha
     expect_no_move("choir Ada Di", "Di withdrew, and would have to `rejoin` first")
 
     _ = output_of("r rejoin Di")
-    write_limits(["Ada,,,", "Ben,,,", "Cy,,St Marks,", "Di,,,9"])
+    write_readers_and_limits(["Ada,,,", "Ben,,,", "Cy,,St Marks,", "Di,,,9"])
     expect_no_move("choir Ada Di", "Di has no room for choir within their limit")
 
-    write_limits(["Ada,,,", "Ben,,,", "Cy,,St Marks,", "Di,,,10"])
+    write_readers_and_limits(["Ada,,,", "Ben,,,", "Cy,,St Marks,", "Di,,,10"])
     _ = output_of("r move choir Ada Di --apply")
   })
 }
@@ -1540,7 +1315,7 @@ test "a move waits for a deal if any other review has to change hands" with scen
         "Ben may no longer review pantry"
       }
       "limit" => {
-        write_limits(["Ada,,,", "Ben,,,29", "Cy,,St Marks,", "Di,,,"])
+        write_readers_and_limits(["Ada,,,", "Ben,,,29", "Cy,,St Marks,", "Di,,,"])
         "Ben would still be over their limit"
       }
       "reopened" => {
@@ -1587,24 +1362,24 @@ test "a move can say who takes over after a late conflict, and says where to loo
     ended = run_command("r move garden Ada Di --apply")
     expect ended.exit_code == 3
     expect ended.stdout.starts_with("Changes to 2 packets\n  Ada  - garden  10 pages  moved\n")
-    expect ended.stdout.contains("a barred application\n  packets/Ada/ranking.txt\n")
+    expect ended.stdout.contains("{check_heading}\n  packets/Ada/ranking.txt\n")
     expect output_of("r status").contains("Di   garden  10 pages\n")
   })
 }
 
 test "a move reports a shortage, but can't leave one that its reader has room for" with scenarios {
   with_lists(["choir,10,,", "clinic,10,,"], [], () => {
-    write_limits(["Ben,,clinic,10"])
+    write_readers_and_limits(["Ben,,clinic,10"])
     expect run_command("r deal --readers 1 --apply").exit_code == 3
 
-    write_limits(["Ben,,,10", "Dev,,clinic,"])
+    write_readers_and_limits(["Ben,,,10", "Dev,,clinic,"])
     expect_no_move(
       "choir Ben Dev",
       "that would leave clinic short of readers while Ben has room for it. "
         + "If Ben shouldn't take it, lower their limit first",
     )
 
-    write_limits(["Ben,,,9", "Dev,,clinic,"])
+    write_readers_and_limits(["Ben,,,9", "Dev,,clinic,"])
     ended = run_command("r move choir Ben Dev --apply")
     expect ended.exit_code == 3
     expect ended.stdout.contains("SHORT OF READERS\n  clinic  has 0 of 1 reader  no room: Ben\n")
@@ -1614,17 +1389,17 @@ test "a move reports a shortage, but can't leave one that its reader has room fo
 
 test "a refused move doesn't advise a deal that would use up the room for it" with scenarios {
   with_lists(["choir,10,,", "clinic,10,,", "garden,10,,"], [], () => {
-    write_limits(["Ada,,,10", "Ben,,,10"])
+    write_readers_and_limits(["Ada,,,10", "Ben,,,10"])
     expect run_command("r deal --readers 1 --apply").exit_code == 3
 
-    write_limits(["Ada,,,20", "Ben,,,10"])
+    write_readers_and_limits(["Ada,,,20", "Ben,,,10"])
     expect_no_move(
       "clinic Ben Ada",
       "that would leave garden short of readers while Ben has room for it. "
         + "If Ben shouldn't take it, lower their limit first",
     )
 
-    write_limits(["Ada,,,20", "Ben,,,9"])
+    write_readers_and_limits(["Ada,,,20", "Ben,,,9"])
     expect run_command("r move clinic Ben Ada --apply").exit_code == 3
     expect read_file("r/packets/Ada/clinic/proposal.txt") == "About the clinic."
   })
@@ -1632,7 +1407,7 @@ test "a refused move doesn't advise a deal that would use up the room for it" wi
 
 test "a stray comma before a question mark isn't taken to hide a conflict" with scenarios {
   with_lists(["choir,10,,Tom Reyes", `clinic,10,,"Ruth Okafor,"`, "garden,10,,"], [], () => {
-    write_limits(["José,,,10", `Ben,,"Tom Reyes,?",10`])
+    write_readers_and_limits(["José,,,10", `Ben,,"Tom Reyes,?",10`])
     expect run_command("r deal --readers 1 --apply") == CommandResult {
       exit_code: 3,
       stdout: """
@@ -1659,13 +1434,6 @@ test "a stray comma before a question mark isn't taken to hide a conflict" with 
         """,
     }
   })
-}
-
-fn packet_files() -> List<Text> {
-  paths = main_host().edit_disk(fake => fake.files.keys())
-  var found = List<Text>()
-  for path in paths { found.push(path.strip_prefix("r/packets/") else continue) }
-  found.sorted()
 }
 
 test "whatever interrupts a withdrawal, no note is lost and a second run finishes it"
