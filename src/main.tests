@@ -1,8 +1,6 @@
-// These tests run the real main on a simulated machine.
-import codec
-import sha256
+// These tests run the real main on a simulated machine. scenes/ has more, in a file for each topic.
 import server/scenarios {
-  CommandResult, check_all_or_nothing, check_concurrent, main_host, count_files_containing,
+  CommandResult, check_all_or_nothing, check_concurrent, count_files_containing, main_host,
   read_file, remove_file, run_command, start_command, write_file,
 }
 import ./scenes/helpers {
@@ -10,9 +8,8 @@ import ./scenes/helpers {
   resume_hint, write_readers, write_readers_and_limits,
 }
 import ./scenes/rounds {
-  applications, ben_barred, readers, second_copy, with_both_spellings, with_clinic,
-  with_dealt_round, with_full_packet, with_late_conflict, with_lists, with_lowered_limit,
-  with_round, with_second_copy, with_three_packets,
+  applications, ben_barred, readers, with_both_spellings, with_clinic, with_dealt_round,
+  with_full_packet, with_lists, with_lowered_limit, with_round, with_three_packets,
 }
 
 test "a preview shows each packet, the conflicts and the loads" with scenarios {
@@ -104,48 +101,6 @@ test "a preview changes nothing, and applying it copies just the shared document
 
     again = output_of("r deal --apply")
     expect again.starts_with("No application changes hands.") and again.ends_with("0 documents.\n")
-  })
-}
-
-test "a late conflict takes the application out of the packet, and keeps the notes" with scenarios {
-  with_dealt_round(() => {
-    write_file("r/packets/Ada/choir/notes.txt", "My sister sings there")
-    write_file("r/readers.csv", readers.replace("Ada,arts,", "Ada,arts,choir"))
-    expect output_of("r deal --apply").contains("set-aside/\n  Ada  choir  has notes\n")
-    expect read_file("r/packets/Ada/choir/proposal.txt") is none
-    expect read_file("r/set-aside/Ada/choir/1/notes.txt") == "My sister sings there"
-    expect read_file("r/packets/Di/choir/proposal.txt") == "Songs"
-  })
-}
-
-test "a late conflict takes back a copy that the reader has renamed" with scenarios {
-  (renamed, warning) = each(
-    ("choir done/proposal.txt", "{check_heading}\n  packets/Ada/choir done\n\n"),
-    ("done/choir/proposal.txt", "{check_heading}\n  packets/Ada/done\n\n"),
-    ("songs.txt", ""),
-    ("garden/songs.txt", ""),
-  )
-  with_dealt_round(() => {
-    remove_file("r/packets/Ada/choir/proposal.txt")
-    write_file("r/packets/Ada/{renamed}", "Songs")
-    write_file("r/readers.csv", readers.replace("Ada,arts,", "Ada,arts,choir"))
-    ended = run_command("r deal --apply")
-    expect ended.stderr == "" and ended.exit_code == if warning.is_empty() { 0 } else { 3 }
-    expect ended.stdout.contains("a copy of choir/proposal.txt\n\n{warning}Applied.")
-    expect read_file("r/packets/Ada/{renamed}") is none
-    expect count_files_containing("Songs") == 4  // the original, two readers' and Ada's
-  })
-}
-
-test "status asks for attention while a packet has a barred document under any name"
-    with scenarios {
-  with_dealt_round(() => {
-    write_file("r/packets/Cy/from Ada.txt", "Songs")
-    expect run_command("r status").exit_code == 3
-
-    _ = output_of("r deal --apply")
-    expect read_file("r/set-aside/Cy/choir/1/from Ada.txt") == "Songs"
-    _ = output_of("r status")
   })
 }
 
@@ -271,416 +226,6 @@ test "commas separate subjects in both lists" with scenarios {
         """
     },
   )
-}
-
-test "a plan warns of a proposal that's also in another application, and deals it anyway"
-    with scenarios {
-  with_lists(
-    ["choir,10,,", "clinic,20,,Ruth Okafor", "meals,10,,"],
-    ["Ada,,choir; meals", "Carmen,,Ruth Okafor"],
-    () => {
-      write_file("r/share.txt", "proposal.txt\nletters/*\n")
-      for name in ["choir", "clinic", "meals"] {
-        write_file("r/applications/{name}/letters/form.txt", "We agree to the terms.")
-      }
-
-      for name in ["choir", "clinic"] {
-        write_file("r/applications/{name}/letters/blank.txt", "")
-        write_file("r/applications/{name}/bank.txt", "account number")
-      }
-
-      write_file("r/applications/meals/letters/scan.txt", "About the clinic.")
-      expect output_of("r deal --readers 1") == """
-        Changes to 2 packets
-          Ada     + clinic  20 pages
-          Carmen  + choir   10 pages
-          Carmen  + meals   10 pages
-
-        Documents
-          shared    letters/blank.txt  in 2 applications
-          shared    letters/form.txt   in 3 applications
-          shared    letters/scan.txt   in 1 application
-          shared    proposal.txt       in 3 applications
-          withheld  bank.txt           in 2 applications
-
-        The same document in two applications: check that neither is misfiled
-          clinic/proposal.txt, meals/letters/scan.txt
-
-        Conflicts
-          Ada     may not read choir, meals
-          Carmen  may not read clinic
-
-        Packets
-          Reader  Pages  Applications  In their subjects  Finished
-          Ada        20             1                  0         0
-          Carmen     20             2                  0         0
-
-        This is a preview, with 9 documents to copy. Add --apply to carry it out.
-
-        """
-      expect output_of("r deal --readers 1 --apply").contains("misfiled")
-      expect read_file("r/packets/Carmen/meals/letters/scan.txt") == "About the clinic."
-      expect not output_of("r status").contains("misfiled")
-    },
-  )
-}
-
-test "a revision is copied beside the version that a reader wrote on" with scenarios {
-  with_clinic(() => {
-    write_file("r/packets/Ben/clinic/proposal.txt", "Who drives?")
-    write_file("r/applications/clinic/proposal.txt", "Revised")
-    expect output_of("r deal --apply") == """
-      No application changes hands.
-
-      Documents
-        shared  proposal.txt  in 1 application
-
-      Packets
-        Reader  Pages  Applications  In their subjects  Finished
-        Ada        10             1                  0         0
-        Ben        10             1                  0         0
-
-      From the packets to set-aside/
-        Ada  clinic/proposal.txt
-
-      New versions, beside the readers' own files
-        Ben  clinic/proposal (new).txt
-
-      Applied. Copied 2 documents.
-
-      """
-    expect read_file("r/packets/Ben/clinic/proposal.txt") == "Who drives?"
-    expect read_file("r/packets/Ben/clinic/proposal (new).txt") == "Revised"
-  })
-}
-
-test "a late document is copied beside a reader's own files, under the first name that's free"
-    with scenarios {
-  with_clinic(() => {
-    write_file("r/packets/Ada/clinic/proposal.txt", "Good")
-    write_file("r/packets/Ben/clinic/budget.txt", "Ben's own sums")
-    write_file("r/packets/Ben/clinic/budget (new).txt", "More of Ben's sums")
-    write_file("r/applications/clinic/budget.txt", "The clinic's budget")
-    expect output_of("r deal --apply").ends_with("""
-      0
-
-      New versions, beside the readers' own files
-        Ben  clinic/budget (new 2).txt
-
-      Applied. Copied 2 documents.
-
-      """)
-    expect read_file("r/packets/Ben/clinic/budget.txt") == "Ben's own sums"
-    expect read_file("r/packets/Ben/clinic/budget (new).txt") == "More of Ben's sums"
-    expect read_file("r/packets/Ben/clinic/budget (new 2).txt") == "The clinic's budget"
-    expect output_of("r status").starts_with(
-      "Reviews\n  Ada  clinic  10 pages  has notes\n  Ben  clinic  10 pages  has notes\n"
-    )
-  })
-}
-
-test "a second copy isn't notes until it's written on" with scenarios {
-  with_second_copy(() => {
-    remove_file("r/packets/Ben/clinic/proposal.txt")
-    _ = output_of("r deal --apply")
-    expect not output_of("r status").contains("has notes")
-
-    write_file(second_copy, "Better")
-    expect output_of("r status").contains("Ben  clinic  10 pages  has notes")
-  })
-}
-
-test "a second copy that's written on stays, and only a revision brings another" with scenarios {
-  with_second_copy(() => {
-    write_file(second_copy, "Better")
-    _ = output_of("r finish Ben clinic")
-    expect output_of("r deal --apply").ends_with("Copied 0 documents.\n")
-
-    for revision in ["Third", "Fourth"] {
-      write_file("r/applications/clinic/proposal.txt", revision)
-      _ = output_of("r deal --apply")
-      expect read_file("r/packets/Ben/clinic/proposal (new 2).txt") == revision
-      expect read_file(second_copy) == "Better" and packet_files().size == 4
-    }
-  })
-}
-
-test "a second copy leaves when it's barred or no longer shared, marked or not" with scenarios {
-  text = each("Revised", "Better")
-  (list, changed) = each(("r/share.txt", "budget.txt"), ("r/readers.csv", ben_barred))
-  with_second_copy(() => {
-    write_file(second_copy, text)
-    write_file("r/applications/clinic/budget.txt", "Sums")
-    write_file(list, changed)
-    _ = output_of("r deal --apply")
-    expect not packet_files().any(path => path.starts_with("Ben/clinic/proposal"))
-    expect read_file("r/set-aside/Ben/clinic/1/proposal (new).txt") == text
-  })
-}
-
-test "an empty folder or another document can take a second copy's name" with scenarios {
-  is_folder = each(true, false)
-  with_clinic(() => {
-    if is_folder {
-      main_host().edit_disk((edit fake) => { fake.folders[second_copy] = true })
-    } else {
-      write_file("r/share.txt", "*.txt")
-      write_file("r/applications/clinic/proposal (new).txt", "Another")
-    }
-
-    write_file("r/packets/Ben/clinic/proposal.txt", "Who drives?")
-    write_file("r/applications/clinic/proposal.txt", "Revised")
-    _ = output_of("r deal --apply")
-    expect read_file("r/packets/Ben/clinic/proposal (new 2).txt") == "Revised"
-    _ = output_of("r status")
-  })
-}
-
-test "a second copy doesn't keep out a later document that has its name" with scenarios {
-  with_second_copy(() => {
-    write_file("r/share.txt", "*.txt")
-    write_file("r/applications/clinic/proposal (new).txt", "Another")
-    _ = output_of("r deal --apply")
-    expect read_file(second_copy) == "Revised"
-    expect read_file("r/packets/Ben/clinic/proposal (new) (new).txt") == "Another"
-    _ = output_of("r status")
-  })
-}
-
-test "a late conflict tells the staff where an untraceable copy may be" with scenarios {
-  with_clinic(() => {
-    write_file("r/applications/clinic/budget.txt", "Sums")
-    _ = output_of("r deal --apply")
-    write_file("r/readers.csv", ben_barred)
-    write_file("r/packets/Ben/clinic/proposal.txt", "Who drives?")
-    write_file("r/packets/Ben/clinic DONE/proposal.txt", "Fund it")
-    write_file("r/packets/Ben/.DS_Store", "x")
-    write_file("r/packets/Ben (sent)/clinic/proposal.txt", "About the clinic.")
-    write_file("r/packets/Ada/todo.txt", "Read by Friday")
-    plan = """
-      Changes to 2 packets
-        Ben  - clinic  10 pages  conflict
-        Dev  + clinic  10 pages
-
-      Documents
-        shared  budget.txt    in 1 application
-        shared  proposal.txt  in 1 application
-
-      Conflicts
-        Ben  may not read clinic
-
-      Packets
-        Reader  Pages  Applications  In their subjects  Finished
-        Ada        10             1                  0         0
-        Ben         0             0                  0         0
-        Dev        10             1                  0         0
-
-      From the packets to set-aside/
-        Ben  clinic  has notes
-
-      {check_heading}
-        packets/Ben (sent)
-        packets/Ben/clinic DONE
-
-
-      """
-    expect run_command("r deal") == CommandResult {
-      exit_code: 3,
-      stdout: plan + "This is a preview, with 2 documents to copy. Add --apply to carry it out.\n",
-    }
-
-    expect run_command("r deal --apply")
-      == CommandResult { exit_code: 3, stdout: plan + "Applied. Copied 2 documents.\n" }
-    expect read_file("r/packets/Ben/clinic DONE/proposal.txt") == "Fund it"
-    expect read_file("r/packets/Ben (sent)/clinic/proposal.txt") == "About the clinic."
-    for command in ["r status", "r deal"] { expect not output_of(command).contains(check_heading) }
-  })
-}
-
-test "hidden names, what's set aside and a withdrawn reader's packet need no checking"
-    with scenarios {
-  with_clinic(() => {
-    write_file("r/readers.csv", ben_barred + "Eve,,\n")
-    for path in ["Ben/.trash/a.txt", ".sync/a.txt", "index.txt", "Ada/todo.txt"] {
-      write_file("r/packets/{path}", "x")
-    }
-
-    write_file("r/packets/Ben/to read.txt", "About the clinic.")
-    expect not output_of("r withdraw Ada --apply").contains(check_heading)
-  })
-}
-
-test "a folder that's named for a barred application is listed on every run" with scenarios {
-  with_late_conflict(() => {
-    write_file("r/packets/Ben/choir/clinic/proposal.txt", "About the clinic. Fund it.")
-    write_file("r/packets/Ben/reading/clinic/proposal.txt", "About the clinic. Who drives?")
-    write_file("r/packets/Ben/choir/spare/clinic/proposal.txt", "About the clinic.")
-    applied = run_command("r deal --apply")
-    expect applied.exit_code == 3
-    expect applied.stdout.ends_with("""
-        Ben  choir/spare/clinic/proposal.txt  a copy of clinic/proposal.txt
-
-      {check_heading}
-        packets/Ben/choir/clinic
-        packets/Ben/reading
-
-      Applied. Copied 1 document.
-
-      """)
-
-    write_file("r/readers.csv", ben_barred.replace("Dev,,", "Dev,,Tom Reyes"))
-    write_file("r/packets/Ada/reading/clinic/notes.txt", "Good")
-    write_file("r/packets/Ben/choir/spare/clinic/.DS_Store", "x")
-    write_file("r/packets/Dev/Ben/choir/proposal.txt", "About the choir. Which hall?")
-    warning = "{check_heading}\n"
-      + "  packets/Ben/choir/clinic\n  packets/Ben/reading/clinic\n  packets/Dev/Ben/choir\n"
-    for plan in ["deal", "deal --apply", "rebalance", "withdraw Ada", "move clinic Ada Dev"] {
-      ended = run_command("r {plan}")
-      expect ended.exit_code == 3 and ended.stdout.contains("\n\n{warning}\n")
-    }
-
-    status = run_command("r status")
-    expect status.exit_code == 3 and status.stdout.ends_with("0\n\n{warning}")
-  })
-}
-
-test "a folder isn't listed for a hidden file, or for a name that isn't exactly a barred one"
-    with scenarios {
-  with_dealt_round(() => {
-    for path in [
-      "a/choir/.x/y", ".trash/choir/y", "b/Choir/y", "b/choir 2/y", "c/choir", "d/garden/y",
-    ] {
-      write_file("r/packets/Cy/{path}", "Mine")
-    }
-
-    _ = output_of("r status")
-
-    // Someone who has been taken off the list has declared no conflicts.
-    _ = output_of("r withdraw Cy --apply")
-    write_file("r/readers.csv", readers.replace("Cy,food,St Marks\n", ""))
-    _ = output_of("r status")
-  })
-}
-
-test "a document's own folder that has a barred name is only listed once it's written in"
-    with scenarios {
-  with_lists(["garden,10,,", "letters,10,,"], ["Ada,,garden", "Ben,,letters"], () => {
-    write_file("r/share.txt", "proposal.txt\nletters/*\n")
-    write_file("r/applications/garden/letters/mayor.txt", "I approve")
-    _ = output_of("r deal --readers 1 --apply")
-    _ = output_of("r status")
-
-    write_file("r/packets/Ben/garden/letters/mayor.txt", "I approve (why?)")
-    status = run_command("r status")
-    expect status.exit_code == 3
-    expect status.stdout.ends_with("{check_heading}\n  packets/Ben/garden/letters\n")
-
-    write_file("r/share.txt", "proposal.txt\n")
-    expect not output_of("r deal").contains(check_heading)
-  })
-}
-
-fn saved_edition(document: Str, text: Str) -> Text {
-  digest = codec.hex(sha256.sha256(text))
-  "\{\"application\": \"clinic\", \"document\": \"{document}\", \"digest\": \"{digest}\"}"
-}
-
-test "in an earlier release's round, a marked document with several versions is copied once"
-    with scenarios {
-  editions = [
-    saved_edition("proposal.txt", "A draft"),
-    saved_edition("proposal.txt", "About the clinic."),
-    saved_edition("budget.txt", "Sums"),
-  ]
-  with_clinic(() => {
-    write_file("r/applications/clinic/budget.txt", "Sums")
-    _ = output_of("r deal --apply")
-    write_file(
-      "r/deal.json",
-      `{"deal": {"required": 2, "withdrawn": [], `
-        + `"panels": {"clinic": {"Ada": "unfinished", "Ben": "unfinished"}}}, `
-        + "\"editions\": [{editions.join(", ")}]}",
-    )
-    write_file("r/packets/Ben/clinic/proposal.txt", "Who drives?")
-    write_file("r/packets/Ben/clinic/budget.txt", "Too much")
-    _ = output_of("r finish Ada clinic")
-    expect run_command("r status").exit_code == 3
-
-    expect output_of("r deal --apply")
-      .ends_with("own files\n  Ben  clinic/proposal (new).txt\n\nApplied. Copied 1 document.\n")
-    write_file(second_copy, "The same")
-    write_file("r/packets/Ada/clinic/proposal.txt", "Good")
-    expect output_of("r deal --apply").ends_with("Copied 0 documents.\n")
-  })
-}
-
-test "a revised document replaces clean copies, but not one with notes on it" with scenarios {
-  with_dealt_round(() => {
-    write_file("r/packets/Ada/choir/proposal.txt", "Songs (which?)")
-    for revision in ["Hymns", "Carols"] {
-      write_file("r/applications/choir/proposal.txt", revision)
-      expect output_of("r deal --apply").contains("own files\n  Ada  choir/proposal (new).txt\n\n")
-      expect read_file("r/packets/Ada/choir/proposal (new).txt") == revision
-      expect read_file("r/packets/Ada/choir/proposal.txt") == "Songs (which?)"
-      expect read_file("r/packets/Ben/choir/proposal.txt") == revision
-    }
-
-    expect read_file("r/set-aside/Ben/choir/2/proposal.txt") == "Hymns"
-  })
-}
-
-test "a reader's file that has the name of a late document is reported" with scenarios {
-  with_dealt_round(() => {
-    write_file("r/packets/Ada/choir/letters/vicar.txt", "Ask for this")
-    write_file("r/packets/Ada/choir/proposal.txt", "Songs (which?)")
-    write_file("r/applications/choir/letters/vicar.txt", "They sing well")
-    expect output_of("r deal --apply")
-      .contains("own files\n  Ada  choir/letters/vicar (new).txt\n\n")
-    expect read_file("r/packets/Ada/choir/letters/vicar.txt") == "Ask for this"
-    expect read_file("r/packets/Ben/choir/letters/vicar.txt") == "They sing well"
-  })
-}
-
-test "a reader's file in the way of a copy is kept and reported, and holds up no other"
-    with scenarios {
-  obstacle = each("r/packets/Ben/garden/letters", "r/packets/Ben/garden/letters/mayor.txt/mine.txt")
-  with_dealt_round(() => {
-    write_file(obstacle, "Mine")
-    ended = run_command("r withdraw Ada --apply")
-    expect ended.exit_code == 3
-    expect ended.stdout.ends_with("""
-      NOT COPIED: rename what's in the way in the packet, and run `deal --apply`
-        Ben  garden/letters/mayor.txt
-
-      Applied. Copied 2 documents.
-
-      """)
-    expect read_file(obstacle) == "Mine"
-    expect read_file("r/packets/Ben/garden/proposal.txt") == "Beans"
-    expect run_command("r status").exit_code == 3
-  })
-}
-
-test "a document that was shared by mistake can be taken back" with scenarios {
-  with_dealt_round(() => {
-    write_file("r/share.txt", "proposal.txt")
-    _ = output_of("r deal --apply")
-    expect read_file("r/packets/Cy/garden/letters/mayor.txt") is none
-    expect read_file("r/packets/Cy/garden/proposal.txt") == "Beans"
-  })
-}
-
-test "a document that's taken back leaves no renamed or half-written copy" with scenarios {
-  (name, text) = each(
-    ("support.txt", "I approve"),
-    ("letters/.mayor.txt.00541119134fd259.saving~", "I app"),  // as a kill leaves it
-  )
-  with_dealt_round(() => {
-    write_file("r/packets/Cy/garden/{name}", text)
-    write_file("r/share.txt", "proposal.txt")
-    _ = output_of("r deal --apply")
-    expect packet_files().filter(path => path.starts_with("Cy/")) == ["Cy/garden/proposal.txt"]
-  })
 }
 
 test "an application that's taken off the list leaves the packets, with its notes" with scenarios {
@@ -827,26 +372,6 @@ test "a finish with any mistake in it records nothing" with scenarios {
     expect run_command("r finish Ada choir")
       == refused("Ada may no longer review choir. Run `deal` to see why")
     expect read_file("r/deal.json") == saved
-  })
-}
-
-test "status asks for attention until a new conflict and a lost document are dealt with"
-    with scenarios {
-  with_dealt_round(() => {
-    write_file("r/readers.csv", readers.replace("Ada,arts,", "Ada,arts,choir"))
-    remove_file("r/packets/Di/pantry/proposal.txt")
-    status = run_command("r status")
-    expect status.exit_code == 3
-    expect status.stdout.ends_with("""
-      MUST LEAVE THE PACKETS: run `deal --apply`
-        Ada  choir  conflict
-
-      THE PACKETS' FILES ARE OUT OF DATE: run `deal --apply`
-
-      """)
-
-    _ = output_of("r deal --apply")
-    _ = output_of("r status")
   })
 }
 
