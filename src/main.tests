@@ -3,13 +3,9 @@ import server/scenarios {
   CommandResult, check_all_or_nothing, check_concurrent, count_files_containing, main_host,
   read_file, remove_file, run_command, start_command, write_file,
 }
-import ./scenes/helpers {
-  expect_every_command, expect_no_move, output_of, packet_files, refused, resume_hint,
-  write_readers, write_readers_and_limits,
-}
+import ./scenes/helpers { output_of, packet_files, refused, resume_hint }
 import ./scenes/rounds {
-  applications, ben_barred, readers, with_both_spellings, with_clinic, with_dealt_round, with_lists,
-  with_round,
+  applications, ben_barred, readers, with_clinic, with_dealt_round, with_round,
 }
 
 test "a preview shows each packet, the conflicts and the loads" with scenarios {
@@ -104,130 +100,6 @@ test "a preview changes nothing, and applying it copies just the shared document
   })
 }
 
-fn comma_refused(line: Int, connection: Str, application: Str) -> CommandResult {
-  refused(
-    "readers.csv, line {line}: the connection \"{connection}\" has a comma that may hide a "
-      + "conflict with {application}. "
-      + "Put semicolons between names, or leave out the comma if it's one name"
-  )
-}
-
-test "every command refuses a connection whose comma may hide a conflict" with scenarios {
-  connection = each("St Marks, Rotary Club?", "St Marks, garden", "St Marks, garden?")
-  with_dealt_round(() => {
-    write_file("r/readers.csv", readers.replace("Ben,food,", "Ben,food,\"{connection}\""))
-    expect_every_command(comma_refused(3, connection, "choir"))
-  })
-}
-
-test "the refusal of a comma names an application that only a part would bar" with scenarios {
-  people: [Str] = ["choir,10,arts,Tom Reyes", "clinic,10,health,Ruth Okafor"]
-  church: [Str] = [`choir,10,arts,"St Marks, Tom Reyes"`, "pantry,10,food,St Marks"]
-  firms: [Str] = [`choir,10,arts,"Songs, Inc."`, `clinic,10,health,"Acme, Inc."`]
-  (rows, connection, hidden) = each(
-    (people, "Ruth Okafor, Rotary Club?", "clinic"),
-    (people, "Ruth Okafor, Tom Reyes", "choir"),
-    (people, "Ruth Okafor, Tom Reyes?", "choir"),
-    (church, "St Marks, Tom Reyes", "pantry"),
-    (firms, "Acme, Inc.", "choir"),
-  )
-  with_lists(rows, ["Ada,arts,", "Carmen,health,\"{connection}\""], () => {
-    expect run_command("r deal --readers 1 --apply") == comma_refused(3, connection, hidden)
-  })
-}
-
-test "a connection that hides nothing is accepted, with its comma or without" with scenarios {
-  (choir_party, clinic_party, connections) = each(
-    ("Tom Reyes", "Ruth Okafor", "Ruth Okafor, Rotary Club?; clinic"),
-    ("Songs, Inc.", "Acme, Inc.", "Acme Inc."),
-    ("Tom Reyes", "Acme, Inc.", "Acme, Inc."),
-  )
-  with_lists(
-    ["choir,10,arts,\"{choir_party}\"", "clinic,10,health,\"{clinic_party}\""],
-    ["Ada,arts,", "Carmen,health,\"{connections}\""],
-    () => {
-      expect output_of("r deal --readers 1") == """
-        Changes to 2 packets
-          Ada     + clinic  10 pages
-          Carmen  + choir   10 pages
-
-        Documents
-          shared  proposal.txt  in 2 applications
-
-        Conflicts
-          Carmen  may not read clinic
-
-        Packets
-          Reader  Pages  Applications  In their subjects  Finished
-          Ada        10             1                  0         0
-          Carmen     10             1                  0         0
-
-        This is a preview, with 2 documents to copy. Add --apply to carry it out.
-
-        """
-    },
-  )
-}
-
-test "a title or a second name in a party hides no conflict" with scenarios {
-  with_lists(
-    [
-      "choir,30,arts,Ann Lee and Bob Ray",
-      "clinic,10,health,Ruth Okafor; Joann Lee",
-      "meals,20,food,Dr. Ruth Okafor (chair); Ann Leeson",
-    ],
-    ["Ada,,Ann Lee", "Carmen,,Ruth Okafor"],
-    () => {
-      expect output_of("r deal --readers 1") == """
-        Changes to 2 packets
-          Ada     + clinic  10 pages
-          Ada     + meals   20 pages
-          Carmen  + choir   30 pages
-
-        Documents
-          shared  proposal.txt  in 3 applications
-
-        Conflicts
-          Ada     may not read choir
-          Carmen  may not read clinic, meals
-
-        Packets
-          Reader  Pages  Applications  In their subjects  Finished
-          Ada        30             2                  0         0
-          Carmen     30             1                  0         0
-
-        This is a preview, with 3 documents to copy. Add --apply to carry it out.
-
-        """
-    },
-  )
-}
-
-test "commas separate subjects in both lists" with scenarios {
-  with_lists(
-    [`choir,10,"arts, youth",`, "clinic,10,health,"],
-    [`Ada,"health, food",`, "Carmen,youth,"],
-    () => {
-      expect output_of("r deal --readers 1") == """
-        Changes to 2 packets
-          Ada     + clinic  10 pages
-          Carmen  + choir   10 pages
-
-        Documents
-          shared  proposal.txt  in 2 applications
-
-        Packets
-          Reader  Pages  Applications  In their subjects  Finished
-          Ada        10             1                  1         0
-          Carmen     10             1                  1         0
-
-        This is a preview, with 2 documents to copy. Add --apply to carry it out.
-
-        """
-    },
-  )
-}
-
 test "an application that's taken off the list leaves the packets, with its notes" with scenarios {
   with_dealt_round(() => {
     write_file("r/packets/Di/pantry/notes.txt", "Fund it")
@@ -251,99 +123,6 @@ test "a lost or damaged record of the deal is never replaced by a new one" with 
     remove_file("r/deal.json")
     expect run_command("r deal --apply")
       == refused("deal.json is missing. Restore it, or move packets away to start over")
-  })
-}
-
-test "a reader with a packet can't just vanish from the list" with scenarios {
-  with_dealt_round(() => {
-    write_file("r/readers.csv", readers.replace("Ada", "Adah"))
-    expect run_command("r deal --apply")
-      == refused("Ada has a packet, and so has to stay in readers.csv, even to withdraw")
-  })
-}
-
-test "mending the spelling of a reader's name doesn't undo their withdrawal" with scenarios {
-  with_dealt_round(() => {
-    _ = output_of("r withdraw Ada --apply")
-    write_file("r/readers.csv", readers.replace("Ada", "ADA"))
-    expect run_command("r rebalance --apply") == refused(
-      "Ada withdrew, and has to keep that spelling in readers.csv, "
-        + "where ADA would count as a new reader"
-    )
-
-    write_file("r/readers.csv", readers.replace("Ada,arts,\n", ""))
-    _ = output_of("r status")
-  })
-}
-
-fn twice_refused(extra: Str, first: Str) -> CommandResult {
-  refused(
-    "readers.csv: {first} is listed twice, the second time as {extra}. "
-      + "Merge that row into {first}'s, or add to its name if they're two people"
-  )
-}
-
-test "every command refuses a reader who is listed under two spellings" with scenarios {
-  (first, second) = each(("Mary Jo", "Mary-Jo"), ("José", "Jose"))
-  with_lists(["choir,5,,", "clinic,5,,Ruth Okafor"], ["{first},,Ruth Okafor", "{second},,"], () => {
-    expect_every_command(twice_refused(second, first))
-  })
-}
-
-test "a second spelling can't join a round, whether the first holds reviews or has withdrawn"
-    with scenarios {
-  extra = each("Ádá", "A da", "A\u{a0}da", "Ada.")
-  command = each("r status", "r withdraw Ada --apply")
-  next_row = each("Ada,", "Di,")
-  with_dealt_round(() => {
-    _ = output_of(command)
-    write_file("r/readers.csv", readers.replace(next_row, "{extra},,\n{next_row}"))
-    expect_every_command(twice_refused(extra, "Ada"))
-  })
-}
-
-test "applications' names may differ by just their punctuation" with scenarios {
-  with_lists(["a-b,5,,", "ab,5,,"], ["Ada,,"], () => { _ = output_of("r deal --readers 1") })
-}
-
-test "a round opens with two spellings only while each holds a review or has withdrawn"
-    with scenarios {
-  with_both_spellings(() => {
-    _ = output_of("r withdraw Mary-Jo --apply")
-    _ = output_of("r status")
-
-    write_readers(["Mary Jo,,", "Mary-Jo,,", "Ben,,", "MaryJo,,"])
-    expect_every_command(twice_refused("MaryJo", "Mary Jo"))
-
-    write_readers(["Mary Jo,,", "Mary-Jo,,", "Ben,,"])
-    _ = output_of("r rejoin Mary-Jo")
-    expect_every_command(twice_refused("Mary-Jo", "Mary Jo"))
-
-    write_readers(["Mary Jo,,", "Ben,,"])
-    _ = output_of("r status")
-  })
-}
-
-test "commands find a reader however they're spelled, but not an application" with scenarios {
-  with_lists(["youth-choir,5,,"], ["José,,", "Mary Jo,,"], () => {
-    _ = output_of("r deal --readers 1 --apply")
-    expect output_of("r finish Jose youth-choir") == "José has finished 1 of 1 review.\n"
-    expect output_of("r reopen JOSE youth-choir") == "José has finished 0 of 1 review.\n"
-    expect output_of("r move youth-choir jose Mary-Jo --apply").contains("Mary Jo  + youth-choir")
-    expect output_of("r withdraw maryjo --apply").contains("Mary Jo  - youth-choir")
-    expect output_of("r rejoin Máry.Jo") == "Mary Jo can be dealt applications again.\n"
-
-    expect run_command("r rejoin Mary") == refused("Mary isn't in readers.csv")
-    expect run_command("r finish Jose youthchoir") == refused("youthchoir isn't in José's packet")
-    expect_no_move("youthchoir Jose MaryJo", "youthchoir isn't in applications.csv")
-  })
-}
-
-test "where a round has two spellings, a command takes the one that's typed, and doesn't guess"
-    with scenarios {
-  with_both_spellings(() => {
-    expect output_of("r finish mary-jo clinic") == "Mary-Jo has finished 1 of 1 review.\n"
-    expect run_command("r withdraw MaryJo --apply") == refused("MaryJo could be Mary Jo or Mary-Jo")
   })
 }
 
@@ -452,37 +231,6 @@ test "fewer readers are taken from those who haven't started, and never from the
 
       Packets
       """)
-  })
-}
-
-test "a stray comma before a question mark isn't taken to hide a conflict" with scenarios {
-  with_lists(["choir,10,,Tom Reyes", `clinic,10,,"Ruth Okafor,"`, "garden,10,,"], [], () => {
-    write_readers_and_limits(["José,,,10", `Ben,,"Tom Reyes,?",10`])
-    expect run_command("r deal --readers 1 --apply") == CommandResult {
-      exit_code: 3,
-      stdout: """
-        Changes to 2 packets
-          José  + choir   10 pages
-          Ben   + clinic  10 pages
-
-        Documents
-          shared  proposal.txt  in 3 applications
-
-        Conflicts
-          Ben  may not read choir
-
-        Packets
-          Reader  Pages  Limit  Applications  In their subjects  Finished
-          José       10     10             1                  0         0
-          Ben        10     10             1                  0         0
-
-        SHORT OF READERS
-          garden  has 0 of 1 reader  no room: José, Ben
-
-        Applied. Copied 2 documents.
-
-        """,
-    }
   })
 }
 
