@@ -15,7 +15,7 @@ pub data Stack {
   copies: Int,
   fits: List<Fit>,           // by reader
   holders: List<Int> = [],   // who held a copy before this search
-  pinned: List<Int> = [],    // the holders who have finished, or have begun to write
+  pinned: List<Int> = [],    // the holders who have finished, or have notes
   finished: List<Int> = [],  // those of them who have finished
   readers: List<Int> = [],   // who holds a copy now
 }

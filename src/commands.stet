@@ -2,9 +2,9 @@
 import io
 import unicode
 import ./balance { Slack }
-import ./by_hand { Move, moves_just }
+import ./moves { Move, moves_just }
 import ./deal {
-  Deal, Progress, Required, Review, has_surplus, keeps_started, keeps_the_rules, takes_only_surplus,
+  Deal, Progress, Required, Review, has_surplus, keeps_noted, keeps_the_rules, takes_only_surplus,
 }
 import ./disk { Ledger }
 import ./lists
@@ -88,10 +88,10 @@ spec fn follows_request(round: Round, was: Deal, request: Request, now: Deal) ->
   }
 }
 
-fn plan_request(round: Round, was: Deal, started: Set<Review>, request: Request) -> Deal {
+fn plan_request(round: Round, was: Deal, noted: Set<Review>, request: Request) -> Deal {
   claim if succeeds { keeps_the_rules(round, was, result) }
   claim if succeeds { follows_request(round, was, request, result) }
-  claim if succeeds and request is not :move(_, _, _) { keeps_started(round, was, started, result) }
+  claim if succeeds and request is not :move(_, _, _) { keeps_noted(round, was, noted, result) }
   claim if succeeds and request is :deal(_, _) | :withdraw(_, _) {
     takes_only_surplus(round, was, result)
   }
@@ -110,14 +110,14 @@ fn plan_request(round: Round, was: Deal, started: Set<Review>, request: Request)
 
   match request {
     :deal(some(required), _) if required != was.required =>
-      plan.next_deal(round, Deal { ..was, required }, started, :resize)
-    :deal(_, slack) => plan.next_deal(round, was, started, :repair(slack))
+      plan.next_deal(round, Deal { ..was, required }, noted, :resize)
+    :deal(_, slack) => plan.next_deal(round, was, noted, :repair(slack))
     :withdraw(readers, slack) => {
       withdrawn = add_withdrawals(round, was.withdrawn, readers)
-      plan.next_deal(round, Deal { ..was, withdrawn }, started, :repair(slack))
+      plan.next_deal(round, Deal { ..was, withdrawn }, noted, :repair(slack))
     }
-    :rebalance => plan.next_deal(round, was, started, :rebalance)
-    :move(application, from, to) => by_hand.next_deal(round, was, Move {
+    :rebalance => plan.next_deal(round, was, noted, :rebalance)
+    :move(application, from, to) => moves.next_deal(round, was, Move {
       application: find_application(round, application),
       from: find_reader(round, from),
       to: find_reader(round, to),
@@ -209,7 +209,7 @@ pub fn redeal(path: Path, request: Request, applies: Bool) -> Outcome {
       and last disk.read_ledger returned loaded
       and last disk.read_packets returned found
       and if request is not :move(_, _, _) {
-        keeps_started(listed, loaded.deal, found.started_reviews(), saved.deal)
+        keeps_noted(listed, loaded.deal, found.noted_reviews(), saved.deal)
           and (request is :rebalance or takes_only_surplus(listed, loaded.deal, saved.deal))
       }
   }
@@ -256,8 +256,8 @@ pub fn redeal(path: Path, request: Request, applies: Bool) -> Outcome {
   packets = disk.read_packets(folder, round, ledger, library)
 
   was = ledger.deal
-  started = packets.started_reviews()
-  now = plan_request(round, was, started, request)
+  noted = packets.noted_reviews()
+  now = plan_request(round, was, noted, request)
   proof only_the_listed_join(round, was, request, now)
   filing = packets.filing_for(round, now, library)
 
@@ -290,7 +290,7 @@ pub fn redeal(path: Path, request: Request, applies: Bool) -> Outcome {
 
   to_check = packets.hiding_places(newly_barred, filing) + packets.barred_folders(round, filing)
   text = report.join([
-    report.changes(round, was, started, now, is_by_hand: request is :move(_, _, _)),
+    report.changes(round, was, noted, now, is_by_hand: request is :move(_, _, _)),
     report.documents(library),
     report.documents_in_common(library),
     report.conflicts(round),

@@ -25,7 +25,7 @@ type Event =
   | rebalance
   | move(ApplicationNumber, ReaderNumber, ReaderNumber)
 
-data World { round: Round, deal: Deal = Deal {}, started: Set<Review> = Set() }
+data World { round: Round, deal: Deal = Deal {}, noted: Set<Review> = Set() }
 
 fn World.new() -> World {
   var world = World { round: Round { applications: Map(), readers: Map() } }
@@ -50,7 +50,7 @@ fn World.play(edit self, event: Event) {
     :tighten(r, pages) => @play(:set_limit(r, pages))
     :retract(a) => _ = @round.applications.swap_remove("a{a}")
     :declare(r, a) => @round.readers["r{r}"].connections.push("a{a}")
-    :write_notes(r, a) => _ = @started.add(Review { reader: "r{r}", application: "a{a}" })
+    :write_notes(r, a) => _ = @noted.add(Review { reader: "r{r}", application: "a{a}" })
     :finish(r, a) => @record("r{r}", "a{a}", :finished)
     :reopen(r, a) => @record("r{r}", "a{a}", :unfinished)
     :rejoin(r) => {
@@ -80,7 +80,7 @@ fn World.record(edit self, reader: Str, application: Str, progress: Progress) {
 }
 
 fn World.carry_out(edit self, request: Request) {
-  now = plan_request(@round, @deal, @started, request) catch TooManyFinished(e) {
+  now = plan_request(@round, @deal, @noted, request) catch TooManyFinished(e) {
     finished = @deal.panels[e.application].count((_, progress) => progress is :finished)
     expect request is :deal(some(required), _) and required < finished
     return
@@ -98,13 +98,13 @@ fn World.carry_out(edit self, request: Request) {
   if now.required >= @deal.required { @check_reasons(now) }
 
   // A command is run again after a crash, and then has to arrive at the same deal.
-  expect plan_request(@round, now, @started, request) == now
+  expect plan_request(@round, now, @noted, request) == now
   @deal = now
 }
 
 // Whether a plain deal would leave every packet as it is.
 fn World.is_settled(self, deal: Deal) -> Bool {
-  next = plan_request(@round, deal, @started, :deal(none, 10))
+  next = plan_request(@round, deal, @noted, :deal(none, 10))
   @round.readers.all((reader, _) => Set.of(next.packet(reader)) == Set.of(deal.packet(reader)))
 }
 
@@ -128,7 +128,7 @@ fn World.after_move(self, application: Text, from: Text, to: Text) -> Deal? {
 
 fn World.move(edit self, application: Text, from: Text, to: Text) {
   expected = @after_move(application, from, to)
-  now = plan_request(@round, @deal, @started, :move(application, from, to)) catch Refusal(e) {
+  now = plan_request(@round, @deal, @noted, :move(application, from, to)) catch Refusal(e) {
     expect expected is none
     if e.message.contains("short of readers") {
       @check_advice(e.message, from, @with_move(application, from, to))
@@ -165,7 +165,7 @@ fn World.is_within_limit(self, reader: Str, applications: [Text]) -> Bool {
 }
 
 fn World.has_notes(self, reader: Str, application: Str) -> Bool {
-  @started.has(Review { reader, application })
+  @noted.has(Review { reader, application })
 }
 
 // Whether the review fits beside those that stay. One with notes only has to fit beside the
@@ -182,7 +182,7 @@ fn World.could_stay(self, now: Deal, reader: Str, application: Text) -> Bool {
 // The plan blames a limit for just the reviews that had no other reason to leave, and didn't fit.
 fn World.check_reasons(self, now: Deal) {
   printed =
-    report.changes(@round, @deal, @started, now).lines().map(line => line.words().list().join(" "))
+    report.changes(@round, @deal, @noted, now).lines().map(line => line.words().list().join(" "))
   for reader, _ in @round.readers {
     for name in @deal.packet(reader).filter(name => not now.holds(reader, name)) {
       line =

@@ -99,9 +99,7 @@ pub fn Deal.review_stands(self, round: Round, reader: Str, application: Str) -> 
 
 // The readers who hold a listed application with which they have a conflict.
 pub fn Deal.barred_holders(self, round: Round) -> List<Text> {
-  round.readers.keys().filter(reader => {
-    @packet(reader).any(name => round.applications.has(name) and not round.allows(reader, name))
-  })
+  round.readers.keys().filter(reader => @packet(reader).any(name => round.bars(reader, name)))
 }
 
 pub fn Deal.mark(edit self, reader: Str, application: Str, progress: Progress) {
@@ -200,15 +198,16 @@ spec fn pages_kept(round: Round, was: Deal, now: Deal, reader: Text) -> Int {
 }
 
 // The pages of those among them that are finished or have notes.
-spec fn pages_begun(round: Round, was: Deal, started: Set<Review>, now: Deal, reader: Text) -> Int {
+spec fn pages_pinned(round: Round, was: Deal, noted: Set<Review>, now: Deal, reader: Text) -> Int {
   round.applications.keys().sum(name => {
-    if has_begun(was, started, reader, name) { now.pages_of(round, reader, name) } else { 0 }
+    if is_pinned(was, noted, reader, name) { now.pages_of(round, reader, name) } else { 0 }
   })
 }
 
-spec fn has_begun(deal: Deal, started: Set<Review>, reader: Text, application: Text) -> Bool {
+// The reader has finished this review, or has notes on it.
+spec fn is_pinned(deal: Deal, noted: Set<Review>, reader: Text, application: Text) -> Bool {
   deal.holds(reader, application)
-    and (started.has(Review { reader, application }) or deal.has_finished(reader, application))
+    and (noted.has(Review { reader, application }) or deal.has_finished(reader, application))
 }
 
 // Nobody loses an application, unless it had more readers than are now required, or doesn't fit
@@ -227,18 +226,14 @@ pub spec fn takes_only_surplus(round: Round, was: Deal, now: Deal) -> Bool {
 // A review with notes stays, unless it doesn't fit beside the finished ones and those with notes
 // that stay. It may also go if its application had more readers than are now required, and all who
 // still have it have notes too, or have finished.
-pub spec fn keeps_started(round: Round, was: Deal, started: Set<Review>, now: Deal) -> Bool {
+pub spec fn keeps_noted(round: Round, was: Deal, noted: Set<Review>, now: Deal) -> Bool {
   every application, _ in round.applications {
     every reader, _ in round.readers {
-      if started.has(Review { reader, application })
+      if noted.has(Review { reader, application })
           and is_taken_away(round, was, now, reader, application)
-          and round.fits_beside(
-            pages_begun(round, was, started, now, reader),
-            reader,
-            application,
-          ) {
+          and round.fits_beside(pages_pinned(round, was, noted, now, reader), reader, application) {
         was.reader_count(application) > now.required and every other, _ in round.readers {
-          if now.holds(other, application) { has_begun(was, started, other, application) }
+          if now.holds(other, application) { is_pinned(was, noted, other, application) }
         }
       }
     }
@@ -453,34 +448,34 @@ proof fn full_means_surplus(was: Deal, stage: Deal, reader: Text, application: T
 }
 
 // `stage` is the draft once those with notes have been offered their seats.
-proof fn notes_come_first(round: Round, was: Deal, started: Set<Review>, stage: Deal, now: Deal) {
+proof fn notes_come_first(round: Round, was: Deal, noted: Set<Review>, stage: Deal, now: Deal) {
   require stage.required == was.required, now.required == was.required
   require now.withdrawn == was.withdrawn, only_fills(round, stage, now)
-  require every review in started {
+  require every review in noted {
     if was.holds(review.reader, review.application) { is_decided(round, was, stage, review) }
   }
 
   require every reader: Text {
     every application: Text {
       if stage.holds(reader, application) {
-        has_begun(was, started, reader, application)
+        is_pinned(was, noted, reader, application)
           or (was.holds(reader, application)
             and was.is_secure(round, Review { reader, application }))
       }
     }
   }
 
-  claim keeps_started(round, was, started, now)
+  claim keeps_noted(round, was, noted, now)
 
   prove every reader, person in round.readers {
     if person.limit is not none {
-      stage.pages_held(round, reader) <= pages_begun(round, was, started, now, reader)
+      stage.pages_held(round, reader) <= pages_pinned(round, was, noted, now, reader)
     }
   } by {
     sum_le(
       round.applications.keys(),
       name => stage.pages_of(round, reader, name),
-      name => if has_begun(was, started, reader, name) {
+      name => if is_pinned(was, noted, reader, name) {
         now.pages_of(round, reader, name)
       } else {
         0
@@ -539,12 +534,12 @@ fn Deal.is_secure(self, round: Round, review: Review) -> Bool {
 }
 
 // Returns the deal that follows `was`, keeping to the proposal as far as the rules allow. It seats
-// those who have finished, then those who have `started`, then the other holders unless it
+// those who have finished, then those whose reviews are `noted`, then the other holders unless it
 // `may_move` them, then those who are proposed, and then anyone else.
 pub fn settle(
   round: Round,
   was: Deal,
-  started: Set<Review>,
+  noted: Set<Review>,
   may_move: Bool,
   proposal: [Review],
 ) -> Deal {
@@ -555,7 +550,7 @@ pub fn settle(
   }
 
   claim if succeeds { keeps_the_rules(round, was, result) }
-  claim if succeeds { keeps_started(round, was, started, result) }
+  claim if succeeds { keeps_noted(round, was, noted, result) }
   claim if succeeds and not may_move { takes_only_surplus(round, was, result) }
 
   // In the users' terms: nobody holds an application that has a party they're connected to.
@@ -588,7 +583,7 @@ pub fn settle(
 
   // The secure ones needn't wait, and so a panel stays in the list's order, as its copies do.
   first =
-    held.filter(review => started.has(review) or (not may_move and was.is_secure(round, review)))
+    held.filter(review => noted.has(review) or (not may_move and was.is_secure(round, review)))
 
   var draft = Draft(round, was)
   draft.offer_each(round, was, first)
@@ -601,7 +596,7 @@ pub fn settle(
   draft.offer_each(round, was, all_pairings(round.readers.keys(), short))
 
   proof complete_draft(round, was, draft)
-  proof notes_come_first(round, was, started, with_notes, draft.deal)
+  proof notes_come_first(round, was, noted, with_notes, draft.deal)
   prove if not may_move { takes_only_surplus(round, was, draft.deal) } by {
     holders_come_next(round, was, with_holders, draft.deal)
   }

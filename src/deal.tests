@@ -20,8 +20,8 @@ fn finished_by(readers: [Text], required: Required) -> Deal {
   Deal { required, panels: Map.of_pairs([("choir", panel)]) }
 }
 
-fn seated(was: Deal, proposed: List<Text>, pinned: [Text] = []) -> List<Text> {
-  reviews = Set.of(pinned.map(reader => Review { reader, application: "choir" }))
+fn seated(was: Deal, proposed: List<Text>, noted: [Text] = []) -> List<Text> {
+  reviews = Set.of(noted.map(reader => Review { reader, application: "choir" }))
   now = settle(small_round(), was, reviews, true, all_pairings(proposed, ["choir"]))
   now.panels.values().flat_map(panel => panel.keys())
 }
@@ -56,15 +56,15 @@ fn held_by(readers: [Text], required: Required) -> Deal {
   Deal { required, panels: Map.of_pairs([("choir", panel)]) }
 }
 
-test "a pinned review outlasts a proposal, but not a conflict, a withdrawal or a lack of room" {
-  expect seated(held_by(["Ben", "Cy"], 2), ["Di", "Ben"], pinned: ["Cy"]) == ["Cy", "Di"]
-  expect seated(held_by(["Ada"], 1), ["Di"], pinned: ["Ada"]) == ["Di"]
-  expect seated(Deal { ..held_by(["Cy"], 1), withdrawn: ["Cy"] }, ["Di"], pinned: ["Cy"]) == ["Di"]
-  expect seated(held_by(["Ben", "Cy", "Di"], 1), ["Ben"], pinned: ["Cy", "Di"]) == ["Cy"]
+test "notes outlast a proposal, but not a conflict, a withdrawal or a surplus of readers" {
+  expect seated(held_by(["Ben", "Cy"], 2), ["Di", "Ben"], noted: ["Cy"]) == ["Cy", "Di"]
+  expect seated(held_by(["Ada"], 1), ["Di"], noted: ["Ada"]) == ["Di"]
+  expect seated(Deal { ..held_by(["Cy"], 1), withdrawn: ["Cy"] }, ["Di"], noted: ["Cy"]) == ["Di"]
+  expect seated(held_by(["Ben", "Cy", "Di"], 1), ["Ben"], noted: ["Cy", "Di"]) == ["Cy"]
 }
 
 test "notes on an application that a reader wasn't dealt don't earn them a seat" {
-  expect seated(held_by(["Ben"], 1), ["Ben"], pinned: ["Cy"]) == ["Ben"]
+  expect seated(held_by(["Ben"], 1), ["Ben"], noted: ["Cy"]) == ["Ben"]
 }
 
 // Ben held all three applications, which have 10, 20 and 30 pages. Cy has no limit.

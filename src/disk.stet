@@ -116,7 +116,7 @@ pub fn read_ledger(folder: io.Folder, round: Round) -> Ledger {
 
   ledger = load_ledger(folder)
   check_spellings(round, ledger.deal)
-  check_holders(round, ledger.deal)
+  check_holders_are_listed(round, ledger.deal)
   check_withdrawn(round, ledger.deal)
   ledger
 }
@@ -159,7 +159,7 @@ fn check_spellings(round: Round, deal: Deal) {
   }
 }
 
-fn check_holders(round: Round, deal: Deal) {
+fn check_holders_are_listed(round: Round, deal: Deal) {
   claim succeeds == lists_every_holder(round, deal)
 
   for _, panel in deal.panels {

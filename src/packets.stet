@@ -114,7 +114,7 @@ pub fn Packets.is_note(self, file: PacketFile) -> Bool {
   not is_hidden(file.path) and @is_readers_work(file)
 }
 
-pub fn Packets.started_reviews(self) -> Set<Review> {
+pub fn Packets.noted_reviews(self) -> Set<Review> {
   claim every review: Review { result.has(review) == @shows_writing(review) }
 
   Set.of(@folders.keys().filter(review => @has_notes(review)))

@@ -1,7 +1,7 @@
 // Plans the next deal: lays the round out for the search, and has the rules settle what it finds.
 import ./balance { Board, Fit, Slack, Stack }
 import ./deal {
-  Deal, Review, has_surplus, keeps_started, keeps_the_rules, settle, takes_only_surplus,
+  Deal, Review, has_surplus, keeps_noted, keeps_the_rules, settle, takes_only_surplus,
 }
 import ./round { Application, Reader, Round }
 
@@ -9,31 +9,25 @@ import ./round { Application, Reader, Round }
 pub type Aim =
   | repair(Slack)  // leave other reviews where they are, and add to few packets
   | resize         // share out a change in the required number among everyone
-  | rebalance      // move reviews that haven't been started, too
+  | rebalance      // also move reviews that are unfinished and have no notes
 
-// `started` holds the reviews that have notes.
-pub fn next_deal(round: Round, was: Deal, started: Set<Review>, aim: Aim) -> Deal {
+// `noted` holds the reviews that have notes.
+pub fn next_deal(round: Round, was: Deal, noted: Set<Review>, aim: Aim) -> Deal {
   claim if succeeds {
     result.required == was.required and result.withdrawn == was.withdrawn
   }
 
   claim if succeeds { keeps_the_rules(round, was, result) }
-  claim if succeeds { keeps_started(round, was, started, result) }
+  claim if succeeds { keeps_noted(round, was, noted, result) }
   claim if succeeds and aim is not :rebalance { takes_only_surplus(round, was, result) }
   claim if fails { has_surplus(round, was, was.required) }
 
-  settle(
-    round,
-    was,
-    started,
-    may_move: aim is :rebalance,
-    proposal: search(round, was, started, aim),
-  )
+  settle(round, was, noted, may_move: aim is :rebalance, proposal: search(round, was, noted, aim))
 }
 
-fn search(round: Round, was: Deal, started: Set<Review>, aim: Aim) -> List<Review> {
+fn search(round: Round, was: Deal, noted: Set<Review>, aim: Aim) -> List<Review> {
   readers = active_readers(round, was)
-  stacks = round.applications.map((name, _) => stack_for(round, was, started, name, readers))
+  stacks = round.applications.map((name, _) => stack_for(round, was, noted, name, readers))
   var board = Board(stacks, readers.map(reader => round.readers[reader].limit))
   if aim is :resize { board.take_back_surplus() }
   board.take_back_excess()
@@ -71,15 +65,15 @@ fn fit(reader: Reader, application: Application) -> Fit {
   if reader.knows_subject(application) { :expert } else { :generalist }
 }
 
-fn stack_for(round: Round, was: Deal, started: Set<Review>, name: Str, readers: [Text]) -> Stack {
+fn stack_for(round: Round, was: Deal, noted: Set<Review>, name: Str, readers: [Text]) -> Stack {
   application = round.applications[name]
   var holders = List<Int>(), pinned = List<Int>()
   for number, reader in readers {
     if not (was.holds(reader, name) and round.allows(reader, name)) { continue }
 
     holders.push(number)
-    is_started = started.has(Review { reader, application: name })
-    if is_started or was.has_finished(reader, name) { pinned.push(number) }
+    has_notes = noted.has(Review { reader, application: name })
+    if has_notes or was.has_finished(reader, name) { pinned.push(number) }
   }
 
   finished_by_withdrawn = was.withdrawn.count(reader => was.review_stands(round, reader, name))

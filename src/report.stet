@@ -35,11 +35,11 @@ fn reason_to_leave(round: Round, deal: Deal, reader: Str, application: Str) -> T
 }
 
 // Whether a review that left would have gone anyway, as its application needs fewer readers.
-fn is_surplus(was: Deal, started: Set<Review>, now: Deal, review: Review) -> Bool {
+fn is_surplus(was: Deal, noted: Set<Review>, now: Deal, review: Review) -> Bool {
   application = review.application
   staying = now.panels[application].count((reader, progress) => {
-    has_begun = progress is :finished or started.has(Review { reader, application })
-    was.holds(reader, application) and (has_begun or not started.has(review))
+    is_pinned = progress is :finished or noted.has(Review { reader, application })
+    was.holds(reader, application) and (is_pinned or not noted.has(review))
   })
 
   staying == now.required
@@ -49,22 +49,22 @@ fn is_surplus(was: Deal, started: Set<Review>, now: Deal, review: Review) -> Boo
 fn is_lost_to_limit(
   round: Round,
   was: Deal,
-  started: Set<Review>,
+  noted: Set<Review>,
   now: Deal,
   review: Review,
 ) -> Bool {
   Review { reader, application } = review
-  if round.readers[reader].limit is none or is_surplus(was, started, now, review) { return false }
+  if round.readers[reader].limit is none or is_surplus(was, noted, now, review) { return false }
 
   kept = now.packet(reader).filter(name => was.holds(reader, name))
   not round.has_room(kept.sum(name => round.applications[name].pages), reader, application)
 }
 
-// What enters and leaves each packet. `started` holds the reviews that have notes.
+// What enters and leaves each packet. `noted` holds the reviews that have notes.
 pub fn changes(
   round: Round,
   was: Deal,
-  started: Set<Review>,
+  noted: Set<Review>,
   now: Deal,
   is_by_hand: Bool = false,
 ) -> Text {
@@ -75,7 +75,7 @@ pub fn changes(
         "moved"
       } else if reason_to_leave(round, now, reader, name) is some(cause) {
         cause
-      } else if is_lost_to_limit(round, was, started, now, Review { reader, application: name }) {
+      } else if is_lost_to_limit(round, was, noted, now, Review { reader, application: name }) {
         "over limit"
       } else {
         ""

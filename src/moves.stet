@@ -48,7 +48,7 @@ pub fn next_deal(round: Round, was: Deal, move: Move) -> Deal {
   check_taker(round, was, move)
 
   now = moved(was, move)
-  check_holders(round, now)
+  check_reviews_may_stay(round, now)
   check_limits(round, now)
   check_seats(round, was, now)
   now
@@ -100,7 +100,7 @@ fn check_taker(round: Round, deal: Deal, move: Move) {
 // The lists may have changed since the last plan, in ways that only `deal` can put right.
 fn needs_deal(problem: Str) -> Refusal { Refusal("{problem}. Run `deal --apply` first") }
 
-fn check_holders(round: Round, deal: Deal) {
+fn check_reviews_may_stay(round: Round, deal: Deal) {
   claim succeeds == every application, panel in deal.panels {
     every reader, _ in panel {
       deal.may_ask(round, reader, application) or deal.review_stands(round, reader, application)
