@@ -1,13 +1,14 @@
 // What each command does.
 import io
-import unicode
 import ./balance { Slack }
 import ./moves { Move, moves_just }
 import ./deal {
   Deal, Progress, Required, Review, has_surplus, keeps_noted, keeps_the_rules, takes_only_surplus,
 }
 import ./disk { Ledger }
-import ./lists
+import ./names {
+  find_application, find_name, find_reader, is_listed, is_typed_as, loose_key, names_reader,
+}
 import ./packets { Delivery, PacketFile, current_digest }
 import ./plan
 import ./refusal { Refusal }
@@ -26,22 +27,6 @@ pub type Request =
 pub type Entry =
   | mark(reader: Text, applications: List<Text>, progress: Progress)
   | rejoin(reader: Text)
-
-spec fn is_typed_as(name: Str, typed: Str) -> Bool {
-  unicode.name_key(name) == unicode.name_key(typed)
-}
-
-// Failing a match that only differs in case, it's the one reader with some spelling of that name.
-spec fn names_reader(round: Round, typed: Str, reader: Text) -> Bool {
-  round.readers.has(reader)
-    and (is_typed_as(reader, typed) or every other, _ in round.readers {
-      not is_typed_as(other, typed) and (lists.key(other) == lists.key(typed)) == (other == reader)
-    })
-}
-
-spec fn is_listed(round: Round, typed: Str) -> Bool {
-  any reader, _ in round.readers { names_reader(round, typed, reader) }
-}
 
 // Those who had withdrawn still have, and they're joined by just the readers who were named.
 spec fn adds_just(round: Round, was: [Text], named: [Text], now: [Text]) -> Bool {
@@ -132,7 +117,7 @@ spec fn adds_no_spelling(was: Deal, now: Deal) -> Bool {
       if now.includes(one)
           and now.includes(other)
           and one != other
-          and lists.key(one) == lists.key(other) {
+          and loose_key(one) == loose_key(other) {
         was.includes(one) and was.includes(other)
       }
     }
@@ -141,7 +126,7 @@ spec fn adds_no_spelling(was: Deal, now: Deal) -> Bool {
 
 proof fn only_the_listed_join(round: Round, was: Deal, request: Request, now: Deal) {
   require keeps_the_rules(round, was, now), follows_request(round, was, request, now)
-  require disk.lists_nobody_twice(round, was), disk.respells_no_withdrawal(round, was)
+  require names.lists_nobody_twice(round, was), names.respells_no_withdrawal(round, was)
   claim adds_no_spelling(was, now)
 
   prove every reader: Text {
@@ -473,27 +458,4 @@ fn rejoin(round: Round, edit deal: Deal, typed_reader: Str) -> Text {
   reader = find_reader(round, typed_reader)
   deal.withdrawn.retain(name => name != reader)
   "{reader} can be dealt applications again.\n"
-}
-
-fn find_reader(round: Round, typed: Str) -> Text {
-  claim succeeds == is_listed(round, typed)
-  claim if succeeds { names_reader(round, typed, result) }
-
-  names = round.readers.keys()
-  if find_name(names, typed) is some(reader) { return reader }
-
-  alike = names.filter(name => lists.key(name) == lists.key(typed))
-  reader = alike.first() else fail Refusal("{typed} isn't in {lists.readers_file}")
-  if alike.any(other => other != reader) { fail Refusal("{typed} could be {alike.join(" or ")}") }
-
-  reader
-}
-
-fn find_application(round: Round, typed: Str) -> Text {
-  find_name(round.applications.keys(), typed)
-    else fail Refusal("{typed} isn't in {lists.applications_file}")
-}
-
-fn find_name(names: [Text], typed: Str) -> Text? {
-  names.first_where(name => unicode.name_key(name) == unicode.name_key(typed))
 }

@@ -5,12 +5,13 @@ import json { Json }
 import sha256
 import ./deal { Deal, Review }
 import ./lists
+import ./names
 import ./packets {
   Delivery, Edition, Files, Filing, Handouts, PacketFile, Packets, Place, current_editions,
   presumed_handouts,
 }
 import ./refusal { Refusal }
-import ./round { Round }
+import ./round { Round, applications_file, readers_file }
 import ./sharing { Digest, Documents, Library, ShareList, share_file }
 
 const applications_folder = "applications"
@@ -29,7 +30,7 @@ pub data Ledger {
 Ledger is Json { is_saved = true }
 
 pub fn read_round(folder: io.Folder) -> Round {
-  lists.parse_round(folder.read_text(lists.applications_file), folder.read_text(lists.readers_file))
+  lists.parse_round(folder.read_text(applications_file), folder.read_text(readers_file))
 }
 
 fn read_share_list(folder: io.Folder) -> ShareList { ShareList.parse(folder.read_text(share_file)) }
@@ -45,7 +46,7 @@ pub fn read_library(folder: io.Folder, round: Round) -> Library {
   for entry in folder.list(applications_folder) {
     is_application = entry.stat.kind is :folder | :link and not entry.name.starts_with(".")
     if is_application and not round.applications.has(entry.name) {
-      fail Refusal("{applications_folder}/{entry.name} isn't listed in {lists.applications_file}")
+      fail Refusal("{applications_folder}/{entry.name} isn't listed in {applications_file}")
     }
   }
 
@@ -85,39 +86,13 @@ fn digest_of(folder: io.Folder, path: Str) -> Digest {
   codec.hex(hash.digest())
 }
 
-spec fn lists_every_holder(round: Round, deal: Deal) -> Bool {
-  every _, panel in deal.panels {
-    every reader, _ in panel { round.readers.has(reader) }
-  }
-}
-
-pub spec fn respells_no_withdrawal(round: Round, deal: Deal) -> Bool {
-  every withdrawn in deal.withdrawn {
-    every listed, _ in round.readers {
-      if lists.key(listed) == lists.key(withdrawn) { round.readers.has(withdrawn) }
-    }
-  }
-}
-
-// Earlier releases took two spellings for two readers. A deal that has both needs both rows.
-pub spec fn lists_nobody_twice(round: Round, deal: Deal) -> Bool {
-  every first, _ in round.readers {
-    every second, _ in round.readers {
-      if first != second and lists.key(first) == lists.key(second) { deal.includes(second) }
-    }
-  }
-}
-
 pub fn read_ledger(folder: io.Folder, round: Round) -> Ledger {
-  // The rules look readers up by their exact names, so the list has to spell them as the deal does.
-  claim if succeeds { lists_every_holder(round, result.deal) }
-  claim if succeeds { respells_no_withdrawal(round, result.deal) }
-  claim if succeeds { lists_nobody_twice(round, result.deal) }
+  claim if succeeds { names.lists_every_holder(round, result.deal) }
+  claim if succeeds { names.respells_no_withdrawal(round, result.deal) }
+  claim if succeeds { names.lists_nobody_twice(round, result.deal) }
 
   ledger = load_ledger(folder)
-  check_spellings(round, ledger.deal)
-  check_holders_are_listed(round, ledger.deal)
-  check_withdrawn(round, ledger.deal)
+  names.check_readers(round, ledger.deal)
   ledger
 }
 
@@ -134,60 +109,6 @@ fn load_ledger(folder: io.Folder) -> Ledger {
   }
 
   json.decode_saved<Ledger>(saved) catch e { fail Refusal("{ledger_file} is damaged: {e}") }
-}
-
-fn check_spellings(round: Round, deal: Deal) {
-  claim succeeds == lists_nobody_twice(round, deal)
-
-  keys = Map.of(round.readers.keys(), name => (name, lists.key(name)))
-  prove every name, _ in round.readers { keys.get(name) == lists.key(name) }
-  for first, first_key in keys {
-    invariant every done, done_key in keys {
-      _rest.has(done) or every other, other_key in keys {
-        if done != other and done_key == other_key { deal.includes(other) }
-      }
-    }
-
-    for second, second_key in keys {
-      if first_key == second_key and first != second and not deal.includes(second) {
-        fail Refusal(
-          "{lists.readers_file}: {first} is listed twice, the second time as {second}. "
-            + "Merge that row into {first}'s, or add to its name if they're two people"
-        )
-      }
-    }
-  }
-}
-
-fn check_holders_are_listed(round: Round, deal: Deal) {
-  claim succeeds == lists_every_holder(round, deal)
-
-  for _, panel in deal.panels {
-    for reader, _ in panel {
-      if not round.readers.has(reader) {
-        fail Refusal(
-          "{reader} has a packet, and so has to stay in {lists.readers_file}, even to withdraw"
-        )
-      }
-    }
-  }
-}
-
-fn check_withdrawn(round: Round, deal: Deal) {
-  claim succeeds == respells_no_withdrawal(round, deal)
-
-  for withdrawn in deal.withdrawn {
-    if round.readers.has(withdrawn) { continue }
-
-    for listed, _ in round.readers {
-      if lists.key(listed) == lists.key(withdrawn) {
-        fail Refusal(
-          "{withdrawn} withdrew, and has to keep that spelling in {lists.readers_file}, "
-            + "where {listed} would count as a new reader"
-        )
-      }
-    }
-  }
 }
 
 pub fn save_ledger(folder: io.Folder, ledger: Ledger) {

@@ -1,12 +1,9 @@
 // Reads the two lists that the staff keep, applications.csv and readers.csv.
 import csv
-import text_search
 import unicode
+import ./names { first_repeat, loose_key, words }
 import ./refusal { Refusal }
-import ./round { Application, Limit, Pages, Party, Reader, Round }
-
-pub const applications_file = "applications.csv"
-pub const readers_file = "readers.csv"
+import ./round { Application, Limit, Pages, Party, Reader, Round, applications_file, readers_file }
 
 // `place` is the file and the line, for messages. `cells` are by column.
 data Row { place: Text, name: Text, cells: Map<Text, Text> }
@@ -34,22 +31,6 @@ pub fn parse_round(applications_text: Str, readers_text: Str) -> Round {
   Round { applications, readers: parse_readers(reader_rows(readers_text), applications) }
 }
 
-// Names match whatever their case, accents, spacing and punctuation. A conflict that's missed does
-// more harm than one that's imagined.
-pub fn key(name: Str) -> Text { words(name).join("") }
-
-// A word ends at a space or at punctuation. An invisible mark, such as a soft hyphen, is skipped.
-fn words(name: Str) -> List<Text> {
-  var spaced = ""
-  for c in text_search.fold(name.replace("&", " and ")).chars {
-    if unicode.is_default_ignorable(c) { continue }
-
-    spaced.push_char(if c.is_space() or unicode.is_punctuation_or_symbol(c) { ' ' } else { c })
-  }
-
-  spaced.words().map(word => "{word}")
-}
-
 // What would be the items, if these commas were semicolons.
 fn parts(item: Str) -> List<Text> {
   item.split(',').filter(part => not unicode.trim(part).is_empty()).map(part => "{part}")
@@ -58,7 +39,7 @@ fn parts(item: Str) -> List<Text> {
 fn is_bare_question_mark(text: Str) -> Bool { unicode.trim(text.replace("?", "")).is_empty() }
 
 fn part_keys(connection: Str) -> List<Text> {
-  parts(connection).filter(part => not is_bare_question_mark(part)).map(part => key(part))
+  parts(connection).filter(part => not is_bare_question_mark(part)).map(part => loose_key(part))
 }
 
 fn application_rows(text: Str) -> List<Row> {
@@ -66,7 +47,7 @@ fn application_rows(text: Str) -> List<Row> {
 }
 
 spec fn has_every_party(row: Row, application: Application) -> Bool {
-  application.parties.has([key(row.name)])
+  application.parties.has([loose_key(row.name)])
     and every party in row.items("parties") { application.parties.has(parse_party(party)) }
 }
 
@@ -89,7 +70,7 @@ fn parse_applications(rows: [Row]) -> Map<Text, Application> {
     applications[row.name] = Application {
       pages,
       subjects: row.subjects(),
-      parties: row.items("parties").map(party => parse_party(party)) + [[key(row.name)]],
+      parties: row.items("parties").map(party => parse_party(party)) + [[loose_key(row.name)]],
     }
   }
 
@@ -145,7 +126,7 @@ fn parse_reader(row: Row, applications: Map<Text, Application>) -> Reader {
   connections = row.connections()
   reader = Reader {
     subjects: row.subjects(),
-    connections: connections.map(connection => key(connection)),
+    connections: connections.map(connection => loose_key(connection)),
     limit: row.limit(),
   }
 
@@ -158,7 +139,7 @@ fn parse_reader(row: Row, applications: Map<Text, Application>) -> Reader {
     }
 
     // A misspelled connection would otherwise hide a conflict.
-    if not connection.ends_with("?") and not names_any(key(connection), applications) {
+    if not connection.ends_with("?") and not names_any(loose_key(connection), applications) {
       fail row.refusal(
         "the connection \"{connection}\" matches no application or party. Check its spelling, "
           + "and put semicolons between names. "
@@ -175,7 +156,7 @@ fn names_any(connection: Str, applications: Map<Text, Application>) -> Bool {
 }
 
 spec fn may_name(connection: Text, application: Application) -> Bool {
-  application.is_named_by(key(connection))
+  application.is_named_by(loose_key(connection))
     or any part in part_keys(connection) { application.is_named_by(part) }
 }
 
@@ -228,7 +209,7 @@ fn Row.items(self, column: Str) -> List<Text> {
 }
 
 fn Row.subjects(self) -> List<Text> {
-  @items("subjects").flat_map(item => parts(item)).map(subject => key(subject))
+  @items("subjects").flat_map(item => parts(item)).map(subject => loose_key(subject))
 }
 
 // A question mark that has no name is a placeholder if it's alone, and is ignored beside others.
@@ -269,13 +250,10 @@ fn parse_rows(
     fail Refusal("{file}, line {e.line}: {e.kind.message()}")
   }
 
-  var seen = Set<Text>()
+  repeat = first_repeat(rows.map(row => row.name))
   for at, row in rows {
-    invariant every earlier in rows[..at] { seen.has(unicode.name_key(earlier.name)) }
-    invariant rows[..at].all_distinct(earlier => earlier.name)
-
     if not is_folder_name(row.name) { fail row.refusal("\"{row.name}\" can't be a folder's name") }
-    if not seen.add(unicode.name_key(row.name)) { fail row.refusal("{row.name} is listed twice") }
+    if repeat == at { fail row.refusal("{row.name} is listed twice") }
   }
 
   rows

@@ -271,7 +271,7 @@ test "both lists keep every subject, whatever separates them" (groups: List<Name
   round = parsed("choir,9,\"{cell}\",", "Ada,\"{cell}\",")
 
   subjects = groups.flat_map(names => names.filter(name => name != :nobody))
-  expected = subjects.map(subject => key(subject.listed))
+  expected = subjects.map(subject => loose_key(subject.listed))
   expect round.applications["choir"].subjects == expected
   expect round.readers["Ada"].subjects == expected
 }

@@ -1,5 +1,8 @@
 // What the foundation says about a round of grants: the applications and the readers.
 
+pub const applications_file = "applications.csv"
+pub const readers_file = "readers.csv"
+
 pub type Pages = Int where 1 <= it <= 1_000_000
 
 // The most pages that a reader will take, finished reviews included.
