@@ -1,9 +1,10 @@
 // Reads the two lists that the staff keep, applications.csv and readers.csv.
 import csv
 import unicode
-import ./names { first_repeat, loose_key, words }
+import ./connections { comma_parts, declared, may_name, objection, parse_party }
+import ./names { first_repeat, loose_key }
 import ./refusal { Refusal }
-import ./round { Application, Limit, Pages, Party, Reader, Round, applications_file, readers_file }
+import ./round { Application, Limit, Pages, Reader, Round, applications_file, readers_file }
 
 // `place` is the file and the line, for messages. `cells` are by column.
 data Row { place: Text, name: Text, cells: Map<Text, Text> }
@@ -29,17 +30,6 @@ pub fn parse_round(applications_text: Str, readers_text: Str) -> Round {
 
   applications = parse_applications(application_rows(applications_text))
   Round { applications, readers: parse_readers(reader_rows(readers_text), applications) }
-}
-
-// What would be the items, if these commas were semicolons.
-fn parts(item: Str) -> List<Text> {
-  item.split(',').filter(part => not unicode.trim(part).is_empty()).map(part => "{part}")
-}
-
-fn is_bare_question_mark(text: Str) -> Bool { unicode.trim(text.replace("?", "")).is_empty() }
-
-fn part_keys(connection: Str) -> List<Text> {
-  parts(connection).filter(part => not is_bare_question_mark(part)).map(part => loose_key(part))
 }
 
 fn application_rows(text: Str) -> List<Row> {
@@ -75,14 +65,6 @@ fn parse_applications(rows: [Row]) -> Map<Text, Application> {
   }
 
   applications
-}
-
-// A placeholder such as `-` is a name like any other, even among commas. Its one word is empty.
-fn parse_party(party: Str) -> Party {
-  parts(party).flat_map(part => {
-    found = words(part)
-    if found.is_empty() { [""] } else { found }
-  })
 }
 
 fn parse_pages(cell: Str) -> Pages? { Pages.of(try cell.to_int()) }
@@ -131,55 +113,10 @@ fn parse_reader(row: Row, applications: Map<Text, Application>) -> Reader {
   }
 
   for connection in connections {
-    if hidden_conflict(connection, reader, applications) is some(application) {
-      fail row.refusal(
-        "the connection \"{connection}\" has a comma that may hide a conflict with {application}. "
-          + "Put semicolons between names, or leave out the comma if it's one name"
-      )
-    }
-
-    // A misspelled connection would otherwise hide a conflict.
-    if not connection.ends_with("?") and not names_any(loose_key(connection), applications) {
-      fail row.refusal(
-        "the connection \"{connection}\" matches no application or party. Check its spelling, "
-          + "and put semicolons between names. "
-          + "Write \"{connection}?\" if it may have no part in this round"
-      )
-    }
+    if objection(connection, reader, applications) is some(problem) { fail row.refusal(problem) }
   }
 
   reader
-}
-
-fn names_any(connection: Str, applications: Map<Text, Application>) -> Bool {
-  applications.any((_, application) => application.is_named_by(connection))
-}
-
-spec fn may_name(connection: Text, application: Application) -> Bool {
-  application.is_named_by(loose_key(connection))
-    or any part in part_keys(connection) { application.is_named_by(part) }
-}
-
-// Names an application that the reader may read, but couldn't if this connection's commas were
-// semicolons.
-fn hidden_conflict(connection: Str, reader: Reader, applications: Map<Text, Application>) -> Text? {
-  claim if result is none {
-    every _, application in applications {
-      every part in part_keys(connection) {
-        if application.is_named_by(part) { reader.has_conflict(application) }
-      }
-    }
-  }
-
-  new_parts = part_keys(connection).filter(part => not reader.connections.has(part))
-  if new_parts.is_empty() { return none }
-
-  by_parts = Reader { connections: new_parts }
-  for name, application in applications {
-    if by_parts.has_conflict(application) and not reader.has_conflict(application) { return name }
-  }
-
-  none
 }
 
 fn Row.refusal(self, problem: Str) -> Refusal { Refusal("{@place}: {problem}") }
@@ -209,15 +146,10 @@ fn Row.items(self, column: Str) -> List<Text> {
 }
 
 fn Row.subjects(self) -> List<Text> {
-  @items("subjects").flat_map(item => parts(item)).map(subject => loose_key(subject))
+  @items("subjects").flat_map(item => comma_parts(item)).map(subject => loose_key(subject))
 }
 
-// A question mark that has no name is a placeholder if it's alone, and is ignored beside others.
-fn Row.connections(self) -> List<Text> {
-  items = @items("connections")
-  named = items.filter(item => not is_bare_question_mark(item))
-  if named.is_empty() { items } else { named }
-}
+fn Row.connections(self) -> List<Text> { declared(@items("connections")) }
 
 fn Row.limit(self) -> Limit? {
   cell = @cells["limit"]
