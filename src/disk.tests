@@ -2,8 +2,8 @@
 // each command by the files before and after it.
 import file_details
 import system { FakeDisk }
-import ./commands { Request }
-import ./deal { TooManyFinished }
+import ./commands
+import ./requests { Request }
 
 with Fs, Disk, FileInfo, FileControl = FakeDisk.new()
 

@@ -1,5 +1,8 @@
 // Plays out generated rounds, and checks each plan against the rules as the spec words them.
-import ./deal { Review, TooManyFinished }
+import ./deal { Progress, TooManyFinished }
+import ./entries
+import ./refusal { Refusal }
+import ./report
 import ./round { Application, Limit, Pages, Reader }
 
 type ReaderNumber = Int where 0 <= it < 5
@@ -54,7 +57,7 @@ fn World.play(edit self, event: Event) {
     :finish(r, a) => @record("r{r}", "a{a}", :finished)
     :reopen(r, a) => @record("r{r}", "a{a}", :unfinished)
     :rejoin(r) => {
-      _ = rejoin(@round, edit @deal, "R{r}")
+      _ = entries.record(@round, edit @deal, :rejoin("R{r}"))
       expect not @deal.withdrawn.has("r{r}")
     }
     :withdraw(r, slack) => {
@@ -71,7 +74,7 @@ fn World.play(edit self, event: Event) {
 fn World.record(edit self, reader: Str, application: Str, progress: Progress) {
   is_valid = @deal.holds(reader, application)
     and (progress is :unfinished or @round.allows(reader, application))
-  _ = mark(@round, edit @deal, reader, [application], progress) catch _ {
+  _ = entries.record(@round, edit @deal, :mark(reader, [application], progress)) catch _ {
     expect not is_valid
     return
   }
