@@ -1,5 +1,6 @@
 // What each command reads, saves and copies, and in what order.
 import io
+import ./change { Change }
 import ./deal { keeps_noted, keeps_the_rules, takes_only_surplus }
 import ./disk { Ledger }
 import ./entries { Entry, follows_entry, moves_nothing }
@@ -151,7 +152,7 @@ pub fn redeal(path: Path, request: Request, applies: Bool) -> Outcome {
 
   to_check = packets.hiding_places(newly_barred, filing) + packets.barred_folders(round, filing)
   text = report.join([
-    report.changes(round, was, noted, now, is_by_hand: request is :move(_, _, _)),
+    report.changes(round, Change { request, was, noted, now }),
     report.documents(library),
     report.documents_in_common(library),
     report.conflicts(round),

@@ -92,6 +92,22 @@ pub fn Deal.may_ask(self, round: Round, reader: Str, application: Str) -> Bool {
   round.allows(reader, application) and not @withdrawn.has(reader)
 }
 
+// The readers who may be asked to join this application's panel, and either have room for it beside
+// their `loads` or have none.
+pub fn Deal.candidates(
+  self,
+  round: Round,
+  loads: Map<Text, Int>,
+  application: Str,
+  has_room: Bool,
+) -> List<Text> {
+  round.readers.keys().filter(reader => {
+    round.has_room(loads[reader], reader, application) == has_room
+      and not @holds(reader, application)
+      and @may_ask(round, reader, application)
+  })
+}
+
 // A finished review stands even if its reader withdraws. Only a conflict voids it.
 pub fn Deal.review_stands(self, round: Round, reader: Str, application: Str) -> Bool {
   @has_finished(reader, application) and round.allows(reader, application)

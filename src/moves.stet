@@ -134,10 +134,11 @@ fn check_seats(round: Round, was: Deal, now: Deal) {
     if count > now.required { fail needs_deal("{application} has too many readers") }
     if count == now.required { continue }
 
-    spare = spare_readers(round, now, loads, application)
+    spare = now.candidates(round, loads, application, has_room: true)
     reader = spare.first() else continue
     prove not has_enough_readers(round, now)
-    if spare_readers(round, was, was.loads(round), application).any(name => spare.has(name)) {
+    spare_before = was.candidates(round, was.loads(round), application, has_room: true)
+    if spare_before.any(name => spare.has(name)) {
       fail needs_deal("{application} is short of readers, and someone has room for it")
     }
 
@@ -146,13 +147,4 @@ fn check_seats(round: Round, was: Deal, now: Deal) {
         + "If {reader} shouldn't take it, lower their limit first"
     )
   }
-}
-
-// Those who could be added to this application's readers.
-fn spare_readers(round: Round, deal: Deal, loads: Map<Text, Int>, application: Str) -> List<Text> {
-  round.readers.keys().filter(reader => {
-    round.has_room(loads[reader], reader, application)
-      and not deal.holds(reader, application)
-      and deal.may_ask(round, reader, application)
-  })
 }

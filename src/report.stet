@@ -1,9 +1,10 @@
 // The sections of what the commands print. One that has nothing to say is empty.
 import unicode
+import ./change { Change, Reason, must_leave }
 import ./deal { Deal, Review }
 import ./disk { aside_folder, packets_folder }
 import ./packets { Delivery, Edition, Filing, PacketFile, Packets, Stray, current_editions }
-import ./round { Round }
+import ./round { Application, Round }
 import ./sharing { Digest, Library, empty_digest }
 
 pub fn join(sections: [Text]) -> Text { sections.filter(text => not text.is_empty()).join("\n") }
@@ -26,62 +27,23 @@ fn page_count(round: Round, application: Str) -> Text {
   }
 }
 
-// Why this reader can't keep the application, or none if they can.
-fn reason_to_leave(round: Round, deal: Deal, reader: Str, application: Str) -> Text? {
-  if not round.applications.has(application) { return "no longer listed" }
-  if not round.allows(reader, application) { return "conflict" }
-  if deal.withdrawn.has(reader) and not deal.has_finished(reader, application) { return "withdrew" }
-  none
+table label(reason: Reason) -> Str {
+  :moved                  => "moved"
+  :unlisted               => "no longer listed"
+  :conflict               => "conflict"
+  :withdrew               => "withdrew"
+  :over_limit             => "over limit"
+  :surplus or :rebalanced => ""
 }
 
-// Whether a review that left would have gone anyway, as its application needs fewer readers.
-fn is_surplus(was: Deal, noted: Set<Review>, now: Deal, review: Review) -> Bool {
-  application = review.application
-  staying = now.panels[application].count((reader, progress) => {
-    is_pinned = progress is :finished or noted.has(Review { reader, application })
-    was.holds(reader, application) and (is_pinned or not noted.has(review))
-  })
-
-  staying == now.required
-}
-
-// Whether a review that left, though its reader may read it, doesn't fit beside those that stay.
-fn is_lost_to_limit(
-  round: Round,
-  was: Deal,
-  noted: Set<Review>,
-  now: Deal,
-  review: Review,
-) -> Bool {
-  Review { reader, application } = review
-  if round.readers[reader].limit is none or is_surplus(was, noted, now, review) { return false }
-
-  kept = now.packet(reader).filter(name => was.holds(reader, name))
-  not round.has_room(kept.sum(name => round.applications[name].pages), reader, application)
-}
-
-// What enters and leaves each packet. `noted` holds the reviews that have notes.
-pub fn changes(
-  round: Round,
-  was: Deal,
-  noted: Set<Review>,
-  now: Deal,
-  is_by_hand: Bool = false,
-) -> Text {
+// What enters and leaves each packet.
+pub fn changes(round: Round, change: Change) -> Text {
+  Change { was, now, .. } = change
   var rows = List<List<Text>>()
   for reader, _ in round.readers {
     for name in was.packet(reader).filter(name => not now.holds(reader, name)) {
-      reason = if is_by_hand {
-        "moved"
-      } else if reason_to_leave(round, now, reader, name) is some(cause) {
-        cause
-      } else if is_lost_to_limit(round, was, noted, now, Review { reader, application: name }) {
-        "over limit"
-      } else {
-        ""
-      }
-
-      rows.push([reader, "- {name}", page_count(round, name), reason])
+      reason = change.reason_for(round, Review { reader, application: name })
+      rows.push([reader, "- {name}", page_count(round, name), label(reason)])
     }
 
     for name in now.packet(reader).filter(name => not was.holds(reader, name)) {
@@ -95,30 +57,39 @@ pub fn changes(
   section("Changes to {packets.with_noun("packet", "packets")}", rows, [:left, :left, :right])
 }
 
+table LoadColumn | heading: Str        | alignment: unicode.Align {
+  reader         | "Reader"            | :left
+  pages          | "Pages"             | :right
+  limit          | "Limit"             | :right
+  applications   | "Applications"      | :right
+  in_subjects    | "In their subjects" | :right
+  finished       | "Finished"          | :right
+  withdrew       | ""                  | :left
+}
+
+fn LoadColumn.cell(self, round: Round, deal: Deal, name: Str, held: [Application]) -> Text {
+  reader = round.readers[name]
+  match self {
+    :reader => name
+    :pages => "{deal.load(round, name)}"
+    :limit => if reader.limit is some(limit) { "{limit}" } else { "-" }
+    :applications => "{held.size}"
+    :in_subjects => "{held.count(application => reader.knows_subject(application))}"
+    :finished => "{deal.finished_count(name)}"
+    :withdrew => if deal.withdrawn.has(name) { "withdrew" } else { "" }
+  }
+}
+
 pub fn loads(round: Round, deal: Deal) -> Text {
-  limit_column = 2
-  var rows: List<List<Text>> = [
-    ["Reader", "Pages", "Limit", "Applications", "In their subjects", "Finished"],
-  ]
-  for name, reader in round.readers {
+  has_limits = round.readers.any((_, reader) => reader.limit is not none)
+  columns = LoadColumn.all.filter(column => has_limits or column is not :limit)
+  var rows: List<List<Text>> = [columns.map(column => "{column.heading}")]
+  for name, _ in round.readers {
     held = round.applications.filter((application, _) => deal.holds(name, application)).values()
-    rows.push([
-      name,
-      "{deal.load(round, name)}",
-      if reader.limit is some(limit) { "{limit}" } else { "-" },
-      "{held.size}",
-      "{held.count(application => reader.knows_subject(application))}",
-      "{deal.finished_count(name)}",
-      if deal.withdrawn.has(name) { "withdrew" } else { "" },
-    ])
+    rows.push(columns.map(column => column.cell(round, deal, name, held)))
   }
 
-  if round.readers.any((_, reader) => reader.limit is not none) {
-    return section("Packets", rows, [:left, :right, :right, :right, :right, :right])
-  }
-
-  for edit row in rows { _ = row.remove(limit_column) }
-  section("Packets", rows, [:left, :right, :right, :right, :right])
+  section("Packets", rows, columns.map(column => column.alignment))
 }
 
 // Lets the staff check that each declared connection was understood.
@@ -169,12 +140,7 @@ pub fn shortages(round: Round, deal: Deal) -> Text {
   pages = deal.loads(round)
   var rows = List<List<Text>>()
   for name in deal.short_applications(round) {
-    kept_out = round.readers.keys().filter(reader => {
-      not round.has_room(pages[reader], reader, name)
-        and not deal.holds(reader, name)
-        and deal.may_ask(round, reader, name)
-    })
-
+    kept_out = deal.candidates(round, pages, name, has_room: false)
     rows.push([
       name,
       "has {deal.reader_count(name)} of {deal.required.with_noun("reader", "readers")}",
@@ -292,8 +258,8 @@ pub fn overdue_removals(round: Round, deal: Deal) -> Text {
     }
 
     for application in deal.packet(reader) {
-      reason = reason_to_leave(round, deal, reader, application) else continue
-      rows.push([reader, application, reason])
+      reason = must_leave(round, deal, reader, application) else continue
+      rows.push([reader, application, label(reason)])
     }
   }
 

@@ -1,4 +1,5 @@
 // Plays out generated rounds, and checks each plan against the rules as the spec words them.
+import ./change { Change }
 import ./deal { Progress, TooManyFinished }
 import ./entries
 import ./refusal { Refusal }
@@ -98,7 +99,7 @@ fn World.carry_out(edit self, request: Request) {
     expect @is_within_limit(reader, held) or held.all(name => now.has_finished(reader, name))
   }
 
-  if now.required >= @deal.required { @check_reasons(now) }
+  if now.required >= @deal.required { @check_reasons(request, now) }
 
   // A command is run again after a crash, and then has to arrive at the same deal.
   expect plan_request(@round, now, @noted, request) == now
@@ -183,9 +184,9 @@ fn World.could_stay(self, now: Deal, reader: Str, application: Text) -> Bool {
 }
 
 // The plan blames a limit for just the reviews that had no other reason to leave, and didn't fit.
-fn World.check_reasons(self, now: Deal) {
-  printed =
-    report.changes(@round, @deal, @noted, now).lines().map(line => line.words().list().join(" "))
+fn World.check_reasons(self, request: Request, now: Deal) {
+  change = Change { request, was: @deal, noted: @noted, now }
+  printed = report.changes(@round, change).lines().map(line => line.words().list().join(" "))
   for reader, _ in @round.readers {
     for name in @deal.packet(reader).filter(name => not now.holds(reader, name)) {
       line =
