@@ -4,7 +4,7 @@ import ./change { Change }
 import ./deal { keeps_noted, keeps_the_rules, takes_only_surplus }
 import ./disk { Ledger }
 import ./entries { Entry, follows_entry, moves_nothing }
-import ./packets { Delivery, PacketFile, current_digest }
+import ./packets { Delivery, Place, current_digest, saved_handouts }
 import ./refusal { Refusal }
 import ./report
 import ./requests { Request, adds_no_spelling, follows_request, only_the_listed_join, plan_request }
@@ -57,10 +57,14 @@ pub fn redeal(path: Path, request: Request, applies: Bool) -> Outcome {
       and saved.handouts is some(handouts)
       and every given, handout in handouts {
         handout.digest is none
-          or found.handout(given) == handout
-          or (disk.copy_in(document: handout.document, file: given) returned true
+          or found.handout(Place.inside(given.review, given.path)) == handout
+          or (disk.copy_in(delivery: Delivery {
+            review: given.review,
+            document: handout.document,
+            name: given.path,
+          }) returned true
             and handout.digest
-              == current_digest(PacketFile { ..given, path: handout.document }, documents))
+              == current_digest(Place.inside(given.review, handout.document), documents))
       }
   }
 
@@ -76,19 +80,19 @@ pub fn redeal(path: Path, request: Request, applies: Bool) -> Outcome {
       }
   }
 
-  claim before disk.copy_in(_, _, file, _) {
+  claim before disk.copy_in(_, delivery, _) {
     last disk.read_round returned listed
-      and listed.allows(file.review.reader, file.review.application)
+      and listed.allows(delivery.review.reader, delivery.review.application)
   }
 
   // Each copy is of a document that share.txt lists, for a reader who holds it in the saved deal.
-  claim before disk.copy_in(_, document, _, _) {
-    last disk.read_share_list returned share_list and share_list.shares(document)
+  claim before disk.copy_in(_, delivery, _) {
+    last disk.read_share_list returned share_list and share_list.shares(delivery.document)
   }
 
-  claim before disk.copy_in(_, _, file, _) {
+  claim before disk.copy_in(_, delivery, _) {
     last disk.save_ledger(_, saved) returned _
-      and saved.deal.holds(file.review.reader, file.review.application)
+      and saved.deal.holds(delivery.review.reader, delivery.review.application)
   }
 
   // If it succeeds, each folder that was found in a packet where it's barred has been moved out.
@@ -96,8 +100,10 @@ pub fn redeal(path: Path, request: Request, applies: Bool) -> Outcome {
   claim before disk.carry_out(_, planned, _) {
     last disk.read_round returned listed
       and last disk.read_packets returned found
-      and every review, _ in found.folders {
-        listed.allows(review.reader, review.application) or planned.folders_out.has(review)
+      and every place, _ in found.items {
+        if found.is_review_folder(place) {
+          listed.allows(place.reader, place.top) or planned.removals.has(place)
+        }
       }
   }
 
@@ -131,7 +137,7 @@ pub fn redeal(path: Path, request: Request, applies: Bool) -> Outcome {
     begun = Ledger {
       deal: now,
       editions: packets.editions,
-      handouts: packets.handouts_during(filing),
+      handouts: saved_handouts(packets.handouts_during(filing)),
       newly_barred,
     }
 
@@ -140,7 +146,7 @@ pub fn redeal(path: Path, request: Request, applies: Bool) -> Outcome {
       blocked = disk.carry_out(folder, filing, library)
       done = Ledger {
         ..begun,
-        handouts: packets.handouts_after(filing, blocked, library),
+        handouts: saved_handouts(packets.handouts_after(filing, blocked, library)),
         newly_barred: [],
       }
 
@@ -157,8 +163,8 @@ pub fn redeal(path: Path, request: Request, applies: Bool) -> Outcome {
     report.documents_in_common(library),
     report.conflicts(round),
     report.loads(round, now),
-    report.set_aside(filing, packets),
-    report.strays(filing.strays_out),
+    report.set_aside(filing, packets, noted),
+    report.strays(filing),
     report.second_copies(round, filing.copies),
     report.shortages(round, now),
     report.blocked_copies(blocked),
@@ -202,7 +208,7 @@ pub fn status(path: Path) -> Outcome {
   ])
   to_check = packets.barred_folders(round, filing)
   text = report.join([
-    report.reviews(round, deal, packets),
+    report.reviews(round, deal, packets.noted_reviews()),
     report.loads(round, deal),
     problems,
     report.check_by_hand(to_check),

@@ -3,12 +3,12 @@ import codec
 import io
 import json { Json }
 import sha256
-import ./deal { Deal, Review }
+import ./deal { Deal }
 import ./lists
 import ./names
 import ./packets {
-  Delivery, Edition, Files, Filing, Handouts, PacketFile, Packets, Place, current_editions,
-  presumed_handouts,
+  Delivery, Edition, Filing, Item, Packets, Place, Removal, SavedHandouts, current_editions,
+  presumed_handouts, restored_handouts,
 }
 import ./refusal { Refusal }
 import ./round { Round, applications_file, readers_file }
@@ -23,8 +23,8 @@ pub const aside_folder = "set-aside"
 pub data Ledger {
   deal: Deal,
   editions: Set<Edition>,
-  handouts: Handouts? = none,     // Earlier releases didn't record them.
-  newly_barred: List<Text> = [],  // those who lost a review to a conflict, until it's filed
+  handouts: SavedHandouts? = none,  // Earlier releases didn't record them.
+  newly_barred: List<Text> = [],    // those who lost a review to a conflict, until it's filed
 }
 
 Ledger is Json { is_saved = true }
@@ -118,48 +118,27 @@ pub fn save_ledger(folder: io.Folder, ledger: Ledger) {
   folder.save(ledger_file, json.pretty(json.encode(ledger)) + "\n")
 }
 
-fn review_folder(review: Review) -> Text { "{packets_folder}/{review.reader}/{review.application}" }
+fn path_of(place: Place) -> Text { "{packets_folder}/{place.reader}/{place.path()}" }
 
-// A review's folder is one that's named for an application, past or present.
 pub fn read_packets(folder: io.Folder, round: Round, ledger: Ledger, library: Library) -> Packets {
   claim if succeeds {
     every edition in ledger.editions { result.editions.has(edition) }
   }
 
-  editions = ledger.editions.union(current_editions(library))
-  applications = Set.of(editions.map(edition => edition.application))
-  var folders = Map<Review, Files>(), subfolders = Set<PacketFile>()
-  var elsewhere = Map<Place, Digest?>(), extras = List<Place>()
+  var packets = Packets(ledger.editions.union(current_editions(library)))
   readers = Set.of(round.readers.keys() + ledger.deal.withdrawn)
   for reader in readers {
-    entries = folder.list("{packets_folder}/{reader}") catch io.Error { reason: :missing, .. } {
-      continue
-    }
-
-    for entry in entries {
-      is_application = applications.has(entry.name)
-      if not is_application or entry.stat.kind is not :folder {
-        extras.push(Place { reader, path: entry.name })
-      }
-
-      if not is_application { continue }
-
-      review = Review { reader, application: entry.name }
-      if entry.stat.kind is :folder {
-        folders[review] = read_files(folder, review, edit subfolders)
-      }
-
-      if entry.stat.kind is :link { folders[review] = Map.of_pairs([("", none)]) }
-    }
-
-    for path, digest in read_rest(folder, "{packets_folder}/{reader}", applications) {
-      elsewhere[Place { reader, path }] = digest
-    }
+    read_packet(folder, reader, packets.applications, edit packets.items)
   }
 
-  handouts = ledger.handouts else presumed_handouts(ledger.deal, ledger.editions)
-  unknown_packets = packet_names(folder).filter(name => not readers.has(name))
-  Packets { folders, subfolders, elsewhere, extras, unknown_packets, editions, handouts }
+  packets.unknown_packets = packet_names(folder).filter(name => not readers.has(name))
+  packets.handouts = if ledger.handouts is some(saved) {
+    restored_handouts(saved)
+  } else {
+    presumed_handouts(ledger.deal, ledger.editions)
+  }
+
+  packets
 }
 
 fn packet_names(folder: io.Folder) -> List<Text> {
@@ -167,86 +146,79 @@ fn packet_names(folder: io.Folder) -> List<Text> {
   entries.filter(entry => entry.stat.kind is :folder).map(entry => entry.name)
 }
 
-// The rest of a packet is its reader's business, so what they keep private there, or remove as it's
-// read, doesn't stop a run. A private file has no digest. A private folder may hold anything, and
-// counts as holding one such file, whose name is empty.
-fn read_rest(folder: io.Folder, packet: Str, applications: Set<Text>) -> Files {
-  var files: Files = Map()
-  entries = folder.walk(packet, below => not applications.has(below), on_failure: (below, e) => {
+fn read_packet(
+  folder: io.Folder,
+  reader: Str,
+  applications: Set<Text>,
+  edit items: Map<Place, Item>,
+) {
+  entries = folder.list("{packets_folder}/{reader}") catch io.Error { reason: :missing, .. } {
+    return
+  }
+
+  for top in entries.filter(entry => entry.stat.kind is :folder and applications.has(entry.name)) {
+    path = "{packets_folder}/{reader}/{top.name}"
+    for entry in folder.walk(path, _ => true) {
+      items[Place { reader, top: top.name, below: entry.name }] = read_item(folder, path, entry)
+    }
+  }
+
+  read_rest(folder, reader, applications, edit items)
+}
+
+// What isn't inside a review's folder is its reader's business, so what they keep private there, or
+// remove as it's read, doesn't stop a run.
+fn read_rest(
+  folder: io.Folder,
+  reader: Str,
+  applications: Set<Text>,
+  edit items: Map<Place, Item>,
+) {
+  packet = "{packets_folder}/{reader}"
+  var private_folders = List<Text>()
+  entries = folder.walk(packet, path => not applications.has(path), on_failure: (path, e) => {
     if e.reason is not :denied { fail e }
-    files["{below}/"] = none
+    private_folders.push(path)
   })
 
   for entry in entries {
-    if entry.stat.kind is :folder { continue }
-
-    files[entry.name] = none
-    if entry.stat.kind is not :file { continue }
-
-    digest = digest_of(folder, "{packet}/{entry.name}") catch io.Error {
-      reason: :denied | :missing,
-      ..,
-    } {
-      continue
+    item = read_item(folder, packet, entry) catch io.Error { reason: :denied | :missing, .. } {
+      Item.unreadable_file
     }
 
-    files[entry.name] = digest
+    items[Place.at(reader, entry.name)] = item
   }
 
-  files
+  for path in private_folders { items[Place.at(reader, path)] = :unreadable_folder }
 }
 
-fn read_files(folder: io.Folder, review: Review, edit subfolders: Set<PacketFile>) -> Files {
-  top = review_folder(review)
-  var files: Files = Map()
-  for entry in folder.walk(top, _ => true) {
-    if entry.stat.kind is :folder {
-      subfolders.add(PacketFile { review, path: entry.name })
-      continue
-    }
-
-    files[entry.name] = if entry.stat.kind is :file {
-      digest_of(folder, "{top}/{entry.name}")
-    } else {
-      none
-    }
+fn read_item(folder: io.Folder, parent: Str, entry: io.Entry) -> Item {
+  match entry.stat.kind {
+    :file => :file(digest_of(folder, "{parent}/{entry.name}"))
+    :folder => :folder
+    :link => :link
+    else => :unreadable_file
   }
-
-  files
 }
 
 // Takes out before it copies in, so that a full disk can't leave a conflict in a packet. Returns
 // the copies that something of a reader's was in the way of.
 pub fn carry_out(folder: io.Folder, filing: Filing, library: Library) -> Set<Delivery> {
   claim if succeeds {
-    every review in filing.folders_out {
-      io.Folder.rename_new(from: review_folder(review)) returned _
-    }
+    every place, _ in filing.removals { io.Folder.rename_new(from: path_of(place)) returned _ }
   }
 
   claim if succeeds {
     every delivery in filing.copies {
-      result.has(delivery)
-        or copy_in(document: delivery.document, file: delivery.file) returned true
+      result.has(delivery) or copy_in(_, delivery, _) returned true
     }
   }
 
-  for review in filing.folders_out {
-    folder.rename_new(review_folder(review), next_aside_name(folder, review))
-  }
-
-  for stray in filing.strays_out {
-    review = Review { reader: stray.place.reader, application: stray.edition.application }
-    set_file_aside(folder, review, "{packets_folder}/{review.reader}", stray.place.path)
-  }
-
-  for file in filing.files_out {
-    set_file_aside(folder, file.review, review_folder(file.review), file.path)
-  }
+  for place, removal in filing.removals { set_aside(folder, place, removal) }
 
   var blocked = Set<Delivery>()
   for delivery in filing.copies {
-    if not copy_in(folder, delivery.document, delivery.file, library) { blocked.add(delivery) }
+    if not copy_in(folder, delivery, library) { blocked.add(delivery) }
   }
 
   // An interrupted run may have left changes that show, but that a power cut could still undo.
@@ -257,15 +229,25 @@ pub fn carry_out(folder: io.Folder, filing: Filing, library: Library) -> Set<Del
   blocked
 }
 
-fn set_file_aside(folder: io.Folder, review: Review, top: Str, path: Str) {
-  target = "{next_aside_name(folder, review)}/{path}"
-  make_parent(folder, target)
-  folder.rename_new("{top}/{path}", target)
+// A stray is filed under the application that it's a copy from, and keeps its whole path.
+fn set_aside(folder: io.Folder, place: Place, removal: Removal) {
+  filed_as = match removal {
+    :review | :stale => place
+    :stray(edition) => Place { ..place, top: edition.application, below: place.path() }
+  }
+
+  var target = next_aside_name(folder, filed_as.reader, filed_as.top)
+  if filed_as.below is some(path) {
+    target += "/{path}"
+    make_parent(folder, target)
+  }
+
+  folder.rename_new(path_of(place), target)
 }
 
 // Makes set-aside/READER/APPLICATION, and returns the path of the first number that's free in it.
-fn next_aside_name(folder: io.Folder, review: Review) -> Text {
-  parent = "{aside_folder}/{review.reader}/{review.application}"
+fn next_aside_name(folder: io.Folder, reader: Str, application: Str) -> Text {
+  parent = "{aside_folder}/{reader}/{application}"
   folder.make_folders(parent)
   var number = 1
   while folder.exists("{parent}/{number}") { number += 1 }
@@ -276,26 +258,27 @@ fn make_parent(folder: io.Folder, path: Str) { folder.make_folders(path.cut_last
 
 // Returns false if the file's name is too long, or something else has it or that of a folder above
 // it. Running again wouldn't help, so to fail would keep every later document from its reader.
-fn copy_in(folder: io.Folder, document: Text, file: PacketFile, library: Library) -> Bool {
+fn copy_in(folder: io.Folder, delivery: Delivery, library: Library) -> Bool {
   // It writes just the bytes of that document, to that file in a folder of the same application.
   claim before io.Folder.save_new(path: to, data: written) {
-    to == "packets/{file.review.reader}/{file.review.application}/{file.path}"
+    to == "packets/{delivery.review.reader}/{delivery.review.application}/{delivery.name}"
       and last io.Folder.read(path: from) returned original
-      and from == "applications/{file.review.application}/{document}"
+      and from == "applications/{delivery.review.application}/{delivery.document}"
       and written == original
   }
 
   claim if succeeds and result { io.Folder.save_new returned _ }
 
-  source = "{applications_folder}/{file.review.application}/{document}"
+  source = "{applications_folder}/{delivery.review.application}/{delivery.document}"
   contents = folder.read(source)
 
   // A copy that isn't in the ledger would later be mistaken for the reader's work.
-  if codec.hex(sha256.sha256(contents)) != library[file.review.application].shared[document] {
+  if codec.hex(sha256.sha256(contents))
+      != library[delivery.review.application].shared[delivery.document] {
     fail folder.error(source, :changed)
   }
 
-  target = "{review_folder(file.review)}/{file.path}"
+  target = path_of(delivery.place())
   {
     make_parent(folder, target)
     folder.save_new(target, contents)

@@ -3,6 +3,7 @@
 import file_details
 import system { FakeDisk }
 import ./commands
+import ./deal { Review }
 import ./requests { Request }
 
 with Fs, Disk, FileInfo, FileControl = FakeDisk.new()
@@ -585,9 +586,10 @@ test "a document that changes during a run isn't copied, as it would pass for a 
   top = io.Folder.open_to_edit("r")
   library = read_library(top, read_round(top))
   put("applications/choir/proposal.txt", "Hymns")
-  file = PacketFile { review: Review { reader: "cy", application: "choir" }, path: "proposal.txt" }
+  review = Review { reader: "cy", application: "choir" }
+  delivery = Delivery { review, document: "proposal.txt", name: "proposal.txt" }
 
-  expect copy_in(top, file.path, file, library) fails io.Error { reason: :changed, .. }
+  expect copy_in(top, delivery, library) fails io.Error { reason: :changed, .. }
   expect folder_of(snapshot(), :cy, :choir).is_empty()
 }
 

@@ -5,6 +5,7 @@ import ./round { Application, Reader }
 import ./sharing { Documents }
 
 const adas_review = Review { reader: "Ada", application: "choir" }
+const adas_folder = Place { reader: "Ada", top: "choir" }
 
 // Cy has a conflict with the choir.
 fn round() -> Round {
@@ -35,17 +36,25 @@ fn library() -> Library {
 }
 
 fn ada_has(files: [(Str, Str)]) -> Packets {
-  var folder: Files = Map(), editions = current_editions(library())
-  for (name, digest) in files { folder[name] = digest }
+  var editions = current_editions(library())
   editions.add(Edition { application: "choir", document: "proposal", digest: "old" })
   editions.add(Edition { application: "choir", document: "bank", digest: "secret" })
-  Packets { folders: Map.of_pairs([(adas_review, folder)]), editions }
+
+  var packets = Packets(editions)
+  packets.items[adas_folder] = :folder
+  for (name, digest) in files {
+    packets.items[Place.inside(adas_review, name)] = :file(digest)
+  }
+
+  packets
 }
 
 // Returns the documents that leave Ada's folder, and those that are copied in.
 fn refiled(files: [(Str, Str)]) -> (List<Text>, List<Text>) {
   filing = ada_has(files).filing_for(round(), dealt_to("Ada"), library())
-  (filing.files_out.map(file => file.path), filing.copies.map(delivery => delivery.file.path))
+  expect filing.removals.all((_, removal) => removal is :stale)
+  leaving = filing.removals.keys().filter_map(file => file.below)
+  (leaving, filing.copies.map(delivery => delivery.name))
 }
 
 test "only a missing document is copied" {
@@ -73,17 +82,16 @@ test "a transfer takes out the whole folder, and the next reader gets clean copi
   filing = ada_has([("proposal", "marked")]).filing_for(round(), dealt_to("Ben"), library())
   bens_review = Review { reader: "Ben", application: "choir" }
   expect filing == Filing {
-    folders_out: [adas_review],
-    files_out: [],
-    copies: [
-      Delivery { document: "proposal", file: PacketFile { review: bens_review, path: "proposal" } },
-    ],
+    removals: Map.of_pairs([(adas_folder, Removal.review)]),
+    copies: [Delivery { review: bens_review, document: "proposal", name: "proposal" }],
   }
 }
 
 test "notes are added files and marked documents, but not hidden files or old editions" {
-  expect ada_has([each(("notes", "mine"), ("proposal", "marked"))]).has_notes(adas_review)
-  expect not ada_has([("proposal", "old"), ("letters/.DS_Store", "x")]).has_notes(adas_review)
+  expect ada_has([each(("notes", "mine"), ("proposal", "marked"))]).noted_reviews().has(adas_review)
+  expect not ada_has([("proposal", "old"), ("letters/.DS_Store", "x")])
+    .noted_reviews()
+    .has(adas_review)
 }
 
 test "a form that's in every application, or an empty file, isn't taken for a barred document" {
@@ -97,9 +105,11 @@ test "a form that's in every application, or an empty file, isn't taken for a ba
     ),
     ("pantry", Documents { shared: Map.of_pairs([("form", "blank")]) }),
   ])
-  files: List<(Text, Digest?)> = [("a", "songs"), ("b", "blank"), ("c", empty), ("d", "mine")]
-  elsewhere = Map.of(files, ((path, digest)) => (Place { reader: "Cy", path }, digest))
-  packets = Packets { folders: Map(), elsewhere, editions: current_editions(documents) }
-  expect packets.filing_for(round(), Deal {}, documents).strays_out.map(stray => stray.place.path)
-    == ["a"]
+  files: List<(Text, Digest)> = [("a", "songs"), ("b", "blank"), ("c", empty), ("d", "mine")]
+  var packets = Packets(current_editions(documents))
+  for (top, digest) in files { packets.items[Place { reader: "Cy", top }] = :file(digest) }
+
+  proposal = Edition { application: "choir", document: "proposal", digest: "songs" }
+  expect packets.filing_for(round(), Deal {}, documents).removals
+    == Map.of_pairs([(Place { reader: "Cy", top: "a" }, Removal.stray(proposal))])
 }

@@ -3,7 +3,7 @@ import unicode
 import ./change { Change, Reason, must_leave }
 import ./deal { Deal, Review }
 import ./disk { aside_folder, packets_folder }
-import ./packets { Delivery, Edition, Filing, PacketFile, Packets, Stray, current_editions }
+import ./packets { Delivery, Edition, Filing, Packets, current_editions }
 import ./round { Application, Round }
 import ./sharing { Digest, Library, empty_digest }
 
@@ -151,53 +151,49 @@ pub fn shortages(round: Round, deal: Deal) -> Text {
   section("SHORT OF READERS", rows)
 }
 
-pub fn set_aside(filing: Filing, packets: Packets) -> Text {
+pub fn set_aside(filing: Filing, packets: Packets, noted: Set<Review>) -> Text {
   var rows = List<List<Text>>()
-  for review in filing.folders_out {
-    remark = if packets.has_notes(review) { "has notes" } else { "" }
-    rows.push([review.reader, review.application, remark])
-  }
+  for place, removal in filing.removals {
+    has_notes = match removal {
+      :review => noted.has(place.review())
+      :stale => packets.is_note(place)
+      :stray(_) => continue
+    }
 
-  for file in filing.files_out {
-    remark = if packets.is_note(file) { "has notes" } else { "" }
-    rows.push([file.review.reader, "{file.review.application}/{file.path}", remark])
+    rows.push([place.reader, place.path(), if has_notes { "has notes" } else { "" }])
   }
 
   section("From the packets to {aside_folder}/", rows)
 }
 
-pub fn strays(found: [Stray]) -> Text {
+pub fn strays(filing: Filing) -> Text {
   var rows = List<List<Text>>()
-  for stray in found {
-    original = "{stray.edition.application}/{stray.edition.document}"
-    rows.push([stray.place.reader, stray.place.path, "a copy of {original}"])
+  for place, removal in filing.removals {
+    :stray(edition) = removal else continue
+    rows.push([place.reader, place.path(), "a copy of {edition.application}/{edition.document}"])
   }
 
   section("Renamed copies, to {aside_folder}/. Look beside them for marked ones, which stay", rows)
 }
 
-fn file_section(title: Str, files: [PacketFile]) -> Text {
+fn copies_section(title: Str, copies: [Delivery]) -> Text {
   var rows = List<List<Text>>()
-  for file in files {
-    rows.push([file.review.reader, "{file.review.application}/{file.path}"])
-  }
-
+  for delivery in copies { rows.push([delivery.review.reader, delivery.place().path()]) }
   section(title, rows)
 }
 
 pub fn second_copies(round: Round, copies: [Delivery]) -> Text {
-  readers = round.readers.keys()
-  files = copies
-    .filter(delivery => delivery.file.path != delivery.document)
-    .map(delivery => delivery.file)
-    .sorted_by(file => (file.review.application[..], file.path[..]))
-  by_reader = readers.flat_map(reader => files.filter(file => file.review.reader == reader))
-  file_section("New versions, beside the readers' own files", by_reader)
+  seconds = copies
+    .filter(delivery => delivery.is_second_copy())
+    .sorted_by(delivery => (delivery.review.application[..], delivery.name[..]))
+  by_reader = round.readers.keys()
+    .flat_map(reader => seconds.filter(delivery => delivery.review.reader == reader))
+  copies_section("New versions, beside the readers' own files", by_reader)
 }
 
 pub fn blocked_copies(blocked: Set<Delivery>) -> Text {
-  files = blocked.map(delivery => delivery.file)
-  file_section("NOT COPIED: rename what's in the way in the packet, and run `deal --apply`", files)
+  title = "NOT COPIED: rename what's in the way in the packet, and run `deal --apply`"
+  copies_section(title, blocked.keys())
 }
 
 fn is_inside_any(path: Str, folders: Set<Text>) -> Bool {
@@ -222,13 +218,13 @@ pub fn closing_line(copy_count: Int, is_applied: Bool) -> Text {
   "This is a preview, with {copies} to copy. Add --apply to carry it out.\n"
 }
 
-pub fn reviews(round: Round, deal: Deal, packets: Packets) -> Text {
+pub fn reviews(round: Round, deal: Deal, noted: Set<Review>) -> Text {
   var rows = List<List<Text>>()
   for reader, _ in round.readers {
     for application in deal.packet(reader) {
       progress = if deal.has_finished(reader, application) {
         "finished"
-      } else if packets.has_notes(Review { reader, application }) {
+      } else if noted.has(Review { reader, application }) {
         "has notes"
       } else {
         ""

@@ -2,87 +2,93 @@
 // them, so a run that was interrupted is finished by the next.
 part of packets
 
-// An exact copy, under another name, of a document that its reader may not see.
-pub data Stray { place: Place, edition: Edition }
+// Why something goes to set-aside/.
+pub type Removal =
+  | review          // the folder of a review that its reader doesn't hold, with all that's in it
+  | stray(Edition)  // an exact copy, under another name, of a document that its reader may not see
+  | stale           // a copy that's out of date, no longer shared or half written
 
-// A copy to make. The file has the document's name, unless another file keeps that.
-pub data Delivery { document: Text, file: PacketFile }
+// The removals are made in order, and then the copies.
+pub data Filing { removals: Map<Place, Removal>, copies: List<Delivery> }
 
-pub data Filing {
-  folders_out: List<Review>,
-  strays_out: List<Stray> = [],
-  files_out: List<PacketFile>,
-  copies: List<Delivery>,
-}
+pub fn Filing.is_empty(self) -> Bool { @removals.is_empty() and @copies.is_empty() }
 
-pub fn Filing.is_empty(self) -> Bool {
-  @folders_out.is_empty()
-    and @strays_out.is_empty()
-    and @files_out.is_empty()
-    and @copies.is_empty()
-}
-
-// The files that leave one by one, and not with their folder.
-fn Filing.vacated(self) -> Set<Place> {
-  Set.of(@strays_out.map(stray => stray.place) + @files_out.map(file => file.place()))
+// Whether what's here leaves the packet, by itself or with its review's folder.
+fn Filing.takes_away(self, place: Place) -> Bool {
+  @removals.has(place) or @removals.has(Place { reader: place.reader, top: place.top })
 }
 
 pub fn Packets.filing_for(self, round: Round, deal: Deal, library: Library) -> Filing {
   claim every delivery in result.copies {
-    belongs_in_packet(delivery.file.review, delivery.document, deal, library)
+    belongs_in_packet(delivery.review, delivery.document, deal, library)
   }
 
   claim if result.is_empty() { @are_up_to_date(deal, library) }
-  claim every review, _ in @folders {
-    result.folders_out.has(review) == not deal.holds(review.reader, review.application)
+  claim every place, _ in @items {
+    if @is_review_folder(place) {
+      result.removals.has(place) == not deal.holds(place.reader, place.top)
+    }
   }
 
   // Apart from strays, a shared document only leaves a folder that stays if it's a clean copy.
-  claim every file in result.files_out {
-    if belongs_in_packet(file.review, @document_of(file), deal, library) { @is_clean_copy(file) }
+  claim every file, removal in result.removals {
+    if removal is :stale
+        and @document_of(file) is some(document)
+        and belongs_in_packet(file.review(), document, deal, library) {
+      @is_clean_copy(file)
+    }
   }
 
-  strays_out = @strays(round, library, @readers_files(deal))
-  vacated = Set.of(strays_out.map(stray => stray.place))
-  stale = Set.of(@handed_out_files(deal).filter(file => @is_stale(file, library)))
-  leaving = @files_in_held_folders(deal)
-    .filter(file => stale.has(file) or @is_half_written(file, library) or vacated.has(file.place()))
-  Filing {
-    folders_out: @folders.keys()
-      .filter(review => not deal.holds(review.reader, review.application)),
-    strays_out,
-    files_out: leaving.filter(file => not vacated.has(file.place())),
-    copies: @deliveries(deal, library, Set.of(leaving)),
+  var removals = Map<Place, Removal>()
+  for place, _ in @items {
+    if @is_review_folder(place) and not deal.holds(place.reader, place.top) {
+      removals[place] = :review
+    }
   }
+
+  held = @files_in_held_folders(deal)
+  for file, edition in @strays(round, library, @readers_files(held)) {
+    removals[file] = :stray(edition)
+  }
+
+  for file in @stale_files(held, library) {
+    if not removals.has(file) { removals[file] = :stale }
+  }
+
+  copies = @deliveries(deal, library, held, Set.of(held.filter(file => removals.has(file))))
+  Filing { removals, copies }
 }
 
-fn Packets.files_in_held_folders(self, deal: Deal) -> List<PacketFile> {
-  @files_in_folders().filter(file => deal.holds(file.review.reader, file.review.application))
+fn Packets.files_in_held_folders(self, deal: Deal) -> List<Place> {
+  @items.keys().filter(place => {
+    @is_inside_review(place) and @has_file(place) and deal.holds(place.reader, place.top)
+  })
 }
 
-// The files, in the folders that stay, that stand for a document, past or present.
-fn Packets.handed_out_files(self, deal: Deal) -> List<PacketFile> {
+// Only a file that stands for a document, past or present, can be outdated.
+fn Packets.stale_files(self, held: [Place], library: Library) -> List<Place> {
   counts = edition_counts(@editions)
-  @files_in_held_folders(deal)
-    .filter(file => counts.has((file.review.application, @document_of(file))))
+  held.filter(file => {
+    is_document = @document_of(file) is some(document) and counts.has((file.top, document))
+    (is_document and @is_outdated(file, library)) or @is_half_written(file, library)
+  })
+}
+
+// A document leaves if it's no longer shared, or if it's an unmarked copy of an older edition.
+fn Packets.is_outdated(self, file: Place, library: Library) -> Bool {
+  current = current_digest(@usual_place(file), library) else return true
+  @items[file] != :file(current) and @edition_at(file) is not none
 }
 
 // A run that's killed as it copies leaves a hidden file, with some or all of the document.
-fn Packets.is_half_written(self, file: PacketFile, library: Library) -> Bool {
-  name = file.path.cut_last('/').1 else file.path
-  file_trees.is_unfinished(name)
-    and not is_shared(file.review.application, @document_of(file), library)
+fn Packets.is_half_written(self, file: Place, library: Library) -> Bool {
+  path = file.below else return false
+  file_trees.is_unfinished(path.cut_last('/').1 else path)
+    and not has_shared_name(@usual_place(file), library)
 }
 
 fn is_shared(application: Str, document: Str, library: Library) -> Bool {
   library.get(application) is some(documents) and documents.shared.has(document)
-}
-
-// A document leaves if it's no longer shared, or if it's an unmarked copy of an older edition.
-fn Packets.is_stale(self, file: PacketFile, library: Library) -> Bool {
-  documents = library.get(file.review.application) else return true
-  current = documents.shared.get(@document_of(file)) else return true
-  @folders[file.review][file.path] != current and not @is_readers_work(file)
 }
 
 fn may_see(round: Round, library: Library, reader: Str, edition: Edition) -> Bool {
@@ -128,34 +134,37 @@ fn Packets.off_limits(
 }
 
 // The files that stay and aren't clean copies, so that only their contents can show what they are.
-fn Packets.readers_files(self, deal: Deal) -> Map<Place, Digest> {
+fn Packets.readers_files(self, held: [Place]) -> Map<Place, Digest> {
   var found = Map<Place, Digest>()
-  for place, digest in @elsewhere { found[place] = digest else continue }
+  for place, item in @items {
+    if item is :file(digest) and not @is_inside_review(place) { found[place] = digest }
+  }
 
-  for file in @files_in_held_folders(deal) {
-    digest = @folders[file.review][file.path] else continue
-    if @is_readers_work(file) { found[file.place()] = digest }
+  for file in held {
+    if @is_readers_work(file) and @items[file] is :file(digest) { found[file] = digest }
   }
 
   found
 }
 
-fn Packets.strays(self, round: Round, library: Library, files: Map<Place, Digest>) -> List<Stray> {
+fn Packets.strays(
+  self,
+  round: Round,
+  library: Library,
+  files: Map<Place, Digest>,
+) -> Map<Place, Edition> {
   claim every place, digest in files {
-    if @is_barred(round, place.reader, digest) {
-      any stray in result { stray.place == place }
-    }
+    if @is_barred(round, place.reader, digest) { result.has(place) }
   }
 
   // A stray is an unchanged copy, so it has none of its reader's writing.
-  claim every stray in result {
-    files.get(stray.place) == stray.edition.digest and @editions.has(stray.edition)
+  claim every place, edition in result {
+    files.get(place) == edition.digest and @editions.has(edition)
   }
 
-  var found = List<Stray>()
+  var found = Map<Place, Edition>()
   for place, digest in files {
-    edition = @off_limits(round, library, place.reader, digest) else continue
-    found.push(Stray { place, edition })
+    found[place] = @off_limits(round, library, place.reader, digest) else continue
   }
 
   found

@@ -5,34 +5,67 @@ part of packets
 // has no digest if the copy may not have been made.
 pub data Handout { document: Text, digest: Digest? = none }
 
-pub type Handouts = Map<PacketFile, Handout>
+pub type Handouts = Map<Place, Handout>
+
+// How deal.json spells a place inside a review's folder.
+pub data SavedPlace { review: Review, path: Text }
+
+pub type SavedHandouts = Map<SavedPlace, Handout>
+
+pub fn restored_handouts(saved: SavedHandouts) -> Handouts {
+  var handouts: Handouts = Map()
+  for given, handout in saved { handouts[Place.inside(given.review, given.path)] = handout }
+  handouts
+}
+
+pub fn saved_handouts(handouts: Handouts) -> SavedHandouts {
+  claim every given, handout in result {
+    handouts.get(Place.inside(given.review, given.path)) == handout
+  }
+
+  var saved: SavedHandouts = Map()
+  for file, handout in handouts {
+    path = file.below else panic("copies are only made inside a review's folder")
+    saved[SavedPlace { review: file.review(), path }] = handout
+  }
+
+  saved
+}
 
 // A clean copy shows what its reader was given. For any other file, there's only the record.
-pub fn Packets.handout(self, file: PacketFile) -> Handout? {
+pub fn Packets.handout(self, file: Place) -> Handout? {
   claim if result is some(found) {
     @has_file(file)
       and (@handouts.get(file) == found
         or (@is_clean_copy(file)
-          and found
-            == Handout { document: @document_of(file), digest: @folders[file.review][file.path] }))
+          and @document_of(file) == found.document
+          and @items[file] is :file(digest)
+          and found.digest == digest))
   }
 
-  files = try @folders.get(file.review)
-  digest = try files.get(file.path)
-  if @is_readers_work(file) { return @handouts.get(file) }
-  Handout { document: @document_of(file), digest }
+  if @edition_at(file) is some(edition) {
+    return Handout { document: edition.document, digest: edition.digest }
+  }
+
+  if @has_file(file) { @handouts.get(file) } else { none }
 }
 
 // Some file in the same folder is this document's current version, or was until it was written on.
-spec fn Packets.has_current(self, usual: PacketFile, library: Library) -> Bool {
-  current_digest(usual, library) is some(digest) and any file: PacketFile {
-    file.review == usual.review and @handout(file) == Handout { document: usual.path, digest }
-  }
+spec fn Packets.has_current(self, usual: Place, library: Library) -> Bool {
+  usual.below is some(document)
+    and current_digest(usual, library) is some(digest)
+    and any file: Place {
+      file.review() == usual.review() and @handout(file) == Handout { document, digest }
+    }
 }
 
 pub spec fn Packets.are_up_to_date(self, deal: Deal, library: Library) -> Bool {
-  every usual: PacketFile {
-    if belongs_in_packet(usual.review, usual.path, deal, library) { @has_current(usual, library) }
+  every review: Review {
+    every document: Text {
+      if belongs_in_packet(review, document, deal, library) {
+        @has_current(Place.inside(review, document), library)
+      }
+    }
   }
 }
 
@@ -54,8 +87,7 @@ pub fn presumed_handouts(deal: Deal, editions: Set<Edition>) -> Handouts {
     if counts[(application, document)] > 1 { continue }
 
     for reader, _ in panel {
-      file = PacketFile { review: Review { reader, application }, path: document }
-      handouts[file] = Handout { document, digest }
+      handouts[Place { reader, top: application, below: document }] = Handout { document, digest }
     }
   }
 
@@ -66,13 +98,7 @@ fn Packets.found_handouts(self) -> Handouts {
   claim every file, handout in result { @handout(file) == handout }
 
   var handouts: Handouts = Map()
-  for review, files in @folders {
-    for path, _ in files {
-      file = PacketFile { review, path }
-      handouts[file] = @handout(file) else continue
-    }
-  }
-
+  for place, _ in @items { handouts[place] = @handout(place) else continue }
   handouts
 }
 
@@ -84,8 +110,8 @@ pub fn Packets.handouts_during(self, filing: Filing) -> Handouts {
   var handouts = @found_handouts()
   for delivery in filing.copies {
     // A file that has yet to leave goes on standing for its own document.
-    document = @handout(delivery.file)?.document else delivery.document
-    handouts[delivery.file] = Handout { document }
+    document = @handout(delivery.place())?.document else delivery.document
+    handouts[delivery.place()] = Handout { document }
   }
 
   handouts
@@ -100,21 +126,20 @@ pub fn Packets.handouts_after(
 ) -> Handouts {
   claim every file, handout in result {
     @handout(file) == handout or any delivery in filing.copies {
-      delivery == Delivery { document: handout.document, file }
+      delivery.place() == file
+        and delivery.document == handout.document
         and not blocked.has(delivery)
-        and handout.digest == current_digest(PacketFile { ..file, path: handout.document }, library)
+        and handout.digest == current_digest(Place { ..file, below: handout.document }, library)
     }
   }
 
-  folders_out = Set.of(filing.folders_out)
-  vacated = filing.vacated()
   var handouts = @found_handouts()
-  handouts.retain((file, _) => not folders_out.has(file.review) and not vacated.has(file.place()))
+  handouts.retain((file, _) => not filing.takes_away(file))
   for delivery in filing.copies {
     if blocked.has(delivery) { continue }
 
-    digest = library[delivery.file.review.application].shared[delivery.document]
-    handouts[delivery.file] = Handout { document: delivery.document, digest }
+    digest = library[delivery.review.application].shared[delivery.document]
+    handouts[delivery.place()] = Handout { document: delivery.document, digest }
   }
 
   handouts
