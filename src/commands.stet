@@ -1,13 +1,13 @@
 // What each command reads, saves and copies, and in what order.
 import io
-import ./change { Change }
 import ./deal { keeps_noted, keeps_the_rules, takes_only_surplus }
-import ./disk { Ledger }
+import ./disk { Ledger, RoundFiles }
 import ./entries { Entry, follows_entry, moves_nothing }
 import ./packets { Delivery, Place, current_digest, saved_handouts }
+import ./plan { Plan }
 import ./refusal { Refusal }
 import ./report
-import ./requests { Request, adds_no_spelling, follows_request, only_the_listed_join, plan_request }
+import ./requests { Request, adds_no_spelling, follows_request, plan_request }
 
 pub data Outcome { text: Text, needs_attention: Bool = false }
 
@@ -118,61 +118,38 @@ pub fn redeal(path: Path, request: Request, applies: Bool) -> Outcome {
 
   folder = if applies { io.Folder.open_to_edit(path) } else { io.Folder.open_to_read(path) }
   _lock = folder.lock(shared: not applies)
-  round = disk.read_round(folder)
-  library = disk.read_library(folder, round)
-  ledger = disk.read_ledger(folder, round)
-  packets = disk.read_packets(folder, round, ledger, library)
+  files = disk.read_all(folder)
+  plan = Plan(files, request)
+  blocked = if applies { apply(folder, files, plan) } else { Set<Delivery>() }
 
-  was = ledger.deal
-  noted = packets.noted_reviews()
-  now = plan_request(round, was, noted, request)
-  proof only_the_listed_join(round, was, request, now)
-  filing = packets.filing_for(round, now, library)
+  is_short = not plan.change.now.short_applications(files.round).is_empty()
+  Outcome {
+    text: report.of_plan(files, plan, blocked, applies),
+    needs_attention: is_short or not blocked.is_empty() or not plan.to_check.is_empty(),
+  }
+}
 
-  // A run that was interrupted printed nothing, so its warning falls to this one.
-  newly_barred = Set.of(ledger.newly_barred + was.barred_holders(round)).keys()
-  var blocked = Set<Delivery>()
-  if applies {
-    // The deal is saved first, so that after a crash the next run finishes the same one.
-    begun = Ledger {
-      deal: now,
-      editions: packets.editions,
-      handouts: saved_handouts(packets.handouts_during(filing)),
-      newly_barred,
-    }
-
-    disk.save_ledger(folder, begun)
-    {
-      blocked = disk.carry_out(folder, filing, library)
-      done = Ledger {
-        ..begun,
-        handouts: saved_handouts(packets.handouts_after(filing, blocked, library)),
-        newly_barred: [],
-      }
-
-      if done != begun { disk.save_ledger(folder, done) }
-    } catch e {
-      fail Refusal("{e.unquoted()}. The deal is saved: run `deal --apply` to finish the packets")
-    }
+// Saves the deal first, so that after a crash the next run finishes the same one. Returns the
+// copies that something of a reader's was in the way of.
+fn apply(folder: io.Folder, files: RoundFiles, plan: Plan) -> Set<Delivery> {
+  RoundFiles { library, packets, .. } = files
+  begun = Ledger {
+    deal: plan.change.now,
+    editions: packets.editions,
+    handouts: saved_handouts(packets.handouts_during(plan.filing)),
+    newly_barred: plan.newly_barred,
   }
 
-  to_check = packets.hiding_places(newly_barred, filing) + packets.barred_folders(round, filing)
-  text = report.join([
-    report.changes(round, Change { request, was, noted, now }),
-    report.documents(library),
-    report.documents_in_common(library),
-    report.conflicts(round),
-    report.loads(round, now),
-    report.set_aside(filing, packets, noted),
-    report.strays(filing),
-    report.second_copies(round, filing.copies),
-    report.shortages(round, now),
-    report.blocked_copies(blocked),
-    report.check_by_hand(to_check),
-    report.closing_line(filing.copies.size - blocked.size, applies),
-  ])
-  is_short = not now.short_applications(round).is_empty()
-  Outcome { text, needs_attention: is_short or not blocked.is_empty() or not to_check.is_empty() }
+  disk.save_ledger(folder, begun)
+  {
+    blocked = disk.carry_out(folder, plan.filing, library)
+    handouts = saved_handouts(packets.handouts_after(plan.filing, blocked, library))
+    done = Ledger { ..begun, handouts, newly_barred: [] }
+    if done != begun { disk.save_ledger(folder, done) }
+    blocked
+  } catch e {
+    fail Refusal("{e.unquoted()}. The deal is saved: run `deal --apply` to finish the packets")
+  }
 }
 
 pub fn status(path: Path) -> Outcome {
@@ -193,27 +170,15 @@ pub fn status(path: Path) -> Outcome {
 
   folder = io.Folder.open_to_read(path)
   _lock = folder.lock(shared: true)
-  round = disk.read_round(folder)
-  library = disk.read_library(folder, round)
-  ledger = disk.read_ledger(folder, round)
-  packets = disk.read_packets(folder, round, ledger, library)
+  RoundFiles { round, library, ledger, packets } = disk.read_all(folder)
 
-  deal = ledger.deal
-  filing = packets.filing_for(round, deal, library)
-  problems = report.join([
-    report.overdue_removals(round, deal),
-    report.overloads(round, deal),
-    report.shortages(round, deal),
-    report.overdue_filing(filing),
-  ])
+  filing = packets.filing_for(round, ledger.deal, library)
+  problems = report.problems(round, ledger.deal, filing)
   to_check = packets.barred_folders(round, filing)
-  text = report.join([
-    report.reviews(round, deal, packets.noted_reviews()),
-    report.loads(round, deal),
-    problems,
-    report.check_by_hand(to_check),
-  ])
-  Outcome { text, needs_attention: not problems.is_empty() or not to_check.is_empty() }
+  Outcome {
+    text: report.of_status(round, ledger.deal, packets.noted_reviews(), problems, to_check),
+    needs_attention: not problems.is_empty() or not to_check.is_empty(),
+  }
 }
 
 pub fn change_record(path: Path, entry: Entry) -> Outcome {

@@ -29,6 +29,17 @@ pub data Ledger {
 
 Ledger is Json { is_saved = true }
 
+// All that a round's folder held when it was read.
+pub data RoundFiles { round: Round, library: Library, ledger: Ledger, packets: Packets }
+
+pub fn read_all(folder: io.Folder) -> RoundFiles {
+  round = read_round(folder)
+  library = read_library(folder, round)
+  ledger = read_ledger(folder, round)
+  packets = read_packets(folder, round, ledger, library)
+  RoundFiles { round, library, ledger, packets }
+}
+
 pub fn read_round(folder: io.Folder) -> Round {
   lists.parse_round(folder.read_text(applications_file), folder.read_text(readers_file))
 }

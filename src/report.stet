@@ -2,12 +2,52 @@
 import unicode
 import ./change { Change, Reason, must_leave }
 import ./deal { Deal, Review }
-import ./disk { aside_folder, packets_folder }
-import ./packets { Delivery, Edition, Filing, Packets, current_editions }
+import ./disk { RoundFiles, aside_folder, packets_folder }
+import ./packets { Delivery, Filing, Packets }
+import ./plan { Plan }
 import ./round { Application, Round }
-import ./sharing { Digest, Library, empty_digest }
+import ./sharing { Library, possibly_misfiled }
 
-pub fn join(sections: [Text]) -> Text { sections.filter(text => not text.is_empty()).join("\n") }
+pub fn of_plan(files: RoundFiles, plan: Plan, blocked: Set<Delivery>, is_applied: Bool) -> Text {
+  RoundFiles { round, library, packets, .. } = files
+  Plan { change, filing, to_check, .. } = plan
+  join([
+    changes(round, change),
+    documents(library),
+    documents_in_common(library),
+    conflicts(round),
+    loads(round, change.now),
+    set_aside(filing, packets, change.noted),
+    strays(filing),
+    second_copies(round, filing.copies),
+    shortages(round, change.now),
+    blocked_copies(blocked),
+    check_by_hand(to_check),
+    closing_line(filing.copies.size - blocked.size, is_applied),
+  ])
+}
+
+// What `status` finds wrong with the deal and its filing.
+pub fn problems(round: Round, deal: Deal, filing: Filing) -> Text {
+  join([
+    overdue_removals(round, deal),
+    overloads(round, deal),
+    shortages(round, deal),
+    overdue_filing(filing),
+  ])
+}
+
+pub fn of_status(
+  round: Round,
+  deal: Deal,
+  noted: Set<Review>,
+  problems_found: Text,
+  to_check: [Text],
+) -> Text {
+  join([reviews(round, deal, noted), loads(round, deal), problems_found, check_by_hand(to_check)])
+}
+
+fn join(sections: [Text]) -> Text { sections.filter(text => not text.is_empty()).join("\n") }
 
 // The table also makes other people's names safe to show in a terminal.
 fn section(title: Str, rows: [List<Text>], alignments: [unicode.Align] = []) -> Text {
@@ -80,7 +120,7 @@ fn LoadColumn.cell(self, round: Round, deal: Deal, name: Str, held: [Application
   }
 }
 
-pub fn loads(round: Round, deal: Deal) -> Text {
+fn loads(round: Round, deal: Deal) -> Text {
   has_limits = round.readers.any((_, reader) => reader.limit is not none)
   columns = LoadColumn.all.filter(column => has_limits or column is not :limit)
   var rows: List<List<Text>> = [columns.map(column => "{column.heading}")]
@@ -93,7 +133,7 @@ pub fn loads(round: Round, deal: Deal) -> Text {
 }
 
 // Lets the staff check that each declared connection was understood.
-pub fn conflicts(round: Round) -> Text {
+fn conflicts(round: Round) -> Text {
   var rows = List<List<Text>>()
   for reader, _ in round.readers {
     barred = round.applications.keys().filter(name => not round.allows(reader, name))
@@ -103,7 +143,7 @@ pub fn conflicts(round: Round) -> Text {
   section("Conflicts", rows)
 }
 
-pub fn documents(library: Library) -> Text {
+fn documents(library: Library) -> Text {
   var counts = Map<(Text, Text), Int>()
   for _, files in library {
     for path, _ in files.shared { counts.increment(("shared", path)) }
@@ -118,21 +158,9 @@ pub fn documents(library: Library) -> Text {
   section("Documents", rows.sorted())
 }
 
-// The same contents in three or more applications are taken for a standard form.
-pub fn documents_in_common(library: Library) -> Text {
-  var alike = Map<Digest, List<Edition>>()
-  for edition in current_editions(library) {
-    if edition.digest != empty_digest { alike.get_or_insert(edition.digest, []).push(edition) }
-  }
-
+fn documents_in_common(library: Library) -> Text {
   var rows = List<List<Text>>()
-  for _, editions in alike {
-    if Set.of(editions.map(edition => edition.application)).size != 2 { continue }
-
-    paths = editions.map(edition => "{edition.application}/{edition.document}")
-    rows.push([paths.sorted().join(", ")])
-  }
-
+  for paths in possibly_misfiled(library) { rows.push([paths.sorted().join(", ")]) }
   section("The same document in two applications: check that neither is misfiled", rows.sorted())
 }
 
@@ -151,7 +179,7 @@ pub fn shortages(round: Round, deal: Deal) -> Text {
   section("SHORT OF READERS", rows)
 }
 
-pub fn set_aside(filing: Filing, packets: Packets, noted: Set<Review>) -> Text {
+fn set_aside(filing: Filing, packets: Packets, noted: Set<Review>) -> Text {
   var rows = List<List<Text>>()
   for place, removal in filing.removals {
     has_notes = match removal {
@@ -166,7 +194,7 @@ pub fn set_aside(filing: Filing, packets: Packets, noted: Set<Review>) -> Text {
   section("From the packets to {aside_folder}/", rows)
 }
 
-pub fn strays(filing: Filing) -> Text {
+fn strays(filing: Filing) -> Text {
   var rows = List<List<Text>>()
   for place, removal in filing.removals {
     :stray(edition) = removal else continue
@@ -182,7 +210,7 @@ fn copies_section(title: Str, copies: [Delivery]) -> Text {
   section(title, rows)
 }
 
-pub fn second_copies(round: Round, copies: [Delivery]) -> Text {
+fn second_copies(round: Round, copies: [Delivery]) -> Text {
   seconds = copies
     .filter(delivery => delivery.is_second_copy())
     .sorted_by(delivery => (delivery.review.application[..], delivery.name[..]))
@@ -191,7 +219,7 @@ pub fn second_copies(round: Round, copies: [Delivery]) -> Text {
   copies_section("New versions, beside the readers' own files", by_reader)
 }
 
-pub fn blocked_copies(blocked: Set<Delivery>) -> Text {
+fn blocked_copies(blocked: Set<Delivery>) -> Text {
   title = "NOT COPIED: rename what's in the way in the packet, and run `deal --apply`"
   copies_section(title, blocked.keys())
 }
@@ -202,7 +230,7 @@ fn is_inside_any(path: Str, folders: Set<Text>) -> Bool {
 }
 
 // Lists each path once, unless it's inside another.
-pub fn check_by_hand(paths: [Text]) -> Text {
+fn check_by_hand(paths: [Text]) -> Text {
   listed = Set.of(paths)
   var rows = List<List<Text>>()
   for path in listed.keys().sorted() {
@@ -212,13 +240,13 @@ pub fn check_by_hand(paths: [Text]) -> Text {
   section("CHECK BY HAND: these may hold a barred application", rows)
 }
 
-pub fn closing_line(copy_count: Int, is_applied: Bool) -> Text {
+fn closing_line(copy_count: Int, is_applied: Bool) -> Text {
   copies = copy_count.with_noun("document", "documents")
   if is_applied { return "Applied. Copied {copies}.\n" }
   "This is a preview, with {copies} to copy. Add --apply to carry it out.\n"
 }
 
-pub fn reviews(round: Round, deal: Deal, noted: Set<Review>) -> Text {
+fn reviews(round: Round, deal: Deal, noted: Set<Review>) -> Text {
   var rows = List<List<Text>>()
   for reader, _ in round.readers {
     for application in deal.packet(reader) {
@@ -237,7 +265,7 @@ pub fn reviews(round: Round, deal: Deal, noted: Set<Review>) -> Text {
   section("Reviews", rows, [:left, :left, :right])
 }
 
-pub fn overdue_removals(round: Round, deal: Deal) -> Text {
+fn overdue_removals(round: Round, deal: Deal) -> Text {
   claim if result.is_empty() {
     every reader, _ in round.readers {
       every application in deal.packet(reader) { round.allows(reader, application) }
@@ -262,7 +290,7 @@ pub fn overdue_removals(round: Round, deal: Deal) -> Text {
   section("MUST LEAVE THE PACKETS: run `deal --apply`", rows)
 }
 
-pub fn overloads(round: Round, deal: Deal) -> Text {
+fn overloads(round: Round, deal: Deal) -> Text {
   var rows = List<List<Text>>()
   for name, reader in round.readers {
     if reader.limit is some(limit) and deal.overloads(round, name) {
@@ -273,6 +301,6 @@ pub fn overloads(round: Round, deal: Deal) -> Text {
   section("OVER THEIR LIMIT: run `deal --apply`", rows)
 }
 
-pub fn overdue_filing(filing: Filing) -> Text {
+fn overdue_filing(filing: Filing) -> Text {
   if filing.is_empty() { "" } else { "THE PACKETS' FILES ARE OUT OF DATE: run `deal --apply`\n" }
 }

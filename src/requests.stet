@@ -3,9 +3,9 @@ import ./balance { Slack }
 import ./deal {
   Deal, Required, Review, has_surplus, keeps_noted, keeps_the_rules, takes_only_surplus,
 }
+import ./dealing
 import ./moves { Move, moves_just }
 import ./names { find_application, find_reader, is_listed, is_typed_as, loose_key, names_reader }
-import ./plan
 import ./round { Round }
 
 pub type Request =
@@ -81,13 +81,13 @@ pub fn plan_request(round: Round, was: Deal, noted: Set<Review>, request: Reques
 
   match request {
     :deal(some(required), _) if required != was.required =>
-      plan.next_deal(round, Deal { ..was, required }, noted, :resize)
-    :deal(_, slack) => plan.next_deal(round, was, noted, :repair(slack))
+      dealing.next_deal(round, Deal { ..was, required }, noted, :resize)
+    :deal(_, slack) => dealing.next_deal(round, was, noted, :repair(slack))
     :withdraw(readers, slack) => {
       withdrawn = add_withdrawals(round, was.withdrawn, readers)
-      plan.next_deal(round, Deal { ..was, withdrawn }, noted, :repair(slack))
+      dealing.next_deal(round, Deal { ..was, withdrawn }, noted, :repair(slack))
     }
-    :rebalance => plan.next_deal(round, was, noted, :rebalance)
+    :rebalance => dealing.next_deal(round, was, noted, :rebalance)
     :move(application, from, to) => moves.next_deal(round, was, Move {
       application: find_application(round, application),
       from: find_reader(round, from),

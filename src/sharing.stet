@@ -45,3 +45,17 @@ pub data Documents { shared: Map<Text, Digest> = Map(), withheld: List<Text> = [
 
 // By application.
 pub type Library = Map<Text, Documents>
+
+// Each set of identical shared documents that spans just two applications, as paths in
+// applications/. The same contents in three or more are taken for a standard form.
+pub fn possibly_misfiled(library: Library) -> List<List<Text>> {
+  var paths = Map<Digest, List<Text>>(), applications = Map<Digest, Set<Text>>()
+  for application, documents in library {
+    for document, digest in documents.shared {
+      paths.get_or_insert(digest, []).push("{application}/{document}")
+      applications.get_or_insert(digest, Set()).add(application)
+    }
+  }
+
+  paths.filter((digest, _) => digest != empty_digest and applications[digest].size == 2).values()
+}
