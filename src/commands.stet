@@ -7,7 +7,7 @@ import ./packets { Delivery, Place, current_digest, saved_handouts }
 import ./plan { Plan }
 import ./refusal { Refusal }
 import ./report
-import ./requests { Request, adds_no_spelling, follows_request, plan_request }
+import ./requests { Request, adds_no_spelling, follows_request, only_the_listed_join, plan_request }
 
 pub data Outcome { text: Text, needs_attention: Bool = false }
 
@@ -120,6 +120,7 @@ pub fn redeal(path: Path, request: Request, applies: Bool) -> Outcome {
   _lock = folder.lock(shared: not applies)
   files = disk.read_all(folder)
   plan = Plan(files, request)
+  proof only_the_listed_join(files.round, files.ledger.deal, request, plan.change.now)
   blocked = if applies { apply(folder, files, plan) } else { Set<Delivery>() }
 
   is_short = not plan.change.now.short_applications(files.round).is_empty()

@@ -184,6 +184,8 @@ fn parse_rows(
 
   repeat = first_repeat(rows.map(row => row.name))
   for at, row in rows {
+    invariant if repeat is some(ahead) { ahead >= at }
+
     if not is_folder_name(row.name) { fail row.refusal("\"{row.name}\" can't be a folder's name") }
     if repeat == at { fail row.refusal("{row.name} is listed twice") }
   }

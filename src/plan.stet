@@ -2,7 +2,7 @@
 import ./change { Change }
 import ./disk { RoundFiles }
 import ./packets { Filing }
-import ./requests { Request, only_the_listed_join, plan_request }
+import ./requests { Request, plan_request }
 
 pub data Plan {
   change: Change,
@@ -16,7 +16,6 @@ pub fn Plan.new(files: RoundFiles, request: Request) -> Plan {
   was = ledger.deal
   noted = packets.noted_reviews()
   now = plan_request(round, was, noted, request)
-  proof only_the_listed_join(round, was, request, now)
   filing = packets.filing_for(round, now, library)
 
   // A run that was interrupted printed nothing, so its warning falls to this one.

@@ -123,5 +123,13 @@ fn Packets.deliveries(
     }
   }
 
+  prove every review: Review {
+    every document: Text {
+      if belongs_in_packet(review, document, deal, library) {
+        copies.has(Delivery { review, document, name: document })
+      }
+    }
+  }
+
   deliveries
 }

@@ -30,6 +30,10 @@ pub fn Packets.filing_for(self, round: Round, deal: Deal, library: Library) -> F
     }
   }
 
+  claim every place, removal in result.removals {
+    if removal is :review { @is_review_folder(place) }
+  }
+
   // Apart from strays, a shared document only leaves a folder that stays if it's a clean copy.
   claim every file, removal in result.removals {
     if removal is :stale
@@ -60,6 +64,8 @@ pub fn Packets.filing_for(self, round: Round, deal: Deal, library: Library) -> F
 }
 
 fn Packets.files_in_held_folders(self, deal: Deal) -> List<Place> {
+  claim every file in result { @is_inside_review(file) }
+
   @items.keys().filter(place => {
     @is_inside_review(place) and @has_file(place) and deal.holds(place.reader, place.top)
   })
@@ -67,6 +73,13 @@ fn Packets.files_in_held_folders(self, deal: Deal) -> List<Place> {
 
 // Only a file that stands for a document, past or present, can be outdated.
 fn Packets.stale_files(self, held: [Place], library: Library) -> List<Place> {
+  claim every file in result { held.has(file) }
+  claim every file in result {
+    if @document_of(file) is some(document) and is_shared(file.top, document, library) {
+      @is_clean_copy(file)
+    }
+  }
+
   counts = edition_counts(@editions)
   held.filter(file => {
     is_document = @document_of(file) is some(document) and counts.has((file.top, document))
@@ -135,6 +148,8 @@ fn Packets.off_limits(
 
 // The files that stay and aren't clean copies, so that only their contents can show what they are.
 fn Packets.readers_files(self, held: [Place]) -> Map<Place, Digest> {
+  claim every place, digest in result { @items.get(place) == :file(digest) }
+
   var found = Map<Place, Digest>()
   for place, item in @items {
     if item is :file(digest) and not @is_inside_review(place) { found[place] = digest }
