@@ -113,3 +113,18 @@ test "a form that's in every application, or an empty file, isn't taken for a ba
   expect packets.filing_for(round(), Deal {}, documents).removals
     == Map.of_pairs([(Place { reader: "Cy", top: "a" }, Removal.stray(proposal))])
 }
+
+test "a link in place of a review's folder counts as notes, but a file there doesn't" {
+  item: Item = each(:link, :file("mine"), :unreadable_file)
+  var packets = ada_has([])
+  packets.items[adas_folder] = item
+  expect packets.noted_reviews().has(adas_review) == (item is :link)
+  expect packets.filing_for(round(), dealt_to("Ben"), library()).takes_away(adas_folder)
+    == (item is :link)
+}
+
+test "a filing takes away what's in a folder that leaves, and nothing beside it" {
+  filing = ada_has([("notes", "mine")]).filing_for(round(), dealt_to("Ben"), library())
+  expect filing.takes_away(Place.at("Ada", each("choir", "choir/notes")))
+  expect not filing.takes_away(Place.at("Ada", each("choir done/notes", "done/choir")))
+}
