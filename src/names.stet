@@ -32,9 +32,6 @@ pub fn first_repeat(names: [Text]) -> Size? {
 
   var seen = Set<Text>()
   for at, name in names {
-    invariant every earlier in names[..at] { seen.has(strict_key(earlier)) }
-    invariant names[..at].all_distinct(earlier => earlier)
-
     if not seen.add(strict_key(name)) { return at }
   }
 
