@@ -18,6 +18,8 @@ pub type Reason =
 
 // Why this reader can't keep the application in any deal, or none if they can.
 pub fn must_leave(round: Round, deal: Deal, reader: Str, application: Str) -> Reason? {
+  claim if result is none { round.allows(reader, application) }
+
   if not round.applications.has(application) { return :unlisted }
   if not round.allows(reader, application) { return :conflict }
   if deal.withdrawn.has(reader) and not deal.has_finished(reader, application) { return :withdrew }

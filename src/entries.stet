@@ -70,6 +70,9 @@ pub spec fn follows_entry(round: Round, was: Deal, entry: Entry, now: Deal) -> B
 
 // Returns what to print.
 pub fn record(round: Round, edit deal: Deal, entry: Entry) -> Text {
+  claim moves_nothing(old deal, deal)
+  claim if succeeds { follows_entry(round, old deal, entry, deal) }
+
   match entry {
     :mark(reader, applications, progress) => mark(round, edit deal, reader, applications, progress)
     :rejoin(reader) => rejoin(round, edit deal, reader)

@@ -5,8 +5,7 @@ import ./deal { Deal }
 import ./refusal { Refusal }
 import ./round { Round, applications_file, readers_file }
 
-// Ignores only case. It tells applications apart, and is tried first for a reader who is named in a
-// command.
+// Ignores only case. It tells applications apart, and a command tries it first for a reader.
 fn strict_key(name: Str) -> Text { unicode.name_key(name) }
 
 // Ignores case, accents, spacing and punctuation. It's for readers, connections and subjects, as a
@@ -122,7 +121,9 @@ fn check_withdrawn_spellings(round: Round, deal: Deal) {
   }
 }
 
-pub spec fn is_typed_as(name: Str, typed: Str) -> Bool { strict_key(name) == strict_key(typed) }
+pub spec fn is_typed_as(name: Str, typed: Str) -> Bool {
+  unicode.name_key(name) == unicode.name_key(typed)
+}
 
 // Failing a match that only differs in case, it's the one reader with some spelling of that name.
 pub spec fn names_reader(round: Round, typed: Str, reader: Text) -> Bool {

@@ -26,10 +26,10 @@ pub type Item =
 // What the packets hold now, and every edition that may have been put in them.
 pub data Packets {
   items: Map<Place, Item> = Map(),
-  unknown_packets: List<Text> = [],  // the folders in packets/ that are no reader's, and go unread
   editions: Set<Edition>,
-  applications: Set<Text>,     // those of the editions, past or present
-  handouts: Handouts = Map(),  // as the last run recorded them
+  applications: Set<Text>,           // those of the editions, past or present
+  handouts: Handouts = Map(),        // as the last run recorded them
+  unknown_packets: List<Text> = [],  // the folders in packets/ that are no reader's, and go unread
 }
 
 pub fn Packets.new(take editions: Set<Edition>) -> Packets {

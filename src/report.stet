@@ -29,6 +29,12 @@ pub fn of_plan(files: RoundFiles, plan: Plan, blocked: Set<Delivery>, is_applied
 
 // What `status` finds wrong with the deal and its filing.
 pub fn problems(round: Round, deal: Deal, filing: Filing) -> Text {
+  claim if result.is_empty() {
+    filing.is_empty() and every reader, _ in round.readers {
+      every application in deal.packet(reader) { round.allows(reader, application) }
+    }
+  }
+
   join([
     overdue_removals(round, deal),
     overloads(round, deal),

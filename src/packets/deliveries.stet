@@ -1,8 +1,7 @@
 // The half of the filing that decides what to copy in, and under which name.
 part of packets
 
-// A copy to make. Its name in the review's folder is the document's, unless another file keeps
-// that.
+// A copy to make. It goes in the review's folder under the document's name, unless that's taken.
 pub data Delivery { review: Review, document: Text, name: Text }
 
 pub fn Delivery.place(self) -> Place { Place.inside(@review, @name) }

@@ -24,8 +24,8 @@ fn Packets.is_readers_work(self, place: Place) -> Bool {
 spec fn Packets.shows_writing(self, review: Review) -> Bool {
   any place, item in @items {
     place.review() == review
-      and (@is_inside_review(place) or @is_review_folder(place))
-      and item is not :folder
+      and @applications.has(review.application)
+      and (item is :link or (place.below is not none and item is not :folder))
       and not place.path().starts_with(".")
       and not place.path().contains("/.")
       and not @is_clean_copy(place)

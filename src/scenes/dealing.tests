@@ -166,7 +166,7 @@ test "a rebalance gives a new reader work, but none that's finished or has notes
   })
 }
 
-test "fewer readers are taken from those who haven't started, and never from the finished"
+test "fewer readers are taken from those who have no notes, and never from the finished"
     with scenarios {
   with_dealt_round(() => {
     _ = output_of("r finish Ben pantry")
