@@ -61,6 +61,8 @@
   `rebalance` moves a review to make room, and only one that's unfinished and has no notes.
 - If there isn't room for everything, the longest applications tend to get all their readers, and the shortest
   may get none. No application loses a seat so that another can have one.
+- A move that's refused over a short application only advises `deal --apply` if the same reader could take that
+  application both before and after the move.
 
 ### Copies
 - Every plan, even a move, brings every packet's documents up to date, and replaces any that a reader lost. So

@@ -136,6 +136,12 @@ file stays. The document is copied beside it as `proposal (new).txt`, and the pl
 Whatever is saved over a copy counts as the version that the reader was last given. So someone who saves the
 old text over a revision doesn't get that revision again.
 
+### What counts as notes
+
+A review has notes if its folder has any file but hidden ones and unchanged documents, under the names that
+they were given. So Windows' `desktop.ini` counts as notes, and keeps `rebalance` from moving a review. Writing
+in a folder that the reader has renamed doesn't count.
+
 ### Limits on a reader's pages
 
 A reader's `limit` is the most pages that they'll take, finished reviews included. It's a whole number from 0
@@ -197,9 +203,8 @@ it asks for a file to be saved, copied or moved. A reader here is one row of `re
 - it doesn't fit within its reader's limit, beside the reviews that they keep. If it has notes, only the ones
   that are finished or have notes count against it.
 
-A review has notes if its folder has any file but hidden ones and unchanged documents, under the names that
-they were given. Once the round's files are read, these three commands always find a plan, unless a name fits
-no listed reader or more than one, or an application has more readers than are required.
+Once the round's files are read, these three commands always find a plan, unless a name fits no listed reader
+or more than one, or an application has more readers than are required.
 
 **`move`** passes the review that it names from FROM to TO, unfinished, and changes no other. The rules for
 every deal are checked on each move, which is refused if it would break one. Once its names are found, it's
@@ -237,8 +242,8 @@ in it, and nothing is found inside a folder that can't be read. These jobs are o
   spellings and patterns.
 - Accepting valid input: a harmless comma, the listed names in a `move`, and a valid `finish`, `reopen` or
   `rejoin`.
-- Finding the files in the packets and the names of their folders, and moving out renamed copies, half-written
-  ones and documents that are no longer shared.
+- Finding the folders and files in the packets, and which application each folder is named for.
+- Finding and moving out renamed copies, half-written ones and documents that are no longer shared.
 - Keeping notes in place or with their review, making second copies, and leaving the files as the plan says.
   The tests have readers change their files between commands, and add crashes, power cuts and two runs at once.
 - Reading `deal.json` back, including an earlier release's.
